@@ -1,0 +1,37 @@
+fn lengths(text: Str, own_words: [Text] = []) -> List<Int> {
+  Dictionary(own_words).word_lengths(text.char_list())
+}
+
+test "every word at the start is found" {
+  expect lengths("ส่วนลดพิเศษ") == [4, 6]
+  expect lengths("ทีรามิสุ") == [] and lengths("") == []
+}
+
+test "a word of one's own is found beside the built-in ones" {
+  expect lengths("ชาเขียวเย็น", own_words: ["ชาเขียว"]) == [2, 7]
+}
+
+test "a word takes in its suffix" {
+  expect lengths("ต่างๆกัน") == [5]
+  expect lengths("กรุงเทพฯ") == [8]
+}
+
+test "only unspaced Thai counts as a word" {
+  expect is_word("ทีรามิสุ")
+  expect not is_word("") and not is_word("ชา เขียว") and not is_word("ชาB")
+}
+
+test "each built-in word is Thai, and is listed once" {
+  words = built_in_words()
+  expect words.filter(word => not is_word(word)) == []
+  expect Set.of(words).size == words.size
+}
+
+fn can_stand_between_words(word: Str) -> Bool {
+  letters = "มา{word}มา".char_list()
+  thai.can_break(letters, 2) and thai.can_break(letters, letters.size - 2)
+}
+
+test "spelling allows a break on each side of every built-in word but ฯลฯ" {
+  expect built_in_words().filter(word => not can_stand_between_words(word)) == ["ฯลฯ"]
+}
