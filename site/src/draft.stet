@@ -1,0 +1,121 @@
+// The copy as it was typed, and the boundaries that were set in it by hand.
+import diff
+import json { Json }
+
+pub type Choice = split | join
+pub Choice is Json
+
+// `choices` is keyed by gap, so an edit has to move the ones after it.
+pub data Draft { text: Text = "", choices: Map<Int, Choice> = Map() }
+pub Draft is Json
+
+// The draft once its text has been edited, which left the caret `caret` letters from the start.
+pub fn Draft.revised(self, text: Str, caret: Size) -> Draft {
+  spec before = @text.char_list()
+  spec after = text.char_list()
+  spec growth = after.size - before.size
+  claim result.text == text
+
+  // Whatever was replaced, each gap before it and each gap after it has the choice that it had.
+  claim every start in 0..=caret {
+    if is_edit(before, after, start, caret) {
+      (every gap in 1..start { result.choices.get(gap) == @choices.get(gap) })
+        and every gap in caret + 1..after.size {
+          result.choices.get(gap) == @choices.get(gap - growth)
+        }
+    }
+  }
+
+  // No choice is made up, or lands between other letters than the two that it was set between.
+  claim every gap, choice in result.choices {
+    any earlier, made in @choices {
+      made == choice and has_same_neighbors(before, earlier, after, gap)
+    }
+  }
+
+  (was, now) = (@text.char_list(), text.char_list())
+  change = Change.between(was, now, caret)
+  var choices = Map<Int, Choice>()
+  for gap in 1..now.size {
+    invariant every other: Int {
+      choices.get(other)
+        == (if 1 <= other < gap { @choice_for(other, change, was, now) } else { none })
+    }
+
+    if @choice_for(gap, change, was, now) is some(choice) { choices[gap] = choice }
+  }
+
+  Draft { text, choices }
+}
+
+// Whether `after` is `before` with one stretch replaced by what's now from `start` to `end`.
+spec fn is_edit(before: [Char], after: [Char], start: Int, end: Int) -> Bool {
+  removed_end = end + before.size - after.size
+  0 <= start <= end <= after.size
+    and start <= removed_end
+    and before[..start] == after[..start]
+    and before[removed_end..] == after[end..]
+}
+
+// The choice that a gap of the new text inherits.
+fn Draft.choice_for(self, gap: Int, change: Change, before: [Char], after: [Char]) -> Choice? {
+  earlier = try change.origin_of(gap)
+  if has_same_neighbors(before, earlier, after, gap) { @choices.get(earlier) } else { none }
+}
+
+fn has_same_neighbors(before: [Char], earlier: Int, after: [Char], gap: Int) -> Bool {
+  0 < earlier < before.size
+    and 0 < gap < after.size
+    and before[earlier - 1] == after[gap - 1]
+    and before[earlier] == after[gap]
+}
+
+// How a text became another. The letters before `start`, and from `end` on, weren't touched.
+data Change { start: Int, end: Int, growth: Int, untouched_within: Map<Int, Int> }
+
+fn Change.between(before: [Char], after: [Char], caret: Size) -> Change {
+  claim result.growth == after.size - before.size
+  claim is_edit(before, after, result.start, result.end)
+  claim every start in 0..=caret {
+    if is_edit(before, after, start, caret) { start <= result.start and result.end <= caret }
+  }
+
+  // The texts alone can't say which of two like phrases was deleted. But an edit ends at the caret,
+  // so what follows the caret is matched first.
+  settled = before.common_suffix(after[min(caret, after.size)..]).size
+  start = before[..before.size - settled].common_prefix(after[..after.size - settled]).size
+  tail = before[start..].common_suffix(after[start..]).size
+  end = after.size - tail
+  removed = contexts(before, start, before.size - tail)
+  untouched_within = match_gaps(removed, contexts(after, start, end), start)
+  Change { start, end, growth: after.size - before.size, untouched_within }
+}
+
+// Where a gap of the new text was in the old one.
+fn Change.origin_of(self, gap: Int) -> Int? {
+  if gap < @start { return gap }
+  if gap > @end { return gap - @growth }
+  @untouched_within.get(gap)
+}
+
+// Pasting a whole new version over the old one can change several places at once. This finds the
+// gaps among those changes whose surroundings are as they were, and says where each one came from.
+fn match_gaps(before: [Text], after: [Text], start: Int) -> Map<Int, Int> {
+  var origins = Map<Int, Int>()
+  for item in diff.items(before, after) {
+    if item is :same(earlier, gap) { origins[start + gap] = start + earlier }
+  }
+
+  origins
+}
+
+// With fewer letters than this on each side, gaps in unrelated texts would match by chance.
+const context_reach = 3
+
+// The letters around each gap from `first` to `last`.
+fn contexts(letters: [Char], first: Int, last: Int) -> List<Text> {
+  List.filled_by(last - first + 1, offset => {
+    gap = first + offset
+    Text.from_chars(letters[max(gap - context_reach, 0)..min(gap + context_reach, letters.size)])
+  })
+}

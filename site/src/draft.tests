@@ -1,0 +1,51 @@
+// In these tests, | stands for a split and + for a join.
+fn parse(marked: Str) -> Draft {
+  var draft = Draft {}
+  for letter in marked.chars {
+    match letter {
+      '|' => draft.choices[draft.text.char_count()] = :split
+      '+' => draft.choices[draft.text.char_count()] = :join
+      else => draft.text.push_char(letter)
+    }
+  }
+
+  draft
+}
+
+// The caret is at the ^, or else at the end.
+fn edited(marked: Str, text: Str) -> Draft {
+  parse(marked).revised(text.replace("^", ""), text.cut('^').0.char_count())
+}
+
+test "choices move with their letters" {
+  expect edited("ตา|กลม+โต", "ดวง^ตากลมโต") == parse("ดวงตา|กลม+โต")
+  expect edited("ดวงตา|กลม+โต", "^ตากลมโต") == parse("ตา|กลม+โต")
+  expect edited("ตา|กลม+โต", "ตากลมโต😀") == parse("ตา|กลม+โต😀")
+}
+
+test "a choice goes when something is typed into its gap, or a neighbor is deleted" {
+  expect edited("ตา|กลม+โต", "ตาดำ^กลมโต") == parse("ตาดำกลม+โต")
+  expect edited("ตา|กลม+โต", "ตากล^โต") == parse("ตา|กลโต")
+  expect edited("ตา|กลม+โต", "") == Draft {}
+}
+
+test "the caret says which of two like phrases was deleted" {
+  expect edited("ตา|กลมตาก|ลม", "^ตากลม") == parse("ตาก|ลม")
+  expect edited("ตา|กลมตาก|ลม", "ตากลม^") == parse("ตา|กลม")
+}
+
+test "choices survive a new version that's pasted over the old, with changes on both sides" {
+  before = "ลด 10% ดวงตา|กลมโต และส่วน+ลดพิเศษ ถึงศุกร์"
+  after = "ลดเลย 25% ดวงตากลมโต พร้อมส่วนลดพิเศษ ถึงเสาร์นี้"
+  expect edited(before, after) == parse("ลดเลย 25% ดวงตา|กลมโต พร้อมส่วน+ลดพิเศษ ถึงเสาร์นี้")
+}
+
+test "a choice survives between two long rewrites" {
+  before = "{"กขค".repeat(400)}ดวงตา|กลมโต{"งจฉ".repeat(400)}"
+  after = "{"ชซญ".repeat(500)}ดวงตากลมโต{"ทธน".repeat(300)}"
+  expect edited(before, after) == parse(after.replace("ตากลม", "ตา|กลม"))
+}
+
+test "a choice isn't carried into unrelated copy that has the same two letters" {
+  expect edited("ดวงตา|กลมโต", "ฝากเงิน") == parse("ฝากเงิน")
+}
