@@ -1,16 +1,4 @@
-// In these tests, | stands for a split and + for a join.
-fn parse(marked: Str) -> Draft {
-  var draft = Draft {}
-  for letter in marked.chars {
-    match letter {
-      '|' => draft.choices[draft.text.char_count()] = :split
-      '+' => draft.choices[draft.text.char_count()] = :join
-      else => draft.text.push_char(letter)
-    }
-  }
-
-  draft
-}
+import ./helpers { parse }
 
 // The caret is at the ^, or else at the end.
 fn edited(marked: Str, text: Str) -> Draft {

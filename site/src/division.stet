@@ -1,0 +1,101 @@
+// Decides each gap of a text. Spelling, links and names come first, then the boundaries that were
+// set by hand, and the dictionary has what's left.
+import ./dictionary { Dictionary }
+import ./draft { Choice, Draft }
+import ./guess { Given, Guess }
+import ./shelter
+import ./thai
+
+pub type Basis = sure | doubtful | by_hand
+
+pub type Gap =
+  | outside  // It's beside a space or punctuation, or has no Thai on either side.
+  | in_syllable
+  | in_verbatim  // It's within a link, an address or a merge tag.
+  | in_name
+  | join(Basis)
+  | split(Basis)
+
+// This is none for a gap that can't be split or joined.
+pub fn Gap.basis(self) -> Basis? {
+  if self is :join(basis) | :split(basis) { basis } else { none }
+}
+
+// A letter, and the gap before it.
+pub data Cell { letter: Char, gap: Gap, is_unknown: Bool }
+
+pub fn divide(draft: Draft, names: [Text], dictionary: Dictionary) -> List<Cell> {
+  spec letters = draft.text.char_list()
+  claim result.map(cell => cell.letter) == letters
+
+  // No break parts a vowel or a tone mark from its consonant, or falls within a name.
+  claim every at, cell in result {
+    if cell.gap is :split(_) {
+      thai.is_harmless(letters, at) and not shelter.is_in_a_name(letters, names, at)
+    }
+  }
+
+  // Each gap within a name is marked as such, unless it's in a link, which is left just as it is.
+  claim every at, cell in result {
+    if shelter.is_in_a_name(letters, names, at) { cell.gap is :in_name | :in_verbatim }
+  }
+
+  // Nothing else overrules a boundary that was set by hand, whatever the dictionary holds.
+  claim every at, cell in result {
+    is_open = thai.can_break(letters, at)
+      and not shelter.is_in_a_name(letters, names, at)
+      and not shelter.verbatim_gaps(letters)[at]
+    if is_open and draft.choices.get(at) is some(choice) { cell.gap == set_by_hand(choice) }
+  }
+
+  text = draft.text.char_list()
+  in_name = shelter.name_gaps(text, names)
+  in_verbatim = shelter.verbatim_gaps(text)
+  settled = List.filled_by(text.size, at => {
+    settle(in_verbatim[at], in_name[at], spelling_at(text, at), draft.choices.get(at))
+  })
+
+  guesses = guess.guess_all(text, settled.map(as_given), dictionary)
+  List.filled_by(text.size, at => Cell {
+    letter: text[at],
+    gap: settled[at] else guessed(guesses[at]),
+    is_unknown: guesses[at].is_unknown,
+  })
+}
+
+type Spelling = allows | forbids | has_no_say
+
+fn spelling_at(letters: [Char], gap: Size) -> Spelling {
+  if thai.can_break(letters, gap) { return :allows }
+  is_amid_thai = gap > 0 and thai.is_thai(letters[gap - 1]) and thai.is_thai(letters[gap])
+  if is_amid_thai { :forbids } else { :has_no_say }
+}
+
+// This is none if the gap is left to the dictionary.
+table settle(is_verbatim: Bool, is_name: Bool, spelling: Spelling, choice: Choice?) -> Gap? {
+  true  | _     | _           | _          => :in_verbatim
+  false | true  | _           | _          => :in_name
+  false | false | :has_no_say | _          => :outside
+  false | false | :forbids    | _          => :in_syllable
+  false | false | :allows     | some(made) => set_by_hand(made)
+  false | false | :allows     | none       => none
+}
+
+table set_by_hand(choice: Choice) -> Gap {
+  :split => :split(:by_hand)
+  :join  => :join(:by_hand)
+}
+
+// A join only takes a break away. If the dictionary heard of it, a new break could spring up
+// beside the one that was just clicked.
+table as_given(gap: Gap?) -> Given {
+  none or some(:join(_))               => :free
+  some(:outside) or some(:in_syllable) => :unbreakable
+  some(:in_verbatim) or some(:in_name) => :sheltered
+  some(:split(_))                      => :split
+}
+
+fn guessed(from_dictionary: Guess) -> Gap {
+  basis: Basis = if from_dictionary.is_doubtful { :doubtful } else { :sure }
+  if from_dictionary.is_break { :split(basis) } else { :join(basis) }
+}

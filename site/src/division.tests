@@ -1,0 +1,76 @@
+import ./helpers { cells_of }
+
+// | is a sure break, ? a doubtful break and ~ a doubtful join. ! and + were set by hand.
+fn shown(marked: Str, names: [Text] = [], words: [Text] = []) -> Text {
+  var text = ""
+  for cell in cells_of(marked, names, words) {
+    text.add(match cell.gap {
+      :split(:sure) => "|"
+      :split(:doubtful) => "?"
+      :join(:doubtful) => "~"
+      :split(:by_hand) => "!"
+      :join(:by_hand) => "+"
+      else => ""
+    })
+
+    text.push_char(cell.letter)
+  }
+
+  text
+}
+
+test "ordinary copy is divided into its words" {
+  expect shown("รับส่วนลดพิเศษเมื่อสั่งซื้อสินค้าผ่านแอป") == "รับ|ส่วนลด|พิเศษ|เมื่อ|สั่งซื้อ|สินค้า|ผ่าน|แอป"
+  expect shown("ลด50บาท ซื้อiPhoneได้ง่ายๆทุกวัน") == "ลด|50|บาท ซื้อ|iPhone|ได้|ง่ายๆ|ทุก|วัน"
+  expect shown("ง่าย ๆ ทุกวัน") == "ง่าย ๆ ทุก|วัน"
+  expect shown("") == "" and shown("Hello, world") == "Hello, world"
+}
+
+test "the longest word is passed over if it would leave a piece unknown" {
+  expect shown("มากรุงเทพ") == "มา|กรุงเทพ"
+}
+
+test "a phrase that can be read two ways is doubted at both places" {
+  expect shown("นั่งตากลมเย็น") == "นั่ง|ตา~ก?ลม|เย็น"
+}
+
+test "an unknown word is kept whole, and is doubted within and beside it" {
+  expect shown("ชิมทีรามิสุฟรี") == "ชิม?ที~รา~มิ~สุ?ฟรี"
+  expect shown("ทีรามิสุ") == "ที~รา~มิ~สุ"
+  expect cells_of("ชิมซูชิฟรี").filter(cell => cell.is_unknown).map(cell => cell.letter)
+    == "ซูชิ".char_list()
+}
+
+test "a stray consonant stays with the word before it, or else the word after" {
+  expect shown("เห็นชามใหม่") == "เห็น|ชา~ม?ใหม่"
+  expect shown("ขยายใหญ่ ขลาย") == "ขยาย|ใหญ่ ข~ลาย"
+}
+
+test "a word of one's own settles the doubt" {
+  expect shown("ชิมทีรามิสุฟรี", words: ["ทีรามิสุ"]) == "ชิม|ทีรามิสุ|ฟรี"
+}
+
+test "a name is one word, even where it was split by hand" {
+  expect shown("ที่บ้านสวนกาแฟนะ") == "ที่|บ้าน|สวน|กาแฟ|นะ"
+  expect shown("ที่บ้าน|สวนกาแฟนะ", names: ["บ้านสวนกาแฟ"]) == "ที่|บ้านสวนกาแฟ|นะ"
+  expect shown("ที่ร้านMaliมะลิ", names: ["ร้านMaliมะลิ"]) == "ที่|ร้านMaliมะลิ"
+}
+
+test "a short name doesn't cut up the words that happen to contain it" {
+  expect shown("สวัสดีบริการดี", names: ["ดี", "กา"]) == "สวัสดี|บริการ|ดี"
+}
+
+test "a split by hand has the rest of the phrase read again" {
+  expect shown("นั่งตา|กลมเย็น") == "นั่ง|ตา!กลม|เย็น"
+}
+
+test "a join by hand removes just that break" { expect shown("นั่ง+ตากลมเย็น") == "นั่ง+ตา~ก?ลม|เย็น" }
+
+test "a split by hand can't part a vowel from its consonant" {
+  expect shown("ไ|ปม|าน|\u{0e49}ำ") == "ไป|มา|น้ำ"
+}
+
+test "links and merge tags aren't divided" {
+  expect shown(`ดูที่https://a.example/เมนูใหม่ {{ชื่อลูกค้า}}ได้เลย`)
+    == `ดู|ที่|https://a.example/เมนูใหม่ {{ชื่อลูกค้า}}ได้|เลย`
+}

@@ -1,0 +1,21 @@
+import ./dictionary { Dictionary }
+import ./division { Cell }
+import ./draft { Draft }
+
+// In `marked`, | stands for a split by hand and + for a join.
+pub fn parse(marked: Str) -> Draft {
+  var draft = Draft {}
+  for letter in marked.chars {
+    match letter {
+      '|' => draft.choices[draft.text.char_count()] = :split
+      '+' => draft.choices[draft.text.char_count()] = :join
+      else => draft.text.push_char(letter)
+    }
+  }
+
+  draft
+}
+
+pub fn cells_of(marked: Str, names: [Text] = [], words: [Text] = []) -> List<Cell> {
+  division.divide(parse(marked), names, Dictionary(words))
+}
