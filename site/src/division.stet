@@ -99,3 +99,21 @@ fn guessed(from_dictionary: Guess) -> Gap {
   basis: Basis = if from_dictionary.is_doubtful { :doubtful } else { :sure }
   if from_dictionary.is_break { :split(basis) } else { :join(basis) }
 }
+
+// Whether `cells[at]` is in the same name or syllable as the letter before it.
+pub fn is_tied(cells: [Cell], at: Int) -> Bool {
+  cells.get(at)?.gap is some(:in_name | :in_syllable)
+}
+
+// Which letters are in names. A name takes in the rest of any syllable that it starts or ends in,
+// since a tag between a consonant and its vowel could spoil how they're drawn.
+pub fn name_letters(cells: [Cell]) -> List<Bool> {
+  var flags = List<Bool>(), start = 0
+  for end in 1..=cells.size {
+    if is_tied(cells, end) { continue }
+    flags.grow_by(end - start, cells[start..end].any(cell => cell.gap == :in_name))
+    start = end
+  }
+
+  flags
+}

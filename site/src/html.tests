@@ -1,0 +1,21 @@
+import ./helpers { cells_of }
+
+// Square brackets stand for a span that can't wrap.
+fn written(marked: Str, names: [Text] = []) -> Text {
+  write(cells_of(marked, names), false)
+    .replace(`<span style="white-space:nowrap">`, "[")
+    .replace("</span>", "]")
+}
+
+test "markup in the copy is escaped, and lines are kept" {
+  expect written("<b>ไปมา</b> &#8203;\nดี") == "&lt;b&gt;ไป&#8203;มา&lt;/b&gt; &amp;#8203;<br>\nดี"
+}
+
+test "each name has a span, and the break point between two is outside both" {
+  expect written("มะลิมะลิดี", names: ["มะลิ"]) == "[มะ&#8288;ลิ]&#8203;[มะ&#8288;ลิ]&#8203;ดี"
+  expect written("A B&C ดี", names: ["A B&C"]) == "[A &#8288;B&amp;&#8288;C] ดี"
+}
+
+test "a span takes in the whole syllable that a name ends in" {
+  expect written("ไปมะลิ่ดี", names: ["มะล"]) == "ไป&#8203;[มะ&#8288;ลิ่]&#8203;ดี"
+}

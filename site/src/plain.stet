@@ -1,0 +1,76 @@
+// Writes divided copy as plain text, with invisible marks between its letters.
+import ./division { Cell, Gap }
+import ./thai
+
+pub const zero_width_space = '\u{200B}'
+pub const word_joiner = '\u{2060}'
+
+// A break point lets a line end. But a program with a Thai dictionary of its own will also break
+// wherever that says, so it takes a joiner to stop it.
+pub type Mark = break_point | joiner
+
+pub fn Mark.letter(self) -> Char {
+  if self == :break_point { zero_width_space } else { word_joiner }
+}
+
+pub fn is_mark(letter: Char) -> Bool { letter == zero_width_space or letter == word_joiner }
+
+// The mark that goes before `cells[at]`. Without `locks_words`, a sure word gets no joiners.
+pub fn mark_at(cells: [Cell], at: Size, locks_words: Bool) -> Mark? {
+  require at < cells.size
+  claim (result == :break_point) == (cells[at].gap is :split(_))
+
+  match cells[at].gap {
+    :split(_) => :break_point
+    :join(basis) if locks_words or basis != :sure => :joiner
+    :in_name if name_could_break(cells, at) => :joiner
+    else => none
+  }
+}
+
+// A name could break among its Thai letters, or after a hyphen or the like. A joiner anywhere else
+// would do no good, and might pull apart an emoji or an accent.
+fn name_could_break(cells: [Cell], at: Size) -> Bool {
+  if at == 0 { return false }
+  (last, next) = (cells[at - 1].letter, cells[at].letter)
+  is_after_punctuation = last is ' '..='~' | '–' | '—' and thai.kind_of(last) == :other
+  thai.can_break([last, next], 1)
+    or (is_after_punctuation and thai.kind_of(next) is :consonant | :leading_vowel | :alphanumeric)
+}
+
+pub fn write(cells: [Cell], locks_words: Bool) -> Text {
+  spec original = cells.map(cell => cell.letter)
+  spec written = result.char_list()
+  claim written == prepared(cells, cells.size, locks_words)
+
+  // Deleting the marks gives back the original, less any marks that it had already.
+  claim without_marks(written) == without_marks(original)
+
+  var letters = List<Char>()
+  for at in 0..cells.size {
+    invariant letters == prepared(cells, at, locks_words)
+    invariant without_marks(letters) == without_marks(original[..at])
+
+    if mark_at(cells, at, locks_words) is some(mark) { letters.push(mark.letter()) }
+    letters.push(cells[at].letter)
+  }
+
+  Text.from_chars(letters)
+}
+
+// The first `count` letters of the original, in order, with at most one mark before each.
+pub spec fn prepared(cells: [Cell], count: Int, locks_words: Bool) -> [Char] {
+  decreases count
+
+  if count <= 0 or count > cells.size { return [] }
+  earlier = prepared(cells, count - 1, locks_words)
+  letter = cells[count - 1].letter
+  match mark_at(cells, count - 1, locks_words) {
+    some(mark) => earlier + [mark.letter(), letter]
+    none => earlier + [letter]
+  }
+}
+
+pub fn without_marks(letters: [Char]) -> List<Char> {
+  letters.filter(letter => not is_mark(letter))
+}

@@ -1,0 +1,27 @@
+import ./helpers { cells_of }
+
+// | stands for a break point and + for a joiner.
+fn written(marked: Str, names: [Text] = [], locks_words: Bool = true) -> Text {
+  write(cells_of(marked, names), locks_words).replace("\u{200B}", "|").replace("\u{2060}", "+")
+}
+
+test "break points go between words, and joiners within them" {
+  expect written("รับโปรโมชั่น 50%\nวันนี้") == "รับ|โปร+โม+ชั่น 50%\nวัน+นี้"
+}
+
+test "without locks, only names, unknown words and joins by hand get joiners" {
+  expect written("โปรโมชั่นซูชิที่บ้านสวนดี+มาก", names: ["บ้านสวน"], locks_words: false)
+    == "โปรโมชั่น|ซู+ชิ|ที่|บ้า+น+ส+ว+น|ดี+มาก"
+}
+
+test "a Latin name gets joiners only after its punctuation" {
+  expect written("7-Mali ❤️ Cafe", names: ["7-Mali ❤️ Cafe"]) == "7-+Mali ❤️ +Cafe"
+}
+
+test "a link is left just as it is, even with a name in it" {
+  expect written("www.7-Mali.example/เมนู", names: ["7-Mali", "เมนู"]) == "www.7-Mali.example/เมนู"
+}
+
+test "marks that the copy already had are kept, and aren't doubled" {
+  expect written("ไป\u{200B}มา\u{2060}ดีมาก") == "ไป|มา+ดี|มา+ก"
+}
