@@ -117,3 +117,15 @@ pub fn name_letters(cells: [Cell]) -> List<Bool> {
 
   flags
 }
+
+// Whether the letters on both sides of a gap are in one word, be it Thai or Latin.
+pub fn is_within_word(cells: [Cell], gap: Int) -> Bool {
+  if gap <= 0 or gap >= cells.size { return false }
+  match cells[gap].gap {
+    :split(_) => false
+    :outside => cells[gap - 1..gap + 1].all(cell => thai.kind_of(cell.letter) == :alphanumeric)
+    else => true
+  }
+}
+
+pub fn text_of(cells: [Cell]) -> Text { Text.from_chars(cells.map(cell => cell.letter)) }

@@ -1,0 +1,26 @@
+// The work in progress, which is saved in the browser, and every way to change it.
+import storage
+import ./dictionary { Dictionary }
+import ./division
+import ./draft { Choice }
+import ./work
+
+live saved = storage.slot("thai-line-breaks.work", work.example())
+
+pub live draft = @saved.value.draft
+pub live names = @saved.value.names
+pub live words = @saved.value.words
+
+live known = Dictionary(@words)
+pub live cells = division.divide(@draft, @names, @known)
+
+// `caret` is where the edit left the caret, in bytes.
+pub fn type_text(text: Str, caret: Int) {
+  letters_before = text.first_bytes(caret).char_count()
+  @saved.change(it => it.draft = it.draft.revised(text, letters_before))
+}
+
+pub fn choose(gap: Int, choice: Choice) { @saved.change(it => it.draft.choices[gap] = choice) }
+
+// Gives a gap back to the dictionary.
+pub fn forget_choice(gap: Int) { @saved.change(it => _ = it.draft.choices.swap_remove(gap)) }

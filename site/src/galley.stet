@@ -1,0 +1,96 @@
+// Sets divided copy out as the words, pieces and ticks that the preview draws.
+import ./division { Basis, Cell }
+import ./plain
+import ./thai
+
+pub type Role = ordinary | unknown | name | verbatim
+
+// A gap that can be clicked. `mark` is the invisible letter that the prepared copy has there.
+pub data Tick { gap: Int, is_break: Bool, basis: Basis, mark: Text, label: Text }
+
+// Some letters that look alike, with their marks, and the tick that stands before them.
+pub data Piece { tick: Tick?, role: Role, text: Text }
+
+// A word or a name, or else the spaces and other text between two of those.
+pub data Word { tick: Tick?, pieces: List<Piece>, original: Text, must_stay_whole: Bool }
+
+pub data Options { locks_words: Bool = true, shows_every_gap: Bool = false }
+
+// The words from `start` to `end`, which have to be the edges of words.
+pub fn words(cells: [Cell], start: Int, end: Int, options: Options) -> List<Word> {
+  roles = roles_of(cells[start..end])
+  var found = List<Word>()
+  for offset, role in roles {
+    at = start + offset
+    mark = if at == start { "" } else { mark_text(cells, at, options) }
+    var tick = if at == start { none } else { tick_at(cells, at, mark, options) }
+    mark_in_piece = if tick is none { mark } else { "" }
+    if at == start or begins_word(cells, at, role, found[found.size - 1]) {
+      found.push(Word { tick: tick.take(), pieces: [], original: "", must_stay_whole: false })
+    }
+
+    found[found.size - 1].add(cells[at].letter, role, tick, mark_in_piece)
+  }
+
+  found
+}
+
+// The gap of each tick, in order.
+pub fn gaps_in(words: [Word]) -> List<Int> {
+  words.flat_map(
+    word => ([word.tick] + word.pieces.map(piece => piece.tick)).filter_map(it => it?.gap)
+  )
+}
+
+fn Word.add(edit self, letter: Char, role: Role, take tick: Tick?, mark: Str) {
+  if tick is not none or @pieces.last()?.role != role {
+    @pieces.push(Piece { tick, role, text: "" })
+  }
+
+  @pieces[@pieces.size - 1].text.add("{mark}{letter}")
+  @original.push_char(letter)
+  if should_stay_whole(letter, role) { @must_stay_whole = true }
+}
+
+fn should_stay_whole(letter: Char, role: Role) -> Bool {
+  role == :name or (role != :verbatim and thai.is_thai(letter))
+}
+
+fn begins_word(cells: [Cell], at: Int, role: Role, current: Word) -> Bool {
+  not division.is_within_word(cells, at)
+    and (current.must_stay_whole or should_stay_whole(cells[at].letter, role))
+}
+
+fn roles_of(cells: [Cell]) -> List<Role> {
+  in_name = division.name_letters(cells)
+  List.filled_by(cells.size, at => {
+    if in_name[at] { return Role.name }
+    if cells[at].gap == :in_verbatim or cells.get(at + 1)?.gap == :in_verbatim { return :verbatim }
+    if cells[at].is_unknown { :unknown } else { :ordinary }
+  })
+}
+
+fn mark_text(cells: [Cell], at: Size, options: Options) -> Text {
+  if plain.mark_at(cells, at, options.locks_words) is some(mark) { "{mark.letter()}" } else { "" }
+}
+
+fn tick_at(cells: [Cell], gap: Int, mark: Str, options: Options) -> Tick? {
+  basis = try cells[gap].gap.basis()
+  is_break = cells[gap].gap is :split(_)
+  if basis == :sure and not is_break and not options.shows_every_gap { return none }
+
+  (left, right) = (side(cells, gap, -1), side(cells, gap, 1))
+  label = if is_break { "Join {left} and {right}" } else { "Split {left} from {right}" }
+  Tick { gap, is_break, basis, mark, label }
+}
+
+// A label quotes no more than this on each side, however long the word is.
+const longest_quote = 24
+
+// The part of a word that lies on one side of a gap. `step` is -1 for the left and 1 for the right.
+fn side(cells: [Cell], gap: Int, step: Int) -> Text {
+  var edge = gap + step
+  while (edge - gap).abs() < longest_quote and division.is_within_word(cells, edge) { edge += step }
+
+  division.text_of(cells[min(gap, edge)..max(gap, edge)])
+}

@@ -1,0 +1,25 @@
+import ./helpers { cells_of }
+
+fn set_out(marked: Str, names: [Text] = [], options: Options = Options {}) -> List<Word> {
+  cells = cells_of(marked, names)
+  words(cells, 0, cells.size, options)
+}
+
+test "Thai words and names have to stay whole, and what's between them needn't" {
+  found = set_out("Hi, all! ชิมซูชิที่ Mali Cafe รุ่น+Pro 2 www.a.example/ไป", names: ["Mali Cafe"])
+  expect found.filter(word => word.must_stay_whole).map(word => word.original)
+    == ["ชิม", "ซูชิ", "ที่", "Mali Cafe", "รุ่นPro"]
+  expect found[0].original == "Hi, all! "
+}
+
+test "ticks stand at breaks and doubts, or at every gap if that's asked for" {
+  expect gaps_in(set_out("ชิมซูชิฟรี")) == [3, 5, 7]
+  expect gaps_in(set_out("ชิมซูชิฟรี", options: Options { shows_every_gap: true })) == [2, 3, 5, 7, 8]
+}
+
+test "a tick says what a click will do" {
+  found = set_out("ชิมซูชิ20 ที่")
+  expect found[1].tick?.label == "Join ชิม and ซูชิ"
+  expect found[1].pieces[1].tick?.label == "Split ซู from ชิ"
+  expect found[2].tick?.label == "Join ซูชิ and 20"
+}

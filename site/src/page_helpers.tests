@@ -1,0 +1,19 @@
+import test_tabs { BrowserTab, css, open_tab }
+
+// The page, with this copy in place of the example's.
+pub fn open_with(text: Str) -> BrowserTab {
+  tab = open_tab("/")
+  tab.type("Email copy", text)
+  tab
+}
+
+// | stands for a break point, and + for a joiner.
+pub fn visible(text: Str) -> Text { text.replace("\u{200B}", "|").replace("\u{2060}", "+") }
+
+// The preview's text, with a | at each break point.
+pub fn divided(tab: BrowserTab) -> Text {
+  visible(tab.texts(css("#prepared")).join("")).replace("+", "")
+}
+
+// A tick in the preview.
+pub fn tick(label: Str) -> Text { css("#prepared [aria-label='{label}']") }
