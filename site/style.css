@@ -6,7 +6,6 @@
 @font-face {
   font-family: "Fallback Thai";
   src: url(./fallback-thai.woff);
-  unicode-range: U+0E01-0E3A, U+0E40-0E59, U+F700-F717;
 }
 
 :root {
@@ -24,7 +23,7 @@
   --name: light-dark(#d3f0e8, #14463f);
 }
 
-body { background: var(--desk) }
+html, body { background: var(--desk) }
 
 [lang="th"] { font-family: Arial, var(--thai-fonts), sans-serif }
 
@@ -75,6 +74,8 @@ body { background: var(--desk) }
   p { margin: 0 }
 }
 
+.toggle { display: flex; align-items: center; gap: 0.4rem; margin-right: 0.35rem; font-weight: 400 }
+
 #copy { min-height: 12rem; max-height: 60vh; font-size: 1.0625rem; line-height: 1.75 }
 
 @media (width < 56rem) {
@@ -93,12 +94,17 @@ body { background: var(--desk) }
   margin-inline: calc(-1 * var(--reach));
   padding: 0.32em var(--reach);
   border-radius: 4px;
-  background: radial-gradient(circle closest-side, var(--ink) 85%, transparent) 50% 96% / 3px 3px no-repeat;
+  background: radial-gradient(circle closest-side, var(--ink) 85%, transparent) 50% 92% / 3px 3px no-repeat;
 
   &.break { background: linear-gradient(var(--ink), var(--ink)) 50% 80% / 1px 62% no-repeat }
-  &.doubtful { --ink: var(--doubt); z-index: 1; background-size: 6px 6px }
-  &.by_hand { --ink: var(--by-hand); z-index: 1; background-size: 6px 6px }
+  &.doubtful { --ink: var(--doubt); z-index: 1 }
+  &.by_hand { --ink: var(--by-hand); z-index: 1 }
   &.break:is(.doubtful, .by_hand) { background-size: 2px 86% }
+
+  /* A join is drawn as a proofreader's tie, since a dot could be taken for a Thai vowel. */
+  &:not(.break, .sure) {
+    background: radial-gradient(farthest-side at 50% 0, transparent 52%, var(--ink) 62% 90%, transparent) 50% 100% / 0.56em 0.3em no-repeat;
+  }
 
   &[role="button"] { cursor: pointer }
   &[role="button"]:is(:hover, :focus-visible) {

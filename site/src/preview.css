@@ -1,16 +1,73 @@
-.stage { overflow-x: auto; padding: 1rem; border-radius: var(--radius); background: var(--mat) }
+select { width: auto }
+
+.stage {
+  display: flex;
+  gap: 2.25rem;
+  overflow-x: auto;
+  padding: 0.75rem 1.25rem 1.25rem;
+  border-radius: var(--radius);
+  background: radial-gradient(color-mix(in srgb, var(--foreground) 12%, transparent) 1px, transparent 1.2px) 0 0 / 16px 16px,
+    var(--mat);
+}
+
+figure { display: flex; flex: none; flex-direction: column; width: var(--width); margin: 0 }
+
+figcaption {
+  display: flex;
+  flex-wrap: wrap;
+  align-items: baseline;
+  gap: 0 0.5rem;
+  margin: 0;
+  padding-bottom: 0.4rem;
+  color: var(--foreground);
+  font-size: 0.8125rem;
+
+  output { margin-left: auto; font-variant-numeric: tabular-nums }
+}
 
 .sheet {
-  box-sizing: border-box;
-  width: 320px;
+  position: relative;
+  flex: 1;
+  min-height: 10rem;
   padding: 16px;
   border-radius: 8px;
   background: var(--paper);
   box-shadow: 0 1px 2px #0002, 0 6px 18px -8px #0003;
-  font-size: 18px;
+  font-size: var(--text-size);
   line-height: 1.8;
   white-space: pre-wrap;
   overflow-wrap: normal;
+}
+
+.handle {
+  position: absolute;
+  inset: 0 -14px 0 auto;
+  width: 24px;
+  border-radius: 8px;
+  cursor: ew-resize;
+
+  /* The grip stays near the top, where it can be seen however long the copy is. */
+  &::after {
+    content: "↔";
+    position: absolute;
+    top: min(50% - 22px, 8rem);
+    left: 0;
+    display: grid;
+    place-content: center;
+    width: 20px;
+    height: 44px;
+    border-radius: 10px;
+    background: var(--primary);
+    color: var(--primary-foreground);
+    font-size: 13px;
+    box-shadow: 0 1px 4px #0004;
+  }
+
+  &:hover, &.dragging { background: linear-gradient(var(--primary), var(--primary)) 9px 0 / 2px 100% no-repeat }
+}
+
+@media (width < 56rem) {
+  .stage { padding-inline: 0.5rem 1rem }
 }
 
 .legend {

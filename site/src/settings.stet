@@ -1,0 +1,22 @@
+// How the copy is previewed and written out. These are saved, but Undo leaves them alone.
+import json { Json }
+import storage
+
+pub const narrowest = 120
+pub const widest = 640
+
+pub type Width = Int where narrowest <= it <= widest
+pub type TextSize = Int where 14 <= it <= 32
+
+pub data Settings { width: Width = 320, text_size: TextSize = 18, shows_every_gap: Bool = false }
+pub Settings is Json
+
+live saved = storage.slot("thai-line-breaks.settings", Settings {})
+
+pub live now = @saved.value
+
+pub fn set(changed: Settings) { @saved.set(changed) }
+
+pub fn set_width(pixels: Int) {
+  set(Settings { ..@now, width: pixels.clamp(narrowest, widest) })
+}
