@@ -78,6 +78,23 @@ html, body { background: var(--desk) }
 
 #copy { min-height: 12rem; max-height: 60vh; font-size: 1.0625rem; line-height: 1.75 }
 
+.selection {
+  display: flex;
+  align-items: center;
+  gap: 0.4rem;
+  min-height: 1.875rem;
+
+  strong { flex: 1; overflow: hidden; font-size: 1rem; font-weight: 400; line-height: 1.8; text-overflow: ellipsis; white-space: nowrap }
+}
+
+.glossary-field {
+  display: grid;
+  gap: 0.3rem;
+
+  > small { color: var(--muted-foreground) }
+  .chip [lang="th"] { font-size: 1rem; line-height: 1.6 }
+}
+
 @media (width < 56rem) {
   .app { padding-inline: 0.5rem }
   .desk { grid-template-columns: minmax(0, 1fr) }

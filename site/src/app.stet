@@ -1,5 +1,6 @@
 import widgets/tooltips
 import ./copy_field { CopyField }
+import ./glossary { Glossary }
 import ./preview { Preview }
 
 view Page() {
@@ -12,7 +13,7 @@ view Page() {
       </hgroup>
     </header>
     <main class="desk">
-      <div class="side"><CopyField/></div>
+      <div class="side"><CopyField/><Glossary/></div>
       <div class="bench"><Preview/></div>
     </main>
     <tooltips.Tooltips/>

@@ -1,7 +1,15 @@
-// Where the copy is typed.
+// Where the copy is typed. Whatever is selected in it can be made a name or a word.
+import icons { Icon }
+import ./dictionary
 import ./editor
+import ./work
 
 pub view CopyField() {
+  var selection = (0, 0)
+  live selected = work.tidy(editor.draft.text.slice(@selection.0, @selection.1) else "")
+
+  fn note_selection(range: (Int, Int)?) { @selection = range else (0, 0) }
+
   <section class="panel">
     <header><h2><label for="copy">"Email copy"</label></h2></header>
     <textarea
@@ -10,7 +18,38 @@ pub view CopyField() {
       spellcheck="false"
       placeholder="พิมพ์หรือวางข้อความที่นี่"
       value={editor.draft.text}
-      on.input={editor.type_text(value, event.selection?.1 else value.size)}
+      on.input={
+        editor.type_text(value, event.selection?.1 else value.size)
+        note_selection(event.selection)
+      }
+      on.selectionchange={note_selection(event.selection)}
     ></textarea>
+    <div class="selection">
+      if @selected.is_empty() or @selected.has('\n') {
+        <small class="muted">"Select some text to protect it, or to add it as a word."</small>
+      } else {
+        <strong lang="th">{@selected}</strong>
+        <EntryButtons entry={@selected}/>
+      }
+    </div>
   </section>
+}
+
+pub view EntryButtons(entry: Str) {
+  <button
+    class="small"
+    aria-label="Add word {entry}"
+    disabled={not dictionary.is_word(entry) or editor.words.has(entry)}
+    on.click={editor.add_word(entry)}
+  >
+    <Icon name={icons.book_plus}/>"Add word"
+  </button>
+  <button
+    class="small"
+    aria-label="Protect {entry}"
+    disabled={editor.names.has(entry)}
+    on.click={editor.add_name(entry)}
+  >
+    <Icon name={icons.shield_check}/>"Protect"
+  </button>
 }

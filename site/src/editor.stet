@@ -24,3 +24,11 @@ pub fn choose(gap: Int, choice: Choice) { @saved.change(it => it.draft.choices[g
 
 // Gives a gap back to the dictionary.
 pub fn forget_choice(gap: Int) { @saved.change(it => _ = it.draft.choices.swap_remove(gap)) }
+
+pub fn set_names(entries: [Text]) { @saved.change(it => it.names = work.tidy_all(entries)) }
+
+pub fn set_words(entries: [Text]) { @saved.change(it => it.words = work.tidy_all(entries)) }
+
+pub fn add_name(name: Str) { set_names(@names + [name]) }
+
+pub fn add_word(word: Str) { set_words(@words + [word]) }

@@ -1,0 +1,56 @@
+// The protected names, and the words that have been added to the dictionary.
+import widgets/combobox { MultiSelect, Option }
+import ./dictionary
+import ./editor
+
+pub view Glossary() {
+  <section class="panel">
+    <header><h2>"Dictionary"</h2></header>
+    <div class="glossary-field">
+      <label for="names">"Protected names"</label>
+      <MultiSelect
+        id="names"
+        placeholder="Add a name"
+        allows_custom={true}
+        options={[]}
+        chosen={as_options(editor.names)}
+        on.change={editor.set_names(value.map(option => option.value))}
+      >
+        view chip(name) {
+          <span lang="th">{name.label}</span>
+          <small class="muted">
+            " used {editor.draft.text.count(name.value).with_noun("time", "times")}"
+          </small>
+        }
+      </MultiSelect>
+      <small>"Never broken, in any script, even where you split by hand."</small>
+    </div>
+    <div class="glossary-field">
+      <label for="words">"Your words"</label>
+      <MultiSelect
+        id="words"
+        placeholder="Add a word"
+        allows_custom={true}
+        options={[]}
+        chosen={as_options(editor.words)}
+        on.change={editor.set_words(value.map(option => option.value))}
+      >
+        view chip(word) {
+          <span lang="th">{word.label}</span>
+          if not dictionary.is_word(word.value) {
+            <small class="danger">" not one Thai word"</small>
+          }
+        }
+      </MultiSelect>
+      <small>
+        "Added to the {@built_in_count.with_commas()} built in. Paste a list to add many at once."
+      </small>
+    </div>
+  </section>
+}
+
+live built_in_count = dictionary.built_in_words().size
+
+fn as_options(entries: [Text]) -> List<Option> {
+  entries.map(entry => Option { value: entry, label: entry })
+}
