@@ -78,6 +78,8 @@ html, body { background: var(--desk) }
 
 #copy { min-height: 12rem; max-height: 60vh; font-size: 1.0625rem; line-height: 1.75 }
 
+.old-marks { display: flex; align-items: center; gap: 0.75rem }
+
 .selection {
   display: flex;
   align-items: center;

@@ -1,5 +1,7 @@
+import widgets/toasts
 import widgets/tooltips
 import ./copy_field { CopyField }
+import ./export { CopyControls, Export }
 import ./glossary { Glossary }
 import ./preview { Preview }
 
@@ -11,11 +13,13 @@ view Page() {
         <h1>"Thai Line Break Helper"</h1>
         <p>"Invisible break points, so that narrow screens never split a word or a name."</p>
       </hgroup>
+      <div class="row"><CopyControls/></div>
     </header>
     <main class="desk">
       <div class="side"><CopyField/><Glossary/></div>
-      <div class="bench"><Preview/></div>
+      <div class="bench"><Preview/><Export/></div>
     </main>
+    <toasts.ToastList/>
     <tooltips.Tooltips/>
   </div>
 }

@@ -2,6 +2,7 @@
 import icons { Icon }
 import ./dictionary
 import ./editor
+import ./plain
 import ./work
 
 pub view CopyField() {
@@ -24,6 +25,7 @@ pub view CopyField() {
       }
       on.selectionchange={note_selection(event.selection)}
     ></textarea>
+    <OldMarks/>
     <div class="selection">
       if @selected.is_empty() or @selected.has('\n') {
         <small class="muted">"Select some text to protect it, or to add it as a word."</small>
@@ -33,6 +35,21 @@ pub view CopyField() {
       }
     </div>
   </section>
+}
+
+// Copy that was prepared once already is kept just as it is, unless she says otherwise.
+view OldMarks() {
+  live count = editor.cells.count(cell => plain.is_mark(cell.letter))
+
+  if @count > 0 {
+    <div class="alert warning old-marks">
+      <p>
+        "This copy already has {@count.with_noun("invisible mark", "invisible marks")}. "
+        "A word or a name with one inside it won't be recognized."
+      </p>
+      <button class="small" on.click={editor.remove_old_marks()}>"Remove them"</button>
+    </div>
+  }
 }
 
 pub view EntryButtons(entry: Str) {

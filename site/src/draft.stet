@@ -1,6 +1,7 @@
 // The copy as it was typed, and the boundaries that were set in it by hand.
 import diff
 import json { Json }
+import ./plain
 
 pub type Choice = split | join
 pub Choice is Json
@@ -46,6 +47,20 @@ pub fn Draft.revised(self, text: Str, caret: Size) -> Draft {
   }
 
   Draft { text, choices }
+}
+
+// The draft with no break points or joiners in its text. Each choice stays with the letter after
+// it.
+pub fn Draft.without_marks(self) -> Draft {
+  var cleaned = Draft {}, size = 0
+  for at, letter in @text.char_list() {
+    if plain.is_mark(letter) { continue }
+    if @choices.get(at) is some(choice) { cleaned.choices[size] = choice }
+    cleaned.text.push_char(letter)
+    size += 1
+  }
+
+  cleaned
 }
 
 // Whether `after` is `before` with one stretch replaced by what's now from `start` to `end`.

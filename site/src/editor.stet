@@ -20,6 +20,8 @@ pub fn type_text(text: Str, caret: Int) {
   @saved.change(it => it.draft = it.draft.revised(text, letters_before))
 }
 
+pub fn remove_old_marks() { @saved.change(it => it.draft = it.draft.without_marks()) }
+
 pub fn choose(gap: Int, choice: Choice) { @saved.change(it => it.draft.choices[gap] = choice) }
 
 // Gives a gap back to the dictionary.

@@ -1,12 +1,7 @@
-import test_tabs { BrowserTab, css, wait }
-import ./page_helpers { divided, open_with }
+import test_tabs { css, wait }
+import ./page_helpers { divided, enter, open_with }
 
 with test_tabs
-
-fn enter(tab: BrowserTab, field: Str, entry: Str) {
-  tab.type(field, entry)
-  tab.press("enter")
-}
 
 test "a name is kept whole and counted, until it's removed" {
   tab = open_with("ร้านลมเย็นและร้านลมเย็น")

@@ -15,5 +15,10 @@ pub fn divided(tab: BrowserTab) -> Text {
   visible(tab.texts(css("#prepared")).join("")).replace("+", "")
 }
 
+pub fn enter(tab: BrowserTab, field: Str, entry: Str) {
+  tab.type(field, entry)
+  tab.press("enter")
+}
+
 // A tick in the preview.
 pub fn tick(label: Str) -> Text { css("#prepared [aria-label='{label}']") }

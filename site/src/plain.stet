@@ -71,6 +71,10 @@ pub spec fn prepared(cells: [Cell], count: Int, locks_words: Bool) -> [Char] {
   }
 }
 
+pub fn inserted_marks(cells: [Cell], locks_words: Bool) -> List<Mark> {
+  List.filled_by(cells.size, at => mark_at(cells, at, locks_words)).filter_map(mark => mark)
+}
+
 pub fn without_marks(letters: [Char]) -> List<Char> {
   letters.filter(letter => not is_mark(letter))
 }

@@ -39,6 +39,10 @@ figcaption {
   overflow-wrap: normal;
 }
 
+/* HTML collapses runs of spaces, and has a span that holds each name on one line. */
+.html .sheet { white-space: pre-line }
+.html .sheet :global(.name) { white-space: nowrap }
+
 .handle {
   position: absolute;
   inset: 0 -14px 0 auto;

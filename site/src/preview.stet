@@ -8,7 +8,11 @@ import ./ticked_text { TickedText }
 const usual_widths = [180, 240, 320, 375, 600]
 const text_sizes: List<TextSize> = [14, 16, 18, 20, 24, 32]
 
-live options = galley.Options { shows_every_gap: settings.now.shows_every_gap }
+live options = galley.Options {
+  locks_words: settings.now.locks_words,
+  shows_every_gap: settings.now.shows_every_gap,
+}
+
 live words = galley.words(editor.cells, 0, editor.cells.size, @options)
 
 pub view Preview() {
@@ -16,6 +20,7 @@ pub view Preview() {
     <header><h2>"Preview"</h2><Controls/></header>
     <div
       class="stage"
+      class.html={settings.now.format == :html}
       style.--width="{settings.now.width}px"
       style.--text-size="{settings.now.text_size}px"
     >

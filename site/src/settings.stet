@@ -8,7 +8,21 @@ pub const widest = 640
 pub type Width = Int where narrowest <= it <= widest
 pub type TextSize = Int where 14 <= it <= 32
 
-pub data Settings { width: Width = 320, text_size: TextSize = 18, shows_every_gap: Bool = false }
+pub table Format | label: Str {
+  html           | "HTML"
+  plain          | "Plain text"
+}
+
+pub Format is Json
+
+pub data Settings {
+  width: Width = 320,
+  text_size: TextSize = 18,
+  shows_every_gap: Bool = false,
+  format: Format = :html,
+  locks_words: Bool = true,
+}
+
 pub Settings is Json
 
 live saved = storage.slot("thai-line-breaks.settings", Settings {})

@@ -1,0 +1,108 @@
+// The prepared copy, and the controls that choose its form and copy it.
+import icons { Icon }
+import extra/code_view
+import widgets/toasts
+import ./editor
+import ./html
+import ./plain
+import ./settings { Format, Settings }
+
+live prepared = match settings.now.format {
+  :html => html.write(editor.cells, settings.now.locks_words)
+  :plain => plain.write(editor.cells, settings.now.locks_words)
+}
+
+live marks = plain.inserted_marks(editor.cells, settings.now.locks_words)
+
+// No invisible letter stops a browser from breaking at a space.
+live names_at_risk = editor.names.filter(name => {
+  settings.now.format == :plain and name.has(' ') and editor.draft.text.contains(name)
+})
+
+var shows_code = false
+
+pub action copy_prepared() {
+  skip if running
+
+  if editor.draft.text.is_empty() { return }
+  count = @marks.count(mark => mark == :break_point).with_noun("break point", "break points")
+  if await Clipboard.write(@prepared) {
+    toasts.show("Copied, with {count}.", kind: :success)
+  } else {
+    @shows_code = true
+    Window.scroll_into_view("code")
+    toasts.show(
+      "This browser wouldn't copy it. Select the result and copy it by hand.",
+      kind: :error,
+    )
+  }
+}
+
+pub view CopyControls() {
+  <div class="segmented" role="group" aria-label="Format">
+    for format in Format.all {
+      <button
+        aria-pressed={format == settings.now.format}
+        on.click={settings.set(Settings { ..settings.now, format })}
+      >
+        {format.label}
+      </button>
+    }
+  </div>
+  <button class="primary" disabled={editor.draft.text.is_empty()} on.click={copy_prepared()}>
+    <Icon name={icons.clipboard_copy}/>"Copy result"
+  </button>
+}
+
+pub view Export() {
+  <section class="panel">
+    <header>
+      <h2>"Result, as {settings.now.format.label}"</h2>
+      <button
+        class="ghost small"
+        aria-expanded={@shows_code}
+        on.click={@shows_code = not @shows_code}
+      >
+        <Icon name={icons.code}/>if @shows_code { "Hide it" } else { "Show it" }
+      </button>
+    </header>
+    <Figures/>
+    for name in @names_at_risk {
+      <p class="alert warning">
+        "Plain text can't stop a break at the space in “{name}”. Use HTML to keep it whole."
+      </p>
+    }
+    <label>
+      <input
+        type="checkbox"
+        role="switch"
+        checked={settings.now.locks_words}
+        on.change={settings.set(Settings { ..settings.now, locks_words: checked })}
+      />
+      "Lock every word"
+    </label>
+    <small class="muted">
+      "Joiners stop a mail program from breaking a word where its own dictionary would. "
+      "Without the lock, only names, doubts and your own joins get them, so the email is smaller."
+    </small>
+    if @shows_code {
+      <div id="code">
+        if settings.now.format == :html {
+          <code_view.Code text={@prepared} language="html" line_numbers={false} wrap={true}/>
+        } else {
+          <textarea aria-label="Prepared text" lang="th" readonly value={@prepared}></textarea>
+        }
+      </div>
+    }
+  </section>
+}
+
+view Figures() {
+  <dl class="figures">
+    <div>
+      <dt>"Break points"</dt><dd>{@marks.count(mark => mark == :break_point).with_commas()}</dd>
+    </div>
+    <div><dt>"Joiners"</dt><dd>{@marks.count(mark => mark == :joiner).with_commas()}</dd></div>
+    <div><dt>"Bytes"</dt><dd>{@prepared.size.with_commas()}</dd></div>
+  </dl>
+}

@@ -1,0 +1,62 @@
+import test_tabs { BrowserTab, css, open_tab }
+import ./page_helpers { divided, enter, open_with, tick, visible }
+
+with test_tabs
+
+fn copy_result(tab: BrowserTab) -> Text {
+  tab.click("Copy result")
+  tab.copied() else panic("nothing was copied")
+}
+
+test "the HTML that's copied is what the figures count, and what's shown" {
+  tab = open_with("ชิม<มะลิ>วันนี้ดี")
+  enter(tab, "Protected names", "มะลิ")
+  expected = `ชิ&#8288;ม&lt;<span style="white-space:nowrap">มะ&#8288;ลิ</span>&gt;วัน&#8288;นี้&#8203;ดี`
+  expect copy_result(tab) == expected
+  expect tab.is_visible("Copied, with 1 break point.")
+  expect tab.texts(css(".figures div")) == ["Break points 1", "Joiners 3", "Bytes {expected.size}"]
+  tab.click("Show it")
+  expect tab.has_text(css("#code"), expected)
+}
+
+test "plain text follows the ticks and the lock" {
+  tab = open_with("นั่งตากลมวันนี้")
+  tab.click("Plain text")
+  tab.click(tick("Split ตา from ก"))
+  expect visible(copy_result(tab)) == "นั่ง|ตา|ก+ล+ม|วัน+นี้"
+  tab.click("Lock every word")
+  expect visible(copy_result(tab)) == "นั่ง|ตา|กลม|วันนี้"
+  expect tab.texts(css(".figures dd")) == ["3", "0", "54"]
+  tab.click("Show it")
+  expect visible(tab.value("Prepared text")) == "นั่ง|ตา|กลม|วันนี้"
+}
+
+test "taking the marks out of the copied example gives back what was typed" {
+  tab = open_tab("/")
+  tab.click("Plain text")
+  expect copy_result(tab).replace("\u{200B}", "").replace("\u{2060}", "") == tab.value("Email copy")
+}
+
+test "a name with a space gets a warning in plain text, if it's used" {
+  tab = open_with("ที่ Mali Cafe")
+  enter(tab, "Protected names", "Mali Cafe")
+  enter(tab, "Protected names", "Not Used")
+  expect tab.count(css(".alert")) == 0
+  tab.click("Plain text")
+  expect tab.texts(css(".alert"))
+    == ["Plain text can't stop a break at the space in “Mali Cafe”. Use HTML to keep it whole."]
+}
+
+test "marks in pasted copy are pointed out, and removing them keeps the hand-set boundaries" {
+  tab = open_with("")
+  tab.paste("Email copy", "บ้าน\u{200B}สวน\u{2060}กาแฟนั่งตากลม")
+  tab.click(tick("Split ตา from ก"))
+  expect tab.has_text(css(".old-marks"), "already has 2 invisible marks")
+  tab.click("Remove them")
+  expect tab.value("Email copy") == "บ้านสวนกาแฟนั่งตากลม" and tab.count(css(".old-marks")) == 0
+  expect divided(tab) == "บ้านสวนกาแฟ|นั่ง|ตา|กลม"
+}
+
+test "there's nothing to copy until something is typed" {
+  expect open_with("").is_disabled("Copy result")
+}
