@@ -57,6 +57,7 @@ html, body { background: var(--desk) }
 
 .desk { display: grid; grid-template-columns: minmax(18rem, 26rem) minmax(0, 1fr); gap: 1rem; align-items: start }
 .side, .bench { display: grid; grid-template-columns: minmax(0, 1fr); gap: 1rem }
+.pair { display: grid; grid-template-columns: repeat(auto-fit, minmax(min(20rem, 100%), 1fr)); gap: 1rem; align-items: start }
 
 .panel {
   display: grid;

@@ -4,6 +4,7 @@ import ./copy_field { CopyField }
 import ./export { CopyControls, Export }
 import ./glossary { Glossary }
 import ./preview { Preview }
+import ./review { Review }
 
 view Page() {
   <div class="app">
@@ -17,7 +18,10 @@ view Page() {
     </header>
     <main class="desk">
       <div class="side"><CopyField/><Glossary/></div>
-      <div class="bench"><Preview/><Export/></div>
+      <div class="bench">
+        <Preview/>
+        <div class="pair"><Review/><Export/></div>
+      </div>
     </main>
     <toasts.ToastList/>
     <tooltips.Tooltips/>

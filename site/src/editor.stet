@@ -22,10 +22,14 @@ pub fn type_text(text: Str, caret: Int) {
 
 pub fn remove_old_marks() { @saved.change(it => it.draft = it.draft.without_marks()) }
 
-pub fn choose(gap: Int, choice: Choice) { @saved.change(it => it.draft.choices[gap] = choice) }
+pub fn choose(choices: [(Int, Choice)]) {
+  @saved.change(it => for (gap, choice) in choices { it.draft.choices[gap] = choice })
+}
 
 // Gives a gap back to the dictionary.
 pub fn forget_choice(gap: Int) { @saved.change(it => _ = it.draft.choices.swap_remove(gap)) }
+
+pub fn forget_all_choices() { @saved.change(it => it.draft.choices.clear()) }
 
 pub fn set_names(entries: [Text]) { @saved.change(it => it.names = work.tidy_all(entries)) }
 

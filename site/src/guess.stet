@@ -36,25 +36,21 @@ pub fn guess_all(letters: [Char], given: [Given], dictionary: Dictionary) -> Lis
   guesses
 }
 
-// One step of the best route, from one piece to another.
-data Step { from: Int, to: Int, is_unknown: Bool }
+// One step of the best route, from one letter to another.
+data Step { start: Int, end: Int, is_unknown: Bool }
 
 fn guess_run(letters: [Char], given: [Given], dictionary: Dictionary) -> List<Guess> {
   edges = piece_edges(given)
   run = Run(
     List.filled_by(edges.size - 1, from => word_ends(letters, given, edges, from, dictionary))
   )
-  steps = best_steps(run)
+  steps = best_steps(run, edges)
 
   var guesses = List.filled(letters.size, Guess { is_break: false })
-  guesses[0].is_break = true
-  for step in steps {
-    if step.to < edges.size - 1 { guesses[edges[step.to]].is_break = true }
-  }
-
+  for step in steps { guesses[step.start].is_break = true }
   for piece in run.disputed() { guesses[edges[piece]].is_doubtful = true }
   for stretch in unknown_stretches(steps) {
-    doubt_stretch(edit guesses, given, edges[stretch.from], edges[stretch.to])
+    doubt_stretch(edit guesses, given, stretch.start, stretch.end)
   }
 
   guesses
@@ -95,24 +91,24 @@ fn word_ends(
   ends
 }
 
-fn best_steps(run: Run) -> List<Step> {
+fn best_steps(run: Run, edges: [Int]) -> List<Step> {
   var steps = List<Step>(), from = 0
   for to in run.best_route() {
-    steps.push(Step { from, to, is_unknown: not run.is_word(from, to) })
+    steps.push(Step { start: edges[from], end: edges[to], is_unknown: not run.is_word(from, to) })
     from = to
   }
 
   steps
 }
 
-// Unknown pieces side by side are taken for one word. So is a word of one piece between two of
+// Unknown pieces side by side are taken for one word. So is a word of two letters between two of
 // them, which is more likely a syllable that happens to be a word, like the มิ in ทีรามิสุ.
 fn unknown_stretches(steps: [Step]) -> List<Step> {
   var stretches = List<Step>()
   for step in steps {
     if not step.is_unknown { continue }
-    if edit stretches.last() is some(last) and step.from - last.to <= 1 {
-      last.to = step.to
+    if edit stretches.last() is some(last) and step.start - last.end <= 2 {
+      last.end = step.end
     } else {
       stretches.push(step)
     }

@@ -16,7 +16,7 @@ pub view TickedText(id: HtmlName, words: List<Word>, ...div) {
 
   // A click moves letters from one word to another, so the tick is drawn anew and loses the focus.
   fn flip(tick: Tick) {
-    editor.choose(tick.gap, if tick.is_break { :join } else { :split })
+    editor.choose([(tick.gap, if tick.is_break { :join } else { :split })])
     go_to(tick.gap)
   }
 
