@@ -1,21 +1,39 @@
+import icons { Icon }
+import widgets/shortcuts { Command }
 import widgets/toasts
 import widgets/tooltips
 import ./copy_field { CopyField }
+import ./editor
 import ./export { CopyControls, Export }
 import ./glossary { Glossary }
 import ./preview { Preview }
 import ./review { Review }
 
+type Shortcut = undo | redo | copy_result
+
+const commands: List<Command<Shortcut>> = [
+  Command { id: :undo, label: "Undo", keys: "mod+z" },
+  Command { id: :redo, label: "Redo", keys: "mod+shift+z" },
+  Command { id: :redo, label: "Redo", keys: "mod+y" },
+  Command { id: :copy_result, label: "Copy result", keys: "mod+enter" },
+]
+
+fn run(shortcut: Shortcut) {
+  match shortcut {
+    :undo => editor.undo()
+    :redo => editor.redo()
+    :copy_result => export.copy_prepared()
+  }
+}
+
 view Page() {
-  <div class="app">
-    <header class="masthead">
-      <span class="logo" lang="th" aria-hidden="true">"ตัด" <i></i> "คำ"</span>
-      <hgroup>
-        <h1>"Thai Line Break Helper"</h1>
-        <p>"Invisible break points, so that narrow screens never split a word or a name."</p>
-      </hgroup>
-      <div class="row"><CopyControls/></div>
-    </header>
+  var listener = shortcuts.Listener()
+
+  <div
+    class="app"
+    on.keydown={if @listener.press(event, commands) is some(shortcut) { run(shortcut) }}
+  >
+    <Masthead/>
     <main class="desk">
       <div class="side"><CopyField/><Glossary/></div>
       <div class="bench">
@@ -26,4 +44,35 @@ view Page() {
     <toasts.ToastList/>
     <tooltips.Tooltips/>
   </div>
+}
+
+view Masthead() {
+  <header class="masthead">
+    <span class="logo" lang="th" aria-hidden="true">"ตัด" <i></i> "คำ"</span>
+    <hgroup>
+      <h1>"Thai Line Break Helper"</h1>
+      <p>"Invisible break points, so that narrow screens never split a word or a name."</p>
+    </hgroup>
+    <div class="row">
+      <button
+        class="ghost icon"
+        aria-label="Undo"
+        data-tip="Undo"
+        disabled={not editor.can_undo}
+        on.click={editor.undo()}
+      >
+        <Icon name={icons.undo_2}/>
+      </button>
+      <button
+        class="ghost icon"
+        aria-label="Redo"
+        data-tip="Redo"
+        disabled={not editor.can_redo}
+        on.click={editor.redo()}
+      >
+        <Icon name={icons.redo_2}/>
+      </button>
+      <CopyControls/>
+    </div>
+  </header>
 }

@@ -1,5 +1,6 @@
 // Where the copy is typed. Whatever is selected in it can be made a name or a word.
 import icons { Icon }
+import widgets/shortcuts
 import ./dictionary
 import ./editor
 import ./plain
@@ -12,7 +13,14 @@ pub view CopyField() {
   fn note_selection(range: (Int, Int)?) { @selection = range else (0, 0) }
 
   <section class="panel">
-    <header><h2><label for="copy">"Email copy"</label></h2></header>
+    <header>
+      <h2><label for="copy">"Email copy"</label></h2>
+      if editor.draft.text.is_empty() {
+        <button class="ghost small" on.click={editor.show_example()}>"Show the example"</button>
+      } else {
+        <button class="ghost small" on.click={clear()}>"Clear"</button>
+      }
+    </header>
     <textarea
       id="copy"
       lang="th"
@@ -20,9 +28,10 @@ pub view CopyField() {
       placeholder="พิมพ์หรือวางข้อความที่นี่"
       value={editor.draft.text}
       on.input={
-        editor.type_text(value, event.selection?.1 else value.size)
+        editor.type_text(value, event.selection?.1 else value.size, is_keystroke(event))
         note_selection(event.selection)
       }
+      on.keydown={undo_or_redo(event)}
       on.selectionchange={note_selection(event.selection)}
     ></textarea>
     <OldMarks/>
@@ -35,6 +44,33 @@ pub view CopyField() {
       }
     </div>
   </section>
+}
+
+fn is_keystroke(input: TextEvent) -> Bool {
+  input.input_type is "insertText" | "insertCompositionText" | "deleteContentBackward"
+    | "deleteContentForward"
+}
+
+fn clear() {
+  editor.clear_copy()
+  Window.focus("copy")
+}
+
+// The field's own Undo would bring back the text, but not the boundaries that were set in it.
+fn undo_or_redo(key: KeyEvent) {
+  before = copy editor.draft.text
+  match shortcuts.keys_of(key) else "" {
+    "mod+z" => editor.undo()
+    "mod+shift+z" | "mod+y" => editor.redo()
+    else => return
+  }
+
+  key.prevent_default()
+  key.stop_propagation()
+  after = editor.draft.text
+  if after != before {
+    Window.place_caret("copy", after.trim_suffix(after.common_suffix(before)))
+  }
 }
 
 // Copy that was prepared once already is kept just as it is, unless she says otherwise.

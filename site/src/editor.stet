@@ -1,40 +1,97 @@
 // The work in progress, which is saved in the browser, and every way to change it.
 import storage
+import extra/undo { History }
 import ./dictionary { Dictionary }
 import ./division
-import ./draft { Choice }
-import ./work
+import ./draft { Choice, Draft }
+import ./work { Work }
 
-live saved = storage.slot("thai-line-breaks.work", work.example())
+// Keys that follow each other more quickly than this are undone together.
+const typing_pause = 1s
+
+var history = History<Work>.new(max_steps: 200)
+var last_keystroke: Moment? = none
+
+// Undo would otherwise erase what another tab has done.
+live saved =
+  storage.slot("thai-line-breaks.work", work.example(), on.outside_change: forget_history())
 
 pub live draft = @saved.value.draft
 pub live names = @saved.value.names
 pub live words = @saved.value.words
+pub live can_undo = @history.can_undo()
+pub live can_redo = @history.can_redo()
 
 live known = Dictionary(@words)
 pub live cells = division.divide(@draft, @names, @known)
 
-// `caret` is where the edit left the caret, in bytes.
-pub fn type_text(text: Str, caret: Int) {
-  letters_before = text.first_bytes(caret).char_count()
-  @saved.change(it => it.draft = it.draft.revised(text, letters_before))
+// `caret` is where the edit left the caret, in bytes. A paste or a cut isn't a keystroke.
+pub fn type_text(text: Str, caret: Int, is_keystroke: Bool) {
+  revised = @draft.revised(text, text.first_bytes(caret).char_count())
+  now = Clock.now()
+  if is_keystroke and @last_keystroke is some(last) and now - last < typing_pause {
+    @saved.set(Work { ..@saved.value, draft: revised })
+  } else {
+    set_draft(revised)
+  }
+
+  @last_keystroke = if is_keystroke { now } else { none }
 }
 
-pub fn remove_old_marks() { @saved.change(it => it.draft = it.draft.without_marks()) }
+pub fn clear_copy() { set_draft(Draft {}) }
+
+pub fn show_example() {
+  example = work.example()
+  change(it => {
+    it.draft = example.draft
+    it.names = work.tidy_all(it.names + example.names)
+  })
+}
+
+pub fn remove_old_marks() { set_draft(@draft.without_marks()) }
 
 pub fn choose(choices: [(Int, Choice)]) {
-  @saved.change(it => for (gap, choice) in choices { it.draft.choices[gap] = choice })
+  change(it => for (gap, choice) in choices { it.draft.choices[gap] = choice })
 }
 
 // Gives a gap back to the dictionary.
-pub fn forget_choice(gap: Int) { @saved.change(it => _ = it.draft.choices.swap_remove(gap)) }
+pub fn forget_choice(gap: Int) { change(it => _ = it.draft.choices.swap_remove(gap)) }
 
-pub fn forget_all_choices() { @saved.change(it => it.draft.choices.clear()) }
+pub fn forget_all_choices() { change(it => it.draft.choices.clear()) }
 
-pub fn set_names(entries: [Text]) { @saved.change(it => it.names = work.tidy_all(entries)) }
+pub fn set_names(entries: [Text]) { change(it => it.names = work.tidy_all(entries)) }
 
-pub fn set_words(entries: [Text]) { @saved.change(it => it.words = work.tidy_all(entries)) }
+pub fn set_words(entries: [Text]) { change(it => it.words = work.tidy_all(entries)) }
 
 pub fn add_name(name: Str) { set_names(@names + [name]) }
 
 pub fn add_word(word: Str) { set_words(@words + [word]) }
+
+pub fn undo() {
+  var shown = copy @saved.value
+  if @history.undo(edit shown) { save(shown) }
+}
+
+pub fn redo() {
+  var shown = copy @saved.value
+  if @history.redo(edit shown) { save(shown) }
+}
+
+fn set_draft(next: Draft) { change(it => it.draft = next) }
+
+// Makes a change as one step of the history.
+fn change(make_change: fn(edit Work)) {
+  var changed = copy @saved.value
+  @history.change(edit changed, make_change)
+  save(changed)
+}
+
+fn save(next: Work) {
+  @saved.set(next)
+  @last_keystroke = none
+}
+
+fn forget_history() {
+  @history.clear()
+  @last_keystroke = none
+}

@@ -1,0 +1,83 @@
+import test_tabs { css, open_tab, wait }
+import ./page_helpers { divided, enter, open_with, tick }
+
+with test_tabs
+
+test "Undo takes back a click, a name and a burst of typing, and Redo repeats them" {
+  tab = open_with("นั่งตากลม")
+  tab.click(tick("Split ตา from ก"))
+  enter(tab, "Protected names", "นั่งตา")
+  expect divided(tab) == "นั่งตา|กลม"
+  tab.click("Undo")
+  expect divided(tab) == "นั่ง|ตา|กลม"
+  tab.click("Undo")
+  expect divided(tab) == "นั่ง|ตาก|ลม"
+  tab.click("Undo")
+  expect tab.value("Email copy") == work.example().draft.text and tab.is_disabled("Undo")
+  for _ in 0..3 { tab.click("Redo") }
+  expect divided(tab) == "นั่งตา|กลม" and tab.is_disabled("Redo")
+}
+
+test "the keys undo a deletion in the field, with its boundary and its caret" {
+  tab = open_with("ตากลม ดี")
+  tab.click(tick("Split ตา from ก"))
+  tab.press_in("Email copy", "ctrl+home")
+  for _ in 0..3 { tab.press("delete") }
+  expect divided(tab) == "ลม ดี"
+  tab.press("ctrl+z")
+  expect divided(tab) == "ตา|กลม ดี"
+  tab.press("ๆ")
+  expect tab.value("Email copy") == "ตากๆลม ดี"
+}
+
+test "a pause in typing begins a new step" {
+  tab = open_with("ไป")
+  wait(2s)
+  tab.press("ม")
+  tab.press("า")
+  tab.press("ctrl+z")
+  expect tab.value("Email copy") == "ไป"
+  tab.press("ctrl+shift+z")
+  expect tab.value("Email copy") == "ไปมา"
+}
+
+test "the shortcuts work from a tick" {
+  tab = open_with("ตากลม")
+  tab.click(tick("Split ตา from ก"))
+  tab.press("ctrl+z")
+  tab.press("ctrl+enter")
+  expect tab.copied() == "ตา&#8288;ก&#8203;ล&#8288;ม"
+}
+
+test "clearing can be undone, and the example keeps one's own names" {
+  tab = open_with("ตากลม")
+  tab.click(tick("Split ตา from ก"))
+  enter(tab, "Protected names", "มะลิ")
+  tab.click("Clear")
+  expect tab.value("Email copy") == "" and tab.is_focused("Email copy")
+  tab.click("Show the example")
+  expect tab.texts(css(".chip [lang]")) == ["บ้านสวนกาแฟ", "มะลิ"]
+  tab.click("Undo")
+  tab.click("Undo")
+  expect divided(tab) == "ตา|กลม"
+}
+
+test "two tabs share the work, and neither can undo the other's" {
+  first = open_with("ตากลม")
+  second = open_tab("/")
+  second.click(tick("Split ตา from ก"))
+  wait(100ms)
+  expect divided(first) == "ตา|กลม" and first.is_disabled("Undo")
+  first.press_in("Email copy", "end")
+  first.press("ๆ")
+  wait(100ms)
+  expect divided(second) == "ตา|กลมๆ" and second.is_disabled("Undo")
+}
+
+test "the page still works when the browser has no room to save" {
+  tab = open_tab("/")
+  tab.set_storage_full(true)
+  tab.type("Email copy", "ตากลม")
+  tab.click(tick("Split ตา from ก"))
+  expect divided(tab) == "ตา|กลม"
+}
