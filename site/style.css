@@ -2,16 +2,18 @@
 
 @palette { color: #0f766e; gray: warm }
 
-/* This comes last in each list of fonts, so it's only fetched by a device that has no other. */
+/* The page's own font is only fetched by a device that has none of the usual ones. This family
+   goes first in each list, or else Chromium keeps the empty boxes that it drew before it came. */
 @font-face {
-  font-family: "Fallback Thai";
-  src: url(./fallback-thai.woff);
+  font-family: "Page Thai";
+  src: local("Thonburi"), local("Leelawadee UI"), local("Noto Sans Thai Looped Regular"),
+    local("Noto Sans Thai Regular"), local("Noto Sans Thai"), local("Loma"), url(./fallback-thai.woff);
+  unicode-range: U+0E01-0E3A, U+0E40-0E59, U+F700-F717;
 }
 
 :root {
-  --thai-fonts: Thonburi, "Leelawadee UI", "Noto Sans Thai Looped", "Noto Sans Thai", Tahoma, Loma,
-    "Fallback Thai";
-  --font-sans: system-ui, "Liberation Sans", var(--thai-fonts), sans-serif;
+  --font-sans: "Page Thai", system-ui, sans-serif;
+  --font-mono: "Page Thai", ui-monospace, Menlo, Consolas, "Liberation Mono", monospace;
   --font-heading: var(--font-sans);
   --radius: 10px;
 
@@ -25,7 +27,7 @@
 
 html, body { background: var(--desk) }
 
-[lang="th"] { font-family: Arial, var(--thai-fonts), sans-serif }
+[lang="th"] { font-family: "Page Thai", Arial, sans-serif }
 
 .app { max-width: 90rem; margin-inline: auto; padding: 0 1.5rem 3rem }
 
@@ -102,6 +104,10 @@ html, body { background: var(--desk) }
   .app { padding-inline: 0.5rem }
   .desk { grid-template-columns: minmax(0, 1fr) }
   .panel { padding-inline: 0.75rem }
+
+  /* The preview follows the copy, and the dictionary comes after it. */
+  .side { display: contents }
+  .side > :last-child { order: 1 }
 }
 
 /* Ticks. Their padding makes them easy to hit, and their margins give that room back, so that the
@@ -123,7 +129,7 @@ html, body { background: var(--desk) }
 
   /* A join is drawn as a proofreader's tie, since a dot could be taken for a Thai vowel. */
   &:not(.break, .sure) {
-    background: radial-gradient(farthest-side at 50% 0, transparent 52%, var(--ink) 62% 90%, transparent) 50% 100% / 0.56em 0.3em no-repeat;
+    background: radial-gradient(farthest-side at 50% 0, transparent 52%, var(--ink) 62% 90%, transparent) 50% 100% / 0.5em 0.27em no-repeat;
   }
 
   &[role="button"] { cursor: pointer }
@@ -135,6 +141,13 @@ html, body { background: var(--desk) }
 
 .ticked {
   .name { border-radius: 4px; padding-block: 0.12em; background: var(--name) }
-  .unknown { border-radius: 4px; padding-block: 0.12em; background: color-mix(in srgb, var(--doubt) 15%, transparent) }
+  .unknown { padding-block: 0.12em; background: color-mix(in srgb, var(--doubt) 15%, transparent) }
   .verbatim { color: var(--muted-foreground) }
+}
+
+.run.cut {
+  border-radius: 4px;
+  padding-block: 0.12em;
+  background: light-dark(#fde0dc, #571f1a);
+  color: light-dark(#a61b0e, #ffb4ab);
 }

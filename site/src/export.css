@@ -8,4 +8,5 @@
 }
 
 #code { --code-max-height: 18rem }
+#code :global(:is(pre, code)) { font-family: var(--font-mono) }
 textarea { width: 100%; max-height: 18rem; font-size: 1rem; line-height: 1.75 }

@@ -11,10 +11,11 @@ fn copy_result(tab: BrowserTab) -> Text {
 test "the HTML that's copied is what the figures count, and what's shown" {
   tab = open_with("ชิม<มะลิ>วันนี้ดี")
   enter(tab, "Protected names", "มะลิ")
-  expected = `ชิ&#8288;ม&lt;<span style="white-space:nowrap">มะ&#8288;ลิ</span>&gt;วัน&#8288;นี้&#8203;ดี`
+  expected =
+    `ชิ&#8288;ม&lt;<span style="white-space:nowrap">มะ&#8288;ลิ</span>&gt;วั&#8288;น&#8288;นี้&#8203;ดี`
   expect copy_result(tab) == expected
   expect tab.is_visible("Copied, with 1 break point.")
-  expect tab.texts(css(".figures div")) == ["Break points 1", "Joiners 3", "Bytes {expected.size}"]
+  expect tab.texts(css(".figures div")) == ["Break points 1", "Joiners 4", "Bytes {expected.size}"]
   tab.click("Show it")
   expect tab.has_text(css("#code"), expected)
 }
@@ -23,7 +24,7 @@ test "plain text follows the ticks and the lock" {
   tab = open_with("นั่งตากลมวันนี้")
   tab.click("Plain text")
   tab.click(tick("Split ตา from ก"))
-  expect visible(copy_result(tab)) == "นั่ง|ตา|ก+ล+ม|วัน+นี้"
+  expect visible(copy_result(tab)) == "นั่+ง|ตา|ก+ล+ม|วั+น+นี้"
   tab.click("Lock every word")
   expect visible(copy_result(tab)) == "นั่ง|ตา|กลม|วันนี้"
   expect tab.texts(css(".figures dd")) == ["3", "0", "54"]

@@ -23,7 +23,7 @@ pub view Glossary() {
           </small>
         }
       </MultiSelect>
-      <small>"Never broken, in any script, even where you split by hand."</small>
+      <small>"Kept whole, even where you split by hand."</small>
     </div>
     <div class="glossary-field">
       <label for="words">"Your words"</label>
@@ -42,9 +42,7 @@ pub view Glossary() {
           }
         }
       </MultiSelect>
-      <small>
-        "Added to the {@built_in_count.with_commas()} built in. Paste a list to add many at once."
-      </small>
+      <small>"Beside the {@built_in_count.with_commas()} built in. You can paste a list."</small>
     </div>
   </section>
 }

@@ -23,9 +23,16 @@ pub fn mark_at(cells: [Cell], at: Size, locks_words: Bool) -> Mark? {
   match cells[at].gap {
     :split(_) => :break_point
     :join(basis) if locks_words or basis != :sure => :joiner
+    :in_syllable if (locks_words or cells[at].is_unknown) and syllable_could_break(cells, at) =>
+      :joiner
     :in_name if name_could_break(cells, at) => :joiner
     else => none
   }
+}
+
+// Once joiners have parted เปลี่ย from its น, a browser no longer knows it, and may break it too.
+fn syllable_could_break(cells: [Cell], at: Size) -> Bool {
+  at > 0 and thai.could_part(cells[at - 1].letter, cells[at].letter)
 }
 
 // A name could break among its Thai letters, or after a hyphen or the like. A joiner anywhere else
@@ -34,7 +41,7 @@ fn name_could_break(cells: [Cell], at: Size) -> Bool {
   if at == 0 { return false }
   (last, next) = (cells[at - 1].letter, cells[at].letter)
   is_after_punctuation = last is ' '..='~' | '–' | '—' and thai.kind_of(last) == :other
-  thai.can_break([last, next], 1)
+  thai.could_part(last, next)
     or (is_after_punctuation and thai.kind_of(next) is :consonant | :leading_vowel | :alphanumeric)
 }
 

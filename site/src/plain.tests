@@ -6,7 +6,8 @@ fn written(marked: Str, names: [Text] = [], locks_words: Bool = true) -> Text {
 }
 
 test "break points go between words, and joiners within them" {
-  expect written("รับโปรโมชั่น 50%\nวันนี้") == "รับ|โปร+โม+ชั่น 50%\nวัน+นี้"
+  expect written("รับโปรโมชั่น 50%\nวันนี้") == "รั+บ|โป+ร+โม+ชั่+น 50%\nวั+น+นี้"
+  expect written("เปลี่ยน") == "เป+ลี่+ย+น"
 }
 
 test "without locks, only names, unknown words and joins by hand get joiners" {

@@ -2,8 +2,10 @@ select { width: auto }
 
 .stage {
   display: flex;
-  gap: 2.25rem;
-  overflow-x: auto;
+  flex-wrap: wrap;
+  gap: 1rem 2rem;
+  max-height: 75vh;
+  overflow: auto;
   padding: 0.75rem 1.25rem 1.25rem;
   border-radius: var(--radius);
   background: radial-gradient(color-mix(in srgb, var(--foreground) 12%, transparent) 1px, transparent 1.2px) 0 0 / 16px 16px,
@@ -39,6 +41,8 @@ figcaption {
   overflow-wrap: normal;
 }
 
+.untouched { box-shadow: none; background: color-mix(in srgb, var(--paper) 62%, var(--mat)) }
+
 /* HTML collapses runs of spaces, and has a span that holds each name on one line. */
 .html .sheet { white-space: pre-line }
 .html .sheet :global(.name) { white-space: nowrap }
@@ -71,7 +75,10 @@ figcaption {
 }
 
 @media (width < 56rem) {
-  .stage { padding-inline: 0.5rem 1rem }
+  h2 { flex-basis: 30% }
+  .segmented { flex: 1 }
+  .segmented button { flex: 1; padding-inline: 0.25rem }
+  .stage { max-height: none; padding-inline: 0.5rem 1rem }
 }
 
 .legend {
@@ -85,6 +92,7 @@ figcaption {
   list-style: none;
 
   li { margin: 0 }
+  .hint { color: var(--foreground); font-weight: 600 }
   .tick { margin-inline: 0 0.15rem; background-position: center }
   .name, .unknown { padding-inline: 0.4em; color: var(--foreground) }
 }

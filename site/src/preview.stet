@@ -1,9 +1,11 @@
 // The copy in a column as narrow as a reader's screen.
+import browser
 import extra/panes/divider { Divider }
 import ./editor
 import ./galley
 import ./settings { Settings, TextSize }
 import ./ticked_text { TickedText }
+import ./wrapping { Faults }
 
 const usual_widths = [180, 240, 320, 375, 600]
 const text_sizes: List<TextSize> = [14, 16, 18, 20, 24, 32]
@@ -16,6 +18,25 @@ live options = galley.Options {
 live words = galley.words(editor.cells, 0, editor.cells.size, @options)
 
 pub view Preview() {
+  var prepared = Faults {}
+  var untouched = Faults {}
+
+  fn measure() {
+    @prepared = wrapping.measure("prepared")
+    @untouched = wrapping.measure("untouched")
+  }
+
+  task follow_changes {
+    restart on @words, settings.now
+
+    await next_draw()
+    measure()
+
+    // Measuring may have set a font loading, which will move the lines again.
+    _ = await document.fonts.ready() catch _ { return }
+    measure()
+  }
+
   <section class="panel">
     <header><h2>"Preview"</h2><Controls/></header>
     <div
@@ -26,32 +47,70 @@ pub view Preview() {
     >
       <figure>
         <figcaption>
-          <strong>"Prepared"</strong><output>"{settings.now.width} px"</output>
+          <strong>"Prepared"</strong>
+          <Verdict faults={@prepared}/>
+          <output>"{settings.now.width} px"</output>
         </figcaption>
         <div class="sheet">
           if editor.draft.text.is_blank() {
             <p class="muted">"Type or paste some Thai, and its words will show here."</p>
           } else {
-            <TickedText id="prepared" words={@words}/>
+            <TickedText id="prepared" words={@words} cut={@prepared.cut}/>
           }
           <Handle/>
         </div>
       </figure>
+      if settings.now.compares and not editor.draft.text.is_blank() {
+        <Untouched faults={@untouched}/>
+      }
     </div>
     <Legend/>
   </section>
 }
 
+// The copy with no marks in it, as this browser wraps it.
+view Untouched(faults: Faults) {
+  <figure>
+    <figcaption><strong>"As typed"</strong><Verdict faults={faults}/></figcaption>
+    <div class="sheet untouched">
+      <div id="untouched" lang="th" translate="no">
+        for index, word in @words key index {
+          <span class="run" class.word={word.must_stay_whole} class.cut={faults.cut.has(index)}>
+            {word.original}
+          </span>
+        }
+      </div>
+    </div>
+  </figure>
+}
+
+view Verdict(faults: Faults) {
+  if faults.cut.size > 0 {
+    <span class="status danger">"{faults.cut.size.with_noun("word", "words")} cut"</span>
+  }
+  if faults.too_wide.size > 0 {
+    <span class="status warning">"{faults.too_wide.size} too wide"</span>
+  }
+  if faults == Faults {} and not editor.draft.text.is_blank() {
+    <span class="status success">"No word cut"</span>
+  }
+}
+
 view Controls() {
-  <label class="toggle" data-tip="Adds ticks inside words, so that any word can be split">
-    <input
-      type="checkbox"
-      role="switch"
-      checked={settings.now.shows_every_gap}
-      on.change={settings.set(Settings { ..settings.now, shows_every_gap: checked })}
-    />
+  <Switch
+    tip="Shows how this browser wraps the copy with no marks in it"
+    is_on={settings.now.compares}
+    on.change={settings.set(Settings { ..settings.now, compares: value })}
+  >
+    "Compare"
+  </Switch>
+  <Switch
+    tip="Adds ticks inside words, so that any word can be split"
+    is_on={settings.now.shows_every_gap}
+    on.change={settings.set(Settings { ..settings.now, shows_every_gap: value })}
+  >
     "Every gap"
-  </label>
+  </Switch>
   <select
     aria-label="Text size"
     value={settings.now.text_size}
@@ -66,6 +125,13 @@ view Controls() {
       </button>
     }
   </div>
+}
+
+view Switch(tip: Str, is_on: Bool, on.change: Bool, children: view()) {
+  <label class="toggle" data-tip={tip}>
+    <input type="checkbox" role="switch" checked={is_on} on.change={on.change(checked)}/>
+    children()
+  </label>
 }
 
 view Handle() {
@@ -85,6 +151,7 @@ view Handle() {
 
 view Legend() {
   <ul class="legend ticked" aria-label="What the ticks mean">
+    <li class="hint">"Click a tick to join or split."</li>
     <li><span class="tick sure break"></span>"Break point"</li>
     <li><span class="tick doubtful break"></span>"Doubtful break"</li>
     <li><span class="tick doubtful"></span>"Doubtful join"</li>

@@ -1,5 +1,6 @@
-import test_tabs { BrowserTab, css, open_tab }
-import ./page_helpers { divided, open_with, tick }
+import test_tabs { BrowserTab, css, open_tab, wait }
+import ./dictionary
+import ./page_helpers { divided, enter, open_with, tick }
 
 with test_tabs
 
@@ -45,4 +46,58 @@ test "a word that the dictionary is sure of can be split once every gap shows" {
   tab.click("Every gap")
   tab.click(tick("Split ส่วน from ลด"))
   expect divided(tab) == "รับ|ส่วน|ลด"
+}
+
+fn verdicts(tab: BrowserTab) -> List<Text> {
+  wait(200ms)
+  tab.texts(css("figcaption .status"))
+}
+
+// Only one of these fits on a line, with room for a part of the next.
+test "a name that the browser would cut is shown cut as typed, and whole once prepared" {
+  tab = open_with("ที่บ้านสวนกาแฟบ้านสวนกาแฟ")
+  tab.click("240")
+  expect verdicts(tab) == ["No word cut", "1 word cut"]
+  expect tab.texts(css("#untouched .cut")) == ["บ้านสวนกาแฟ"]
+  tab.click("600")
+  expect verdicts(tab) == ["No word cut", "No word cut"]
+  tab.click("Compare")
+  expect verdicts(tab) == ["No word cut"]
+}
+
+test "a name with spaces is too wide in HTML, and is cut in plain text" {
+  tab = open_with("The Riverside Garden Cafe")
+  enter(tab, "Protected names", "The Riverside Garden Cafe")
+  tab.click("180")
+  expect verdicts(tab) == ["1 too wide", "1 word cut"]
+  tab.click("Plain text")
+  expect verdicts(tab) == ["1 word cut", "1 word cut"]
+}
+
+test "no word of the example is cut as the column narrows, though some are as it was typed" {
+  set_time_limit(120s)
+  tab = open_tab("/")
+  tab.click(each("HTML", "Plain text"))
+  tab.click("375")
+  var was_ever_cut = false
+  for _ in 0..23 {
+    tab.press_in("Column width", "left")
+    tab.press("left")
+    found = verdicts(tab)
+    expect found[0] == "No word cut"
+    if found[1] != "No word cut" { was_ever_cut = true }
+  }
+
+  expect was_ever_cut
+}
+
+// A line of this size holds only a few letters, so most words meet a line's end.
+test "this browser cuts no word of the dictionary once it's locked" {
+  set_time_limit(120s)
+  tab = open_with("")
+  tab.type("Text size", "32 px text")
+  tab.press_in("Column width", "home")
+  tab.paste("Email copy", dictionary.built_in_words().join(""))
+  wait(200ms)
+  expect tab.count(css("#prepared .cut")) == 0 and tab.count(css("#untouched .cut")) > 0
 }

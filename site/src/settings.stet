@@ -18,6 +18,7 @@ pub Format is Json
 pub data Settings {
   width: Width = 320,
   text_size: TextSize = 18,
+  compares: Bool = true,
   shows_every_gap: Bool = false,
   format: Format = :html,
   locks_words: Bool = true,

@@ -44,9 +44,12 @@ pub fn can_break(letters: [Char], gap: Size) -> Bool {
   claim if result { is_harmless(letters, gap) }
 
   if gap == 0 or gap >= letters.size { return false }
-  can_meet(kind_of(letters[gap - 1]), kind_of(letters[gap]))
+  could_part(letters[gap - 1], letters[gap])
     and not is_within_syllable(letters[..gap], letters[gap..])
 }
+
+// Whether a program that looked at just these two letters might break between them.
+pub fn could_part(last: Char, next: Char) -> Bool { can_meet(kind_of(last), kind_of(next)) }
 
 table can_meet(last: Kind, first: Kind) -> Bool {
   :leading_vowel or :other | _             => false

@@ -4,7 +4,7 @@ import ./editor
 import ./galley { Tick, Word }
 
 // Tab stops at just one tick, so that a long email doesn't take hundreds of presses to get past.
-pub view TickedText(id: HtmlName, words: List<Word>, ...div) {
+pub view TickedText(id: HtmlName, words: List<Word>, cut: Set<Int> = Set(), ...div) {
   var last_used = 0
   live gaps = galley.gaps_in(words)
   live tab_stop = @gaps.first_where(gap => gap >= @last_used) else (@gaps.last() else 0)
@@ -50,7 +50,7 @@ pub view TickedText(id: HtmlName, words: List<Word>, ...div) {
           on.keydown={press(event, tick)}
         />
       }
-      <span class.word={word.must_stay_whole}>
+      <span class="run" class.word={word.must_stay_whole} class.cut={cut.has(index)}>
         for place, piece in word.pieces key place {
           if piece.tick is some(tick) {
             <TickMark
