@@ -74,3 +74,14 @@ test "links and merge tags aren't divided" {
   expect shown(`ดูที่https://a.example/เมนูใหม่ {{ชื่อลูกค้า}}ได้เลย`)
     == `ดู|ที่|https://a.example/เมนูใหม่ {{ชื่อลูกค้า}}ได้|เลย`
 }
+
+test "whole sentences from service emails are divided as a reader would" {
+  for expected in [
+    "เรียน|ลูกค้า|ทุก|ท่าน|เนื่องจาก|ระบบ|จะ|ปิด|ปรับปรุง|ชั่วคราว|ใน|วัน|เสาร์",
+    "คำสั่งซื้อ|ของ|คุณ|ได้|รับ|การ|ยืนยัน|แล้ว|และ|จะ|ถูก|จัดส่ง|ภายใน|สาม|วัน|ทำการ",
+    "หาก|มี|ข้อ|สงสัย|กรุณา|ติดต่อ|ฝ่าย|บริการ|ลูกค้า|ได้|ตลอด|24|ชั่วโมง",
+    "พักผ่อน|ท่ามกลาง|ธรรมชาติ|อัน|เงียบ|สงบ|พร้อม|สระ|ว่าย|น้ำ|ส่วนตัว",
+  ] {
+    expect shown(expected.replace("|", "")) == expected
+  }
+}

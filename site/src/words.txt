@@ -17,6 +17,7 @@
 ทุก ทั้ง ทั้งหมด ทั้งนี้ ทั้งสิ้น บาง บ้าง หลาย แต่ละ ละ อื่น ต่าง อีก เพียง แค่ เท่า เท่านั้น เฉพาะ
 มาก มากมาย น้อย กว่า ที่สุด สุด ยิ่ง เกิน เกือบ ประมาณ ค่อนข้าง พอ พอดี เพียงพอ เหมือน คล้าย เหล่า
 ก่อน หลัง พร้อม ขณะ ส่วน นอกจาก รวม ร่วม แทน เสมอ บ่อย ทันที ล่วงหน้า อีกครั้ง ดังกล่าว ได้แก่ ฯลฯ
+ท่ามกลาง เนื่อง เกี่ยว ทีเดียว ทีละ อาทิ ถ้วน เบื้องต้น ราว ล้วน แทบ เอาไว้ แหละ เชียว ไร้ ปราศจาก กระทั่ง
 
 # Greetings and letters
 สวัสดี ขอบคุณ ขอบพระคุณ ขอโทษ อภัย ยินดี ต้อนรับ กรุณา โปรด เรียน นับถือ เคารพ เชิญ เชิญชวน ชวน
@@ -42,10 +43,12 @@
 สูงสุด ขั้นต่ำ จำกัด จำหน่าย คุ้ม คุ้มค่า ประหยัด พรีเมียม คุณภาพ มาตรฐาน ยอดนิยม นิยม ฮิต รีวิว
 จัดส่ง ขนส่ง พัสดุ ไปรษณีย์ ที่อยู่ ปลายทาง สถานะ ติดตาม หมายเลข เลข ออเดอร์ แพ็ก แพ็กเกจ
 รับประกัน ประกัน ตัวอย่าง ทดลอง เปิดตัว โฆษณา ธุรกิจ บริษัท องค์กร สำนักงาน ลูกเล่น ตัวแทน
+คำสั่งซื้อ ทำการ มหกรรม ปลีก ย่อย เหมา ประมูล โกดัง คลัง สำรอง อภินันทนาการ เอ็กซ์คลูซีฟ ไอเทม เทรนด์
 
 # Money
 เงิน เงินสด ชำระ จ่าย โอน ผ่อน ฝาก ถอน ออม กู้ ยืม บัตร เครดิต เดบิต บัญชี ธนาคาร ยอด ใบเสร็จ หนี้
 ภาษี กำกับ ธรรมเนียม ดอกเบี้ย อัตรา งวด วงเงิน สินเชื่อ ลงทุน ทุน กองทุน กำไร รายได้ งบ สุทธิ ค้าง ธุรกรรม
+เศรษฐกิจ รัฐ รัฐบาล มาตรการ หุ้น ทรัพย์ สินทรัพย์ เบี้ย คุ้มครอง กรมธรรม์ เสี่ยง หัก ชดเชย บิล วอลเล็ต
 
 # Accounts and devices
 อีเมล อีเมล์ จดหมาย ข้อความ ข่าว ข่าวสาร ข้อมูล รายละเอียด เนื้อหา บทความ หัวข้อ เอกสาร ไฟล์ แนบ
@@ -54,6 +57,7 @@
 ดาวน์โหลด อัปเดต อัปเกรด ติดตั้ง เวอร์ชัน ฟีเจอร์ โปรแกรม ดิจิทัล เทคโนโลยี อุปกรณ์ คอมพิวเตอร์
 โทร โทรศัพท์ มือถือ เบอร์ กล้อง ทีวี หูฟัง แบตเตอรี่ ชาร์จ สัญญาณ วิดีโอ ไลน์ ไลฟ์ เพจ โพสต์ เกม ช่องทาง
 ติดต่อ สอบถาม คำถาม คำตอบ ปัญหา ช่วยเหลือ แนะนำ ปรึกษา ความคิดเห็น ประเมิน สำรวจ ฟอร์ม เพิ่มเติม
+โซเชียล เฟซบุ๊ก คอมเมนต์ ไลก์ ออฟไลน์ สมาร์ตโฟน แท็บเล็ต เครือข่าย เน็ต ล็อก พิน คิว สื่อ สื่อสาร นวัตกรรม
 
 # Food and drink
 อาหาร เครื่องดื่ม ข้าว น้ำ ชา กาแฟ นม ขนม ขนมปัง เค้ก คุกกี้ ไอศกรีม ช็อกโกแลต ครีม เนย ชีส ไข่ แป้ง
@@ -61,6 +65,7 @@
 เนื้อ หมู ไก่ ปลา กุ้ง ปู หอย เป็ด แกง ต้ม ยำ ผัด ทอด ย่าง อบ นึ่ง คั่ว ชง ปรุง ก๋วยเตี๋ยว ส้มตำ พิซซ่า
 รส รสชาติ กลิ่น อร่อย หวาน เค็ม เปรี้ยว เผ็ด ขม หอม กรอบ นุ่ม สด เข้ม เข้มข้น กลมกล่อม เหนียว
 มื้อ สูตร ครัว เชฟ วัตถุดิบ คาเฟ่ บุฟเฟต์ ลาเต้ กิน ทาน รับประทาน ดื่ม ชิม จิบ หิว อิ่ม เสิร์ฟ
+ปั่น ซุป สลัด เส้น กะทิ กระเทียม ไส้ ลูกชิ้น เบเกอรี่ ไวน์ เบียร์ โซดา น้ำมัน ผง แซ่บ ฉ่ำ ละมุน โปรตีน
 
 # Places and travel
 ไทย ประเทศ ต่างประเทศ กรุงเทพ กรุงเทพมหานคร เชียงใหม่ เชียงราย ภูเก็ต พัทยา หัวหิน ขอนแก่น กระบี่
@@ -69,6 +74,7 @@
 ทะเล หาด เกาะ ภูเขา ดอย ป่า แม่น้ำ ธรรมชาติ อากาศ บรรยากาศ ลม ฝน แดด ฟ้า ดาว ดิน ไฟ แสง วิว
 เดินทาง เที่ยว ท่องเที่ยว ทริป ทัวร์ ตั๋ว เที่ยวบิน บิน สนามบิน รถ รถยนต์ รถไฟ ไฟฟ้า เรือ ที่นั่ง โดยสาร
 ทาง ด้าน ข้าง หน้า กลาง ซ้าย ขวา ตรง มุม จุด แถว ฝั่ง ใกล้ ไกล ต้น ปลาย ท้าย
+ท่า สระ สนาม ลาน ย่าน ทิศ ตะวัน ทิว ทัศน์ คลอง น้ำตก หมอก หิมะ อุทยาน พิพิธภัณฑ์ คอนโด สัมภาระ
 
 # Things and ideas
 เสื้อ เสื้อผ้า ผ้า กางเกง กระโปรง รองเท้า กระเป๋า หมวก แว่น นาฬิกา แหวน แฟชั่น สไตล์ ดีไซน์ ไซซ์ ลาย
@@ -78,6 +84,9 @@
 งาน ชีวิต ประสบการณ์ ประวัติ วิธี ขั้นตอน ผล เหตุ เหตุผล กรณี ประเภท ชนิด กลุ่ม หมวด ข้อ ฉบับ ช่อง
 แผน โครงการ เป้าหมาย แนว ไอเดีย เคล็ดลับ พลัง แรง สังคม ชุมชน สิ่งแวดล้อม กฎ กฎหมาย สัญญา
 หลักสูตร คอร์ส สัมมนา อบรม ประชุม รายงาน ตาราง รูปแบบ ประสิทธิภาพ ฝ่าย หน้าที่ ตำแหน่ง หลัก
+เซรั่ม แชมพู ริ้วรอย รอย สิว ฝ้า ฝุ่น สาร เลือด อาการ อารมณ์ จิต สมอง ดวง บุญ พระ วัฒนธรรม ประเพณี พิธี
+อาชีพ ทักษะ วิชา ปริญญา ระเบียบ ปริมาณ ลักษณะ สภาพ สถานการณ์ เหตุการณ์ ปัจจัย ผลลัพธ์ พลังงาน วัสดุ โรงงาน
+โรง อุตสาหกรรม กิจการ หน่วย คณะ กรรมการ ประธาน ชาติ สากล สาธารณะ วัย เพศ ฐาน พื้น ขอบ ระยะทาง
 
 # Verbs
 ไป มา ทำ ใช้ ดู เห็น มอง ชม ฟัง อ่าน เขียน พูด บอก เล่า คุย ถาม ตอบ เรียก คิด รู้ รู้จัก รู้สึก ทราบ เข้าใจ
@@ -90,6 +99,9 @@
 ตรวจ ตรวจสอบ สอบ เช็ก ทดสอบ เทียบ เปรียบเทียบ นับ แบ่ง แบ่งปัน แยก ผสม เชื่อม บันทึก สรุป เสนอ
 ดำเนิน ดำเนินการ อนุมัติ อนุญาต ยอม ยอมรับ รับรอง รองรับ เข้าร่วม ตอบแทน เลื่อน ขยาย ส่งเสริม บำรุง
 สัมผัส เพลิดเพลิน ผ่อนคลาย ยิ้ม ฝัน สอน ฝึก ศึกษา เรียนรู้ ทำงาน ชนะ แข่ง บริจาค คว้า ปล่อย เผย หมาย
+ร้อง สงสัย ว่าย กระตุ้น ประกอบ เลือน บริหาร ปฏิบัติ พิจารณา พยายาม ตัดสินใจ อธิบาย วิเคราะห์ ควบคุม สังเกต
+ปฏิเสธ ระงับ ขัดข้อง ระวัง หลีกเลี่ยง กระทบ รบกวน ปรากฏ บรรจุ บริโภค อำนวย ประสงค์ ยื่น ทิ้ง ดึง เน้น สวม
+ซัก อาบ นวด ทา ห่อ หลับ เต้น ปลูก เลี้ยง เติบโต ก้าว มุ่ง เข้าถึง ครอบคลุม ครอง เสริม ฟื้นฟู ปกป้อง อาศัย
 
 # Qualities
 ดี ใหม่ เก่า เดิม ใหญ่ เล็ก โต สูง ต่ำ ยาว สั้น กว้าง แคบ หนา หนัก เบา ลึก กลม เต็ม ว่าง ครบ ครบถ้วน เยอะ
@@ -97,3 +109,5 @@
 พิเศษ สำคัญ จำเป็น ปกติ ธรรมดา ทั่วไป หลากหลาย แตกต่าง เหมาะ เหมาะสม สมบูรณ์ เรียบร้อย ละเอียด
 สวย งาม น่ารัก หรู ทันสมัย โดดเด่น เด่น เด็ด ยอดเยี่ยม สะดวก สบาย สะอาด สดชื่น สดใส ใส แข็งแรง อ่อน
 สุข สนุก ตื่นเต้น อบอุ่น อุ่น ร้อน หนาว แห้ง เงียบ สงบ เก่ง ลับ จุใจ ห่าง ตรงเวลา ยั่งยืน
+ยิ่งใหญ่ กระจ่าง ชุ่มชื้น เนียน อ่อนโยน บริสุทธิ์ ทน ทนทาน มั่นคง เข้มงวด ฉุกเฉิน เร่ง สม่ำเสมอ อิสระ
+สว่าง มืด ร้าย แปลก รวย มหาศาล ล้ำ เลิศ สำเร็จรูป
