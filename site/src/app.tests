@@ -53,3 +53,16 @@ test "the keys move between ticks, flip one and give it back to the dictionary" 
 test "with no copy, the preview says what to do" {
   expect open_with("").is_visible("Type or paste some Thai, and its words will show here.")
 }
+
+test "the page fits a phone, even with the widest column and the result showing" {
+  tab = open_tab("/")
+  tab.resize(360, 740)
+  tab.click("600")
+  tab.click("Show it")
+  expect not tab.overflows_horizontally(css("html"))
+}
+
+test "nothing goes wrong when someone clicks and types at random" {
+  set_time_limit(120s)
+  open_tab("/").run_random_steps(80)
+}

@@ -1,0 +1,71 @@
+// These take made-up work from the draft to the prepared copy, and check the rules on the result.
+import ./dictionary { Dictionary }
+import ./division { Cell }
+import ./doubts
+import ./draft { Choice }
+import ./galley
+import ./thai
+
+// Whole words, and the scraps that a typing mistake or a paste leaves.
+const scraps: List<Text> = [
+  "ตา", "กลม", "ก", "มา", "ว่า", "เปลี่ยน", "ซูชิ", "มะลิ", "เ", "ไ", "า", "ำ", "\u{E31}", "\u{E48}",
+  "\u{E4C}", "ๆ", "ฯลฯ", " ", "\n", "-", "A", "๕", "<", "&", "😀", `{{`, `}}`, "www.", "\u{200B}",
+]
+
+type Scrap = Int where 0 <= it <= 28
+type Sample { copy_scraps: List<Scrap>, name: (Scrap, Scrap), choices: List<(u8, Choice)> }
+
+fn Sample.work(self) -> Work {
+  text = @copy_scraps.map(scrap => scraps[scrap]).join("")
+  choices = Map.of(@choices, ((gap, choice)) => (Int(gap) % (text.char_count() + 1), choice))
+  Work { draft: Draft { text, choices }, names: [scraps[@name.0] + scraps[@name.1], "มะลิ"] }
+}
+
+const built_in = Dictionary([])
+
+fn Work.cells(self) -> List<Cell> { division.divide(@draft, @names, built_in) }
+
+test "no inserted mark stands between a vowel or a tone mark and its consonant" (sample: Sample) {
+  var made = sample.work()
+  made.draft = made.draft.without_marks()
+  written = plain.write(made.cells(), each(true, false)).char_list()
+  for at, letter in written {
+    if not plain.is_mark(letter) { continue }
+    expect written[at - 1] is not 'เ'..='ไ'
+    expect thai.kind_of(written[at + 1]) is not :mark | :following_vowel | :suffix
+  }
+}
+
+test "each name is in the prepared copy as often as in the draft" (sample: Sample) {
+  made = sample.work()
+  written = plain.write(made.cells(), true).replace("\u{2060}", "")
+  expect written.count("มะลิ") == made.draft.text.count("มะลิ")
+}
+
+test "the preview holds just what the plain text does" (sample: Sample) {
+  cells = sample.work().cells()
+  options = galley.Options { locks_words: each(true, false), shows_every_gap: each(true, false) }
+  words = galley.words(cells, 0, cells.size, options)
+  var drawn = ""
+  for word in words {
+    drawn.add(word.tick?.mark else "")
+    for piece in word.pieces { drawn.add("{piece.tick?.mark else ""}{piece.text}") }
+  }
+
+  expect drawn == plain.write(cells, options.locks_words)
+  expect words.map(word => word.original).join("") == sample.work().draft.text
+}
+
+test "accepting every doubt leaves none, and moves no break" (sample: Sample) {
+  var made = sample.work()
+  before = made.cells()
+  for doubt in doubts.find(before) {
+    for (gap, choice) in doubt.as_it_stands(before) { made.draft.choices[gap] = choice }
+  }
+
+  after = made.cells()
+  expect doubts.find(after) == []
+  expect after.map(cell => cell.gap is :split(_)) == before.map(cell => cell.gap is :split(_))
+}
+
+expect tidy_all([" มะ\u{200B}ลิ ", "", "มะลิ", "\u{2060}", "Mali"]) == ["มะลิ", "Mali"]
