@@ -1,5 +1,6 @@
 import test_tabs { css, open_tab }
 import ./page_helpers { divided, open_with, tick }
+import ./work
 
 with test_tabs
 
@@ -50,6 +51,14 @@ test "the keys move between ticks, flip one and give it back to the dictionary" 
   expect tab.count(css("#prepared [tabindex='0']")) == 1
 }
 
+test "ticks in a later paragraph are reached and flipped in the right place" {
+  tab = open_with("")
+  tab.paste("Email copy", "ไปมา\n\nนั่งตากลม")
+  tab.press_in(tick("Join ไป and มา"), "right")
+  tab.press("space")
+  expect divided(tab) == "ไป|มา นั่งตาก|ลม" and tab.is_focused(tick("Split นั่ง from ตาก"))
+}
+
 test "with no copy, the preview says what to do" {
   expect open_with("").is_visible("Type or paste some Thai, and its words will show here.")
 }
@@ -65,4 +74,18 @@ test "the page fits a phone, even with the widest column and the result showing"
 test "nothing goes wrong when someone clicks and types at random" {
   set_time_limit(120s)
   open_tab("/").run_random_steps(80)
+}
+
+test "a newsletter of ten thousand letters can be edited" {
+  set_time_limit(120s)
+  tab = open_with("")
+  tab.paste("Email copy", work.example().draft.text.repeat(40))
+  tab.press("ctrl+home")
+  for _ in 0..5 {
+    tab.press("ม")
+    tab.press("า")
+  }
+
+  expect divided(tab).starts_with("มา|มา|มา|มา|มา|สวัสดี|ค่ะ")
+  expect tab.count(css("#prepared .name")) == 80
 }

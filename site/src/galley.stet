@@ -1,4 +1,4 @@
-// Sets divided copy out as the words, pieces and ticks that the preview draws.
+// Sets divided copy out as the paragraphs, words and ticks that the preview draws.
 import ./division { Basis, Cell }
 import ./plain
 import ./thai
@@ -16,16 +16,29 @@ pub data Word { tick: Tick?, pieces: List<Piece>, original: Text, must_stay_whol
 
 pub data Options { locks_words: Bool = true, shows_every_gap: Bool = false }
 
-// The words from `start` to `end`, which have to be the edges of words.
-pub fn words(cells: [Cell], start: Int, end: Int, options: Options) -> List<Word> {
-  roles = roles_of(cells[start..end])
+// Its ticks count their gaps from `start`, so an edit in one paragraph leaves the words of the
+// others as they were, and they needn't be drawn again.
+pub data Paragraph { start: Int, words: List<Word> }
+
+// Each paragraph ends with its line break, if it has one.
+pub fn paragraphs(cells: [Cell], options: Options) -> List<Paragraph> {
+  var found = List<Paragraph>(), start = 0
+  for at, cell in cells {
+    if cell.letter != '\n' and at + 1 < cells.size { continue }
+    found.push(Paragraph { start, words: words(cells[start..=at], options) })
+    start = at + 1
+  }
+
+  found
+}
+
+pub fn words(cells: [Cell], options: Options) -> List<Word> {
   var found = List<Word>()
-  for offset, role in roles {
-    at = start + offset
-    mark = if at == start { "" } else { mark_text(cells, at, options) }
-    var tick = if at == start { none } else { tick_at(cells, at, mark, options) }
+  for at, role in roles_of(cells) {
+    mark = if at == 0 { "" } else { mark_text(cells, at, options) }
+    var tick = if at == 0 { none } else { tick_at(cells, at, mark, options) }
     mark_in_piece = if tick is none { mark } else { "" }
-    if at == start or begins_word(cells, at, role, found[found.size - 1]) {
+    if at == 0 or begins_word(cells, at, role, found[found.size - 1]) {
       found.push(Word { tick: tick.take(), pieces: [], original: "", must_stay_whole: false })
     }
 
@@ -35,11 +48,19 @@ pub fn words(cells: [Cell], start: Int, end: Int, options: Options) -> List<Word
   found
 }
 
-// The gap of each tick, in order.
-pub fn gaps_in(words: [Word]) -> List<Int> {
-  words.flat_map(
-    word => ([word.tick] + word.pieces.map(piece => piece.tick)).filter_map(it => it?.gap)
-  )
+// The gap of each tick, in order, counted from the start of the whole copy.
+pub fn gaps_in(all: [Paragraph]) -> List<Int> {
+  var gaps = List<Int>()
+  for paragraph in all {
+    for word in paragraph.words {
+      if word.tick is some(tick) { gaps.push(paragraph.start + tick.gap) }
+      for piece in word.pieces {
+        if piece.tick is some(tick) { gaps.push(paragraph.start + tick.gap) }
+      }
+    }
+  }
+
+  gaps
 }
 
 fn Word.add(edit self, letter: Char, role: Role, take tick: Tick?, mark: Str) {

@@ -1,8 +1,7 @@
 import ./helpers { cells_of }
 
-fn set_out(marked: Str, names: [Text] = [], options: Options = Options {}) -> List<Word> {
-  cells = cells_of(marked, names)
-  words(cells, 0, cells.size, options)
+fn set_out(marked: Str, names: [Text] = []) -> List<Word> {
+  words(cells_of(marked, names), Options {})
 }
 
 test "Thai words and names have to stay whole, and what's between them needn't" {
@@ -13,8 +12,9 @@ test "Thai words and names have to stay whole, and what's between them needn't" 
 }
 
 test "ticks stand at breaks and doubts, or at every gap if that's asked for" {
-  expect gaps_in(set_out("ชิมซูชิฟรี")) == [3, 5, 7]
-  expect gaps_in(set_out("ชิมซูชิฟรี", options: Options { shows_every_gap: true })) == [2, 3, 5, 7, 8]
+  cells = cells_of("ชิมซูชิฟรี\n\nไปมา")
+  expect gaps_in(paragraphs(cells, Options {})) == [3, 5, 7, 14]
+  expect gaps_in(paragraphs(cells, Options { shows_every_gap: true })) == [2, 3, 5, 7, 8, 14]
 }
 
 test "a tick says what a click will do" {

@@ -2,10 +2,13 @@
 import browser
 import extra/panes/divider { Divider }
 import ./editor
-import ./galley
+import ./galley { Word }
 import ./settings { Settings, TextSize }
 import ./ticked_text { TickedText }
 import ./wrapping { Faults }
+
+// Copy with more letters than this is slow to measure, so that waits for a pause.
+const long_copy = 2_000
 
 const usual_widths = [180, 240, 320, 375, 600]
 const text_sizes: List<TextSize> = [14, 16, 18, 20, 24, 32]
@@ -15,7 +18,7 @@ live options = galley.Options {
   shows_every_gap: settings.now.shows_every_gap,
 }
 
-live words = galley.words(editor.cells, 0, editor.cells.size, @options)
+live paragraphs = galley.paragraphs(editor.cells, @options)
 
 pub view Preview() {
   var prepared = Faults {}
@@ -27,12 +30,14 @@ pub view Preview() {
   }
 
   task follow_changes {
-    restart on @words, settings.now
+    restart on @paragraphs, settings.now
 
+    if editor.cells.size > long_copy { await sleep(150ms) }
     await next_draw()
     measure()
 
     // Measuring may have set a font loading, which will move the lines again.
+    if document.fonts.status != :loading { return }
     _ = await document.fonts.ready() catch _ { return }
     measure()
   }
@@ -55,7 +60,7 @@ pub view Preview() {
           if editor.draft.text.is_blank() {
             <p class="muted">"Type or paste some Thai, and its words will show here."</p>
           } else {
-            <TickedText id="prepared" words={@words} cut={@prepared.cut}/>
+            <TickedText id="prepared" paragraphs={@paragraphs} faults={@prepared}/>
           }
           <Handle/>
         </div>
@@ -74,22 +79,30 @@ view Untouched(faults: Faults) {
     <figcaption><strong>"As typed"</strong><Verdict faults={faults}/></figcaption>
     <div class="sheet untouched">
       <div id="untouched" lang="th" translate="no">
-        for index, word in @words key index {
-          <span class="run" class.word={word.must_stay_whole} class.cut={faults.cut.has(index)}>
-            {word.original}
-          </span>
+        for index, paragraph in @paragraphs key index {
+          <UntouchedParagraph words={paragraph.words} cut={faults.cut_in(index)}/>
         }
       </div>
     </div>
   </figure>
 }
 
+view UntouchedParagraph(words: List<Word>, cut: List<Int>) {
+  <div class="paragraph">
+    for index, word in words key index {
+      <span class="run" class.word={word.must_stay_whole} class.cut={cut.has(index)}>
+        {word.original}
+      </span>
+    }
+  </div>
+}
+
 view Verdict(faults: Faults) {
   if faults.cut.size > 0 {
     <span class="status danger">"{faults.cut.size.with_noun("word", "words")} cut"</span>
   }
-  if faults.too_wide.size > 0 {
-    <span class="status warning">"{faults.too_wide.size} too wide"</span>
+  if faults.too_wide > 0 {
+    <span class="status warning">"{faults.too_wide} too wide"</span>
   }
   if faults == Faults {} and not editor.draft.text.is_blank() {
     <span class="status success">"No word cut"</span>

@@ -41,7 +41,7 @@ pub view Review() {
 }
 
 view DoubtRow(index: Int, doubt: Doubt) {
-  live words = galley.words(editor.cells, doubt.start, doubt.end, galley.Options {})
+  live words = galley.words(editor.cells[doubt.start..doubt.end], galley.Options {})
 
   // The second click of a double click would land on the next phrase, which hasn't been read yet.
   fn accept(click: PointerEvent) {
@@ -50,7 +50,11 @@ view DoubtRow(index: Int, doubt: Doubt) {
 
   <li class="doubt">
     <div class="line">
-      <TickedText id="doubt-{index}" class="phrase" words={@words}/>
+      <TickedText
+        id="doubt-{index}"
+        class="phrase"
+        paragraphs={[galley.Paragraph { start: doubt.start, words: @words }]}
+      />
       <button class="small" aria-label="Looks right: {doubt.text}" on.click={accept(event)}>
         <Icon name={icons.check}/>"Looks right"
       </button>

@@ -1,37 +1,40 @@
 // Copy with its ticks, which can be clicked, or reached with the arrow keys.
 import widgets/list_keys
 import ./editor
-import ./galley { Tick, Word }
+import ./galley { Paragraph, Tick, Word }
+import ./wrapping { Faults }
 
 // Tab stops at just one tick, so that a long email doesn't take hundreds of presses to get past.
-pub view TickedText(id: HtmlName, words: List<Word>, cut: Set<Int> = Set(), ...div) {
+pub view TickedText(id: HtmlName, paragraphs: List<Paragraph>, faults: Faults = Faults {}, ...div) {
   var last_used = 0
-  live gaps = galley.gaps_in(words)
+  live gaps = galley.gaps_in(paragraphs)
   live tab_stop = @gaps.first_where(gap => gap >= @last_used) else (@gaps.last() else 0)
+  live tab_stop_paragraph = paragraphs.find_last_where(paragraph => paragraph.start <= @tab_stop)
 
+  // Goes to the tick at this gap, or to the next if it has none.
   fn go_to(gap: Int) {
     @last_used = gap
-    Window.focus("{id}-{gap}")
+    index = @tab_stop_paragraph else return
+    Window.focus("{id}-{index}-{@tab_stop - paragraphs[index].start}")
   }
 
   // A click moves letters from one word to another, so the tick is drawn anew and loses the focus.
-  fn flip(tick: Tick) {
-    editor.choose([(tick.gap, if tick.is_break { :join } else { :split })])
-    go_to(tick.gap)
+  fn flip(gap: Int) {
+    editor.choose([(gap, if editor.cells[gap].gap is :split(_) { :join } else { :split })])
+    go_to(gap)
   }
 
-  fn press(key: KeyEvent, tick: Tick) {
+  fn press(key: KeyEvent, gap: Int) {
     if key.ctrl or key.meta or key.alt { return }
     match key.key {
-      "Enter" | " " => flip(tick)
+      "Enter" | " " => flip(gap)
       "Delete" | "Backspace" => {
-        editor.forget_choice(tick.gap)
-        @last_used = tick.gap
-        go_to(@tab_stop)
+        editor.forget_choice(gap)
+        go_to(gap)
       }
       else => {
         move = list_keys.move_for(key.key, :row) else return
-        next = list_keys.item_after(move, @gaps.find(tick.gap), @gaps.size, :stop, _ => true)
+        next = list_keys.item_after(move, @gaps.find(gap), @gaps.size, :stop, _ => true)
         if next is some(index) { go_to(@gaps[index]) }
       }
     }
@@ -40,14 +43,37 @@ pub view TickedText(id: HtmlName, words: List<Word>, cut: Set<Int> = Set(), ...d
   }
 
   <div id={id} class="ticked" lang="th" translate="no" ...>
+    for index, paragraph in paragraphs key index {
+      <TickedParagraph
+        id="{id}-{index}"
+        words={paragraph.words}
+        cut={faults.cut_in(index)}
+        tab_stop={if @tab_stop_paragraph == index { @tab_stop - paragraph.start } else { none }}
+        on.flip={flip(paragraph.start + value)}
+        on.press={press(value.0, paragraph.start + value.1)}
+      />
+    }
+  </div>
+}
+
+// Its handlers are given a gap within the paragraph.
+view TickedParagraph(
+  id: HtmlName,
+  words: List<Word>,
+  cut: List<Int>,
+  tab_stop: Int?,
+  on.flip: Int,
+  on.press: (KeyEvent, Int),
+) {
+  <div class="paragraph">
     for index, word in words key index {
       if word.tick is some(tick) {
         <TickMark
           owner={id}
           tick={tick}
-          is_tab_stop={tick.gap == @tab_stop}
-          on.click={flip(tick)}
-          on.keydown={press(event, tick)}
+          tab_stop={tab_stop}
+          on.click={on.flip(tick.gap)}
+          on.keydown={on.press((event, tick.gap))}
         />
       }
       <span class="run" class.word={word.must_stay_whole} class.cut={cut.has(index)}>
@@ -56,9 +82,9 @@ pub view TickedText(id: HtmlName, words: List<Word>, cut: Set<Int> = Set(), ...d
             <TickMark
               owner={id}
               tick={tick}
-              is_tab_stop={tick.gap == @tab_stop}
-              on.click={flip(tick)}
-              on.keydown={press(event, tick)}
+              tab_stop={tab_stop}
+              on.click={on.flip(tick.gap)}
+              on.keydown={on.press((event, tick.gap))}
             />
           }
           <span class={piece.role.name}>{piece.text}</span>
@@ -69,13 +95,13 @@ pub view TickedText(id: HtmlName, words: List<Word>, cut: Set<Int> = Set(), ...d
 }
 
 // This isn't a <button>, since a line can break beside one of those where the copy itself can't.
-view TickMark(owner: HtmlName, tick: Tick, is_tab_stop: Bool, ...span) {
+view TickMark(owner: HtmlName, tick: Tick, tab_stop: Int?, ...span) {
   <span
     id="{owner}-{tick.gap}"
     class="tick {tick.basis.name}"
     class.break={tick.is_break}
     role="button"
-    tabindex={if is_tab_stop { 0 } else { -1 }}
+    tabindex={if tab_stop == tick.gap { 0 } else { -1 }}
     aria-label={tick.label}
     data-tip={tick.label}
     ...

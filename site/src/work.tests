@@ -45,7 +45,7 @@ test "each name is in the prepared copy as often as in the draft" (sample: Sampl
 test "the preview holds just what the plain text does" (sample: Sample) {
   cells = sample.work().cells()
   options = galley.Options { locks_words: each(true, false), shows_every_gap: each(true, false) }
-  words = galley.words(cells, 0, cells.size, options)
+  words = galley.paragraphs(cells, options).flat_map(paragraph => paragraph.words)
   var drawn = ""
   for word in words {
     drawn.add(word.tick?.mark else "")
