@@ -41,6 +41,15 @@ test "a boundary set by hand survives typing before it, and a reload" {
   expect divided(tab) == "มา|นั่ง|ตา|กลม|เย็น"
 }
 
+test "typing a phrase again in front of itself leaves the boundary in the old one" {
+  tab = open_with("ดี ตากลม ")
+  tab.click(tick("Split ตา from ก"))
+  tab.press_in("Email copy", "ctrl+home")
+  for _ in 0..2 { tab.press("right") }
+  tab.paste("Email copy", "ตากลม ")
+  expect divided(tab) == "ดี ตาก|ลม ตา|กลม"
+}
+
 test "the keys move between ticks, flip one and give it back to the dictionary" {
   tab = open_with("นั่งตากลมเย็น")
   tab.press_in(tick("Join นั่ง and ตาก"), "right")

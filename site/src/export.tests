@@ -61,3 +61,11 @@ test "marks in pasted copy are pointed out, and removing them keeps the hand-set
 test "there's nothing to copy until something is typed" {
   expect open_with("").is_disabled("Copy result")
 }
+
+test "the lock is followed by the HTML and by the preview" {
+  tab = open_with("วันนี้ดี")
+  expect visible(tab.texts(css("#prepared"))[0]) == "วั+น+นี้|ดี"
+  tab.click("Lock every word")
+  expect visible(tab.texts(css("#prepared"))[0]) == "วันนี้|ดี"
+  expect copy_result(tab) == "วันนี้&#8203;ดี"
+}

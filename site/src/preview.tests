@@ -72,6 +72,7 @@ test "a name with spaces is too wide in HTML, and is cut in plain text" {
   expect verdicts(tab) == ["1 too wide", "1 word cut"]
   tab.click("Plain text")
   expect verdicts(tab) == ["1 word cut", "1 word cut"]
+  expect tab.count(css("#prepared .cut")) == 1
 }
 
 test "no word of the example is cut as the column narrows, though some are as it was typed" {
