@@ -13,7 +13,7 @@ test "markup in the copy is escaped, and lines are kept" {
 
 test "each name has a span, and the break point between two is outside both" {
   expect written("มะลิมะลิดี", names: ["มะลิ"]) == "[มะ&#8288;ลิ]&#8203;[มะ&#8288;ลิ]&#8203;ดี"
-  expect written("A B&C ดี", names: ["A B&C"]) == "[A &#8288;B&amp;&#8288;C] ดี"
+  expect written("A B&C ดี", names: ["A B&C"]) == "[A &#8288;B&#8288;&amp;&#8288;C] ดี"
 }
 
 test "a span takes in the whole syllable that a name ends in" {

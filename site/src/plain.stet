@@ -1,9 +1,11 @@
 // Writes divided copy as plain text, with invisible marks between its letters.
+import unicode
 import ./division { Cell, Gap }
 import ./thai
 
 pub const zero_width_space = '\u{200B}'
 pub const word_joiner = '\u{2060}'
+const emoji_joiner = '\u{200D}'
 
 // A break point lets a line end. But a program with a Thai dictionary of its own will also break
 // wherever that says, so it takes a joiner to stop it.
@@ -35,14 +37,16 @@ fn syllable_could_break(cells: [Cell], at: Size) -> Bool {
   at > 0 and thai.could_part(cells[at - 1].letter, cells[at].letter)
 }
 
-// A name could break among its Thai letters, or after a hyphen or the like. A joiner anywhere else
-// would do no good, and might pull apart an emoji or an accent.
+// A name may be in any script, so it gets a joiner wherever a line might break. But one within an
+// emoji or before an accent would pull that apart.
 fn name_could_break(cells: [Cell], at: Size) -> Bool {
   if at == 0 { return false }
   (last, next) = (cells[at - 1].letter, cells[at].letter)
-  is_after_punctuation = last is ' '..='~' | '–' | '—' and thai.kind_of(last) == :other
-  thai.could_part(last, next)
-    or (is_after_punctuation and thai.kind_of(next) is :consonant | :leading_vowel | :alphanumeric)
+  match (thai.kind_of(last), thai.kind_of(next)) {
+    (:leading_vowel, _) | (_, :following_vowel | :mark | :suffix) => false
+    (:alphanumeric, :alphanumeric) => false
+    else => next != ' ' and last != emoji_joiner and unicode.grapheme_count("{last}{next}") == 2
+  }
 }
 
 pub fn write(cells: [Cell], locks_words: Bool) -> Text {

@@ -15,8 +15,9 @@ test "without locks, only names, unknown words and joins by hand get joiners" {
     == "โปรโมชั่น|ซู+ชิ|ที่|บ้า+น+ส+ว+น|ดี+มาก"
 }
 
-test "a Latin name gets joiners only after its punctuation" {
-  expect written("7-Mali ❤️ Cafe", names: ["7-Mali ❤️ Cafe"]) == "7-+Mali ❤️ +Cafe"
+test "a name in another script gets joiners, but not within a Latin word or an emoji" {
+  expect written("7-Mali Cafe", names: ["7-Mali Cafe"]) == "7+-+Mali +Cafe"
+  expect written("抹茶❤️👩‍👧🇹🇭", names: ["抹茶❤️👩‍👧🇹🇭"]) == "抹+茶+❤️+👩‍👧+🇹🇭"
 }
 
 test "a link is left just as it is, even with a name in it" {
