@@ -83,6 +83,7 @@ fn Run.best_onward(self) -> List<Onward> {
 
   var best = List.filled(@size() + 1, Onward { to: @size(), cost: (0, 0) })
   for from in reverse 0..@size() {
+    // Every piece after this one already has its best step, so each way onward has a known cost.
     invariant @is_solved(best, from)
 
     best[from] = @best_step(from, best)
