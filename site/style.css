@@ -57,7 +57,7 @@ html, body { background: var(--desk) }
   i { width: 2px; height: 1.7rem; border-radius: 1px; background: #f9b44d }
 }
 
-.desk { display: grid; grid-template-columns: minmax(18rem, 26rem) minmax(0, 1fr); gap: 1rem; align-items: start }
+.desk { display: grid; grid-template-columns: minmax(20rem, 1fr) minmax(0, 2fr); gap: 1rem; align-items: start }
 .side, .bench { display: grid; grid-template-columns: minmax(0, 1fr); gap: 1rem }
 .pair { display: grid; grid-template-columns: repeat(auto-fit, minmax(min(20rem, 100%), 1fr)); gap: 1rem; align-items: start }
 

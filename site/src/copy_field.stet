@@ -83,7 +83,7 @@ view OldMarks() {
         "This copy already has {@count.with_noun("invisible mark", "invisible marks")}. "
         "A word or a name with one inside it won't be recognized."
       </p>
-      <button class="small" on.click={editor.remove_old_marks()}>"Remove them"</button>
+      <button class="small" on.click={editor.remove_old_marks()}>"Remove marks"</button>
     </div>
   }
 }

@@ -57,7 +57,7 @@ pub view CopyControls() {
 pub view Export() {
   <section class="panel">
     <header>
-      <h2>"Result, as {settings.now.format.label}"</h2>
+      <h2>"Result "<span class="badge">{settings.now.format.label}</span></h2>
       <button
         class="ghost small"
         aria-expanded={@shows_code}

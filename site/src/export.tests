@@ -53,7 +53,7 @@ test "marks in pasted copy are pointed out, and removing them keeps the hand-set
   tab.paste("Email copy", "บ้าน\u{200B}สวน\u{2060}กาแฟนั่งตากลม")
   tab.click(tick("Split ตา from ก"))
   expect tab.has_text(css(".old-marks"), "already has 2 invisible marks")
-  tab.click("Remove them")
+  tab.click("Remove marks")
   expect tab.value("Email copy") == "บ้านสวนกาแฟนั่งตากลม" and tab.count(css(".old-marks")) == 0
   expect divided(tab) == "บ้านสวนกาแฟ|นั่ง|ตา|กลม"
 }

@@ -4,7 +4,7 @@ select { width: auto }
   display: flex;
   flex-wrap: wrap;
   gap: 1rem 2rem;
-  max-height: 75vh;
+  max-height: 78vh;
   overflow: auto;
   padding: 0.75rem 1.25rem 1.25rem;
   border-radius: var(--radius);
@@ -14,17 +14,19 @@ select { width: auto }
 
 figure { display: flex; flex: none; flex-direction: column; width: var(--width); margin: 0 }
 
+/* The verdict has a line of its own, so that the column doesn't jump as it's dragged narrower. */
 figcaption {
-  display: flex;
-  flex-wrap: wrap;
+  display: grid;
+  grid-template: 1.25rem 1.25rem / 1fr auto;
   align-items: baseline;
-  gap: 0 0.5rem;
+  white-space: nowrap;
   margin: 0;
   padding-bottom: 0.4rem;
   color: var(--foreground);
   font-size: 0.8125rem;
 
-  output { margin-left: auto; font-variant-numeric: tabular-nums }
+  .verdict { display: flex; gap: 0.5rem; grid-column: 1 / -1 }
+  output { font-variant-numeric: tabular-nums }
 }
 
 .sheet {
@@ -94,5 +96,5 @@ figcaption {
   li { margin: 0 }
   .hint { color: var(--foreground); font-weight: 600 }
   .tick { margin-inline: 0 0.15rem; background-position: center }
-  .name, .unknown { padding-inline: 0.4em; color: var(--foreground) }
+  .name, .unknown { padding-inline: 0.4em; border-radius: 4px; color: var(--foreground) }
 }

@@ -53,8 +53,8 @@ pub view Preview() {
       <figure>
         <figcaption>
           <strong>"Prepared"</strong>
-          <Verdict faults={@prepared}/>
           <output>"{settings.now.width} px"</output>
+          <span class="verdict"><Verdict faults={@prepared}/></span>
         </figcaption>
         <div class="sheet">
           if editor.draft.text.is_blank() {
@@ -76,7 +76,10 @@ pub view Preview() {
 // The copy with no marks in it, as this browser wraps it.
 view Untouched(faults: Faults) {
   <figure>
-    <figcaption><strong>"As typed"</strong><Verdict faults={faults}/></figcaption>
+    <figcaption>
+      <strong>"As typed"</strong>
+      <span class="verdict"><Verdict faults={faults}/></span>
+    </figcaption>
     <div class="sheet untouched">
       <div id="untouched" lang="th" translate="no">
         for index, paragraph in @paragraphs key index {
