@@ -45,6 +45,7 @@ fn name_could_break(cells: [Cell], at: Size) -> Bool {
   match (thai.kind_of(last), thai.kind_of(next)) {
     (:leading_vowel, _) | (_, :following_vowel | :mark | :suffix) => false
     (:alphanumeric, :alphanumeric) => false
+    _ if last == '\n' or next == '\n' => false
     else => next != ' ' and last != emoji_joiner and unicode.grapheme_count("{last}{next}") == 2
   }
 }

@@ -20,6 +20,11 @@ test "a name in another script gets joiners, but not within a Latin word or an e
   expect written("抹茶❤️👩‍👧🇹🇭", names: ["抹茶❤️👩‍👧🇹🇭"]) == "抹+茶+❤️+👩‍👧+🇹🇭"
 }
 
+test "a line break in a name gets no joiner, since nothing can stop it" {
+  expect written("\n\n", names: ["\n\n"]) == "\n\n"
+  expect written("มา\nดี", names: ["มา\nดี"]) == "มา\nดี"
+}
+
 test "a link is left just as it is, even with a name in it" {
   expect written("www.7-Mali.example/เมนู", names: ["7-Mali", "เมนู"]) == "www.7-Mali.example/เมนู"
 }
