@@ -60,6 +60,15 @@ test "the keys move between ticks, flip one and give it back to the dictionary" 
   expect tab.count(css("#prepared [tabindex='0']")) == 1
 }
 
+test "when Delete takes a tick away, the focus goes on to the next" {
+  tab = open_with("ส่วนลดพิเศษ")
+  tab.click("Every gap")
+  tab.click(tick("Split ส่วน from ลด"))
+  tab.click("Every gap")
+  tab.press_in(tick("Join ส่วน and ลด"), "delete")
+  expect divided(tab) == "ส่วนลด|พิเศษ" and tab.is_focused(tick("Join ส่วนลด and พิเศษ"))
+}
+
 test "ticks in a later paragraph are reached and flipped in the right place" {
   tab = open_with("")
   tab.paste("Email copy", "ไปมา\n\nนั่งตากลม")

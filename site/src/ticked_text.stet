@@ -7,6 +7,7 @@ import ./wrapping { Faults }
 // Tab stops at just one tick, so that a long email doesn't take hundreds of presses to get past.
 pub view TickedText(id: HtmlName, paragraphs: List<Paragraph>, faults: Faults = Faults {}, ...div) {
   var last_used = 0
+  var moves = 0
   live gaps = galley.gaps_in(paragraphs)
   live tab_stop = @gaps.first_where(gap => gap >= @last_used) else (@gaps.last() else 0)
   live tab_stop_paragraph = paragraphs.find_last_where(paragraph => paragraph.start <= @tab_stop)
@@ -14,8 +15,19 @@ pub view TickedText(id: HtmlName, paragraphs: List<Paragraph>, faults: Faults = 
   // Goes to the tick at this gap, or to the next if it has none.
   fn go_to(gap: Int) {
     @last_used = gap
+    @moves += 1
+  }
+
+  // Which ticks there are is only known once a change has been drawn.
+  task move_focus {
+    run while @moves > 0
+    restart on @moves
+
+    await next_draw()
     index = @tab_stop_paragraph else return
-    Window.focus("{id}-{index}-{@tab_stop - paragraphs[index].start}")
+    if @gaps.has(@tab_stop) {
+      Window.focus("{id}-{index}-{@tab_stop - paragraphs[index].start}")
+    }
   }
 
   // A click moves letters from one word to another, so the tick is drawn anew and loses the focus.
