@@ -75,6 +75,11 @@ test "links and merge tags aren't divided" {
     == `ดู|ที่|https://a.example/เมนูใหม่ {{ชื่อลูกค้า}}ได้|เลย`
 }
 
+test "the copy after a link with no path is divided, and a name in it is protected" {
+  expect shown("ดูที่www.shop.co.thได้เลยวันนี้ที่บ้านสวนกาแฟ", names: ["บ้านสวนกาแฟ"])
+    == "ดู|ที่|www.shop.co.th|ได้|เลย|วันนี้|ที่|บ้านสวนกาแฟ"
+}
+
 test "whole sentences from service emails are divided as a reader would" {
   for expected in [
     "เรียน|ลูกค้า|ทุก|ท่าน|เนื่องจาก|ระบบ|จะ|ปิด|ปรับปรุง|ชั่วคราว|ใน|วัน|เสาร์",

@@ -1,4 +1,5 @@
 // Finds the stretches of copy that no break may go into. Each answer has a flag for each gap.
+import ./thai
 
 // The gaps within protected names, wherever those occur and however they overlap.
 pub fn name_gaps(letters: [Char], names: [Text]) -> List<Bool> {
@@ -49,12 +50,22 @@ fn flag_within(edit flags: [Bool], start: Int, end: Int) {
 pub fn verbatim_gaps(letters: [Char]) -> List<Bool> {
   claim result.size == letters.size
 
+  // Ordinary copy isn't taken for one, or it would go without its marks.
+  claim every gap in 0..letters.size {
+    if result[gap] { may_be_verbatim(letters, gap) }
+  }
+
   var flags = List.filled(letters.size, false), start = 0
   while start < letters.size {
+    invariant every gap in 0..letters.size {
+      if flags[gap] { may_be_verbatim(letters, gap) }
+    }
+
     rest = letters[start..]
     is_word_start = start == 0 or not is_address_letter(letters[start - 1])
     address = if is_word_start { address_length(rest) } else { none }
     length = link_length(rest) else (tag_length(rest) else (address else 1))
+    prove every gap in start + 1..start + length { may_reach(letters[start..], gap - start) }
     flag_within(edit flags, start, start + length)
     start += length
   }
@@ -62,17 +73,85 @@ pub fn verbatim_gaps(letters: [Char]) -> List<Bool> {
   flags
 }
 
-// A link's path may be in Thai, so only a space shows where it ends.
-fn link_length(letters: [Char]) -> Int? {
-  if not ["http://", "https://", "www."].any(opening => begins(letters, opening)) { return none }
-  letters.find_where(letter => letter.is_space()) else letters.size
+spec fn may_be_verbatim(letters: [Char], gap: Int) -> Bool {
+  any start in 0..gap {
+    start < letters.size and may_reach(letters[start..], gap - start)
+  }
 }
+
+// Whether a link, a tag or an address that begins with these letters could take in `letters[at]`.
+spec fn may_reach(letters: [Char], at: Int) -> Bool {
+  0 <= at < letters.size
+    and not letters[..=at].has('\n')
+    and (not thai.is_thai(letters[at])
+      or letters[0] is '\{' | '*' | '%'
+      or (opens_link(letters) and every end in 0..=at { not is_bare_link(letters, end) }))
+}
+
+spec fn opens_link(letters: [Char]) -> Bool {
+  begins(letters, "http://") or begins(letters, "https://") or begins(letters, "www.")
+}
+
+// Whether a link such as www.shop.co.th has come to `end` with no path, and Thai follows it.
+spec fn is_bare_link(letters: [Char], end: Int) -> Bool {
+  scheme = if begins(letters, "https://") { 8 } else if begins(letters, "http://") { 7 } else { 0 }
+  if not (scheme < end < letters.size and thai.is_thai(letters[end])) { return false }
+
+  host = if begins(letters[scheme..], "www.") { scheme + 4 } else { scheme }
+  letters[end - 1] is 'a'..='z' | 'A'..='Z'
+    and (any at in host..end { letters[at] == '.' })
+    and every at in host..end { letters[at] is 'a'..='z' | 'A'..='Z' | '0'..='9' | '.' | '-' }
+}
+
+// A link with no path ends with its host. But a path may be in Thai, and so may a host that isn't
+// finished in Latin letters, and then only a space shows where the link ends.
+fn link_length(letters: [Char]) -> Int? {
+  claim if result is some(length) {
+    every at in 0..length { may_reach(letters, at) }
+  }
+
+  opening = try opening_length(letters)
+  rest = letters[opening..]
+  host = rest[..(rest.find_where(letter => not is_host_letter(letter)) else rest.size)]
+  is_finished = host.has('.') and host.last() is not some('.' | '-')
+  goes_on = rest.get(host.size) is some('/' | '?' | '#' | '\{' | '*' | '%')
+  if is_finished and not goes_on { return opening + host.size }
+
+  length_to_space(letters)
+}
+
+// How much of a link comes before its host, such as the 12 letters of "https://www.".
+fn opening_length(letters: [Char]) -> Int? {
+  scheme = if begins(letters, "https://") { 8 } else if begins(letters, "http://") { 7 } else { 0 }
+  if begins(letters[scheme..], "www.") { return scheme + 4 }
+  if scheme > 0 { scheme } else { none }
+}
+
+// A space within a merge tag doesn't count, since it's gone once the tag has been filled in.
+fn length_to_space(letters: [Char]) -> Int {
+  claim 0 <= result <= letters.size and not letters[..result].has('\n')
+
+  var length = 0
+  while length < letters.size and not letters[length].is_space() {
+    length += tag_length(letters[length..]) else 1
+  }
+
+  length
+}
+
+fn is_host_letter(letter: Char) -> Bool { is_address_letter(letter) or letter == ':' }
 
 // The longer of two openings that begin alike comes first.
 const tag_brackets: List<(Text, Text)> = [(`{{`, `}}`), (`{`, `}`), ("*|", "|*"), ("%%", "%%")]
 
 // A merge tag has to close on the line where it opens.
 fn tag_length(letters: [Char]) -> Int? {
+  claim if result is some(length) {
+    0 < length <= letters.size
+      and letters[0] is '\{' | '*' | '%'
+      and not letters[..length].has('\n')
+  }
+
   (opening, closing) = try tag_brackets.first_where(pair => begins(letters, pair.0))
   for at in opening.size..letters.size {
     if letters[at] == '\n' { break }
@@ -94,6 +173,10 @@ fn is_address_letter(letter: Char) -> Bool {
 
 // `opening` is ASCII in lower case, and the letters may be in either case.
 fn begins(letters: [Char], opening: Str) -> Bool {
+  claim result
+    == (opening.size <= letters.size
+      and every at in 0..opening.size { letters[at].lower_ascii() == Char(opening.bytes[at]) })
+
   if letters.size < opening.size { return false }
   for at, byte in opening.bytes {
     if letters[at].lower_ascii() != Char(byte) { return false }

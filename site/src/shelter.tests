@@ -27,9 +27,42 @@ test "names that overlap are held as one" {
   expect names_in("ที่บ้านสวนกาแฟนะ", ["บ้านสวน", "สวนกาแฟ"]) == ["บ้านสวนกาแฟ"]
 }
 
-test "a link runs to the next space" {
+test "a link with a path runs to the next space" {
   expect verbatim_in("ดูที่HTTPS://a.example/เมนูใหม่ หรือwww.b.example")
     == ["HTTPS://a.example/เมนูใหม่", "www.b.example"]
+}
+
+test "a link with no path ends with its host" {
+  for link in ["www.shop.co.th", "https://www.shop.example", "HTTP://a-b.example:8080"] {
+    for following in ["ได้เลย", ")ได้เลย", "👈ได้เลย", ",ได้เลย/ฟรี", " ได้เลย", ""] {
+      expect verbatim_in("ดูที่{link}{following}") == [link]
+    }
+  }
+}
+
+test "a link goes on through a query, a tag or a host in Thai" {
+  for link in [
+    "www.a.example?q=เมนูใหม่",
+    "www.a.example#เมนูใหม่",
+    `www.a.example{{path}}/เมนูใหม่`,
+    "www.a.example*|PATH|*/เมนูใหม่",
+    "www.a.example%%path%%/เมนูใหม่",
+    "www.ร้านกาแฟ.example",
+    "https://www.shopร้านกาแฟ.example",
+    "https://a.b-ร้านกาแฟ.example",
+    "https://shop.ร้านกาแฟ.ไทย",
+  ] {
+    expect verbatim_in("ดูที่{link} ได้เลย") == [link]
+  }
+}
+
+test "a space in a tag doesn't end the link that it's in" {
+  link = `www.a.example/{{ ชื่อลูกค้า }}/เมนูใหม่`
+  expect verbatim_in("ที่{link} นะ") == [link]
+}
+
+test "a link within a tag doesn't reach past the tag's end" {
+  expect verbatim_in(`{{www.a.example/x}}ได้เลย`) == [`{{www.a.example/x}}`]
 }
 
 test "merge tags are found in each style" {
