@@ -13,6 +13,7 @@ pub type Gap =
   | in_syllable
   | in_verbatim  // It's within a link, an address or a merge tag.
   | in_name
+  | in_verbatim_name  // It's within both, so only a span around the whole link can hold it.
   | join(Basis)
   | split(Basis)
 
@@ -20,6 +21,8 @@ pub type Gap =
 pub fn Gap.basis(self) -> Basis? {
   if self is :join(basis) | :split(basis) { basis } else { none }
 }
+
+pub fn Gap.is_in_name(self) -> Bool { self is :in_name | :in_verbatim_name }
 
 // A letter, and the gap before it.
 pub data Cell { letter: Char, gap: Gap, is_unknown: Bool }
@@ -35,9 +38,10 @@ pub fn divide(draft: Draft, names: [Text], dictionary: Dictionary) -> List<Cell>
     }
   }
 
-  // Each gap within a name is marked as such, unless it's in a link, which is left just as it is.
+  // The gaps within names are marked as such, and so are those within links, and no others are.
   claim every at, cell in result {
-    if shelter.is_in_a_name(letters, names, at) { cell.gap is :in_name | :in_verbatim }
+    (cell.gap is :in_name | :in_verbatim_name) == shelter.is_in_a_name(letters, names, at)
+      and (cell.gap is :in_verbatim | :in_verbatim_name) == shelter.verbatim_gaps(letters)[at]
   }
 
   // Nothing else overrules a boundary that was set by hand, whatever the dictionary holds.
@@ -73,7 +77,8 @@ fn spelling_at(letters: [Char], gap: Size) -> Spelling {
 
 // This is none if the gap is left to the dictionary.
 table settle(is_verbatim: Bool, is_name: Bool, spelling: Spelling, choice: Choice?) -> Gap? {
-  true  | _     | _           | _          => :in_verbatim
+  true  | true  | _           | _          => :in_verbatim_name
+  true  | false | _           | _          => :in_verbatim
   false | true  | _           | _          => :in_name
   false | false | :has_no_say | _          => :outside
   false | false | :forbids    | _          => :in_syllable
@@ -91,7 +96,7 @@ table set_by_hand(choice: Choice) -> Gap {
 table as_given(gap: Gap?) -> Given {
   none or some(:join(_))               => :free
   some(:outside) or some(:in_syllable) => :unbreakable
-  some(:in_verbatim) or some(:in_name) => :sheltered
+  some(:in_verbatim) or some(:in_name) or some(:in_verbatim_name) => :sheltered
   some(:split(_))                      => :split
 }
 
@@ -100,18 +105,18 @@ fn guessed(from_dictionary: Guess) -> Gap {
   if from_dictionary.is_break { :split(basis) } else { :join(basis) }
 }
 
-// Whether `cells[at]` is in the same name or syllable as the letter before it.
+// Whether `cells[at]` is in the same name, link or syllable as the letter before it.
 pub fn is_tied(cells: [Cell], at: Int) -> Bool {
-  cells.get(at)?.gap is some(:in_name | :in_syllable)
+  cells.get(at)?.gap is some(:in_name | :in_verbatim | :in_verbatim_name | :in_syllable)
 }
 
-// Which letters are in names. A name takes in the rest of any syllable that it starts or ends in,
-// since a tag between a consonant and its vowel could spoil how they're drawn.
+// Which letters are in names. A name takes in the rest of any syllable or link that it's in, since
+// an HTML tag could spoil how a consonant and its vowel are drawn, or stop a link from working.
 pub fn name_letters(cells: [Cell]) -> List<Bool> {
   var flags = List<Bool>(), start = 0
   for end in 1..=cells.size {
     if is_tied(cells, end) { continue }
-    flags.grow_by(end - start, cells[start..end].any(cell => cell.gap == :in_name))
+    flags.grow_by(end - start, cells[start..end].any(cell => cell.gap.is_in_name()))
     start = end
   }
 

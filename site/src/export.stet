@@ -19,6 +19,11 @@ live names_at_risk = editor.names.filter(name => {
   settings.now.format == :plain and name.has(' ') and editor.draft.text.contains(name)
 })
 
+live names_in_links = match settings.now.format {
+  :html => List<Text>()
+  :plain => plain.names_in_links(editor.cells, editor.names)
+}
+
 var shows_code = false
 
 pub action copy_prepared() {
@@ -70,6 +75,12 @@ pub view Export() {
     for name in @names_at_risk {
       <p class="alert warning">
         "Plain text can't stop a break at the space in “{name}”. Use HTML to keep it whole."
+      </p>
+    }
+    for name in @names_in_links {
+      <p class="alert warning">
+        "Plain text can't stop a break in “{name}”, since it's within a link or a merge tag. "
+        "Use HTML to keep it whole, or end the link with a space."
       </p>
     }
     <label>

@@ -48,6 +48,18 @@ test "a name with a space gets a warning in plain text, if it's used" {
     == ["Plain text can't stop a break at the space in “Mali Cafe”. Use HTML to keep it whole."]
 }
 
+test "a name within a link gets a span in HTML, and a warning in plain text" {
+  tab = open_with("www.a.example/บ้านสวนกาแฟ")
+  expect copy_result(tab) == `<span style="white-space:nowrap">www.a.example/บ้านสวนกาแฟ</span>`
+  expect tab.count(css(".alert")) == 0
+  tab.click("Plain text")
+  expect copy_result(tab) == "www.a.example/บ้านสวนกาแฟ"
+  expect tab.texts(css(".alert")) == [
+    "Plain text can't stop a break in “บ้านสวนกาแฟ”, since it's within a link or a merge tag. "
+      + "Use HTML to keep it whole, or end the link with a space.",
+  ]
+}
+
 test "marks in pasted copy are pointed out, and removing them keeps the hand-set boundaries" {
   tab = open_with("")
   tab.paste("Email copy", "บ้าน\u{200B}สวน\u{2060}กาแฟนั่งตากลม")

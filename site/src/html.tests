@@ -16,6 +16,13 @@ test "each name has a span, and the break point between two is outside both" {
   expect written("A B&C ดี", names: ["A B&C"]) == "[A &#8288;B&#8288;&amp;&#8288;C] ดี"
 }
 
+test "a name within a link or a tag is held by a span around all of that" {
+  expect written("ที่www.a.example/ที่มะลิดี ดี", names: ["มะลิ"]) == "ที่&#8203;[www.a.example/ที่มะลิดี] ดี"
+  expect written(`ที่{{ มะลิ }}ดี`, names: ["มะลิ"]) == `ที่[{{ มะลิ }}]ดี`
+  expect written("www.a.example/A B ดี", names: ["A B"]) == "[www.a.example/A &#8288;B] ดี"
+  expect written("www.a.exampleมะลิ", names: ["มะลิ"]) == "www.a.example&#8203;[มะ&#8288;ลิ]"
+}
+
 test "a span takes in the whole syllable that a name ends in" {
   expect written("ไปมะลิ่ดี", names: ["มะล"]) == "ไป&#8203;[มะ&#8288;ลิ่]&#8203;ดี"
 }

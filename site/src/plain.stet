@@ -1,6 +1,7 @@
 // Writes divided copy as plain text, with invisible marks between its letters.
 import unicode
 import ./division { Cell, Gap }
+import ./shelter
 import ./thai
 
 pub const zero_width_space = '\u{200B}'
@@ -48,6 +49,25 @@ fn name_could_break(cells: [Cell], at: Size) -> Bool {
     _ if last == '\n' or next == '\n' => false
     else => next != ' ' and last != emoji_joiner and unicode.grapheme_count("{last}{next}") == 2
   }
+}
+
+// The names that go without a joiner that they need, because it would be within a link or a tag.
+pub fn names_in_links(cells: [Cell], names: [Text]) -> List<Text> {
+  exposed = List.filled_by(cells.size, at => {
+    cells[at].gap == :in_verbatim_name and name_could_break(cells, at)
+  })
+
+  if not exposed.has(true) { return [] }
+  letters = cells.map(cell => cell.letter)
+  names.filter(name => has_gap_among(letters, name, exposed))
+}
+
+fn has_gap_among(letters: [Char], name: Text, gaps: [Bool]) -> Bool {
+  for gap, is_within in shelter.name_gaps(letters, [name]) {
+    if is_within and gaps[gap] { return true }
+  }
+
+  false
 }
 
 pub fn write(cells: [Cell], locks_words: Bool) -> Text {

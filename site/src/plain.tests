@@ -29,6 +29,13 @@ test "a link is left just as it is, even with a name in it" {
   expect written("www.7-Mali.example/เมนู", names: ["7-Mali", "เมนู"]) == "www.7-Mali.example/เมนู"
 }
 
+test "a name in a link is reported if a line could break in it" {
+  names: List<Text> = ["มะลิ", "7-Mali", "Cafe", "ลมเย็น"]
+  expect names_in_links(cells_of("ลมเย็น www.7-Mali.example/Cafe/มะลิ", names), names)
+    == ["มะลิ", "7-Mali"]
+  expect names_in_links(cells_of("www.a.exampleมะลิ", names), names) == []
+}
+
 test "marks that the copy already had are kept, and aren't doubled" {
   expect written("ไป\u{200B}มา\u{2060}ดีมาก") == "ไป|มา+ดี|มา+ก"
 }

@@ -75,6 +75,23 @@ test "a name with spaces is too wide in HTML, and is cut in plain text" {
   expect tab.count(css("#prepared .cut")) == 1
 }
 
+test "a name after a link with no path stays on one line" {
+  tab = open_with("ดูที่www.shop.co.thได้เลยวันนี้ที่บ้านสวนกาแฟ")
+  tab.click(each("HTML", "Plain text"))
+  tab.click("320")
+  for _ in 0..4 { tab.press_in("Column width", "left") }
+  expect column_width(tab) == 300.0 and verdicts(tab) == ["No word cut", "1 word cut"]
+  expect tab.texts(css("#untouched .cut")) == ["บ้านสวนกาแฟ"]
+}
+
+test "a name within a link's path is too wide in HTML, and is cut in plain text" {
+  tab = open_with("www.shop.co.th/บ้านสวนกาแฟ")
+  tab.click("240")
+  expect verdicts(tab) == ["1 too wide", "1 word cut"]
+  tab.click("Plain text")
+  expect verdicts(tab) == ["1 word cut", "1 word cut"]
+}
+
 test "no word of the example is cut as the column narrows, though some are as it was typed" {
   set_time_limit(120s)
   tab = open_tab("/")
