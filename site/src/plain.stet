@@ -1,6 +1,8 @@
 // Writes divided copy as plain text, with invisible marks between its letters.
 import unicode
+import ./dictionary { Dictionary }
 import ./division { Cell, Gap }
+import ./draft { Draft }
 import ./shelter
 import ./thai
 
@@ -13,6 +15,8 @@ const emoji_joiner = '\u{200D}'
 pub type Mark = break_point | joiner
 
 pub fn Mark.letter(self) -> Char {
+  claim u32(result) == (if self == :break_point { 0x200B } else { 0x2060 })
+
   if self == :break_point { zero_width_space } else { word_joiner }
 }
 
@@ -22,6 +26,18 @@ pub fn is_mark(letter: Char) -> Bool { letter == zero_width_space or letter == w
 pub fn mark_at(cells: [Cell], at: Size, locks_words: Bool) -> Mark? {
   require at < cells.size
   claim (result == :break_point) == (cells[at].gap is :split(_))
+
+  // A name gets its joiners whether or not the lock is on, and so does a join that isn't sure.
+  claim if cells[at].gap == :in_name { (result == :joiner) == needs_joiner(cells, at) }
+  claim if cells[at].gap is :join(basis) { (result == :joiner) == (locks_words or basis != :sure) }
+
+  // The lock also covers a syllable's own consonants.
+  claim if locks_words and cells[at].gap == :in_syllable and at > 0 {
+    (result == :joiner) == thai.could_part(cells[at - 1].letter, cells[at].letter)
+  }
+
+  // A link, an address or a merge tag gets no mark of either kind.
+  claim if cells[at].gap is :in_verbatim | :in_verbatim_name | :outside { result is none }
 
   match cells[at].gap {
     :split(_) => :break_point
@@ -41,18 +57,65 @@ fn syllable_could_break(cells: [Cell], at: Size) -> Bool {
 // A name may be in any script, so it gets a joiner wherever a line might break. But one within an
 // emoji or before an accent would pull that apart.
 fn name_could_break(cells: [Cell], at: Size) -> Bool {
+  require at < cells.size
+  claim result == needs_joiner(cells, at)
+
   if at == 0 { return false }
   (last, next) = (cells[at - 1].letter, cells[at].letter)
+  if thai.could_part(last, next) { return true }
   match (thai.kind_of(last), thai.kind_of(next)) {
     (:leading_vowel, _) | (_, :following_vowel | :mark | :suffix) => false
     (:alphanumeric, :alphanumeric) => false
     _ if last == '\n' or next == '\n' => false
-    else => next != ' ' and last != emoji_joiner and unicode.grapheme_count("{last}{next}") == 2
+    else => next != ' ' and last != emoji_joiner and are_drawn_apart(last, next)
+  }
+}
+
+fn are_drawn_apart(last: Char, next: Char) -> Bool { unicode.grapheme_count("{last}{next}") == 2 }
+
+// Each gap of a name needs a joiner, unless no line would break there or a joiner couldn't help.
+spec fn needs_joiner(cells: [Cell], at: Int) -> Bool {
+  if not (0 < at < cells.size) { return false }
+  (last, next) = (cells[at - 1].letter, cells[at].letter)
+  if thai.needs_letter_after(last) or thai.needs_letter_before(next) or next is 'ๆ' | 'ฯ' {
+    return false
+  }
+
+  if thai.kind_of(last) != :other and thai.kind_of(next) != :other {
+    return thai.is_thai(last) or thai.is_thai(next)
+  }
+
+  last is not '\n' | '\u{200D}' and next is not '\n' | ' ' and are_drawn_apart(last, next)
+}
+
+// From the draft to the marks: a name gets each joiner that it needs, or else the page warns of it.
+pub proof fn names_are_held(
+  draft: Draft,
+  names: [Text],
+  dictionary: Dictionary,
+  locks_words: Bool,
+) {
+  spec cells = division.divide(draft, names, dictionary)
+  claim every name in names {
+    every at in 0..cells.size {
+      if shelter.is_in_name(draft.text.char_list(), name.char_list(), at)
+          and needs_joiner(cells, at) {
+        mark_at(cells, at, locks_words) == :joiner or names_in_links(cells, names).has(name)
+      }
+    }
   }
 }
 
 // The names that go without a joiner that they need, because it would be within a link or a tag.
 pub fn names_in_links(cells: [Cell], names: [Text]) -> List<Text> {
+  claim every name in names {
+    result.has(name) == any at in 0..cells.size {
+      cells[at].gap == :in_verbatim_name
+        and needs_joiner(cells, at)
+        and shelter.is_in_name(cells.map(cell => cell.letter), name.char_list(), at)
+    }
+  }
+
   exposed = List.filled_by(cells.size, at => {
     cells[at].gap == :in_verbatim_name and name_could_break(cells, at)
   })
@@ -63,6 +126,11 @@ pub fn names_in_links(cells: [Cell], names: [Text]) -> List<Text> {
 }
 
 fn has_gap_among(letters: [Char], name: Text, gaps: [Bool]) -> Bool {
+  require gaps.size == letters.size
+  claim result == any gap in 0..gaps.size {
+    gaps[gap] and shelter.is_in_name(letters, name.char_list(), gap)
+  }
+
   for gap, is_within in shelter.name_gaps(letters, [name]) {
     if is_within and gaps[gap] { return true }
   }

@@ -16,7 +16,7 @@ pub spec fn is_in_a_name(letters: [Char], names: [Text], gap: Int) -> Bool {
   any name in names { is_in_name(letters, name.char_list(), gap) }
 }
 
-spec fn is_in_name(letters: [Char], name: [Char], gap: Int) -> Bool {
+pub spec fn is_in_name(letters: [Char], name: [Char], gap: Int) -> Bool {
   any start in 0..letters.size { covers(letters, name, start, gap) }
 }
 

@@ -22,7 +22,11 @@ pub table kind_of(letter: Char) -> Kind {
   else                                => :other
 }
 
-pub fn is_thai(letter: Char) -> Bool { kind_of(letter) is not :alphanumeric | :other }
+pub fn is_thai(letter: Char) -> Bool {
+  claim result == (0xE01 <= u32(letter) <= 0xE3A or 0xE40 <= u32(letter) <= 0xE4E)
+
+  kind_of(letter) is not :alphanumeric | :other
+}
 
 // These two are copied from Unicode's chart for Thai, so that they share no slip with `kind_of`.
 pub spec fn needs_letter_before(letter: Char) -> Bool {
