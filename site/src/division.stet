@@ -105,22 +105,51 @@ fn guessed(from_dictionary: Guess) -> Gap {
   if from_dictionary.is_break { :split(basis) } else { :join(basis) }
 }
 
-// Whether `cells[at]` is in the same name, link or syllable as the letter before it.
-pub fn is_tied(cells: [Cell], at: Int) -> Bool {
-  cells.get(at)?.gap is some(:in_name | :in_verbatim | :in_verbatim_name | :in_syllable)
-}
+// Which gaps a name's span holds, from the one before the first letter to the one after the last.
+// It takes in the rest of any syllable or link that the name is in, since an HTML tag could spoil
+// how a consonant and its vowel are drawn, or stop a link from working.
+pub fn held_gaps(cells: [Cell]) -> List<Bool> {
+  claim result.size == cells.size + 1
+  claim every gap in 0..result.size { result[gap] == is_held(cells, gap) }
 
-// Which letters are in names. A name takes in the rest of any syllable or link that it's in, since
-// an HTML tag could spoil how a consonant and its vowel are drawn, or stop a link from working.
-pub fn name_letters(cells: [Cell]) -> List<Bool> {
-  var flags = List<Bool>(), start = 0
+  var flags: List<Bool> = [false], start = 0
   for end in 1..=cells.size {
+    invariant start < end and flags.size == start + 1 and not is_tied(cells, start)
+    invariant every gap in start + 1..end { is_tied(cells, gap) }
+    invariant every gap in 0..flags.size { flags[gap] == is_held(cells, gap) }
+
     if is_tied(cells, end) { continue }
-    flags.grow_by(end - start, cells[start..end].any(cell => cell.gap.is_in_name()))
+    flags.grow_by(end - start - 1, cells[start + 1..end].any(cell => cell.gap.is_in_name()))
+    flags.push(false)
     start = end
   }
 
   flags
+}
+
+// Whether `cells[at]` is in the same name, link or syllable as the letter before it.
+fn is_tied(cells: [Cell], at: Int) -> Bool {
+  at > 0 and cells.get(at)?.gap is some(:in_name | :in_verbatim | :in_verbatim_name | :in_syllable)
+}
+
+// Whether this gap is in a name, or is tied to one that is.
+pub spec fn is_held(cells: [Cell], gap: Int) -> Bool {
+  // Each gap of a name is held, and no break point is.
+  claim if 0 < gap < cells.size and cells[gap].gap is :in_name | :in_verbatim_name { result }
+  claim if result {
+    0 < gap < cells.size and cells[gap].gap is not :split(_) | :join(_) | :outside
+  }
+
+  any named in 1..cells.size {
+    cells[named].gap is :in_name | :in_verbatim_name
+      and every between in min(gap, named)..=max(gap, named) { is_tied(cells, between) }
+  }
+}
+
+// So no span begins or ends within a syllable, a link, an address or a merge tag.
+pub proof fn spans_cut_nothing(cells: [Cell], gap: Int) {
+  require 0 < gap < cells.size and cells[gap].gap is :in_syllable | :in_verbatim
+  claim if is_held(cells, gap - 1) or is_held(cells, gap + 1) { is_held(cells, gap) }
 }
 
 // Whether the letters on both sides of a gap are in one word, be it Thai or Latin.

@@ -83,9 +83,9 @@ fn begins_word(cells: [Cell], at: Int, role: Role, current: Word) -> Bool {
 }
 
 fn roles_of(cells: [Cell]) -> List<Role> {
-  in_name = division.name_letters(cells)
+  held = division.held_gaps(cells)
   List.filled_by(cells.size, at => {
-    if in_name[at] { return Role.name }
+    if held[at] or held[at + 1] { return Role.name }
     if cells[at].gap == :in_verbatim or cells.get(at + 1)?.gap == :in_verbatim { return :verbatim }
     if cells[at].is_unknown { :unknown } else { :ordinary }
   })

@@ -19,85 +19,133 @@ table spelling(token: Token) -> Text {
 
 pub fn write(cells: [Cell], locks_words: Bool) -> Text {
   // Without its tags, it stands for exactly the plain text, marks and all.
-  claim read_back(result.bytes) == utf8(plain.prepared(cells, cells.size, locks_words))
+  claim read_back(result.bytes, false) == utf8(plain.prepared(cells, cells.size, locks_words))
+
+  // Each stretch that has to be held is in one span that can't wrap, and nothing else is in any.
+  claim read_back(result.bytes, true) == with_spans(cells, cells.size, locks_words)
 
   all = tokens(cells, locks_words)
   var html = ""
   for token in all { html.add(spelling(token)) }
 
-  proof tokens_read_back(all)
+  proof tokens_read_back(all, false)
+  proof tokens_read_back(all, true)
   html
 }
 
 fn tokens(cells: [Cell], locks_words: Bool) -> List<Token> {
-  claim result.flat_map(shown_by) == utf8(plain.prepared(cells, cells.size, locks_words))
+  claim shown(result, false) == utf8(plain.prepared(cells, cells.size, locks_words))
+  claim shown(result, true) == with_spans(cells, cells.size, locks_words)
 
-  in_name = division.name_letters(cells)
+  held = division.held_gaps(cells)
   var found = List<Token>()
   for at, cell in cells {
-    invariant found.flat_map(shown_by) == utf8(plain.prepared(cells, at, locks_words))
+    invariant shown(found, false) == utf8(plain.prepared(cells, at, locks_words))
+    invariant shown(found, true) == with_spans(cells, at, locks_words)
 
     if plain.mark_at(cells, at, locks_words) is some(mark) { found.push(:mark(mark)) }
-    if in_name[at] and not division.is_tied(cells, at) { found.push(:name_start) }
+    if held[at + 1] and not held[at] { found.push(:name_start) }
     found.push(:letter(cell.letter))
-    if in_name[at] and not division.is_tied(cells, at + 1) { found.push(:name_end) }
+    if held[at] and not held[at + 1] { found.push(:name_end) }
   }
 
   found
 }
 
-// The text of some HTML, without its tags and with its entities decoded.
-spec fn read_back(html: [u8]) -> [u8] {
+// What the claims mean.
+
+// These stand for a span's two tags. No text has either byte, since UTF-8 never uses them.
+const span_start: u8 = 0xFE
+const span_end: u8 = 0xFF
+
+// The first `count` letters with their marks, and a span around each run of gaps that are held.
+spec fn with_spans(cells: [Cell], count: Int, locks_words: Bool) -> [u8] {
+  decreases count
+
+  if count <= 0 or count > cells.size { return [] }
+  at = count - 1
+  var text = with_spans(cells, at, locks_words)
+  if plain.mark_at(cells, at, locks_words) is some(mark) { text = text + "{mark.letter()}".bytes }
+  letter = "{cells[at].letter}".bytes
+  match (division.is_held(cells, at), division.is_held(cells, at + 1)) {
+    (false, true) => text + [span_start] + letter
+    (true, false) => text + letter + [span_end]
+    else => text + letter
+  }
+}
+
+// The text of some HTML, with its entities decoded. Its tags are left out, apart from any spans
+// that it's asked to show.
+spec fn read_back(html: [u8], shows_spans: Bool) -> [u8] {
   decreases html.size
 
   first = html.first() else return []
-  if html.starts_with(`<span style="white-space:nowrap">`) { return read_back(html[33..]) }
-  if html.starts_with("</span>") { return read_back(html[7..]) }
-  if html.starts_with("<br>") { return read_back(html[4..]) }
-  if html.starts_with("&#8203;") { return "\u{200B}".bytes + read_back(html[7..]) }
-  if html.starts_with("&#8288;") { return "\u{2060}".bytes + read_back(html[7..]) }
-  if html.starts_with("&amp;") { return "&".bytes + read_back(html[5..]) }
-  if html.starts_with("&lt;") { return "<".bytes + read_back(html[4..]) }
-  if html.starts_with("&gt;") { return ">".bytes + read_back(html[4..]) }
+  if html.starts_with(`<span style="white-space:nowrap">`) {
+    return tag(span_start, shows_spans) + read_back(html[33..], shows_spans)
+  }
+
+  if html.starts_with("</span>") {
+    return tag(span_end, shows_spans) + read_back(html[7..], shows_spans)
+  }
+
+  if html.starts_with("<br>") { return read_back(html[4..], shows_spans) }
+  if html.starts_with("&#8203;") { return "\u{200B}".bytes + read_back(html[7..], shows_spans) }
+  if html.starts_with("&#8288;") { return "\u{2060}".bytes + read_back(html[7..], shows_spans) }
+  if html.starts_with("&amp;") { return "&".bytes + read_back(html[5..], shows_spans) }
+  if html.starts_with("&lt;") { return "<".bytes + read_back(html[4..], shows_spans) }
+  if html.starts_with("&gt;") { return ">".bytes + read_back(html[4..], shows_spans) }
 
   // Any other tag or entity is a fault, and the text is cut short so that the claim fails.
   if first == '<' or first == '&' { return [] }
-  [first] + read_back(html[1..])
+  [first] + read_back(html[1..], shows_spans)
+}
+
+spec fn tag(byte: u8, is_shown: Bool) -> [u8] {
+  if is_shown { [byte] } else { [] }
 }
 
 spec fn utf8(letters: [Char]) -> [u8] { letters.flat_map(letter => "{letter}".bytes) }
 
-spec fn shown_by(token: Token) -> [u8] {
+// The proof.
+
+spec fn shown(all: [Token], shows_spans: Bool) -> [u8] {
+  all.flat_map(token => shown_by(token, shows_spans))
+}
+
+spec fn shown_by(token: Token, shows_spans: Bool) -> [u8] {
   match token {
     :letter(letter) => "{letter}".bytes
     :mark(mark) => "{mark.letter()}".bytes
-    :name_start | :name_end => []
+    :name_start => tag(span_start, shows_spans)
+    :name_end => tag(span_end, shows_spans)
   }
 }
 
-proof fn token_reads_back(token: Token, rest: [u8]) {
-  claim read_back(spelling(token).bytes + rest) == shown_by(token) + read_back(rest)
+proof fn token_reads_back(token: Token, rest: [u8], shows_spans: Bool) {
+  claim read_back(spelling(token).bytes + rest, shows_spans)
+    == shown_by(token, shows_spans) + read_back(rest, shows_spans)
 
   match token {
     :letter('&' | '<' | '>') => {}
-    :letter('\n') => proof plain_bytes_read_back("\n".bytes, rest)
-    :letter(other) => proof plain_bytes_read_back("{other}".bytes, rest)
+    :letter('\n') => proof plain_bytes_read_back("\n".bytes, rest, shows_spans)
+    :letter(other) => proof plain_bytes_read_back("{other}".bytes, rest, shows_spans)
     else => {}
   }
 }
 
-proof fn plain_bytes_read_back(bytes: [u8], rest: [u8]) {
+proof fn plain_bytes_read_back(bytes: [u8], rest: [u8], shows_spans: Bool) {
   require every byte in bytes { byte != '<' and byte != '&' }
-  claim read_back(bytes + rest) == bytes + read_back(rest)
+  claim read_back(bytes + rest, shows_spans) == bytes + read_back(rest, shows_spans)
 
-  if bytes.size > 0 { plain_bytes_read_back(bytes[1..], rest) }
+  if bytes.size > 0 { plain_bytes_read_back(bytes[1..], rest, shows_spans) }
 }
 
-proof fn tokens_read_back(all: [Token]) {
-  claim read_back(all.flat_map(token => spelling(token).bytes)) == all.flat_map(shown_by)
+proof fn tokens_read_back(all: [Token], shows_spans: Bool) {
+  claim read_back(all.flat_map(token => spelling(token).bytes), shows_spans)
+    == shown(all, shows_spans)
 
   if all.size > 0 {
-    tokens_read_back(all[1..])
-    token_reads_back(all[0], all[1..].flat_map(token => spelling(token).bytes))
+    tokens_read_back(all[1..], shows_spans)
+    token_reads_back(all[0], all[1..].flat_map(token => spelling(token).bytes), shows_spans)
   }
 }
