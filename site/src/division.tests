@@ -70,6 +70,11 @@ test "a split by hand can't part a vowel from its consonant" {
   expect shown("ไ|ปม|าน|\u{0e49}ำ") == "ไป|มา|น้ำ"
 }
 
+test "a vowel that's spelled around two consonants isn't parted, even by hand" {
+  expect shown("เสมือนจริง เขมือบ") == "เสมือ~น?จริง เขมือ~บ"
+  expect shown("เส|มื|อนจริง") == "เสมือ~น?จริง"
+}
+
 test "links and merge tags aren't divided" {
   expect shown(`ดูที่https://a.example/เมนูใหม่ {{ชื่อลูกค้า}}ได้เลย`)
     == `ดู|ที่|https://a.example/เมนูใหม่ {{ชื่อลูกค้า}}ได้|เลย`

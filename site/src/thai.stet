@@ -40,6 +40,7 @@ pub spec fn is_harmless(letters: [Char], gap: Int) -> Bool {
   0 < gap < letters.size
     and not needs_letter_after(letters[gap - 1])
     and not needs_letter_before(letters[gap])
+    and not (is_consonant(letters[gap]) and any start in 0..gap { gap < vowel_end(letters, start) })
 }
 
 // Whether one word could end at this gap and another begin. Spaces and punctuation need no help,
@@ -47,9 +48,18 @@ pub spec fn is_harmless(letters: [Char], gap: Int) -> Bool {
 pub fn can_break(letters: [Char], gap: Size) -> Bool {
   claim if result { is_harmless(letters, gap) }
 
+  // Between Thai letters, all that it refuses besides is a break before ๆ, ฯ, the ล of ฯลฯ or a
+  // silent letter.
+  claim if is_harmless(letters, gap) and is_thai(letters[gap - 1]) and is_thai(letters[gap]) {
+    result
+      or letters[gap] is 'ๆ' | 'ฯ'
+      or (letters[gap - 1], letters[gap]) == ('ฯ', 'ล')
+      or letters.get(gap + 1) == '\u{E4C}'
+      or letters.get(gap + 2) == '\u{E4C}'
+  }
+
   if gap == 0 or gap >= letters.size { return false }
-  could_part(letters[gap - 1], letters[gap])
-    and not is_within_syllable(letters[..gap], letters[gap..])
+  could_part(letters[gap - 1], letters[gap]) and not is_within_syllable(letters, gap)
 }
 
 // Whether a program that looked at just these two letters might break between them.
@@ -64,49 +74,68 @@ table can_meet(last: Kind, first: Kind) -> Bool {
 
 // A vowel can be spelled with consonants, or shared by two, so some gaps before a consonant are
 // still inside a syllable.
-fn is_within_syllable(before: [Char], after: [Char]) -> Bool {
-  next = after.first() else return false
-  if kind_of(next) != :consonant { return false }
+fn is_within_syllable(letters: [Char], gap: Size) -> Bool {
+  if kind_of(letters[gap]) != :consonant { return false }
 
-  awaits_consonant(before, next)
-    or shares_vowel(before, next)
-    or is_silenced(after)
-    or (before.last() == 'ฯ' and after.starts_with(['ล', 'ฯ']))
+  awaits_consonant(letters, gap)
+    or shares_vowel(letters, gap)
+    or is_silenced(letters[gap..])
+    or (letters.get(gap - 1) == 'ฯ' and letters[gap..].starts_with(['ล', 'ฯ']))
 }
 
-// Whether the vowel at the end of `before` is unfinished without `next`, as in วัน, เรีย and มือ.
-fn awaits_consonant(before: [Char], next: Char) -> Bool {
-  stem = if before.last() is some('\u{E48}'..='\u{E4B}') {
-    before[..before.size - 1]
-  } else {
-    before
-  }
+// Whether the vowel before this gap is unfinished without the consonant after it, as in วัน, เรีย
+// and มือ, or that consonant is the vowel, as in ก่อ and ส่วน.
+fn awaits_consonant(letters: [Char], gap: Size) -> Bool {
+  has_tone = is_tone(letters.get(gap - 1))
+  at = if has_tone { gap - 2 } else { gap - 1 }
+  last = letters.get(at) else return false
 
-  vowel = stem.last() else return false
-  is_after_e = letter_back(stem, 3) == 'เ' or letter_back(stem, 4) == 'เ'
-
-  match vowel {
+  match last {
     '\u{E31}' | '\u{E37}' => true
-    '\u{E35}' => next == 'ย' and is_after_e and is_onset(stem[..stem.size - 1])
-    '\u{E47}' => letter_back(stem, 2) != 'ก' or letter_back(stem, 3) is some('เ' | 'แ')
+    '\u{E35}' => letters[gap] == 'ย' and follows_e(letters, at)
+    '\u{E47}' => letters.get(at - 1) != 'ก' or letters.get(at - 2) is some('เ' | 'แ')
+    else => has_tone
+      and letters[gap] is 'อ' | 'ว'
+      and kind_of(last) == :consonant
+      and not is_leading_vowel(letters.get(at - 1))
+      and not is_leading_vowel(letters.get(at - 2))
+  }
+}
+
+// Whether เ, and then all the consonants that it belongs to, come just before `at`.
+fn follows_e(letters: [Char], at: Int) -> Bool {
+  letters.get(at - 2) == 'เ' or (letters.get(at - 3) == 'เ' and shares_vowel(letters, at - 1))
+}
+
+// Whether the consonants on both sides of a gap share a leading vowel, as in เปล่า and เสมือน.
+fn shares_vowel(letters: [Char], gap: Int) -> Bool {
+  if gap < 2 or gap >= letters.size { return false }
+  (vowel, first, second) = (letters[gap - 2], letters[gap - 1], letters[gap])
+  if kind_of(vowel) != :leading_vowel or kind_of(second) != :consonant { return false }
+
+  // ไป is so common a word that ไปรับ is far likelier than ไปรษณีย์.
+  if is_cluster(first, second) { return (vowel, first) != ('ไ', 'ป') }
+  if vowel != 'เ' { return false }
+
+  // Hardly any word ends in เ and a high consonant. Some end in a middle one, such as เจ, so there
+  // it takes the rest of a vowel to show that they're one word, as in เกษียณ.
+  match first {
+    'ข' | 'ฉ' | 'ฐ' | 'ถ' | 'ผ' | 'ฝ' | 'ศ' | 'ษ' | 'ส' | 'ห' => true
+    'ก' | 'จ' | 'ด' | 'ต' | 'บ' | 'ป' | 'อ' =>
+      second is 'ง' | 'น' | 'ม' | 'ย' | 'ร' | 'ล' | 'ว' | 'ษ' and finishes_e(letters, gap + 1)
     else => false
   }
 }
 
-// Whether these letters end with เ and all the consonants that it belongs to.
-fn is_onset(letters: [Char]) -> Bool {
-  last = letters.last() else return false
-  letter_back(letters, 2) == 'เ' or shares_vowel(letters[..letters.size - 1], last)
+// Whether the rest of the vowel of เรีย or เรือ begins at `at`.
+fn finishes_e(letters: [Char], at: Int) -> Bool {
+  last = letters.get(if is_tone(letters.get(at + 1)) { at + 2 } else { at + 1 })
+  (letters.get(at), last) is (some('\u{E35}'), some('ย')) | (some('\u{E37}'), some('อ'))
 }
 
-// Whether `next` is the second of two consonants that share a leading vowel, as in เปล่า and ใหม่.
-fn shares_vowel(before: [Char], next: Char) -> Bool {
-  vowel = letter_back(before, 2) else return false
-  first = before.last() else return false
+fn is_tone(letter: Char?) -> Bool { letter is some('\u{E48}'..='\u{E4B}') }
 
-  // ไป is so common a word that ไปรับ is far likelier than ไปรษณีย์.
-  kind_of(vowel) == :leading_vowel and is_cluster(first, next) and (vowel, first) != ('ไ', 'ป')
-}
+fn is_leading_vowel(letter: Char?) -> Bool { letter is some(it) and kind_of(it) == :leading_vowel }
 
 table is_cluster(first: Char, second: Char) -> Bool {
   'ก' or 'ข' or 'ค' | 'ร' or 'ล' or 'ว' => true
@@ -122,5 +151,64 @@ fn is_silenced(after: [Char]) -> Bool {
   after is [_, '\u{E4C}', ..] | [_, '\u{E34}' | '\u{E38}', '\u{E4C}', ..]
 }
 
-// The last letter is 1 back.
-fn letter_back(letters: [Char], count: Int) -> Char? { letters.get(letters.size - count) }
+// What the claims mean. The code looks back from a gap, and these read each vowel from its start.
+
+// How far a vowel whose spelling begins at `start` is sure to reach.
+spec fn vowel_end(letters: [Char], start: Int) -> Int {
+  claim result <= start + 6
+
+  letter = letter_at(letters, start)
+
+  // The signs in กั, กื and เก็ each need one more letter, apart from the word ก็.
+  is_gaw = letter_at(letters, start - 1) == 'ก' and letter_at(letters, start - 2) is not 'เ' | 'แ'
+  if letter is '\u{E31}' | '\u{E37}' or (letter == '\u{E47}' and not is_gaw) {
+    return past_tone(letters, start + 1) + 1
+  }
+
+  // The vowel of เรีย goes around its consonants. So does that of เรือ, whose อ is covered above.
+  if needs_letter_after(letter) {
+    rest = start + (if has_two_consonants(letters, start) { 3 } else { 2 })
+    is_ia = letter == 'เ' and is_spelled(letters, rest, '\u{E35}', 'ย')
+    return if is_ia { past_tone(letters, rest + 1) + 1 } else { rest }
+  }
+
+  // A consonant that has a tone mark, and can have no leading vowel, takes อ or ว for its vowel.
+  is_bare = is_consonant(letter)
+    and past_tone(letters, start + 1) == start + 2
+    and not needs_letter_after(letter_at(letters, start - 1))
+    and not needs_letter_after(letter_at(letters, start - 2))
+  if is_bare and letter_at(letters, start + 2) is 'อ' | 'ว' { start + 3 } else { start }
+}
+
+// Whether spelling alone shows that the leading vowel at `start` belongs to two consonants.
+spec fn has_two_consonants(letters: [Char], start: Int) -> Bool {
+  vowel = letter_at(letters, start)
+  pair = (letter_at(letters, start + 1), letter_at(letters, start + 2))
+  goes_around =
+    is_spelled(letters, start + 3, '\u{E35}', 'ย') or is_spelled(letters, start + 3, '\u{E37}', 'อ')
+
+  match pair {
+    ('ป', 'ร' | 'ล') => vowel != 'ไ'
+    ('ก' | 'ข' | 'ค', 'ร' | 'ล' | 'ว') | ('พ', 'ร' | 'ล') | ('ต', 'ร') | ('ผ', 'ล') => true
+    ('ห', 'ง' | 'ญ' | 'น' | 'ม' | 'ย' | 'ร' | 'ล' | 'ว') => true
+    ('ข' | 'ฉ' | 'ฐ' | 'ถ' | 'ผ' | 'ฝ' | 'ศ' | 'ษ' | 'ส' | 'ห', 'ก'..='ฮ') => vowel == 'เ'
+    ('ก' | 'จ' | 'ด' | 'ต' | 'บ' | 'ป' | 'อ', 'ง' | 'น' | 'ม' | 'ย' | 'ร' | 'ล' | 'ว' | 'ษ') =>
+      vowel == 'เ' and goes_around
+    else => false
+  }
+}
+
+// Whether `sign` is at `at`, and `last` comes after it and any tone mark.
+spec fn is_spelled(letters: [Char], at: Int, sign: Char, last: Char) -> Bool {
+  letter_at(letters, at) == sign and letter_at(letters, past_tone(letters, at + 1)) == last
+}
+
+spec fn past_tone(letters: [Char], at: Int) -> Int {
+  if 0xE48 <= u32(letter_at(letters, at)) <= 0xE4B { at + 1 } else { at }
+}
+
+pub spec fn is_consonant(letter: Char) -> Bool { 0xE01 <= u32(letter) <= 0xE2E }
+
+spec fn letter_at(letters: [Char], at: Int) -> Char {
+  if 0 <= at < letters.size { letters[at] } else { ' ' }
+}

@@ -31,6 +31,22 @@ test "two consonants that share a leading vowel stay together" {
   expect cut("ไปรับ") == "ไป|รับ"
 }
 
+test "a vowel that goes around two consonants stays whole, even if they aren't a cluster" {
+  expect cut("เสมือนเขมือบเขยื้อน") == "เสมือ|น|เขมือ|บ|เขยื้อ|น"
+  expect cut("เฉลี่ยเสถียรเกษียณ") == "เฉลี่ย|เสถีย|ร|เกษีย|ณ"
+  expect cut("เผชิญเสด็จเฉพาะเขย่า") == "เผชิ|ญ|เสด็จ|เฉพาะ|เขย่า"
+}
+
+test "a word that ends in เ and a consonant can still be parted from the next" {
+  expect cut("ทะเลคือ") == "ทะ|เล|คือ" and cut("เจคือ") == "เจ|คือ" and cut("เจมี") == "เจ|มี"
+  expect cut("ทะเลมียอด") == "ทะ|เล|มี|ย|อ|ด"
+}
+
+test "อ or ว is the vowel of a consonant that has a tone mark and no other" {
+  expect cut("ก่อส่วน") == "ก่อ|ส่ว|น"
+  expect cut("แม่วาดใหม่อีกที่อื่น") == "แม่|วา|ด|ใหม่|อี|ก|ที่|อื่น"
+}
+
 test "silent letters and suffixes stay with what they follow" {
   expect cut("ศุกร์สิทธิ์พันธุ์") == "ศุ|กร์|สิ|ทธิ์|พันธุ์"
   expect cut("ดีๆมาฯลฯนะ") == "ดีๆ|มาฯลฯ|นะ"
