@@ -35,3 +35,19 @@ fn can_stand_between_words(word: Str) -> Bool {
 test "spelling allows a break on each side of every built-in word but ฯลฯ" {
   expect built_in_words().filter(word => not can_stand_between_words(word)) == ["ฯลฯ"]
 }
+
+// A pair that spelling won't part is shown as an unknown word, and can't be split even by hand.
+test "spelling allows a break between any two built-in words, with these few exceptions" {
+  words = built_in_words().filter(word => word != "ฯลฯ").map(word => word.char_list())
+  endings = Set.of(words.map(word => word[max(word.size - 5, 0)..].list()))
+  beginnings = Set.of(words.map(word => word[..min(word.size, 4)].list()))
+  var refused = Set<Text>()
+  for ending in endings {
+    for beginning in beginnings {
+      if thai.can_break(ending + beginning, ending.size) { continue }
+      refused.add(Text.from_chars(ending[ending.size - 2..] + ['|', beginning[0]]))
+    }
+  }
+
+  expect refused == Set.of(["ไข|ว", "โต|ร"])
+}

@@ -89,6 +89,7 @@ test "whole sentences from service emails are divided as a reader would" {
   for expected in [
     "เรียน|ลูกค้า|ทุก|ท่าน|เนื่องจาก|ระบบ|จะ|ปิด|ปรับปรุง|ชั่วคราว|ใน|วัน|เสาร์",
     "คำสั่งซื้อ|ของ|คุณ|ได้|รับ|การ|ยืนยัน|แล้ว|และ|จะ|ถูก|จัดส่ง|ภายใน|สาม|วัน|ทำการ",
+    "กรุณา|แก้ไข|รหัสผ่าน|และ|แก้ไข|วันที่|ตาม|เงื่อนไข|ล่าสุด",
     "หาก|มี|ข้อ|สงสัย|กรุณา|ติดต่อ|ฝ่าย|บริการ|ลูกค้า|ได้|ตลอด|24|ชั่วโมง",
     "พักผ่อน|ท่ามกลาง|ธรรมชาติ|อัน|เงียบ|สงบ|พร้อม|สระ|ว่าย|น้ำ|ส่วนตัว",
   ] {

@@ -114,7 +114,11 @@ fn shares_vowel(letters: [Char], gap: Int) -> Bool {
   if kind_of(vowel) != :leading_vowel or kind_of(second) != :consonant { return false }
 
   // ไป is so common a word that ไปรับ is far likelier than ไปรษณีย์.
-  if is_cluster(first, second) { return (vowel, first) != ('ไ', 'ป') }
+  if (vowel, first) == ('ไ', 'ป') { return false }
+
+  // Only ไขว่ and ไขว้ share the vowel of ไข, which ends แก้ไข and เงื่อนไข.
+  if (vowel, first) == ('ไ', 'ข') { return second == 'ว' and is_tone(letters.get(gap + 1)) }
+  if is_cluster(first, second) { return true }
   if vowel != 'เ' { return false }
 
   // Hardly any word ends in เ and a high consonant. Some end in a middle one, such as เจ, so there
@@ -189,7 +193,9 @@ spec fn has_two_consonants(letters: [Char], start: Int) -> Bool {
 
   match pair {
     ('ป', 'ร' | 'ล') => vowel != 'ไ'
-    ('ก' | 'ข' | 'ค', 'ร' | 'ล' | 'ว') | ('พ', 'ร' | 'ล') | ('ต', 'ร') | ('ผ', 'ล') => true
+    ('ข', 'ร' | 'ล') => vowel != 'ไ'
+    ('ข', 'ว') => vowel != 'ไ' or past_tone(letters, start + 3) > start + 3
+    ('ก' | 'ค', 'ร' | 'ล' | 'ว') | ('พ', 'ร' | 'ล') | ('ต', 'ร') | ('ผ', 'ล') => true
     ('ห', 'ง' | 'ญ' | 'น' | 'ม' | 'ย' | 'ร' | 'ล' | 'ว') => true
     ('ข' | 'ฉ' | 'ฐ' | 'ถ' | 'ผ' | 'ฝ' | 'ศ' | 'ษ' | 'ส' | 'ห', 'ก'..='ฮ') => vowel == 'เ'
     ('ก' | 'จ' | 'ด' | 'ต' | 'บ' | 'ป' | 'อ', 'ง' | 'น' | 'ม' | 'ย' | 'ร' | 'ล' | 'ว' | 'ษ') =>

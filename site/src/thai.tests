@@ -29,6 +29,7 @@ test "a ย that begins the next word isn't taken for part of a vowel" {
 test "two consonants that share a leading vowel stay together" {
   expect cut("เปล่าใหม่เพราะใคร") == "เปล่า|ใหม่|เพราะ|ใคร"
   expect cut("ไปรับ") == "ไป|รับ"
+  expect cut("ไขว้ไขรูไขวัน") == "ไขว้|ไข|รู|ไข|วัน"
 }
 
 test "a vowel that goes around two consonants stays whole, even if they aren't a cluster" {
