@@ -46,6 +46,23 @@ test "a stray consonant stays with the word before it, or else the word after" {
   expect shown("ขยายใหญ่ ขลาย") == "ขยาย|ใหญ่ ข~ลาย"
 }
 
+test "a stray consonant goes with the word after it if the one before can't end in it" {
+  expect shown("จะสลับที่ ทำสลับ ดีๆสลับ") == "จะ?ส~ลับ|ที่ ทำ?ส~ลับ ดีๆ?ส~ลับ"
+  expect shown("และป") == "และ~ป"
+}
+
+test "known syllables within an unknown word don't break it up" {
+  expect shown("ทั่วกรุงเทพฯและปริมณฑล") == "ทั่ว|กรุงเทพฯ|และ?ป~ริม~ณ~ฑ~ล"
+  expect shown("เขตปริมณฑล") == "เขต~ป~ริม~ณ~ฑ~ล"
+  expect shown("พบกันณห้าง") == "พบ|กัน|ณ|ห้าง"
+}
+
+test "an unknown piece isn't parted from what may be the rest of its vowel" {
+  expect shown("แถลงข่าว แมลงวัน จะปลอบใจ") == "แถ~ลง|ข่าว แม~ลง|วัน จะ?ป~ล~อบ|ใจ"
+  expect shown("เสมือนอยู่ เสมือนว่า") == "เสมือ~น?อยู่ เสมือ~น?ว่า"
+  expect shown("ทะเลลึก กาแฟลดราคา ผลอบ") == "ทะเล|ลึก กาแฟ|ลด|ราคา ผล|อบ"
+}
+
 test "a word of one's own settles the doubt" {
   expect shown("ชิมทีรามิสุฟรี", words: ["ทีรามิสุ"]) == "ชิม|ทีรามิสุ|ฟรี"
 }

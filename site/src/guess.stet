@@ -46,13 +46,22 @@ fn guess_run(letters: [Char], given: [Given], dictionary: Dictionary) -> List<Gu
   )
   steps = best_steps(run, edges)
 
-  var guesses = List.filled(letters.size, Guess { is_break: false })
-  for step in steps { guesses[step.start].is_break = true }
-  for piece in run.disputed() { guesses[edges[piece]].is_doubtful = true }
-  for stretch in unknown_stretches(steps) {
-    doubt_stretch(edit guesses, given, stretch.start, stretch.end)
+  var guesses = List<Guess>()
+  for index, step in steps {
+    is_unknown = is_loose(steps, index)
+    is_break = index == 0 or not is_joined(letters, steps, index)
+    is_doubtful = index > 0 and (is_unknown or is_loose(steps, index - 1))
+    guesses.push(Guess { is_break, is_doubtful, is_unknown })
+    for at in step.start + 1..step.end {
+      guesses.push(Guess {
+        is_break: false,
+        is_doubtful: is_unknown and given[at] == :free,
+        is_unknown,
+      })
+    }
   }
 
+  for piece in run.disputed() { guesses[edges[piece]].is_doubtful = true }
   guesses
 }
 
@@ -101,35 +110,53 @@ fn best_steps(run: Run, edges: [Int]) -> List<Step> {
   steps
 }
 
-// Unknown pieces side by side are taken for one word. So is a word of two letters between two of
-// them, which is more likely a syllable that happens to be a word, like the มิ in ทีรามิสุ.
-fn unknown_stretches(steps: [Step]) -> List<Step> {
-  var stretches = List<Step>()
-  for step in steps {
-    if not step.is_unknown { continue }
-    if edit stretches.last() is some(last) and step.start - last.end <= 2 {
-      last.end = step.end
-    } else {
-      stretches.push(step)
-    }
-  }
+fn Step.size(self) -> Int { @end - @start }
 
-  stretches
+// Whether a step is taken for part of an unknown word. A word of two letters is if it has such
+// parts on both sides, since it's more likely a syllable, like the มิ in ทีรามิสุ.
+fn is_loose(steps: [Step], index: Int) -> Bool {
+  step = steps.get(index) else return false
+  is_scrap(steps, index)
+    or (step.size() <= 2 and is_scrap(steps, index - 1) and is_scrap(steps, index + 1))
 }
 
-// Keeps the letters from `start` to `end` together, and doubts each gap among and beside them.
-fn doubt_stretch(edit guesses: [Guess], given: [Given], start: Int, end: Int) {
-  for at in start..end {
-    is_edge = at == start
-    guesses[at] = Guess {
-      is_break: is_edge,
-      is_doubtful: at > 0 and given[at] == :free,
-      is_unknown: true,
-    }
-  }
+// An unknown piece, or a word of one letter beside one, like the ณ in มณฑล.
+fn is_scrap(steps: [Step], index: Int) -> Bool {
+  step = steps.get(index) else return false
+  is_beside_unknown =
+    steps.get(index - 1)?.is_unknown == true or steps.get(index + 1)?.is_unknown == true
+  step.is_unknown or (step.size() == 1 and is_beside_unknown)
+}
 
-  if end < guesses.size { guesses[end].is_doubtful = true }
+// A consonant is no word by itself, so it belongs to one of the words beside it.
+fn is_stray(steps: [Step], index: Int) -> Bool {
+  steps[index].is_unknown
+    and steps[index].size() == 1
+    and not is_loose(steps, index - 1)
+    and not is_loose(steps, index + 1)
+}
 
-  // A consonant is no word by itself. It most likely ends the word before it, if there is one.
-  if end - start == 1 and guesses.size > 1 { guesses[max(start, 1)].is_break = false }
+// Whether the break before this step is taken away, to keep an unknown word together.
+fn is_joined(letters: [Char], steps: [Step], index: Int) -> Bool {
+  if leans_on_next(letters, steps, index - 1) { return true }
+  if not is_loose(steps, index) { return false }
+
+  // A word that has been leaned on is part of the unknown one too.
+  if is_loose(steps, index - 1) or leans_on_next(letters, steps, index - 2) { return true }
+
+  is_last = index + 1 == steps.size
+  is_stray(steps, index) and (is_last or thai.can_take_final(letters[steps[index].start - 1]))
+}
+
+// Whether this is an unknown piece that may well begin a syllable that the next step finishes. If
+// it could also end the word before, it's joined to both, since a missed break does no harm.
+fn leans_on_next(letters: [Char], steps: [Step], index: Int) -> Bool {
+  step = steps.get(index) else return false
+  if not step.is_unknown or step.end == letters.size { return false }
+  if thai.may_part_vowel(letters, step.end) { return true }
+
+  is_stray(steps, index)
+    and (index == 0
+      or not thai.can_take_final(letters[step.start - 1])
+      or thai.is_cluster(letters[step.start], letters[step.end]))
 }

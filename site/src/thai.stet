@@ -72,6 +72,22 @@ table can_meet(last: Kind, first: Kind) -> Bool {
   _                        | _             => false
 }
 
+// Whether a break that spelling allows might still part a vowel from its consonant, as it would
+// after the แม of แมลง or the ล of ลอบ. Only a dictionary can tell those from ทะเล|ลึก and ผล|อบ.
+pub fn may_part_vowel(letters: [Char], gap: Int) -> Bool {
+  if gap < 1 or gap >= letters.size or kind_of(letters[gap]) != :consonant { return false }
+  last = letters[gap - 1]
+  if kind_of(last) == :consonant and is_leading_vowel(letters.get(gap - 2)) { return true }
+
+  (kind_of(last) == :consonant or is_tone(last))
+    and letters[gap] is 'อ' | 'ว'
+    and not is_attached(letters.get(gap + 1))
+    and not is_attached(letters.get(gap + 2))
+}
+
+// Whether a consonant could close a syllable that has come as far as this letter.
+pub fn can_take_final(last: Char) -> Bool { last is not 'ะ' | '\u{E33}' | '\u{E4C}' | 'ๆ' | 'ฯ' }
+
 // A vowel can be spelled with consonants, or shared by two, so some gaps before a consonant are
 // still inside a syllable.
 fn is_within_syllable(letters: [Char], gap: Size) -> Bool {
@@ -141,7 +157,11 @@ fn is_tone(letter: Char?) -> Bool { letter is some('\u{E48}'..='\u{E4B}') }
 
 fn is_leading_vowel(letter: Char?) -> Bool { letter is some(it) and kind_of(it) == :leading_vowel }
 
-table is_cluster(first: Char, second: Char) -> Bool {
+fn is_attached(letter: Char?) -> Bool {
+  letter is some(it) and kind_of(it) is :mark | :following_vowel
+}
+
+pub table is_cluster(first: Char, second: Char) -> Bool {
   'ก' or 'ข' or 'ค' | 'ร' or 'ล' or 'ว' => true
   'ป' or 'พ'        | 'ร' or 'ล'        => true
   'ต'               | 'ร'               => true
