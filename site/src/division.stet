@@ -44,12 +44,24 @@ pub fn divide(draft: Draft, names: [Text], dictionary: Dictionary) -> List<Cell>
       and (cell.gap is :in_verbatim | :in_verbatim_name) == shelter.verbatim_gaps(letters)[at]
   }
 
-  // Nothing else overrules a boundary that was set by hand, whatever the dictionary holds.
+  // Nothing else overrules a boundary that was set by hand, whatever the dictionary holds. Each
+  // other gap that's open is left to the dictionary.
   claim every at, cell in result {
     is_open = thai.can_break(letters, at)
       and not shelter.is_in_a_name(letters, names, at)
       and not shelter.verbatim_gaps(letters)[at]
-    if is_open and draft.choices.get(at) is some(choice) { cell.gap == set_by_hand(choice) }
+    match (is_open, draft.choices.get(at)) {
+      (true, some(:split)) => cell.gap == :split(:by_hand)
+      (true, some(:join)) => cell.gap == :join(:by_hand)
+      (true, none) => cell.gap is :split(:sure | :doubtful) | :join(:sure | :doubtful)
+      (false, _) => cell.gap is not :split(_) | :join(_)
+    }
+  }
+
+  // Those gaps follow a split with the fewest unknown pieces, as closely as `are_best` says.
+  claim any guesses: List<Guess> {
+    guess.are_best(letters, result.map(cell => given_at(cell)), dictionary, guesses)
+      and every at, cell in result { shows(cell.gap, guesses[at]) }
   }
 
   text = draft.text.char_list()
@@ -59,12 +71,36 @@ pub fn divide(draft: Draft, names: [Text], dictionary: Dictionary) -> List<Cell>
     settle(in_verbatim[at], in_name[at], spelling_at(text, at), draft.choices.get(at))
   })
 
-  guesses = guess.guess_all(text, settled.map(as_given), dictionary)
-  List.filled_by(text.size, at => Cell {
+  given = settled.map(as_given)
+  guesses = guess.guess_all(text, given, dictionary)
+  cells = List.filled_by(text.size, at => Cell {
     letter: text[at],
     gap: settled[at] else guessed(guesses[at]),
     is_unknown: guesses[at].is_unknown,
   })
+
+  prove cells.map(cell => given_at(cell)) == given
+  prove every at, cell in cells { shows(cell.gap, guesses[at]) }
+  cells
+}
+
+spec fn given_at(cell: Cell) -> Given {
+  match cell.gap {
+    :split(:by_hand) => :split
+    :split(_) | :join(_) => :free
+    :outside | :in_syllable => :unbreakable
+    :in_name | :in_verbatim | :in_verbatim_name => :sheltered
+  }
+}
+
+spec fn shows(gap: Gap, made: Guess) -> Bool {
+  match gap {
+    :split(:sure) => made.is_break and not made.is_doubtful
+    :split(:doubtful) => made.is_break and made.is_doubtful
+    :join(:sure) => not made.is_break and not made.is_doubtful
+    :join(:doubtful) => not made.is_break and made.is_doubtful
+    else => true
+  }
 }
 
 type Spelling = allows | forbids | has_no_say

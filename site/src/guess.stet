@@ -3,6 +3,8 @@ import ./dictionary { Dictionary }
 import ./route { Run }
 import ./thai
 
+part proofs/guess
+
 // This is about one letter, and the gap before it.
 pub data Guess { is_break: Bool = true, is_doubtful: Bool = false, is_unknown: Bool = false }
 
@@ -15,9 +17,21 @@ pub type Given =
 
 pub fn guess_all(letters: [Char], given: [Given], dictionary: Dictionary) -> List<Guess> {
   require given.size == letters.size
+  claim are_best(letters, given, dictionary, result)
 
   var guesses = List<Guess>(), start = 0
   for end in 1..=letters.size {
+    invariant start < end and guesses.size == start and not is_amid_run(letters, given, start)
+    invariant every gap in start + 1..end { is_amid_run(letters, given, gap) }
+    invariant every gap in 0..start { is_amid_run(letters, given, gap) or guesses[gap].is_break }
+    invariant every to in 1..=start {
+      every from in 0..to {
+        if is_run(letters, given, from, to) {
+          follows_best(letters[from..to], given[from..to], dictionary, guesses[from..to])
+        }
+      }
+    }
+
     is_in_run = end < letters.size
       and given[end] != :split
       and thai.is_thai(letters[end - 1])
@@ -40,33 +54,32 @@ pub fn guess_all(letters: [Char], given: [Given], dictionary: Dictionary) -> Lis
 data Step { start: Int, end: Int, is_unknown: Bool }
 
 fn guess_run(letters: [Char], given: [Given], dictionary: Dictionary) -> List<Guess> {
+  require given.size == letters.size and letters.size > 0
+  claim result.size == letters.size and result[0].is_break
+  claim follows_best(letters, given, dictionary, result)
+
   edges = piece_edges(given)
   run = Run(
     List.filled_by(edges.size - 1, from => word_ends(letters, given, edges, from, dictionary))
   )
   steps = best_steps(run, edges)
+  proof best_steps_are_best(letters, given, dictionary, edges, run, run.best_route(), steps)
 
-  var guesses = List<Guess>()
-  for index, step in steps {
-    is_unknown = is_loose(steps, index)
-    is_break = index == 0 or not is_joined(letters, steps, index)
-    is_doubtful = index > 0 and (is_unknown or is_loose(steps, index - 1))
-    guesses.push(Guess { is_break, is_doubtful, is_unknown })
-    for at in step.start + 1..step.end {
-      guesses.push(Guess {
-        is_break: false,
-        is_doubtful: is_unknown and given[at] == :free,
-        is_unknown,
-      })
-    }
+  var guesses = along(steps, letters, given)
+  for piece in run.disputed() {
+    invariant follows(guesses, letters, steps)
+
+    guesses[edges[piece]].is_doubtful = true
   }
 
-  for piece in run.disputed() { guesses[edges[piece]].is_doubtful = true }
   guesses
 }
 
 // Where each piece starts, and then where the last one ends.
 fn piece_edges(given: [Given]) -> List<Int> {
+  require given.size > 0
+  claim are_edges(result, given)
+
   var edges: List<Int> = [0]
   for gap in 1..given.size {
     if given[gap] == :free { edges.push(gap) }
@@ -84,6 +97,14 @@ fn word_ends(
   from: Int,
   dictionary: Dictionary,
 ) -> List<Int> {
+  proved require given.size == letters.size
+    and are_edges(edges, given)
+    and 0 <= from < edges.size - 1
+  claim every to in result { from < to < edges.size }
+  claim every to in from + 1..edges.size {
+    result.has(to) == is_known(letters, given, dictionary, edges[from], edges[to])
+  }
+
   (start, end) = (edges[from], edges[from + 1])
   var ends = List<Int>()
 
@@ -92,8 +113,21 @@ fn word_ends(
     ends.push(from + 1)
   }
 
-  for length in dictionary.word_lengths(letters[start..]) {
+  spec is_exempt = ends.size > 0
+  prove is_exempt == (given[start..end].has(:sheltered) or letters[start] is 'ๆ' | 'ฯ')
+  prove every to in from + 1..edges.size { is_piece(given, start, edges[to]) == (to == from + 1) }
+  lengths = dictionary.word_lengths(letters[start..])
+  for index, length in lengths {
+    invariant every to in ends { from < to < edges.size }
+    invariant every to in from + 1..edges.size {
+      ends.has(to) == ((is_exempt and to == from + 1) or lengths[..index].has(edges[to] - start))
+    }
+
     to = edges.partition_point(edge => edge < start + length)
+    prove every other in 0..edges.size {
+      if edges[other] == start + length { other == to }
+    }
+
     if edges[to] == start + length { ends.push(to) }
   }
 
@@ -101,6 +135,8 @@ fn word_ends(
 }
 
 fn best_steps(run: Run, edges: [Int]) -> List<Step> {
+  claim are_steps_of(result, run, edges, 0, run.best_route())
+
   var steps = List<Step>(), from = 0
   for to in run.best_route() {
     steps.push(Step { start: edges[from], end: edges[to], is_unknown: not run.is_word(from, to) })
@@ -108,6 +144,34 @@ fn best_steps(run: Run, edges: [Int]) -> List<Step> {
   }
 
   steps
+}
+
+// Breaks between the steps, apart from those that are taken for one unknown word.
+fn along(steps: [Step], letters: [Char], given: [Given]) -> List<Guess> {
+  proved require are_end_to_end(steps, 0, letters.size)
+  claim follows(result, letters, steps)
+
+  var guesses = List<Guess>()
+  for index, step in steps {
+    invariant guesses.size == (if index == 0 { 0 } else { steps[index - 1].end })
+    invariant every done in 0..index {
+      steps[done].end <= guesses.size and follows_step(guesses, letters, steps, done)
+    }
+
+    is_unknown = is_loose(steps, index)
+    is_break = index == 0 or not is_joined(letters, steps, index)
+    is_doubtful = index > 0 and (is_unknown or is_loose(steps, index - 1))
+    guesses.push(Guess { is_break, is_doubtful, is_unknown })
+    for at in step.start + 1..step.end {
+      guesses.push(Guess {
+        is_break: false,
+        is_doubtful: is_unknown and given[at] == :free,
+        is_unknown,
+      })
+    }
+  }
+
+  guesses
 }
 
 fn Step.size(self) -> Int { @end - @start }
@@ -159,4 +223,158 @@ fn leans_on_next(letters: [Char], steps: [Step], index: Int) -> Bool {
     and (index == 0
       or not thai.can_take_final(letters[step.start - 1])
       or thai.is_cluster(letters[step.start], letters[step.end]))
+}
+
+// What the claims mean.
+
+// Whether each run of Thai is divided as a best split of it says.
+pub spec fn are_best(
+  letters: [Char],
+  given: [Given],
+  dictionary: Dictionary,
+  guesses: [Guess],
+) -> Bool {
+  given.size == letters.size
+    and guesses.size == letters.size
+    and every to in 1..=letters.size {
+      every from in 0..to {
+        if is_run(letters, given, from, to) {
+          follows_best(letters[from..to], given[from..to], dictionary, guesses[from..to])
+        }
+      }
+    }
+    and every gap in 0..letters.size {
+      if not is_amid_run(letters, given, gap) { guesses[gap].is_break }
+    }
+}
+
+// A run is as much Thai as there is in a row, up to any split by hand.
+spec fn is_run(letters: [Char], given: [Given], from: Int, to: Int) -> Bool {
+  0 <= from < to <= letters.size
+    and thai.is_thai(letters[from])
+    and not is_amid_run(letters, given, from)
+    and not is_amid_run(letters, given, to)
+    and every gap in from + 1..to { is_amid_run(letters, given, gap) }
+}
+
+spec fn is_amid_run(letters: [Char], given: [Given], gap: Int) -> Bool {
+  0 < gap < letters.size
+    and given.get(gap) != :split
+    and thai.is_thai(letters[gap - 1])
+    and thai.is_thai(letters[gap])
+}
+
+spec fn follows_best(
+  letters: [Char],
+  given: [Given],
+  dictionary: Dictionary,
+  guesses: [Guess],
+) -> Bool {
+  opaque
+
+  any steps: List<Step> {
+    is_best(letters, given, dictionary, steps) and follows(guesses, letters, steps)
+  }
+}
+
+// No split has fewer unknown pieces, and none with as few is in fewer parts.
+spec fn is_best(letters: [Char], given: [Given], dictionary: Dictionary, steps: [Step]) -> Bool {
+  is_split(letters, given, dictionary, 0, steps) and every other: List<Step> {
+    if is_split(letters, given, dictionary, 0, other) { cost(steps) <= cost(other) }
+  }
+}
+
+spec fn cost(steps: [Step]) -> (Int, Int) { (steps.count(step => step.is_unknown), steps.size) }
+
+// A split goes to the end of the run, and each of its steps is a known word or one unknown piece.
+spec fn is_split(
+  letters: [Char],
+  given: [Given],
+  dictionary: Dictionary,
+  from: Int,
+  steps: [Step],
+) -> Bool {
+  are_end_to_end(steps, from, letters.size) and every step in steps {
+    if is_known(letters, given, dictionary, step.start, step.end) {
+      not step.is_unknown
+    } else {
+      step.is_unknown and is_piece(given, step.start, step.end)
+    }
+  }
+}
+
+spec fn are_end_to_end(steps: [Step], from: Int, to: Int) -> Bool {
+  (if steps.size == 0 { from } else { steps[steps.size - 1].end }) == to
+    and every index, step in steps {
+      step.start == (if index == 0 { from } else { steps[index - 1].end })
+        and from <= step.start < step.end <= to
+    }
+}
+
+// A word of the dictionary, or a piece that has a name or a link in it or begins with ๆ or ฯ.
+spec fn is_known(
+  letters: [Char],
+  given: [Given],
+  dictionary: Dictionary,
+  start: Int,
+  end: Int,
+) -> Bool {
+  if not (0 <= start < end <= letters.size
+      and end <= given.size
+      and is_edge(given, start)
+      and is_edge(given, end)) {
+    return false
+  }
+
+  dictionary.begins_word(letters[start..], end - start)
+    or (is_piece(given, start, end)
+      and (given[start..end].has(:sheltered) or letters[start] is 'ๆ' | 'ฯ'))
+}
+
+spec fn is_piece(given: [Given], start: Int, end: Int) -> Bool {
+  is_edge(given, start)
+    and is_edge(given, end)
+    and every gap in start + 1..end { not is_edge(given, gap) }
+}
+
+spec fn is_edge(given: [Given], gap: Int) -> Bool {
+  gap == 0 or gap == given.size or given.get(gap) == :free
+}
+
+spec fn follows(guesses: [Guess], letters: [Char], steps: [Step]) -> Bool {
+  guesses.size == letters.size
+    and every index in 0..steps.size { follows_step(guesses, letters, steps, index) }
+}
+
+// How the breaks that are given may differ from those of a split.
+spec fn follows_step(guesses: [Guess], letters: [Char], steps: [Step], index: Int) -> Bool {
+  step = steps.get(index) else return false
+  if not (0 <= step.start < step.end <= guesses.size <= letters.size) { return false }
+
+  // No break is added.
+  if any gap in step.start + 1..step.end { guesses[gap].is_break } { return false }
+  guess = guesses[step.start]
+  if index == 0 { return guess.is_break }
+
+  // A break beside an unknown piece may be taken away, and has to be if the piece ends in a leading
+  // vowel and one consonant, which the next consonant could share. Either way it's shown as a
+  // doubt.
+  before = steps[index - 1]
+  if before.is_unknown and could_share_vowel(letters, step.start) and guess.is_break {
+    return false
+  }
+
+  if before.is_unknown or step.is_unknown { return guess.is_doubtful }
+
+  // Two known words are only joined if one is very short and one is beside an unknown piece.
+  is_short = before.end - before.start <= 2 or step.end - step.start <= 2
+  is_near = steps.get(index - 2)?.is_unknown == true or steps.get(index + 1)?.is_unknown == true
+  guess.is_break or (guess.is_doubtful and is_short and is_near)
+}
+
+spec fn could_share_vowel(letters: [Char], gap: Int) -> Bool {
+  2 <= gap < letters.size
+    and thai.needs_letter_after(letters[gap - 2])
+    and thai.is_consonant(letters[gap - 1])
+    and thai.is_consonant(letters[gap])
 }

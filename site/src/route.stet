@@ -15,10 +15,15 @@ pub fn Run.new(take word_ends: List<List<Int>>) -> Run {
     every to in ends { from < to <= word_ends.size }
   }
 
+  claim result.size() == word_ends.size
+  claim every from, ends in word_ends {
+    every to: Int { result.is_word(from, to) == ends.has(to) }
+  }
+
   Run { word_ends }
 }
 
-fn Run.size(self) -> Size { @word_ends.size }
+pub fn Run.size(self) -> Size { @word_ends.size }
 
 pub fn Run.is_word(self, from: Int, to: Int) -> Bool {
   0 <= from < @size() and @word_ends[from].has(to)
@@ -112,7 +117,7 @@ spec fn Run.is_step(self, from: Int, to: Int) -> Bool {
   0 <= from < to <= @size() and (to == from + 1 or @word_ends[from].has(to))
 }
 
-spec fn Run.is_route(self, from: Int, stops: [Int]) -> Bool {
+pub spec fn Run.is_route(self, from: Int, stops: [Int]) -> Bool {
   decreases stops.size
 
   to = stops.first() else return from == @size()
@@ -126,7 +131,7 @@ spec fn Run.unknown_count(self, from: Int, stops: [Int]) -> Int {
   (if @is_word(from, to) { 0 } else { 1 }) + @unknown_count(to, stops[1..])
 }
 
-spec fn Run.route_cost(self, from: Int, stops: [Int]) -> (Int, Int) {
+pub spec fn Run.route_cost(self, from: Int, stops: [Int]) -> (Int, Int) {
   (@unknown_count(from, stops), stops.size)
 }
 
