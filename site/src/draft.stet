@@ -52,15 +52,34 @@ pub fn Draft.revised(self, text: Str, caret: Size) -> Draft {
 // The draft with no break points or joiners in its text. Each choice stays with the letter after
 // it.
 pub fn Draft.without_marks(self) -> Draft {
-  var cleaned = Draft {}, size = 0
-  for at, letter in @text.char_list() {
-    if plain.is_mark(letter) { continue }
-    if @choices.get(at) is some(choice) { cleaned.choices[size] = choice }
-    cleaned.text.push_char(letter)
-    size += 1
+  spec letters = @text.char_list()
+  claim result.text.char_list() == plain.without_marks(letters)
+  claim every at, letter in letters {
+    plain.is_mark(letter) or result.choices.get(kept_before(letters, at)) == @choices.get(at)
   }
 
-  cleaned
+  var kept = List<Char>(), choices = Map<Int, Choice>()
+  for at, letter in @text.char_list() {
+    invariant kept == plain.without_marks(letters[..at]) and kept.size == kept_before(letters, at)
+    invariant every gap, _ in choices { gap < kept.size }
+    invariant every done in 0..at {
+      plain.is_mark(letters[done])
+        or (kept_before(letters, done) < kept.size
+          and choices.get(kept_before(letters, done)) == @choices.get(done))
+    }
+
+    if plain.is_mark(letter) { continue }
+    if @choices.get(at) is some(choice) { choices[kept.size] = choice }
+    kept.push(letter)
+  }
+
+  Draft { text: Text.from_chars(kept), choices }
+}
+
+spec fn kept_before(letters: [Char], at: Int) -> Int {
+  require 0 <= at <= letters.size
+
+  letters[..at].count(letter => not plain.is_mark(letter))
 }
 
 // Whether `after` is `before` with one stretch replaced by what's now from `start` to `end`.

@@ -34,6 +34,11 @@ test "a choice survives between two long rewrites" {
   expect edited(before, after) == parse(after.replace("ตากลม", "ตา|กลม"))
 }
 
+test "choices keep their places when old marks are removed" {
+  expect parse("\u{200B}ตา|ก\u{2060}ลม\u{200B}\u{200B}ดี+มาก").without_marks()
+    == parse("ตา|กลมดี+มาก")
+}
+
 test "a choice isn't carried into unrelated copy that has the same two letters" {
   expect edited("ดวงตา|กลมโต", "ฝากเงิน") == parse("ฝากเงิน")
 }

@@ -20,7 +20,11 @@ pub fn Mark.letter(self) -> Char {
   if self == :break_point { zero_width_space } else { word_joiner }
 }
 
-pub fn is_mark(letter: Char) -> Bool { letter == zero_width_space or letter == word_joiner }
+pub fn is_mark(letter: Char) -> Bool {
+  claim result == (u32(letter) is 0x200B | 0x2060)
+
+  letter == zero_width_space or letter == word_joiner
+}
 
 // The mark that goes before `cells[at]`. Without `locks_words`, a sure word gets no joiners.
 pub fn mark_at(cells: [Cell], at: Size, locks_words: Bool) -> Mark? {
