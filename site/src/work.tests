@@ -4,15 +4,18 @@ import ./division { Cell }
 import ./doubts
 import ./draft { Choice }
 import ./galley
+import ./html
+import ./shelter
 import ./thai
 
 // Whole words, and the scraps that a typing mistake or a paste leaves.
 const scraps: List<Text> = [
   "ตา", "กลม", "ก", "มา", "ว่า", "เปลี่ยน", "ซูชิ", "มะลิ", "เ", "ไ", "า", "ำ", "\u{E31}", "\u{E48}",
   "\u{E4C}", "ๆ", "ฯลฯ", " ", "\n", "-", "A", "๕", "<", "&", "😀", `{{`, `}}`, "www.", "\u{200B}",
+  "www.a.example", "/", "เส", "มือ", "แม", "ณ", "อบ",
 ]
 
-type Scrap = Int where 0 <= it <= 28
+type Scrap = Int where 0 <= it <= 35
 type Sample { copy_scraps: List<Scrap>, name: (Scrap, Scrap), choices: List<(u8, Choice)> }
 
 fn Sample.work(self) -> Work {
@@ -54,6 +57,46 @@ test "the preview holds just what the plain text does" (sample: Sample) {
 
   expect drawn == plain.write(cells, options.locks_words)
   expect words.map(word => word.original).join("") == sample.work().draft.text
+}
+
+// The preview only measures the words that must stay whole, so "No word cut" rests on this.
+test "each gap of a name lies within a word that the preview measures" (sample: Sample) {
+  made = sample.work()
+  letters = made.draft.text.char_list()
+  var is_measured = List<Bool>()
+  for paragraph in galley.paragraphs(made.cells(), galley.Options {}) {
+    for word in paragraph.words {
+      is_measured.push(false)
+      is_measured.grow_by(word.original.char_count() - 1, word.must_stay_whole)
+    }
+  }
+
+  for gap, is_in_name in shelter.name_gaps(letters, made.names) {
+    if is_in_name and letters[gap - 1] != '\n' { expect is_measured[gap] }
+  }
+}
+
+type Verbatim = Int where 0 <= it <= 5
+
+const verbatims: List<Text> = [
+  "https://www.มะลิ.example/เมนูใหม่?ที่=มะลิ",
+  `www.a.example/{{ ชื่อ มะลิ }}/ตากลม`,
+  "ma-li@a-b.example",
+  `{{ ร้านมะลิ }}`,
+  "*|ร้านมะลิ|*",
+  "%%ชื่อลูกค้า%%",
+]
+
+test "a link, an address or a tag is copied just as it is, whatever is around it" (
+  before: Sample,
+  verbatim: Verbatim,
+  after: Sample,
+) {
+  var made = before.work()
+  made.names.push("ma-li")
+  made.draft.text.add("\nดูที่{verbatims[verbatim]} {after.work().draft.text}")
+  expect plain.write(made.cells(), true).contains(verbatims[verbatim])
+  expect html.write(made.cells(), true).contains(verbatims[verbatim])
 }
 
 test "accepting every doubt leaves none, and moves no break" (sample: Sample) {
