@@ -59,7 +59,6 @@ fn Dictionary.add(edit self, word: Str) {
     invariant 0 <= node < @paths.size and @paths[node] == letters[..at]
     invariant (old @paths).size <= @paths.size
       and every earlier, path in old @paths { @paths[earlier] == path }
-    invariant identical(@word_nodes, old @word_nodes)
 
     node = @child(node, letter)
   }

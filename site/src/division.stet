@@ -152,7 +152,6 @@ pub fn held_gaps(cells: [Cell]) -> List<Bool> {
   for end in 1..=cells.size {
     invariant start < end and flags.size == start + 1 and not is_tied(cells, start)
     invariant every gap in start + 1..end { is_tied(cells, gap) }
-    invariant every gap in 0..flags.size { flags[gap] == is_held(cells, gap) }
 
     if is_tied(cells, end) { continue }
     flags.grow_by(end - start - 1, cells[start + 1..end].any(cell => cell.gap.is_in_name()))

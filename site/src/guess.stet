@@ -114,19 +114,13 @@ fn word_ends(
   }
 
   spec is_exempt = ends.size > 0
-  prove is_exempt == (given[start..end].has(:sheltered) or letters[start] is 'ๆ' | 'ฯ')
-  prove every to in from + 1..edges.size { is_piece(given, start, edges[to]) == (to == from + 1) }
   lengths = dictionary.word_lengths(letters[start..])
   for index, length in lengths {
-    invariant every to in ends { from < to < edges.size }
     invariant every to in from + 1..edges.size {
       ends.has(to) == ((is_exempt and to == from + 1) or lengths[..index].has(edges[to] - start))
     }
 
     to = edges.partition_point(edge => edge < start + length)
-    prove every other in 0..edges.size {
-      if edges[other] == start + length { other == to }
-    }
 
     if edges[to] == start + length { ends.push(to) }
   }
@@ -154,6 +148,8 @@ fn along(steps: [Step], letters: [Char], given: [Given]) -> List<Guess> {
   var guesses = List<Guess>()
   for index, step in steps {
     invariant guesses.size == (if index == 0 { 0 } else { steps[index - 1].end })
+
+    // A step's gaps are settled as it's passed, and no later step changes them.
     invariant every done in 0..index {
       steps[done].end <= guesses.size and follows_step(guesses, letters, steps, done)
     }

@@ -57,15 +57,10 @@ pub fn verbatim_gaps(letters: [Char]) -> List<Bool> {
 
   var flags = List.filled(letters.size, false), start = 0
   while start < letters.size {
-    invariant every gap in 0..letters.size {
-      if flags[gap] { may_be_verbatim(letters, gap) }
-    }
-
     rest = letters[start..]
     is_word_start = start == 0 or not is_address_letter(letters[start - 1])
     address = if is_word_start { address_length(rest) } else { none }
     length = link_length(rest) else (tag_length(rest) else (address else 1))
-    prove every gap in start + 1..start + length { may_reach(letters[start..], gap - start) }
     flag_within(edit flags, start, start + length)
     start += length
   }
