@@ -44,6 +44,15 @@ pub fn divide(draft: Draft, names: [Text], dictionary: Dictionary) -> List<Cell>
       and (cell.gap is :in_verbatim | :in_verbatim_name) == shelter.verbatim_gaps(letters)[at]
   }
 
+  // Any other gap between Thai letters that can't break is marked as within a syllable, which is
+  // what the lock and the spans go by.
+  claim every at, cell in result {
+    if cell.gap is :in_syllable | :outside {
+      (cell.gap == :in_syllable)
+        == (at > 0 and thai.is_thai(letters[at - 1]) and thai.is_thai(letters[at]))
+    }
+  }
+
   // Nothing else overrules a boundary that was set by hand, whatever the dictionary holds. Each
   // other gap that's open is left to the dictionary.
   claim every at, cell in result {
