@@ -63,6 +63,16 @@ test "an unknown piece isn't parted from what may be the rest of its vowel" {
   expect shown("ทะเลลึก กาแฟลดราคา ผลอบ") == "ทะเล|ลึก กาแฟ|ลด|ราคา ผล|อบ"
 }
 
+test "a known word doesn't take a consonant away from its vowel" {
+  expect shown("หากรรไกร ขอบรรยาย สมรรถภาพ") == "หา?กร~ร~ไกร ขอ?บร~ร?ยาย ส~มร~รถ|ภาพ"
+  expect shown("ตามหากฤษฎา") == "ตาม|หา?กฤ~ษ~ฎา"
+  expect shown("มากอด รอบวก โตนด") == "มาก~อ~ด รอบ~ว~ก โต~น~ด"
+}
+
+test "รร, ฤ and the อ of อร์ can't be parted from their consonant, even by hand" {
+  expect shown("ก|รรม อังก|ฤษ เบ|อร์") == "กร~ร~ม อังกฤษ เบอร์"
+}
+
 test "a word of one's own settles the doubt" {
   expect shown("ชิมทีรามิสุฟรี", words: ["ทีรามิสุ"]) == "ชิม|ทีรามิสุ|ฟรี"
 }
