@@ -352,14 +352,11 @@ spec fn follows_step(guesses: [Guess], letters: [Char], steps: [Step], index: In
   guess = guesses[step.start]
   if index == 0 { return guess.is_break }
 
-  // A break beside an unknown piece may be taken away, and has to be if the piece ends in a leading
-  // vowel and one consonant, which the next consonant could share. Either way it's shown as a
-  // doubt.
   before = steps[index - 1]
-  if before.is_unknown and could_share_vowel(letters, step.start) and guess.is_break {
-    return false
-  }
+  if guess.is_break and is_risky(letters, before, step) { return false }
 
+  // Any other break beside an unknown piece may be taken away too. Either way it's shown as a
+  // doubt.
   if before.is_unknown or step.is_unknown { return guess.is_doubtful }
 
   // Two known words are only joined if one is very short and one is beside an unknown piece.
@@ -368,9 +365,36 @@ spec fn follows_step(guesses: [Guess], letters: [Char], steps: [Step], index: In
   guess.is_break or (guess.is_doubtful and is_short and is_near)
 }
 
+// Whether a break between two steps could part a vowel from its consonant, with no word to vouch
+// for it. A vowel sign within the next two letters shows that an อ or a ว may begin a syllable.
+spec fn is_risky(letters: [Char], before: Step, step: Step) -> Bool {
+  gap = step.start
+  is_lone_letter = step.is_unknown and step.end == gap + 1
+  has_sign = any at in gap + 1..=gap + 2 {
+    0 <= at < letters.size and thai.needs_letter_before(letters[at])
+  }
+
+  if could_be_vowel(letters, gap) and (is_lone_letter or (before.is_unknown and not has_sign)) {
+    return true
+  }
+
+  // A known word such as ใน or ไป is taken to have all of its vowel.
+  could_share_vowel(letters, gap)
+    and (before.is_unknown
+      or (is_lone_letter and (letters[gap - 2], letters[gap - 1]) is not ('ใ', _) | ('ไ', 'ป')))
+}
+
 spec fn could_share_vowel(letters: [Char], gap: Int) -> Bool {
   2 <= gap < letters.size
     and thai.needs_letter_after(letters[gap - 2])
     and thai.is_consonant(letters[gap - 1])
     and thai.is_consonant(letters[gap])
+}
+
+// อ, ว, ฤ and the second ร of รร can each be the vowel of the consonant before them.
+spec fn could_be_vowel(letters: [Char], gap: Int) -> Bool {
+  if not (1 <= gap < letters.size) { return false }
+  at = if gap >= 2 and 0xE48 <= u32(letters[gap - 1]) <= 0xE4B { gap - 2 } else { gap - 1 }
+  thai.is_consonant(letters[at])
+    and (letters[gap] is 'อ' | 'ว' | 'ฤ' or (letters[gap - 1], letters[gap]) == ('ร', 'ร'))
 }

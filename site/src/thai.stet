@@ -196,12 +196,25 @@ spec fn vowel_end(letters: [Char], start: Int) -> Int {
     return if is_ia { past_tone(letters, rest + 1) + 1 } else { rest }
   }
 
+  if is_consonant(letter) and begins_no_word(letters, start + 1) { return start + 2 }
+
   // A consonant that has a tone mark, and can have no leading vowel, takes อ or ว for its vowel.
   is_bare = is_consonant(letter)
     and past_tone(letters, start + 1) == start + 2
     and not needs_letter_after(letter_at(letters, start - 1))
     and not needs_letter_after(letter_at(letters, start - 2))
   if is_bare and letter_at(letters, start + 2) is 'อ' | 'ว' { start + 3 } else { start }
+}
+
+// Whether the letters from `at` are a vowel that has to follow a consonant, as in กรรม, อังกฤษ and
+// เบอร์. The ฤ of ฤดู, ฤทธิ์, ฤกษ์ and ฤๅ needn't.
+spec fn begins_no_word(letters: [Char], at: Int) -> Bool {
+  match (letter_at(letters, at), letter_at(letters, at + 1)) {
+    ('ร', 'ร') => true
+    ('ฤ', next) => next is not 'ด' | 'ท' | 'ก' | 'ๅ' | 'า'
+    ('อ', 'ร') => letter_at(letters, at + 2) == '\u{E4C}'
+    else => false
+  }
 }
 
 // Whether spelling alone shows that the leading vowel at `start` belongs to two consonants.
