@@ -67,6 +67,7 @@ test "a known word doesn't take a consonant away from its vowel" {
   expect shown("หากรรไกร ขอบรรยาย สมรรถภาพ") == "หา?กร~ร~ไกร ขอ?บร~ร?ยาย ส~มร~รถ|ภาพ"
   expect shown("ตามหากฤษฎา") == "ตาม|หา?กฤ~ษ~ฎา"
   expect shown("มากอด รอบวก โตนด") == "มาก~อ~ด รอบ~ว~ก โต~น~ด"
+  expect shown("ในนคร ไปนคร") == "ใน?น~ค~ร ไป?น~ค~ร"
 }
 
 test "รร, ฤ and the อ of อร์ can't be parted from their consonant, even by hand" {

@@ -199,6 +199,7 @@ fn is_stray(steps: [Step], index: Int) -> Bool {
 // Whether the break before this step is taken away, to keep an unknown word together.
 fn is_joined(letters: [Char], steps: [Step], index: Int) -> Bool {
   if leans_on_next(letters, steps, index - 1) { return true }
+  if leans_on_last(letters, steps[index]) { return true }
   if not is_loose(steps, index) { return false }
 
   // A word that has been leaned on is part of the unknown one too.
@@ -219,6 +220,12 @@ fn leans_on_next(letters: [Char], steps: [Step], index: Int) -> Bool {
     and (index == 0
       or not thai.can_take_final(letters[step.start - 1])
       or thai.is_cluster(letters[step.start], letters[step.end]))
+}
+
+// Whether this is an unknown letter that may finish a vowel, even though a known word ends before
+// it, like the อ of มากอด.
+fn leans_on_last(letters: [Char], step: Step) -> Bool {
+  step.is_unknown and step.size() == 1 and thai.may_finish_vowel(letters, step.start)
 }
 
 // What the claims mean.

@@ -75,14 +75,29 @@ table can_meet(last: Kind, first: Kind) -> Bool {
 // Whether a break that spelling allows might still part a vowel from its consonant, as it would
 // after the แม of แมลง or the ล of ลอบ. Only a dictionary can tell those from ทะเล|ลึก and ผล|อบ.
 pub fn may_part_vowel(letters: [Char], gap: Int) -> Bool {
-  if gap < 1 or gap >= letters.size or kind_of(letters[gap]) != :consonant { return false }
-  last = letters[gap - 1]
-  if kind_of(last) == :consonant and is_leading_vowel(letters.get(gap - 2)) { return true }
+  has_sign = is_attached(letters.get(gap + 1)) or is_attached(letters.get(gap + 2))
+  may_share_vowel(letters, gap) or (may_be_vowel(letters, gap) and not has_sign)
+}
 
-  (kind_of(last) == :consonant or is_tone(last))
-    and letters[gap] is 'อ' | 'ว'
-    and not is_attached(letters.get(gap + 1))
-    and not is_attached(letters.get(gap + 2))
+// Whether a lone letter after this gap might finish the vowel before it, even if a known word ends
+// here. Only a cluster shares ใ, and ไป is far likelier to be a word by itself.
+pub fn may_finish_vowel(letters: [Char], gap: Int) -> Bool {
+  is_whole = (letters.get(gap - 2), letters.get(gap - 1)) is (some('ใ'), _) | (some('ไ'), some('ป'))
+  may_be_vowel(letters, gap) or (may_share_vowel(letters, gap) and not is_whole)
+}
+
+// Whether the consonants on both sides of a gap might share a leading vowel.
+fn may_share_vowel(letters: [Char], gap: Int) -> Bool {
+  is_leading_vowel(letters.get(gap - 2))
+    and has_kind(letters.get(gap - 1), :consonant)
+    and has_kind(letters.get(gap), :consonant)
+}
+
+// Whether the letter after a gap might be the vowel of the consonant before it, as in กอด or อรรถ.
+fn may_be_vowel(letters: [Char], gap: Int) -> Bool {
+  (last, next) = (letters.get(gap - 1), letters.get(gap))
+  has_kind(if is_tone(last) { letters.get(gap - 2) } else { last }, :consonant)
+    and (next is some('อ' | 'ว' | 'ฤ') or (last == 'ร' and next == 'ร'))
 }
 
 // Whether a consonant could close a syllable that has come as far as this letter.
@@ -95,6 +110,7 @@ fn is_within_syllable(letters: [Char], gap: Size) -> Bool {
 
   awaits_consonant(letters, gap)
     or shares_vowel(letters, gap)
+    or (has_kind(letters.get(gap - 1), :consonant) and is_bound_vowel(letters[gap..]))
     or is_silenced(letters[gap..])
     or (letters.get(gap - 1) == 'ฯ' and letters[gap..].starts_with(['ล', 'ฯ']))
 }
@@ -116,6 +132,12 @@ fn awaits_consonant(letters: [Char], gap: Size) -> Bool {
       and not is_leading_vowel(letters.get(at - 1))
       and not is_leading_vowel(letters.get(at - 2))
   }
+}
+
+// Whether these letters begin with a vowel that no word begins with, as in กรรม, อังกฤษ and เบอร์.
+fn is_bound_vowel(after: [Char]) -> Bool {
+  if after is ['ฤ', 'ด' | 'ท' | 'ก' | 'ๅ' | 'า', ..] { return false }
+  after is ['ฤ', ..] | ['ร', 'ร', ..] | ['อ', 'ร', '\u{E4C}', ..]
 }
 
 // Whether เ, and then all the consonants that it belongs to, come just before `at`.
@@ -155,7 +177,9 @@ fn finishes_e(letters: [Char], at: Int) -> Bool {
 
 fn is_tone(letter: Char?) -> Bool { letter is some('\u{E48}'..='\u{E4B}') }
 
-fn is_leading_vowel(letter: Char?) -> Bool { letter is some(it) and kind_of(it) == :leading_vowel }
+fn has_kind(letter: Char?, kind: Kind) -> Bool { letter is some(it) and kind_of(it) == kind }
+
+fn is_leading_vowel(letter: Char?) -> Bool { has_kind(letter, :leading_vowel) }
 
 fn is_attached(letter: Char?) -> Bool {
   letter is some(it) and kind_of(it) is :mark | :following_vowel
