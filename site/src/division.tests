@@ -74,6 +74,10 @@ test "รร, ฤ and the อ of อร์ can't be parted from their consonant,
   expect shown("ก|รรม อังก|ฤษ เบ|อร์") == "กร~ร~ม อังกฤษ เบอร์"
 }
 
+test "a silent ending of two consonants stays with its word, even by hand" {
+  expect shown("มาสก์หน้า ดีมานด์ จัน|ทร์") == "มาสก์?หน้า ดี?มานด์ จันทร์"
+}
+
 test "a word of one's own settles the doubt" {
   expect shown("ชิมทีรามิสุฟรี", words: ["ทีรามิสุ"]) == "ชิม|ทีรามิสุ|ฟรี"
 }
