@@ -48,6 +48,13 @@ pub spec fn is_harmless(letters: [Char], gap: Int) -> Bool {
 pub fn can_break(letters: [Char], gap: Size) -> Bool {
   claim if result { is_harmless(letters, gap) }
 
+  // No line begins with consonants that are silenced before any vowel comes, as in ร์ or สก์.
+  claim every count in 1..=2 {
+    is_silent = letter_at(letters, gap + count) == '\u{E4C}'
+      and every at in gap..gap + count { is_consonant(letter_at(letters, at)) }
+    not (result and is_silent)
+  }
+
   // Between Thai letters, all that it refuses besides is a break before ๆ, ฯ, the ล of ฯลฯ or a
   // silent letter.
   claim if is_harmless(letters, gap) and is_thai(letters[gap - 1]) and is_thai(letters[gap]) {
