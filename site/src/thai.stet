@@ -141,10 +141,10 @@ fn awaits_consonant(letters: [Char], gap: Size) -> Bool {
   }
 }
 
-// Whether these letters begin with a vowel that no word begins with, as in กรรม, อังกฤษ and เบอร์.
+// Whether these letters begin with a vowel that no word begins with, as in กรรม and อังกฤษ.
 fn is_bound_vowel(after: [Char]) -> Bool {
   if after is ['ฤ', 'ด' | 'ท' | 'ก' | 'ๅ' | 'า', ..] { return false }
-  after is ['ฤ', ..] | ['ร', 'ร', ..] | ['อ', 'ร', '\u{E4C}', ..]
+  after is ['ฤ', ..] | ['ร', 'ร', ..]
 }
 
 // Whether เ, and then all the consonants that it belongs to, come just before `at`.
@@ -201,9 +201,9 @@ pub table is_cluster(first: Char, second: Char) -> Bool {
   _                 | _                 => false
 }
 
-// Whether these letters begin with a silent consonant, which ends a word, as in ศุกร์ and สิทธิ์.
+// Whether these letters begin with the silent end of a word, as in ศุกร์, มาสก์ and สิทธิ์.
 fn is_silenced(after: [Char]) -> Bool {
-  after is [_, '\u{E4C}', ..] | [_, '\u{E34}' | '\u{E38}', '\u{E4C}', ..]
+  after is [_, '\u{E4C}', ..] | [_, 'ก'..='ฮ' | '\u{E34}' | '\u{E38}', '\u{E4C}', ..]
 }
 
 // What the claims mean. The code looks back from a gap, and these read each vowel from its start.

@@ -49,7 +49,7 @@ test "อ or ว is the vowel of a consonant that has a tone mark and no other" 
 }
 
 test "silent letters and suffixes stay with what they follow" {
-  expect cut("ศุกร์สิทธิ์พันธุ์") == "ศุ|กร์|สิ|ทธิ์|พันธุ์"
+  expect cut("ศุกร์สิทธิ์พันธุ์") == "ศุกร์|สิ|ทธิ์|พันธุ์"
   expect cut("ดีๆมาฯลฯนะ") == "ดีๆ|มาฯลฯ|นะ"
 }
 
