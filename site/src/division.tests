@@ -78,6 +78,12 @@ test "a silent ending of two consonants stays with its word, even by hand" {
   expect shown("มาสก์หน้า ดีมานด์ จัน|ทร์") == "มาสก์?หน้า ดี?มานด์ จันทร์"
 }
 
+test "a word that ends in a leading vowel and a consonant doesn't take the next word's first" {
+  expect shown("เติบโตรวดเร็ว เติบโตร้อยละ แก้ไขว่า โตรายปี")
+    == "เติบโต|รวดเร็ว เติบโต|ร้อย|ละ แก้ไข|ว่า โต|ราย|ปี"
+  expect shown("เอ็มเควันนี้ โอเคลูกค้า", names: ["เอ็มเค"], words: ["โอเค"]) == "เอ็มเค|วันนี้ โอเค|ลูกค้า"
+}
+
 test "a word of one's own settles the doubt" {
   expect shown("ชิมทีรามิสุฟรี", words: ["ทีรามิสุ"]) == "ชิม|ทีรามิสุ|ฟรี"
 }
