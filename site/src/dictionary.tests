@@ -37,7 +37,8 @@ test "spelling allows a break on each side of every built-in word but ฯลฯ"
 }
 
 // A pair that spelling won't part is shown as an unknown word, and can't be split even by hand.
-test "spelling allows a break between any two built-in words, with these few exceptions" {
+// Those that are left look like the โตร of ไนโตรเจน.
+test "spelling allows a break between any two built-in words, but for some after โต" {
   words = built_in_words().filter(word => word != "ฯลฯ").map(word => word.char_list())
   endings = Set.of(words.map(word => word[max(word.size - 5, 0)..].list()))
   beginnings = Set.of(words.map(word => word[..min(word.size, 4)].list()))
@@ -45,9 +46,10 @@ test "spelling allows a break between any two built-in words, with these few exc
   for ending in endings {
     for beginning in beginnings {
       if thai.can_break(ending + beginning, ending.size) { continue }
-      refused.add(Text.from_chars(ending[ending.size - 2..] + ['|', beginning[0]]))
+      refused.add(Text.from_chars(ending + ['|'] + beginning[..2]))
     }
   }
 
-  expect refused == Set.of(["ไข|ว", "โต|ร"])
+  expect refused
+    == Set.of(["ระ", "รอ", "รว", "ร่", "ร้", "รห", "รถ", "รส", "รบ"].map(it => "โต|{it}"))
 }

@@ -255,6 +255,13 @@ spec fn has_two_consonants(letters: [Char], start: Int) -> Bool {
   goes_around =
     is_spelled(letters, start + 3, '\u{E35}', 'ย') or is_spelled(letters, start + 3, '\u{E37}', 'อ')
 
+  // The second consonant shares no vowel if it has one of its own, as in โควิด and เปรู. Nor does the
+  // ร after เติบโต.
+  sign = letter_at(letters, past_tone(letters, start + 3))
+  if sign is '\u{E31}' | '\u{E38}' | '\u{E39}' { return false }
+  if vowel != 'เ' and 0xE32 <= u32(sign) <= 0xE37 { return false }
+  if (letter_at(letters, start - 1), vowel, pair.0) == ('บ', 'โ', 'ต') { return false }
+
   match pair {
     ('ป', 'ร' | 'ล') => vowel != 'ไ'
     ('ข', 'ร' | 'ล') => vowel != 'ไ'
