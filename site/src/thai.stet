@@ -157,9 +157,11 @@ fn shares_vowel(letters: [Char], gap: Int) -> Bool {
   if gap < 2 or gap >= letters.size { return false }
   (vowel, first, second) = (letters[gap - 2], letters[gap - 1], letters[gap])
   if kind_of(vowel) != :leading_vowel or kind_of(second) != :consonant { return false }
+  if has_own_vowel(letters, gap, vowel) { return false }
 
-  // ไป is so common a word that ไปรับ is far likelier than ไปรษณีย์.
+  // ไป is so common a word that ไปรับ is far likelier than ไปรษณีย์, and เติบโต never goes on to ร.
   if (vowel, first) == ('ไ', 'ป') { return false }
+  if letters.get(gap - 3) == 'บ' and (vowel, first) == ('โ', 'ต') { return false }
 
   // Only ไขว่ and ไขว้ share the vowel of ไข, which ends แก้ไข and เงื่อนไข.
   if (vowel, first) == ('ไ', 'ข') { return second == 'ว' and is_tone(letters.get(gap + 1)) }
@@ -172,6 +174,15 @@ fn shares_vowel(letters: [Char], gap: Int) -> Bool {
     'ข' | 'ฉ' | 'ฐ' | 'ถ' | 'ผ' | 'ฝ' | 'ศ' | 'ษ' | 'ส' | 'ห' => true
     'ก' | 'จ' | 'ด' | 'ต' | 'บ' | 'ป' | 'อ' =>
       second is 'ง' | 'น' | 'ม' | 'ย' | 'ร' | 'ล' | 'ว' | 'ษ' and finishes_e(letters, gap + 1)
+    else => false
+  }
+}
+
+// Whether the consonant at `at` has a vowel that's never spelled together with `leading`.
+fn has_own_vowel(letters: [Char], at: Int, leading: Char) -> Bool {
+  match letters.get(if is_tone(letters.get(at + 1)) { at + 2 } else { at + 1 }) {
+    some('\u{E31}' | '\u{E38}' | '\u{E39}') => true
+    some('า' | '\u{E33}'..='\u{E37}') => leading != 'เ'
     else => false
   }
 }
