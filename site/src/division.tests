@@ -84,6 +84,10 @@ test "a word that ends in a leading vowel and a consonant doesn't take the next 
   expect shown("เอ็มเควันนี้ โอเคลูกค้า", names: ["เอ็มเค"], words: ["โอเค"]) == "เอ็มเค|วันนี้ โอเค|ลูกค้า"
 }
 
+test "a word is still known when ฯลฯ follows it" {
+  expect shown("กาแฟน้ำตาลฯลฯ ติดตามฯลฯได้เลย") == "กาแฟ|น้ำตาลฯลฯ ติดตามฯลฯ|ได้|เลย"
+}
+
 test "a word of one's own settles the doubt" {
   expect shown("ชิมทีรามิสุฟรี", words: ["ทีรามิสุ"]) == "ชิม|ทีรามิสุ|ฟรี"
 }
