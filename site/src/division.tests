@@ -1,3 +1,4 @@
+import ./dictionary
 import ./helpers { cells_of }
 
 // | is a sure break, ? a doubtful break and ~ a doubtful join. ! and + were set by hand.
@@ -86,6 +87,12 @@ test "a word that ends in a leading vowel and a consonant doesn't take the next 
 
 test "a word is still known when ฯลฯ follows it" {
   expect shown("กาแฟน้ำตาลฯลฯ ติดตามฯลฯได้เลย") == "กาแฟ|น้ำตาลฯลฯ ติดตามฯลฯ|ได้|เลย"
+}
+
+test "no built-in word is cut or doubted, whichever signs follow it" {
+  signs = each("", "ๆ", "ฯ", "ฯลฯ") + each("", "ๆ", "ฯลฯ")
+  text = dictionary.built_in_words().map(word => word + signs).join(" ")
+  expect shown(text) == text
 }
 
 test "a word of one's own settles the doubt" {
