@@ -81,8 +81,8 @@ fn Dictionary.child(edit self, node: Int, letter: Char) -> Int {
   fresh
 }
 
-// The length of each word that `letters` begin with, shortest first. A word takes in any ๆ or ฯ
-// that follows it, so ต่างๆ is known because ต่าง is.
+// The length of each word that `letters` begin with, shortest first. A word takes in any ๆ, ฯ or
+// ฯลฯ that follows it, so ต่างๆ is known because ต่าง is.
 pub fn Dictionary.word_lengths(self, letters: [Char]) -> List<Int> {
   claim every length: Int { result.has(length) == @begins_word(letters, length) }
 
@@ -103,17 +103,21 @@ pub fn Dictionary.word_lengths(self, letters: [Char]) -> List<Int> {
       break
     }
 
-    if @word_nodes.has(node) { lengths.push(at + 1 + suffix_length(letters[at + 1..])) }
+    if @word_nodes.has(node) { lengths.push(past_suffixes(letters, at + 1)) }
   }
 
   lengths
 }
 
-fn suffix_length(letters: [Char]) -> Int {
-  claim 0 <= result <= letters.size and letters.get(result) is not some('ๆ' | 'ฯ')
-  claim every at in 0..result { letters[at] is 'ๆ' | 'ฯ' }
+fn past_suffixes(letters: [Char], start: Int) -> Int {
+  require 0 <= start <= letters.size
+  claim start <= result <= letters.size and not is_sign(letters, result)
+  claim every at in start..result { is_sign(letters, at) }
 
-  letters.find_where(letter => thai.kind_of(letter) != :suffix) else letters.size
+  var end = start
+  while thai.is_in_suffix(letters, end) { end += 1 }
+
+  end
 }
 
 // What the claims mean.
@@ -126,7 +130,7 @@ spec fn is_listed(word: [Char], list: [Text]) -> Bool {
   any listed in list { listed.char_list() == word }
 }
 
-// Whether the first `length` letters are a known word, with all the ๆ and ฯ that follow it.
+// Whether the first `length` letters are a known word, with all the ๆ, ฯ and ฯลฯ that follow it.
 pub spec fn Dictionary.begins_word(self, letters: [Char], length: Int) -> Bool {
   any end in 1..=letters.size { @is_word_to(letters, end, length) }
 }
@@ -134,8 +138,15 @@ pub spec fn Dictionary.begins_word(self, letters: [Char], length: Int) -> Bool {
 spec fn Dictionary.is_word_to(self, letters: [Char], end: Int, length: Int) -> Bool {
   0 < end <= length <= letters.size
     and @knows(letters[..end])
-    and (every at in end..length { letters[at] is 'ๆ' | 'ฯ' })
-    and (length == letters.size or letters[length] is not 'ๆ' | 'ฯ')
+    and (every at in end..length { is_sign(letters, at) })
+    and not is_sign(letters, length)
+}
+
+spec fn is_sign(letters: [Char], at: Int) -> Bool {
+  0 <= at < letters.size
+    and (letters[at] is 'ๆ' | 'ฯ'
+      or (0 < at < letters.size - 1
+        and (letters[at - 1], letters[at], letters[at + 1]) == ('ฯ', 'ล', 'ฯ')))
 }
 
 // The proof.

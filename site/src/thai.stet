@@ -119,7 +119,14 @@ fn is_within_syllable(letters: [Char], gap: Size) -> Bool {
     or shares_vowel(letters, gap)
     or (has_kind(letters.get(gap - 1), :consonant) and is_bound_vowel(letters[gap..]))
     or is_silenced(letters[gap..])
-    or (letters.get(gap - 1) == 'ฯ' and letters[gap..].starts_with(['ล', 'ฯ']))
+    or is_in_suffix(letters, gap)
+}
+
+// Whether the letter at `at` is ๆ, ฯ or part of ฯลฯ.
+pub fn is_in_suffix(letters: [Char], at: Int) -> Bool {
+  letter = letters.get(at) else return false
+  letter is 'ๆ' | 'ฯ'
+    or (letters.get(at - 1) == 'ฯ' and letter == 'ล' and letters.get(at + 1) == 'ฯ')
 }
 
 // Whether the vowel before this gap is unfinished without the consonant after it, as in วัน, เรีย
