@@ -29,6 +29,12 @@ test "a link is left just as it is, even with a name in it" {
   expect written("www.7-Mali.example/เมนู", names: ["7-Mali", "เมนู"]) == "www.7-Mali.example/เมนู"
 }
 
+test "so is a link with no www, and one whose host turns to Thai" {
+  for link in ["facebook.com/บ้านสวนกาแฟ", "7-Mali.co.th", "https://my.shopไทย.com/เมนูใหม่"] {
+    expect written(link, names: ["7-Mali"]) == link
+  }
+}
+
 test "a name in a link is reported if a line could break in it" {
   names: List<Text> = ["มะลิ", "7-Mali", "Cafe", "ลมเย็น"]
   expect names_in_links(cells_of("ลมเย็น www.7-Mali.example/Cafe/มะลิ", names), names)
