@@ -99,6 +99,25 @@ test "a link, an address or a tag is copied just as it is, whatever is around it
   expect html.write(made.cells(), true).contains(verbatims[verbatim])
 }
 
+type Part = Int where 0 <= it <= 3
+type Link { opening: Part, host: Part, ending: Part, path: Part }
+
+fn Link.text(self) -> Text {
+  opening = ["", "www.", "http://", "https://www."][@opening]
+  host = ["ma-li", "Shop.Ma-li", "m.shop.co", "ma-li.shop"][@host]
+  ending = [".com", ".co.th", ".ly", if opening == "" { ".me" } else { "มะลิ.com" }][@ending]
+  path = ["", "/เมนูใหม่", "?ที่=มะลิ", `:8080/{{ ชื่อ }}/ตากลม`][@path]
+  opening + host + ending + path
+}
+
+test "a link is copied just as it is, however it's put together" (link: Link, after: Sample) {
+  var made = after.work()
+  made.names.push("ma-li")
+  made.draft.text = "ดูที่{link.text()} {made.draft.text}"
+  expect plain.write(made.cells(), true).contains(link.text())
+  expect html.write(made.cells(), true).contains(link.text())
+}
+
 test "accepting every doubt leaves none, and moves no break" (sample: Sample) {
   var made = sample.work()
   before = made.cells()
