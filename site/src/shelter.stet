@@ -60,7 +60,7 @@ pub fn verbatim_gaps(letters: [Char]) -> List<Bool> {
     rest = letters[start..]
     is_word_start = start == 0 or not is_address_letter(letters[start - 1])
     address = if is_word_start { address_length(rest) } else { none }
-    length = link_length(rest) else (tag_length(rest) else (address else 1))
+    length = link_length(rest, is_word_start) else (tag_length(rest) else (address else 1))
     flag_within(edit flags, start, start + length)
     start += length
   }
@@ -84,14 +84,29 @@ spec fn may_reach(letters: [Char], at: Int) -> Bool {
 }
 
 spec fn opens_link(letters: [Char]) -> Bool {
-  begins(letters, "http://") or begins(letters, "https://") or begins(letters, "www.")
+  begins(letters, "http://")
+    or begins(letters, "https://")
+    or begins(letters, "www.")
+    or any dot in 1..letters.size {
+      begins_part(letters, dot)
+        and every at in 0..dot { letters[at] is '!'..='~' and letters[at] != '@' }
+    }
+}
+
+// Whether a dot is at `at`, and then a Latin letter, as there is in a host.
+spec fn begins_part(letters: [Char], at: Int) -> Bool {
+  0 <= at < letters.size - 1 and letters[at] == '.' and letters[at + 1] is 'a'..='z' | 'A'..='Z'
 }
 
 // Whether a link such as www.shop.co.th has come to `end` with no path, and Thai follows it.
 spec fn is_bare_link(letters: [Char], end: Int) -> Bool {
   scheme = if begins(letters, "https://") { 8 } else if begins(letters, "http://") { 7 } else { 0 }
   if not (scheme < end < letters.size and thai.is_thai(letters[end])) { return false }
+  is_in_host = any dot in end..letters.size {
+    begins_part(letters, dot) and every at in end..dot { thai.is_thai(letters[at]) }
+  }
 
+  if is_in_host { return false }
   host = if begins(letters[scheme..], "www.") { scheme + 4 } else { scheme }
   letters[end - 1] is 'a'..='z' | 'A'..='Z'
     and (any at in host..end { letters[at] == '.' })
@@ -100,19 +115,45 @@ spec fn is_bare_link(letters: [Char], end: Int) -> Bool {
 
 // A link with no path ends with its host. But a path may be in Thai, and so may a host that isn't
 // finished in Latin letters, and then only a space shows where the link ends.
-fn link_length(letters: [Char]) -> Int? {
+fn link_length(letters: [Char], is_word_start: Bool) -> Int? {
   claim if result is some(length) {
     every at in 0..length { may_reach(letters, at) }
   }
 
-  opening = try opening_length(letters)
+  opening = opening_length(letters) else 0
+  if opening == 0 and not (is_word_start and begins_with_host(letters)) { return none }
+
   rest = letters[opening..]
   host = rest[..(rest.find_where(letter => not is_host_letter(letter)) else rest.size)]
-  is_finished = host.has('.') and host.last() is not some('.' | '-')
-  goes_on = rest.get(host.size) is some('/' | '?' | '#' | '\{' | '*' | '%')
-  if is_finished and not goes_on { return opening + host.size }
+  is_finished = opening == 0 or (host.has('.') and host.last() is not some('.' | '-'))
+  if is_finished and not goes_on(rest[host.size..]) { return opening + host.size }
 
   length_to_space(letters)
+}
+
+// Whether what follows a host is a path, a tag, or more of the host in Thai, like ไทย.com.
+fn goes_on(after: [Char]) -> Bool {
+  if after is ['/' | '?' | '#', ..] or tag_length(after) is not none { return true }
+  thai_length = after.find_where(letter => not thai.is_thai(letter)) else after.size
+  thai_length > 0 and after[thai_length..] is ['.', 'a'..='z' | 'A'..='Z', ..]
+}
+
+// With no http or www, only its ending tells a host from the likes of Dr.Pong or sq.ft.
+const host_endings: List<Text> = [
+  "app", "asia", "be", "biz", "co", "com", "ee", "gl", "info", "io", "link", "ly", "me", "net",
+  "org", "page", "shop", "store", "th",
+]
+
+fn begins_with_host(letters: [Char]) -> Bool {
+  var length = letters.find_where(letter => not is_address_letter(letter)) else letters.size
+  while length > 0 and letters[length - 1] == '.' { length -= 1 }
+
+  host = letters[..length]
+  dot = host.find_last_where(letter => letter == '.') else return false
+  ending = host[dot + 1..]
+  dot > 0
+    and not host.has('@')
+    and host_endings.any(known => known.size == ending.size and begins(ending, known))
 }
 
 // How much of a link comes before its host, such as the 12 letters of "https://www.".

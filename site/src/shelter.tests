@@ -56,6 +56,17 @@ test "a link goes on through a query, a tag or a host in Thai" {
   }
 }
 
+test "a link needs no www if its host has a usual ending" {
+  expect verbatim_in("ที่bit.ly/โปรใหม่ Mali.CO.THได้เลย mali.com.ได้เลย")
+    == ["bit.ly/โปรใหม่", "Mali.CO.TH", "mali.com."]
+  expect verbatim_in("Dr.Pong/ร้านยา 20sq.ft/ห้อง 1.ซื้อ 2.5/ชิ้น .com/ร้าน @mali.shop/ร้าน") == []
+}
+
+test "a footnote's star, or another link, isn't more of a host" {
+  expect verbatim_in("mali.com*ตามเงื่อนไข www.a.exampleหรือwww.b.exampleถึง31ธ.ค.")
+    == ["mali.com", "www.a.example", "www.b.example"]
+}
+
 test "a space in a tag doesn't end the link that it's in" {
   link = `www.a.example/{{ ชื่อลูกค้า }}/เมนูใหม่`
   expect verbatim_in("ที่{link} นะ") == [link]
