@@ -92,6 +92,16 @@ test "a name within a link's path is too wide in HTML, and is cut in plain text"
   expect verdicts(tab) == ["1 word cut", "1 word cut"]
 }
 
+test "copy that runs on from a link's path is pointed out, and isn't said to be whole" {
+  link = "www.shop.co.th/saleรับโปรโมชั่นพิเศษ"
+  tab = open_with("ดูที่{link} นะคะ")
+  tab.click("180")
+  expect verdicts(tab) == ["Links not checked", "Links not checked"]
+  expect tab.texts(css(".unchecked [lang]")) == [link]
+  tab.type("Email copy", "ดูที่www.shop.co.th/sale รับโปรโมชั่นพิเศษ")
+  expect verdicts(tab)[0] == "No word cut" and tab.count(css(".unchecked")) == 0
+}
+
 test "no word of the example is cut as the column narrows, though some are as it was typed" {
   set_time_limit(120s)
   tab = open_tab("/")
