@@ -63,6 +63,10 @@ pub fn gaps_in(all: [Paragraph]) -> List<Int> {
   gaps
 }
 
+// The links that have Thai in them. It may be copy that runs on from the link, but it gets no marks
+// and its words aren't measured.
+pub fn links_with_thai(cells: [Cell]) -> List<Text> { [] }
+
 fn Word.add(edit self, letter: Char, role: Role, take tick: Tick?, mark: Str) {
   if tick is not none or @pieces.last()?.role != role {
     @pieces.push(Piece { tick, role, text: "" })

@@ -76,6 +76,22 @@ test "each gap of a name lies within a word that the preview measures" (sample: 
   }
 }
 
+// Nor can it be trusted if some Thai is passed over in silence.
+test "merge tags aside, all Thai is measured or is in a link that's pointed out" (
+  before: Sample,
+  link: Link,
+  after: Sample,
+) {
+  text = "{before.work().draft.text}{link.text()}{after.work().draft.text}".replace(`{{`, "")
+  cells = Work { draft: Draft { text } }.cells()
+  links = galley.links_with_thai(cells)
+  unmeasured = galley.words(cells, galley.Options {}).filter(word => not word.must_stay_whole)
+  expect links.sum(thai_count) == unmeasured.sum(word => thai_count(word.original))
+  expect links.all(found => text.contains(found) and thai_count(found) > 0)
+}
+
+fn thai_count(text: Text) -> Int { text.char_list().count(thai.is_thai) }
+
 type Verbatim = Int where 0 <= it <= 5
 
 const verbatims: List<Text> = [
