@@ -1,6 +1,7 @@
 // Sets divided copy out as the paragraphs, words and ticks that the preview draws.
 import ./division { Basis, Cell }
 import ./plain
+import ./shelter
 import ./thai
 
 pub type Role = ordinary | unknown | name | verbatim
@@ -65,7 +66,22 @@ pub fn gaps_in(all: [Paragraph]) -> List<Int> {
 
 // The links that have Thai in them. It may be copy that runs on from the link, but it gets no marks
 // and its words aren't measured.
-pub fn links_with_thai(cells: [Cell]) -> List<Text> { [] }
+pub fn links_with_thai(cells: [Cell]) -> List<Text> {
+  roles = roles_of(cells)
+  var found = List<Text>(), start = 0
+  for end in 1..=cells.size {
+    if cells.get(end)?.gap == :in_verbatim { continue }
+    stretch = cells[start..end]
+    is_link = roles[start] == :verbatim and not shelter.opens_tag(stretch[0].letter)
+    if is_link and stretch.any(cell => thai.is_thai(cell.letter)) {
+      found.push(division.text_of(stretch))
+    }
+
+    start = end
+  }
+
+  found
+}
 
 fn Word.add(edit self, letter: Char, role: Role, take tick: Tick?, mark: Str) {
   if tick is not none or @pieces.last()?.role != role {

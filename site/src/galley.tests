@@ -23,3 +23,8 @@ test "a tick says what a click will do" {
   expect found[1].pieces[1].tick?.label == "Split ซู from ชิ"
   expect found[2].tick?.label == "Join ซูชิ and 20"
 }
+
+test "a link with Thai in it is listed, but not a merge tag, or a link that's measured as a name" {
+  text = `{{ชื่อ}}www.a.example/เมนู www.b.example ที่www.c.example/มะลิดี %%ชื่อ%%`
+  expect links_with_thai(cells_of(text, ["มะลิ"])) == ["www.a.example/เมนู"]
+}

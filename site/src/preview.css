@@ -83,6 +83,8 @@ figcaption {
   .stage { max-height: none; padding-inline: 0.5rem 1rem }
 }
 
+.unchecked { display: grid; gap: 0.25rem; overflow-wrap: anywhere }
+
 .legend {
   display: flex;
   flex-wrap: wrap;

@@ -19,6 +19,7 @@ live options = galley.Options {
 }
 
 live paragraphs = galley.paragraphs(editor.cells, @options)
+live unchecked_links = galley.links_with_thai(editor.cells)
 
 pub view Preview() {
   var prepared = Faults {}
@@ -69,6 +70,7 @@ pub view Preview() {
         <Untouched faults={@untouched}/>
       }
     </div>
+    <UncheckedLinks/>
     <Legend/>
   </section>
 }
@@ -108,7 +110,22 @@ view Verdict(faults: Faults) {
     <span class="status warning">"{faults.too_wide} too wide"</span>
   }
   if faults == Faults {} and not editor.draft.text.is_blank() {
-    <span class="status success">"No word cut"</span>
+    if @unchecked_links.is_empty() {
+      <span class="status success">"No word cut"</span>
+    } else {
+      <span class="status warning">"Links not checked"</span>
+    }
+  }
+}
+
+view UncheckedLinks() {
+  if not @unchecked_links.is_empty() {
+    <div class="alert warning unchecked">
+      <p>
+        "Thai within a link gets no marks. If a link ends sooner than this, put a space after it."
+      </p>
+      for index, link in @unchecked_links key index { <p lang="th">{link}</p> }
+    </div>
   }
 }
 

@@ -180,6 +180,8 @@ fn is_host_letter(letter: Char) -> Bool { is_address_letter(letter) or letter ==
 // The longer of two openings that begin alike comes first.
 const tag_brackets: List<(Text, Text)> = [(`{{`, `}}`), (`{`, `}`), ("*|", "|*"), ("%%", "%%")]
 
+pub fn opens_tag(letter: Char) -> Bool { tag_brackets.any(pair => Char(pair.0[0]) == letter) }
+
 // A merge tag has to close on the line where it opens.
 fn tag_length(letters: [Char]) -> Int? {
   claim if result is some(length) {
