@@ -34,6 +34,12 @@ test "a choice survives between two long rewrites" {
   expect edited(before, after) == parse(after.replace("ตากลม", "ตา|กลม"))
 }
 
+test "choices survive a new version whose paragraphs are in another order" {
+  (first, second) = ("แมวดวงตา|กลมโต", "รับส่วน+ลดพิเศษสำหรับสมาชิก")
+  after = parse("{second}\n{first}")
+  expect edited("{first}\n{second}", after.text) == after
+}
+
 test "choices keep their places when old marks are removed" {
   expect parse("\u{200B}ตา|ก\u{2060}ลม\u{200B}\u{200B}ดี+มาก").without_marks()
     == parse("ตา|กลมดี+มาก")
