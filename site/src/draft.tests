@@ -40,6 +40,28 @@ test "choices survive a new version whose paragraphs are in another order" {
   expect edited("{first}\n{second}", after.text) == after
 }
 
+const phrases: List<Text> = ["แมวดวงตา|กลมโต", "รับส่วน+ลดพิเศษ", "ชิมซูชิ|ฟรีนะ", "นั่งตาก|ลมเย็น"]
+
+// Where a phrase comes in a version, and how much other copy is before it.
+type Placing { rank: u8, filler: u8 }
+
+fn version(placings: [Placing], filler: Str) -> Text {
+  placing = List.filled_by(phrases.size, at => placings.get(at) else Placing { rank: 0, filler: 0 })
+  List
+    .filled_by(phrases.size, at => at)
+    .sorted_by(at => placing[at].rank)
+    .map(at => "{filler.repeat(placing[at].filler)}{phrases[at]}")
+    .join("\n")
+}
+
+test "a phrase keeps its choices wherever a new version puts it" (
+  before: List<Placing>,
+  after: List<Placing>,
+) {
+  expected = parse(version(after, "25% "))
+  expect edited(version(before, "10% "), expected.text) == expected
+}
+
 test "choices keep their places when old marks are removed" {
   expect parse("\u{200B}ตา|ก\u{2060}ลม\u{200B}\u{200B}ดี+มาก").without_marks()
     == parse("ตา|กลมดี+มาก")
