@@ -120,8 +120,7 @@ fn Change.between(before: [Char], after: [Char], caret: Size) -> Change {
   start = before[..before.size - settled].common_prefix(after[..after.size - settled]).size
   tail = before[start..].common_suffix(after[start..]).size
   end = after.size - tail
-  removed = contexts(before, start, before.size - tail)
-  untouched_within = match_gaps(removed, contexts(after, start, end), start)
+  untouched_within = match_gaps(before, after, start, tail)
   Change { start, end, growth: after.size - before.size, untouched_within }
 }
 
@@ -134,22 +133,54 @@ fn Change.origin_of(self, gap: Int) -> Int? {
 
 // Pasting a whole new version over the old one can change several places at once. This finds the
 // gaps among those changes whose surroundings are as they were, and says where each one came from.
-fn match_gaps(before: [Text], after: [Text], start: Int) -> Map<Int, Int> {
+fn match_gaps(before: [Char], after: [Char], start: Int, tail: Int) -> Map<Int, Int> {
   var origins = Map<Int, Int>()
-  for item in diff.items(before, after) {
-    if item is :same(earlier, gap) { origins[start + gap] = start + earlier }
+
+  // Surroundings that each version has just once show where a gap went, even if it has moved.
+  for reach in least_reach..=most_reach {
+    was = lone_places(contexts(before, start, tail, reach))
+    for context, gap in lone_places(contexts(after, start, tail, reach)) {
+      if was.get(context) is some(earlier) { origins[start + gap] = start + earlier }
+    }
+  }
+
+  // Those that are repeated can only be told apart by their order.
+  taken = Set.of(origins.values())
+  removed = contexts(before, start, tail, least_reach)
+  for item in diff.items(removed, contexts(after, start, tail, least_reach)) {
+    :same(earlier, gap) = item else continue
+    if origins.has(start + gap) or taken.has(start + earlier) { continue }
+    origins[start + gap] = start + earlier
   }
 
   origins
 }
 
 // With fewer letters than this on each side, gaps in unrelated texts would match by chance.
-const context_reach = 3
+const least_reach = 3
 
-// The letters around each gap from `first` to `last`.
-fn contexts(letters: [Char], first: Int, last: Int) -> List<Text> {
-  List.filled_by(last - first + 1, offset => {
-    gap = first + offset
-    Text.from_chars(letters[max(gap - context_reach, 0)..min(gap + context_reach, letters.size)])
+// It can take more to tell two phrases apart, such as ดวงตากลมโต and นั่งตากลมเย็น.
+const most_reach = 8
+
+// The letters on a gap's left, and those on its right.
+type Context = (Text, Text)
+
+// That of each gap from `start` on, apart from those in the last `tail` letters.
+fn contexts(letters: [Char], start: Int, tail: Int, reach: Int) -> List<Context> {
+  List.filled_by(letters.size - tail - start + 1, offset => {
+    gap = start + offset
+    left = Text.from_chars(letters[max(gap - reach, 0)..gap])
+    (left, Text.from_chars(letters[gap..min(gap + reach, letters.size)]))
   })
+}
+
+// The place of each item that occurs just once.
+fn lone_places(items: [Context]) -> Map<Context, Int> {
+  var places = Map<Context, Int>(), repeated = Set<Context>()
+  for at, item in items {
+    if places.has(item) { repeated.add(item) } else { places[item] = at }
+  }
+
+  places.retain((item, _) => not repeated.has(item))
+  places
 }

@@ -40,6 +40,17 @@ test "choices survive a new version whose paragraphs are in another order" {
   expect edited("{first}\n{second}", after.text) == after
 }
 
+test "phrases that are alike for a few letters don't trade choices when they trade places" {
+  after = parse("นั่งตาก|ลมเย็น ดวงตา|กลมโต")
+  expect edited("ดวงตา|กลมโต นั่งตาก|ลมเย็น", after.text) == after
+}
+
+test "a phrase that's repeated keeps its choices in their order" {
+  (first, second) = ("เมื่อมองดูดวงตา|กลมโตของเธอ", "เมื่อมองดูดวงตาก|ลมโตของเธอ")
+  after = parse("25% {first} 25% {second} 25%!")
+  expect edited("10% {first} 10% {second} 10%", after.text) == after
+}
+
 const phrases: List<Text> = ["แมวดวงตา|กลมโต", "รับส่วน+ลดพิเศษ", "ชิมซูชิ|ฟรีนะ", "นั่งตาก|ลมเย็น"]
 
 // Where a phrase comes in a version, and how much other copy is before it.
