@@ -41,6 +41,14 @@ test "a pause in typing begins a new step" {
   expect tab.value("Email copy") == "ไปมา"
 }
 
+test "typing can be undone even if it began by retyping a selected letter" {
+  tab = open_with("ไป")
+  tab.reload()
+  tab.press_in("Email copy", "ctrl+end")
+  for key in ["shift+left", "ป", "backspace", "backspace", "ctrl+z"] { tab.press(key) }
+  expect tab.value("Email copy") == "ไป"
+}
+
 test "the shortcuts work from a tick" {
   tab = open_with("ตากลม")
   tab.click(tick("Split ตา from ก"))
