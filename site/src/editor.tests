@@ -49,6 +49,30 @@ test "typing can be undone even if it began by retyping a selected letter" {
   expect tab.value("Email copy") == "ไป"
 }
 
+// Typing ป over a selection may change nothing.
+const edits: List<List<Text>> = [
+  ["ป"],
+  ["shift+left", "ป"],
+  ["ctrl+a", "ป"],
+  ["backspace"],
+  ["ctrl+z"],
+  ["ctrl+y"],
+]
+
+type Edit = Int where 0 <= it <= 5
+type Edits = List<Edit> where it.size <= 5
+
+test "whatever is typed, Undo leads back to the copy that was opened" (first: Edit, rest: Edits) {
+  set_time_limit(120s)
+  tab = open_with("ป")
+  tab.reload()
+  tab.press_in("Email copy", "ctrl+end")
+  for key in ([first] + rest).flat_map(at => edits[at]) + ["า"] { tab.press(key) }
+  while tab.is_enabled("Undo") { tab.click("Undo") }
+
+  expect tab.value("Email copy") == "ป"
+}
+
 test "the shortcuts work from a tick" {
   tab = open_with("ตากลม")
   tab.click(tick("Split ตา from ก"))
