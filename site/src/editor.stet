@@ -28,6 +28,10 @@ pub live cells = division.divide(@draft, @names, @known)
 // `caret` is where the edit left the caret, in bytes. A paste or a cut isn't a keystroke.
 pub fn type_text(text: Str, caret: Int, is_keystroke: Bool) {
   revised = @draft.revised(text, text.first_bytes(caret).char_count())
+
+  // This would record no step, so the keys after it would have none to join.
+  if revised == @draft { return }
+
   now = Clock.now()
   if is_keystroke and @last_keystroke is some(last) and now - last < typing_pause {
     @saved.set(Work { ..@saved.value, draft: revised })
