@@ -29,6 +29,12 @@ test "a double click on Looks right doesn't also pass the phrase that moves up" 
   expect phrases(tab) == ["มาก|ว่า"]
 }
 
+test "a double click on a tick doesn't also flip one in the phrase that moves up" {
+  tab = open_with("ตากลม มากว่า")
+  tab.double_click(css(".phrase [aria-label='Split ตา from ก']"))
+  expect divided(tab) == "ตา|กลม มาก|ว่า" and phrases(tab) == ["มาก|ว่า"]
+}
+
 test "the boundaries set by hand are counted, and can be cleared" {
   tab = open_with("นั่งตากลม")
   tab.click(tick("Join นั่ง and ตาก"))
