@@ -35,6 +35,33 @@ test "a double click on a tick doesn't also flip one in the phrase that moves up
   expect divided(tab) == "ตา|กลม มาก|ว่า" and phrases(tab) == ["มาก|ว่า"]
 }
 
+test "one gesture on any control of a phrase is one change" {
+  set_time_limit(120s)
+  (text, control) = each(
+    ("ตากลม มากว่า", ".tick:not(.break)"),
+    ("ตากลม มากว่า", ".tick.break"),
+    ("ตากลม มากว่า", "[aria-label^='Looks right']"),
+    ("ซูชิ ซูโม่", ".tick"),
+    ("ซูชิ ซูโม่", "[aria-label^='Add word']"),
+    ("ซูชิ ซูโม่", "[aria-label^='Protect']"),
+  )
+  tab = open_with(text)
+  tab.reload()
+  target = css(".doubt:first-child {control}")
+  held_key: Str? = each(none, "enter", "space")
+  if held_key is some(key) {
+    tab.focus(target)
+    tab.key_down(key)
+    tab.key_repeat(key)
+    tab.key_up(key)
+  } else {
+    tab.double_click(target)
+  }
+
+  tab.click("Undo")
+  expect tab.is_disabled("Undo")
+}
+
 test "the boundaries set by hand are counted, and can be cleared" {
   tab = open_with("นั่งตากลม")
   tab.click(tick("Join นั่ง and ตาก"))
