@@ -39,7 +39,7 @@ pub view TickedText(id: HtmlName, paragraphs: List<Paragraph>, faults: Faults = 
   fn press(key: KeyEvent, gap: Int) {
     if key.ctrl or key.meta or key.alt { return }
     match key.key {
-      "Enter" | " " => flip(gap)
+      "Enter" | " " => if not key.repeat { flip(gap) }
       "Delete" | "Backspace" => {
         editor.forget_choice(gap)
         go_to(gap)
@@ -77,6 +77,11 @@ view TickedParagraph(
   on.flip: Int,
   on.press: (KeyEvent, Int),
 ) {
+  // The second click of a double click may land on a tick that has just moved under the pointer.
+  fn click(pointer: PointerEvent, gap: Int) {
+    if pointer.click_count <= 1 { on.flip(gap) }
+  }
+
   <div class="paragraph">
     for index, word in words key index {
       if word.tick is some(tick) {
@@ -84,7 +89,7 @@ view TickedParagraph(
           owner={id}
           tick={tick}
           tab_stop={tab_stop}
-          on.click={on.flip(tick.gap)}
+          on.click={click(event, tick.gap)}
           on.keydown={on.press((event, tick.gap))}
         />
       }
@@ -95,7 +100,7 @@ view TickedParagraph(
               owner={id}
               tick={tick}
               tab_stop={tab_stop}
-              on.click={on.flip(tick.gap)}
+              on.click={click(event, tick.gap)}
               on.keydown={on.press((event, tick.gap))}
             />
           }
