@@ -59,18 +59,19 @@ const edits: List<List<Text>> = [
   ["ctrl+y"],
 ]
 
-type Edit = Int where 0 <= it <= 5
-type Edits = List<Edit> where it.size <= 5
-
-test "whatever is typed, Undo leads back to the copy that was opened" (first: Edit, rest: Edits) {
+test "whatever is typed, Undo leads back to the copy that was opened" {
   set_time_limit(120s)
   tab = open_with("ป")
   tab.reload()
-  tab.press_in("Email copy", "ctrl+end")
-  for key in ([first] + rest).flat_map(at => edits[at]) + ["า"] { tab.press(key) }
-  while tab.is_enabled("Undo") { tab.click("Undo") }
+  for first in edits {
+    for second in edits {
+      tab.press_in("Email copy", "ctrl+end")
+      for key in first + second + ["า"] { tab.press(key) }
+      while tab.is_enabled("Undo") { tab.click("Undo") }
 
-  expect tab.value("Email copy") == "ป"
+      expect tab.value("Email copy") == "ป"
+    }
+  }
 }
 
 test "the shortcuts work from a tick" {
