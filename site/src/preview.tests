@@ -48,6 +48,14 @@ test "a word that the dictionary is sure of can be split once every gap shows" {
   expect divided(tab) == "รับ|ส่วน|ลด"
 }
 
+test "a switch's tip shows when the keyboard reaches it" {
+  tab = open_with("ไปมา")
+  tab.press_in("Text size", "shift+tab")
+  wait(2s)
+  expect tab.texts(css("[role=tooltip]"))
+    == ["Adds ticks inside words, so that any word can be split"]
+}
+
 fn verdicts(tab: BrowserTab) -> List<Text> {
   wait(200ms)
   tab.texts(css("figcaption .status"))
