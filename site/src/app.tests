@@ -81,6 +81,13 @@ test "with no copy, the preview says what to do" {
   expect open_with("").is_visible("Type or paste some Thai, and its words will show here.")
 }
 
+test "each tip is on a control that can have the focus" {
+  tab = open_tab("/")
+  control = ":is(button, input, select, [tabindex])[data-tip]"
+  expect tab.count(css(control)) > 0
+  expect tab.texts(css("[data-tip]:not({control}, :has({control}))")) == []
+}
+
 test "the page fits a phone, even with the widest column and the result showing" {
   tab = open_tab("/")
   tab.resize(360, 740)
