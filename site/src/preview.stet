@@ -162,7 +162,13 @@ view Controls() {
 
 view Switch(tip: Str, is_on: Bool, on.change: Bool, children: view()) {
   <label class="toggle" data-tip={tip}>
-    <input type="checkbox" role="switch" checked={is_on} on.change={on.change(checked)}/>
+    <input
+      type="checkbox"
+      role="switch"
+      data-tip={tip}
+      checked={is_on}
+      on.change={on.change(checked)}
+    />
     children()
   </label>
 }
