@@ -70,6 +70,14 @@ test "marks in pasted copy are pointed out, and removing them keeps the hand-set
   expect divided(tab) == "บ้านสวนกาแฟ|นั่ง|ตา|กลม"
 }
 
+test "Ctrl+Enter protects a name that has just been typed" {
+  tab = open_with("ที่ลมทะเล")
+  tab.click("Plain text")
+  tab.type("Protected names", "ลมทะเล")
+  tab.press("ctrl+enter")
+  expect tab.copied().map(text => visible(text)) == "ที่|ล+ม+ทะ+เล"
+}
+
 test "there's nothing to copy until something is typed" {
   expect open_with("").is_disabled("Copy result")
 }
