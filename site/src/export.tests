@@ -78,6 +78,15 @@ test "Ctrl+Enter protects a name that has just been typed" {
   expect tab.copied().map(text => visible(text)) == "ที่|ล+ม+ทะ+เล"
 }
 
+test "the shortcut copies what the button does, whichever field is being typed in" {
+  field = each("Email copy", "Protected names", "Your words")
+  tab = open_with("ที่ลมทะเล")
+  tab.type(field, "ลมทะเล")
+  tab.press("ctrl+enter")
+  by_shortcut = tab.copied()
+  expect by_shortcut == copy_result(tab)
+}
+
 test "there's nothing to copy until something is typed" {
   expect open_with("").is_disabled("Copy result")
 }
