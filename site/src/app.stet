@@ -22,7 +22,7 @@ fn run(shortcut: Shortcut) {
   match shortcut {
     :undo => editor.undo()
     :redo => editor.redo()
-    :copy_result => export.copy_prepared()
+    :copy_result => export.copy_by_key()
   }
 }
 

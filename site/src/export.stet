@@ -26,7 +26,19 @@ live names_in_links = match settings.now.format {
 
 var shows_code = false
 
-pub action copy_prepared() {
+// A name that's still in its field is only entered once the focus has left, as it does for a click.
+pub action copy_by_key() {
+  skip if running
+
+  if not Window.find(".glossary-field input:focus", "id").is_empty() {
+    Window.focus("copy-result")
+    _ = await Window.next_frame()
+  }
+
+  copy_prepared()
+}
+
+action copy_prepared() {
   skip if running
 
   if editor.draft.text.is_empty() { return }
@@ -54,7 +66,12 @@ pub view CopyControls() {
       </button>
     }
   </div>
-  <button class="primary" disabled={editor.draft.text.is_empty()} on.click={copy_prepared()}>
+  <button
+    id="copy-result"
+    class="primary"
+    disabled={editor.draft.text.is_empty()}
+    on.click={copy_prepared()}
+  >
     <Icon name={icons.clipboard_copy}/>"Copy result"
   </button>
 }
