@@ -129,6 +129,11 @@ test "links and merge tags aren't divided" {
     == `ดู|ที่|https://a.example/เมนูใหม่ {{ชื่อลูกค้า}}ได้|เลย`
 }
 
+test "[[…]] is a merge tag, but […] and %…% are ordinary copy" {
+  expect shown("เรียน[[ชื่อลูกค้า]] [ส่งฟรี] ลด50%และรับคืน10%")
+    == "เรียน[[ชื่อลูกค้า]] [ส่ง|ฟรี] ลด|50%และ|รับ|คืน|10%"
+}
+
 test "the copy after a link with no path is divided, and a name in it is protected" {
   expect shown("ดูที่www.shop.co.thได้เลยวันนี้ที่บ้านสวนกาแฟ", names: ["บ้านสวนกาแฟ"])
     == "ดู|ที่|www.shop.co.th|ได้|เลย|วันนี้|ที่|บ้านสวนกาแฟ"
