@@ -115,6 +115,45 @@ test "a link, an address or a tag is copied just as it is, whatever is around it
   expect html.write(made.cells(), true).contains(verbatims[verbatim])
 }
 
+const tag_styles: List<(Text, Text)> = [
+  (`{{`, `}}`),
+  (`{%`, `%}`),
+  ("*|", "|*"),
+  ("%%", "%%"),
+  ("[[", "]]"),
+]
+
+// What a field or a condition may have in it.
+const tag_scraps: List<Text> = [
+  "ชื่อลูกค้า",
+  "ตากลม",
+  "มะลิ",
+  "Ma-li",
+  " ",
+  "<",
+  ">",
+  "&",
+  "&amp;",
+  "</span>",
+  `"`,
+  "www.a.example/",
+]
+
+type TagStyle = Int where 0 <= it <= 4
+type TagScrap = Int where 0 <= it <= 11
+type Tag { style: TagStyle, inside: List<TagScrap> }
+
+fn Tag.text(self) -> Text {
+  (opening, closing) = tag_styles[@style]
+  opening + @inside.map(scrap => tag_scraps[scrap]).join("") + closing
+}
+
+test "a tag of any style gets no marks, and isn't taken for a link" (tag: Tag) {
+  cells = Work { draft: Draft { text: "ไปมา{tag.text()}ไปมา" }, names: ["มะลิ", "Ma-li"] }.cells()
+  expect plain.write(cells, true) == "ไป\u{200B}มา{tag.text()}ไป\u{200B}มา"
+  expect galley.links_with_thai(cells) == []
+}
+
 type Part = Int where 0 <= it <= 3
 type Link { opening: Part, host: Part, ending: Part, path: Part }
 
