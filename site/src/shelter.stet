@@ -79,8 +79,13 @@ spec fn may_reach(letters: [Char], at: Int) -> Bool {
   0 <= at < letters.size
     and not letters[..=at].has('\n')
     and (not thai.is_thai(letters[at])
-      or letters[0] is '\{' | '*' | '%'
+      or begins_like_tag(letters)
       or (opens_link(letters) and every end in 0..=at { not is_bare_link(letters, end) }))
+}
+
+// A single [ or % doesn't count, since offers are full of both.
+spec fn begins_like_tag(letters: [Char]) -> Bool {
+  letters is ['\{', ..] | ['*', '|', ..] | ['%', '%', ..] | ['[', '[', ..]
 }
 
 spec fn opens_link(letters: [Char]) -> Bool {
@@ -178,16 +183,20 @@ fn length_to_space(letters: [Char]) -> Int {
 fn is_host_letter(letter: Char) -> Bool { is_address_letter(letter) or letter == ':' }
 
 // The longer of two openings that begin alike comes first.
-const tag_brackets: List<(Text, Text)> = [(`{{`, `}}`), (`{`, `}`), ("*|", "|*"), ("%%", "%%")]
+const tag_brackets: List<(Text, Text)> = [
+  (`{{`, `}}`),
+  (`{`, `}`),
+  ("*|", "|*"),
+  ("%%", "%%"),
+  ("[[", "]]"),
+]
 
 pub fn opens_tag(letter: Char) -> Bool { tag_brackets.any(pair => Char(pair.0[0]) == letter) }
 
 // A merge tag has to close on the line where it opens.
 fn tag_length(letters: [Char]) -> Int? {
   claim if result is some(length) {
-    0 < length <= letters.size
-      and letters[0] is '\{' | '*' | '%'
-      and not letters[..length].has('\n')
+    0 < length <= letters.size and begins_like_tag(letters) and not letters[..length].has('\n')
   }
 
   (opening, closing) = try tag_brackets.first_where(pair => begins(letters, pair.0))
