@@ -60,6 +60,35 @@ test "a name within a link gets a span in HTML, and a warning in plain text" {
   ]
 }
 
+// The page with this copy pasted in, and "Lock every word" off.
+fn open_unlocked(text: Str) -> BrowserTab {
+  tab = open_with("")
+  tab.paste("Email copy", text)
+  tab.click("Lock every word")
+  tab
+}
+
+test "a condition is copied as it was typed, and the copy around it is escaped" {
+  tab = open_unlocked(`{% if points > 100 %}ส่งฟรี{% endif %} A & B {<b>}`)
+  expect copy_result(tab) == `{% if points > 100 %}ส่ง&#8203;ฟรี{% endif %} A &amp; B {&lt;b&gt;}`
+}
+
+test "tags are copied unchanged in both forms, and the page shows them as text" {
+  tags = `{{> footer}} *|IF:POINTS < 5|* %%[ IF @a < 5 THEN ]%% {{<b>x</b>}}`
+  tab = open_unlocked(tags)
+  tab.click("Show it")
+  expect copy_result(tab) == tags and tab.has_text(css("#code"), tags)
+  expect divided(tab) == tags and tab.texts(css("#untouched")) == [tags]
+  expect tab.count(css("b")) == 0
+  tab.click("Plain text")
+  expect copy_result(tab) == tags
+}
+
+test "a tag within a link is copied as it was typed, and the rest of the link is escaped" {
+  tab = open_unlocked(`https://shop.co.th/?a=1&b={{ x | default: "A&B" }}`)
+  expect copy_result(tab) == `https://shop.co.th/?a=1&amp;b={{ x | default: "A&B" }}`
+}
+
 test "marks in pasted copy are pointed out, and removing them keeps the hand-set boundaries" {
   tab = open_with("")
   tab.paste("Email copy", "บ้าน\u{200B}สวน\u{2060}กาแฟนั่งตากลม")
