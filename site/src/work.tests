@@ -137,10 +137,11 @@ const tag_scraps: List<Text> = [
   "</span>",
   `"`,
   "www.a.example/",
+  "} ",
 ]
 
 type TagStyle = Int where 0 <= it <= 4
-type TagScrap = Int where 0 <= it <= 11
+type TagScrap = Int where 0 <= it <= 12
 type Tag { style: TagStyle, inside: List<TagScrap> }
 
 fn Tag.text(self) -> Text {
@@ -152,6 +153,32 @@ test "a tag of any style gets no marks, and isn't taken for a link" (tag: Tag) {
   cells = Work { draft: Draft { text: "ไปมา{tag.text()}ไปมา" }, names: ["มะลิ", "Ma-li"] }.cells()
   expect plain.write(cells, true) == "ไป\u{200B}มา{tag.text()}ไป\u{200B}มา"
   expect galley.links_with_thai(cells) == []
+}
+
+// Copy that may be beside a tag, or around it, as it's typed and as HTML has it.
+const surroundings: List<(Text, Text)> = [
+  ("<b>", "&lt;b&gt;"),
+  ("&", "&amp;"),
+  (" ", " "),
+  ("\n", "<br>\n"),
+  ("www.a.example/?a&", "www.a.example/?a&amp;"),
+  (`{<`, `{&lt;`),
+  (">}", "&gt;}"),
+  ("[<]>", "[&lt;]&gt;"),
+  ("5%<", "5%&lt;"),
+]
+
+type Surrounding = Int where 0 <= it <= 8
+type Stretch = tag(Tag) | other(Surrounding)
+
+test "HTML has each tag as it was typed, and all else escaped" (stretches: List<Stretch>) {
+  pairs = stretches.map(stretch => match stretch {
+    :tag(tag) => (tag.text(), tag.text())
+    :other(index) => surroundings[index]
+  })
+
+  cells = Work { draft: Draft { text: pairs.map(pair => pair.0).join("") } }.cells()
+  expect html.write(cells, true) == pairs.map(pair => pair.1).join("")
 }
 
 type Part = Int where 0 <= it <= 3
