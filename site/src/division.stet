@@ -24,8 +24,10 @@ pub fn Gap.basis(self) -> Basis? {
 
 pub fn Gap.is_in_name(self) -> Bool { self is :in_name | :in_verbatim_name }
 
-// A letter, and the gap before it.
-pub data Cell { letter: Char, gap: Gap, is_unknown: Bool }
+// A letter, and the gap before it. `is_exact` says that the gap is within a tag that has to be
+// copied as it was typed.
+pub data Cell { letter: Char, gap: Gap, is_unknown: Bool, is_exact: Bool }
+  where not is_exact or gap is :in_verbatim | :in_verbatim_name
 
 pub fn divide(draft: Draft, names: [Text], dictionary: Dictionary) -> List<Cell> {
   spec letters = draft.text.char_list()
@@ -43,6 +45,8 @@ pub fn divide(draft: Draft, names: [Text], dictionary: Dictionary) -> List<Cell>
     (cell.gap is :in_name | :in_verbatim_name) == shelter.is_in_a_name(letters, names, at)
       and (cell.gap is :in_verbatim | :in_verbatim_name) == shelter.verbatim_gaps(letters)[at]
   }
+
+  claim result.map(cell => cell.is_exact) == shelter.exact_gaps(letters)
 
   // Any other gap between Thai letters that can't break is marked as within a syllable, which is
   // what the lock and the spans go by.
@@ -76,6 +80,7 @@ pub fn divide(draft: Draft, names: [Text], dictionary: Dictionary) -> List<Cell>
   text = draft.text.char_list()
   in_name = shelter.name_gaps(text, names)
   in_verbatim = shelter.verbatim_gaps(text)
+  in_exact_tag = shelter.exact_gaps(text)
   settled = List.filled_by(text.size, at => {
     settle(in_verbatim[at], in_name[at], spelling_at(text, at), draft.choices.get(at))
   })
@@ -86,6 +91,7 @@ pub fn divide(draft: Draft, names: [Text], dictionary: Dictionary) -> List<Cell>
     letter: text[at],
     gap: settled[at] else guessed(guesses[at]),
     is_unknown: guesses[at].is_unknown,
+    is_exact: in_exact_tag[at],
   })
 
   prove cells.map(cell => given_at(cell)) == given

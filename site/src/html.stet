@@ -2,7 +2,7 @@
 import ./division { Cell }
 import ./plain { Mark }
 
-type Token = letter(Char) | mark(Mark) | name_start | name_end
+type Token = letter(Char) | exact(Char) | mark(Mark) | name_start | name_end
 
 // Marks are written as entities, so that they can be seen in a template.
 table spelling(token: Token) -> Text {
@@ -10,6 +10,7 @@ table spelling(token: Token) -> Text {
   :mark(:joiner)      => "&#8288;"
   :name_start         => `<span style="white-space:nowrap">`
   :name_end           => "</span>"
+  :exact(letter)      => "{letter}"
   :letter('&')        => "&amp;"
   :letter('<')        => "&lt;"
   :letter('>')        => "&gt;"
@@ -18,11 +19,16 @@ table spelling(token: Token) -> Text {
 }
 
 pub fn write(cells: [Cell], locks_words: Bool) -> Text {
-  // Without its tags, it stands for exactly the plain text, marks and all.
-  claim read_back(result.bytes, false) == utf8(plain.prepared(cells, cells.size, locks_words))
+  require cells.is_empty() or not cells[0].is_exact
+  spec exact = exact_bytes(cells)
+
+  // Each exact merge tag is there byte for byte, with nothing put into it. With the rest read as
+  // HTML, it stands for exactly the plain text, marks and all.
+  claim read_back(result.bytes, exact, false)
+    == utf8(plain.prepared(cells, cells.size, locks_words))
 
   // Each stretch that has to be held is in one span that can't wrap, and nothing else is in any.
-  claim read_back(result.bytes, true) == with_spans(cells, cells.size, locks_words)
+  claim read_back(result.bytes, exact, true) == with_spans(cells, cells.size, locks_words)
 
   all = tokens(cells, locks_words)
   var html = ""
@@ -34,18 +40,22 @@ pub fn write(cells: [Cell], locks_words: Bool) -> Text {
 }
 
 fn tokens(cells: [Cell], locks_words: Bool) -> List<Token> {
+  require cells.is_empty() or not cells[0].is_exact
+  claim flags_of(result) == exact_bytes(cells) and keeps_tags_whole(result)
   claim shown(result, false) == utf8(plain.prepared(cells, cells.size, locks_words))
   claim shown(result, true) == with_spans(cells, cells.size, locks_words)
 
   held = division.held_gaps(cells)
   var found = List<Token>()
   for at, cell in cells {
+    invariant flags_of(found) == exact_bytes(cells[..at]) and keeps_tags_whole(found)
+    invariant if cells.get(at)?.is_exact == true { found.last() is some(:letter(_) | :exact(_)) }
     invariant shown(found, false) == utf8(plain.prepared(cells, at, locks_words))
     invariant shown(found, true) == with_spans(cells, at, locks_words)
 
     if plain.mark_at(cells, at, locks_words) is some(mark) { found.push(:mark(mark)) }
     if held[at + 1] and not held[at] { found.push(:name_start) }
-    found.push(:letter(cell.letter))
+    found.push(if cell.is_exact { :exact(cell.letter) } else { :letter(cell.letter) })
     if held[at] and not held[at + 1] { found.push(:name_end) }
   }
 
@@ -74,30 +84,43 @@ spec fn with_spans(cells: [Cell], count: Int, locks_words: Bool) -> [u8] {
   }
 }
 
+// A flag for each byte of the original, which says that it's within an exact merge tag.
+spec fn exact_bytes(cells: [Cell]) -> [Bool] {
+  cells.flat_map(cell => "{cell.letter}".bytes.map(_ => cell.is_exact))
+}
+
 // The text of some HTML, with its entities decoded. Its tags are left out, apart from any spans
-// that it's asked to show.
-spec fn read_back(html: [u8], shows_spans: Bool) -> [u8] {
+// that it's asked to show. Where `exact` flags the original's next byte, that's read as it stands.
+spec fn read_back(html: [u8], exact: [Bool], shows_spans: Bool) -> [u8] {
   decreases html.size
 
   first = html.first() else return []
+  later = exact[min(1, exact.size)..]
+  if exact.first() == true { return [first] + read_back(html[1..], later, shows_spans) }
   if html.starts_with(`<span style="white-space:nowrap">`) {
-    return tag(span_start, shows_spans) + read_back(html[33..], shows_spans)
+    return tag(span_start, shows_spans) + read_back(html[33..], exact, shows_spans)
   }
 
   if html.starts_with("</span>") {
-    return tag(span_end, shows_spans) + read_back(html[7..], shows_spans)
+    return tag(span_end, shows_spans) + read_back(html[7..], exact, shows_spans)
   }
 
-  if html.starts_with("<br>") { return read_back(html[4..], shows_spans) }
-  if html.starts_with("&#8203;") { return "\u{200B}".bytes + read_back(html[7..], shows_spans) }
-  if html.starts_with("&#8288;") { return "\u{2060}".bytes + read_back(html[7..], shows_spans) }
-  if html.starts_with("&amp;") { return "&".bytes + read_back(html[5..], shows_spans) }
-  if html.starts_with("&lt;") { return "<".bytes + read_back(html[4..], shows_spans) }
-  if html.starts_with("&gt;") { return ">".bytes + read_back(html[4..], shows_spans) }
+  if html.starts_with("<br>") { return read_back(html[4..], exact, shows_spans) }
+  if html.starts_with("&#8203;") {
+    return "\u{200B}".bytes + read_back(html[7..], exact, shows_spans)
+  }
+
+  if html.starts_with("&#8288;") {
+    return "\u{2060}".bytes + read_back(html[7..], exact, shows_spans)
+  }
+
+  if html.starts_with("&amp;") { return "&".bytes + read_back(html[5..], later, shows_spans) }
+  if html.starts_with("&lt;") { return "<".bytes + read_back(html[4..], later, shows_spans) }
+  if html.starts_with("&gt;") { return ">".bytes + read_back(html[4..], later, shows_spans) }
 
   // Any other tag or entity is a fault, and the text is cut short so that the claim fails.
   if first == '<' or first == '&' { return [] }
-  [first] + read_back(html[1..], shows_spans)
+  [first] + read_back(html[1..], later, shows_spans)
 }
 
 spec fn tag(byte: u8, is_shown: Bool) -> [u8] {
@@ -114,38 +137,72 @@ spec fn shown(all: [Token], shows_spans: Bool) -> [u8] {
 
 spec fn shown_by(token: Token, shows_spans: Bool) -> [u8] {
   match token {
-    :letter(letter) => "{letter}".bytes
+    :letter(letter) | :exact(letter) => "{letter}".bytes
     :mark(mark) => "{mark.letter()}".bytes
     :name_start => tag(span_start, shows_spans)
     :name_end => tag(span_end, shows_spans)
   }
 }
 
-proof fn token_reads_back(token: Token, rest: [u8], shows_spans: Bool) {
-  claim read_back(spelling(token).bytes + rest, shows_spans)
-    == shown_by(token, shows_spans) + read_back(rest, shows_spans)
+spec fn flags_of(all: [Token]) -> [Bool] { all.flat_map(token => flags_for(token)) }
+
+spec fn flags_for(token: Token) -> [Bool] {
+  match token {
+    :letter(letter) => "{letter}".bytes.map(_ => false)
+    :exact(letter) => "{letter}".bytes.map(_ => true)
+    else => []
+  }
+}
+
+spec fn keeps_tags_whole(all: [Token]) -> Bool {
+  every at in 1..all.size {
+    if all[at] is :exact(_) { all[at - 1] is :letter(_) | :exact(_) }
+  }
+}
+
+proof fn token_reads_back(token: Token, rest: [u8], exact: [Bool], shows_spans: Bool) {
+  require token is :letter(_) | :exact(_) or exact.first() != true
+  claim read_back(spelling(token).bytes + rest, flags_for(token) + exact, shows_spans)
+    == shown_by(token, shows_spans) + read_back(rest, exact, shows_spans)
 
   match token {
     :letter('&' | '<' | '>') => {}
-    :letter('\n') => proof plain_bytes_read_back("\n".bytes, rest, shows_spans)
-    :letter(other) => proof plain_bytes_read_back("{other}".bytes, rest, shows_spans)
+    :letter(other) => proof bytes_read_back("{other}".bytes, false, rest, exact, shows_spans)
+    :exact(letter) => proof bytes_read_back("{letter}".bytes, true, rest, exact, shows_spans)
     else => {}
   }
 }
 
-proof fn plain_bytes_read_back(bytes: [u8], rest: [u8], shows_spans: Bool) {
-  require every byte in bytes { byte != '<' and byte != '&' }
-  claim read_back(bytes + rest, shows_spans) == bytes + read_back(rest, shows_spans)
+proof fn bytes_read_back(
+  bytes: [u8],
+  is_exact: Bool,
+  rest: [u8],
+  exact: [Bool],
+  shows_spans: Bool,
+) {
+  require is_exact or every byte in bytes { byte != '<' and byte != '&' }
+  claim read_back(bytes + rest, bytes.map(_ => is_exact) + exact, shows_spans)
+    == bytes + read_back(rest, exact, shows_spans)
 
-  if bytes.size > 0 { plain_bytes_read_back(bytes[1..], rest, shows_spans) }
+  if bytes.size > 0 {
+    bytes_read_back(bytes[1..], is_exact, rest, exact, shows_spans)
+  }
 }
 
 proof fn tokens_read_back(all: [Token], shows_spans: Bool) {
-  claim read_back(all.flat_map(token => spelling(token).bytes), shows_spans)
+  require keeps_tags_whole(all)
+  claim if flags_of(all).first() == true { all.first() is some(:exact(_)) }
+  claim read_back(all.flat_map(token => spelling(token).bytes), flags_of(all), shows_spans)
     == shown(all, shows_spans)
 
   if all.size > 0 {
-    tokens_read_back(all[1..], shows_spans)
-    token_reads_back(all[0], all[1..].flat_map(token => spelling(token).bytes), shows_spans)
+    rest = all[1..]
+    tokens_read_back(rest, shows_spans)
+    token_reads_back(
+      all[0],
+      rest.flat_map(token => spelling(token).bytes),
+      flags_of(rest),
+      shows_spans,
+    )
   }
 }

@@ -50,12 +50,16 @@ fn flag_within(edit flags: [Bool], start: Int, end: Int) {
 pub fn verbatim_gaps(letters: [Char]) -> List<Bool> {
   claim result.size == letters.size
 
+  claim every gap, is_exact in exact_gaps(letters) {
+    if is_exact { result[gap] }
+  }
+
   // Ordinary copy isn't taken for one, or it would go without its marks.
   claim every gap in 0..letters.size {
     if result[gap] { may_be_verbatim(letters, gap) }
   }
 
-  var flags = List.filled(letters.size, false), start = 0
+  var flags = exact_gaps(letters), start = 0
   while start < letters.size {
     rest = letters[start..]
     is_word_start = start == 0 or not is_address_letter(letters[start - 1])
@@ -182,24 +186,88 @@ fn length_to_space(letters: [Char]) -> Int {
 
 fn is_host_letter(letter: Char) -> Bool { is_address_letter(letter) or letter == ':' }
 
-// The longer of two openings that begin alike comes first.
-const tag_brackets: List<(Text, Text)> = [
+// An exact tag is one that's copied just as it was typed. Any other {…} is a merge tag too, but
+// it's escaped in HTML, since ordinary copy may have braces.
+const exact_brackets: List<(Text, Text)> = [
   (`{{`, `}}`),
-  (`{`, `}`),
+  (`{%`, `%}`),
   ("*|", "|*"),
   ("%%", "%%"),
   ("[[", "]]"),
 ]
 
-pub fn opens_tag(letter: Char) -> Bool { tag_brackets.any(pair => Char(pair.0[0]) == letter) }
+pub fn opens_tag(letter: Char) -> Bool { exact_brackets.any(pair => Char(pair.0[0]) == letter) }
 
-// A merge tag has to close on the line where it opens.
+// The gaps within exact tags. They're found first, so that a link or a stray { can't hide one.
+pub fn exact_gaps(letters: [Char]) -> List<Bool> {
+  claim result.size == letters.size
+
+  // These are all of the tags, apart from any that would begin within an earlier one.
+  claim every gap in 0..letters.size {
+    result[gap]
+      == any start in 0..gap { not result[start] and exact_tag_covers(letters, start, gap) }
+  }
+
+  var flags = List.filled(letters.size, false), start = 0
+  while start < letters.size {
+    invariant every gap in start..letters.size { not flags[gap] }
+    invariant every gap in 0..letters.size {
+      flags[gap] == any earlier in 0..min(gap, start) {
+        not flags[earlier] and exact_tag_covers(letters, earlier, gap)
+      }
+    }
+
+    length = exact_length(letters[start..]) else 1
+    prove every gap in start + 1..letters.size {
+      exact_tag_covers(letters, start, gap) == (gap < start + length)
+    }
+
+    flag_within(edit flags, start, start + length)
+    start += length
+  }
+
+  flags
+}
+
+spec fn exact_tag_covers(letters: [Char], start: Int, gap: Int) -> Bool {
+  0 <= start < gap < letters.size
+    and any length in gap - start + 1..=letters.size { is_exact_tag(letters[start..], length) }
+}
+
+// Whether the first `length` letters are a tag of the five kinds, which ends as soon as it can.
+spec fn is_exact_tag(letters: [Char], length: Int) -> Bool {
+  is_bracketed(letters, length)
+    and not letters[..length].has('\n')
+    and every shorter in 0..length { not is_bracketed(letters, shorter) }
+}
+
+spec fn is_bracketed(letters: [Char], length: Int) -> Bool {
+  if not (4 <= length <= letters.size) { return false }
+  match (letters[0], letters[1], letters[length - 2], letters[length - 1]) {
+    ('\{', '\{', '}', '}') | ('\{', '%', '%', '}') | ('*', '|', '|', '*') => true
+    ('%', '%', '%', '%') | ('[', '[', ']', ']') => true
+    else => false
+  }
+}
+
 fn tag_length(letters: [Char]) -> Int? {
   claim if result is some(length) {
     0 < length <= letters.size and begins_like_tag(letters) and not letters[..length].has('\n')
   }
 
-  (opening, closing) = try tag_brackets.first_where(pair => begins(letters, pair.0))
+  exact_length(letters) else enclosed_length(letters, `{`, `}`)
+}
+
+fn exact_length(letters: [Char]) -> Int? {
+  claim every length: Int { (result == length) == is_exact_tag(letters, length) }
+
+  (opening, closing) = try exact_brackets.first_where(pair => begins(letters, pair.0))
+  enclosed_length(letters, opening, closing)
+}
+
+// A merge tag has to close on the line where it opens.
+fn enclosed_length(letters: [Char], opening: Str, closing: Str) -> Int? {
+  if not begins(letters, opening) { return none }
   for at in opening.size..letters.size {
     if letters[at] == '\n' { break }
     if begins(letters[at..], closing) { return at + closing.size }

@@ -81,6 +81,17 @@ test "merge tags are found in each style" {
     == [`{{ ชื่อเล่น }}`, `{แต้ม}`, "*|สาขา|*", "%%วันที่%%"]
 }
 
+fn exact_in(text: Str) -> List<Text> { stretches(text.char_list(), exact_gaps(text.char_list())) }
+
+test "an exact tag is found among braces, but no other braces are exact" {
+  expect exact_in(`{a {% b > "}" %} {"c": [[d]]} {e} {%f} {{g}`) == [`{% b > "}" %}`, "[[d]]"]
+  expect verbatim_in(`คุณ{%ชื่อ}นะ`) == [`{%ชื่อ}`]
+}
+
+test "the end of one tag doesn't begin another" {
+  expect exact_in("%%a%%<b>%%c%% *|d|*|<i>|*") == ["%%a%%", "%%c%%", "*|d|*"]
+}
+
 test "a tag that isn't closed on its line is ordinary text" {
   expect verbatim_in("ลด 50%% คุณ\{\{ชื่อ\nเล่น}}") == []
 }
