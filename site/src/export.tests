@@ -89,6 +89,25 @@ test "a tag within a link is copied as it was typed, and the rest of the link is
   expect copy_result(tab) == `https://shop.co.th/?a=1&amp;b={{ x | default: "A&B" }}`
 }
 
+const name_in_tag = "“บ้านสวนกาแฟ” is within a merge tag, and can't be held on one line there."
+
+test "a name in a condition gets no span, and both forms warn of it" {
+  tab = open_unlocked(`{% if shop == "บ้านสวนกาแฟ" %}ส่งฟรี{% endif %}`)
+  expect copy_result(tab) == `{% if shop == "บ้านสวนกาแฟ" %}ส่ง&#8203;ฟรี{% endif %}`
+  expect tab.texts(css(".alert")) == [name_in_tag]
+  tab.click("Plain text")
+  expect tab.texts(css(".alert")) == [name_in_tag]
+}
+
+test "a name between two tags has a span to itself, and no warning" {
+  tab = open_unlocked(`{% if a %}บ้านสวนกาแฟ{% endif %}`)
+  expect copy_result(tab).replace("&#8288;", "")
+    == `{% if a %}<span style="white-space:nowrap">บ้านสวนกาแฟ</span>{% endif %}`
+  expect tab.count(css(".alert")) == 0
+  tab.click("Plain text")
+  expect tab.count(css(".alert")) == 0
+}
+
 test "marks in pasted copy are pointed out, and removing them keeps the hand-set boundaries" {
   tab = open_with("")
   tab.paste("Email copy", "บ้าน\u{200B}สวน\u{2060}กาแฟนั่งตากลม")
