@@ -202,6 +202,19 @@ pub proof fn spans_cut_nothing(cells: [Cell], gap: Int) {
   claim if is_held(cells, gap - 1) or is_held(cells, gap + 1) { is_held(cells, gap) }
 }
 
+// A tag may drop what follows it, and a span's end with that. So what's within a tag is never the
+// reason for a span: each is there for some gap of a name that's outside every tag.
+pub proof fn tags_cause_no_span(draft: Draft, names: [Text], dictionary: Dictionary, gap: Int) {
+  spec cells = divide(draft, names, dictionary)
+  claim if is_held(cells, gap) {
+    any named in 1..cells.size {
+      cells[named].gap.is_in_name()
+        and not shelter.exact_gaps(draft.text.char_list())[named]
+        and every between in min(gap, named)..=max(gap, named) { is_tied(cells, between) }
+    }
+  }
+}
+
 // Whether the letters on both sides of a gap are in one word, be it Thai or Latin.
 pub fn is_within_word(cells: [Cell], gap: Int) -> Bool {
   if gap <= 0 or gap >= cells.size { return false }

@@ -177,7 +177,8 @@ test "HTML has each tag as it was typed, and all else escaped" (stretches: List<
     :other(index) => surroundings[index]
   })
 
-  cells = Work { draft: Draft { text: pairs.map(pair => pair.0).join("") } }.cells()
+  text = pairs.map(pair => pair.0).join("")
+  cells = Work { draft: Draft { text }, names: ["มะลิ", "Ma-li"] }.cells()
   expect html.write(cells, true) == pairs.map(pair => pair.1).join("")
 }
 
