@@ -24,29 +24,30 @@ pub fn Gap.basis(self) -> Basis? {
 
 pub fn Gap.is_in_name(self) -> Bool { self is :in_name | :in_verbatim_name }
 
-// A letter, and the gap before it. `is_exact` says that the gap is within a tag that has to be
-// copied as it was typed.
-pub data Cell { letter: Char, gap: Gap, is_unknown: Bool, is_exact: Bool }
+// A letter, and the gap before it. The gap may be within a merge tag, and `is_exact` says that the
+// tag has to be copied as it was typed.
+pub data Cell { letter: Char, gap: Gap, is_unknown: Bool, is_in_tag: Bool, is_exact: Bool }
   where not is_exact or gap is :in_verbatim | :in_verbatim_name
 
 pub fn divide(draft: Draft, names: [Text], dictionary: Dictionary) -> List<Cell> {
   spec letters = draft.text.char_list()
+  spec tags = shelter.tag_gaps(letters)
   claim result.map(cell => cell.letter) == letters
+  claim result.map(cell => cell.is_in_tag) == tags
+  claim result.map(cell => cell.is_exact) == shelter.exact_gaps(letters)
 
   // No break parts a vowel or a tone mark from its consonant, or falls within a name.
   claim every at, cell in result {
     if cell.gap is :split(_) {
-      thai.is_harmless(letters, at) and not shelter.is_in_a_name(letters, names, at)
+      thai.is_harmless(letters, at) and not shelter.is_in_a_name(letters, names, tags, at)
     }
   }
 
   // The gaps within names are marked as such, and so are those within links, and no others are.
   claim every at, cell in result {
-    (cell.gap is :in_name | :in_verbatim_name) == shelter.is_in_a_name(letters, names, at)
+    (cell.gap is :in_name | :in_verbatim_name) == shelter.is_in_a_name(letters, names, tags, at)
       and (cell.gap is :in_verbatim | :in_verbatim_name) == shelter.verbatim_gaps(letters)[at]
   }
-
-  claim result.map(cell => cell.is_exact) == shelter.exact_gaps(letters)
 
   // Any other gap between Thai letters that can't break is marked as within a syllable, which is
   // what the lock and the spans go by.
@@ -61,7 +62,7 @@ pub fn divide(draft: Draft, names: [Text], dictionary: Dictionary) -> List<Cell>
   // other gap that's open is left to the dictionary.
   claim every at, cell in result {
     is_open = thai.can_break(letters, at)
-      and not shelter.is_in_a_name(letters, names, at)
+      and not shelter.is_in_a_name(letters, names, tags, at)
       and not shelter.verbatim_gaps(letters)[at]
     match (is_open, draft.choices.get(at)) {
       (true, some(:split)) => cell.gap == :split(:by_hand)
@@ -78,7 +79,8 @@ pub fn divide(draft: Draft, names: [Text], dictionary: Dictionary) -> List<Cell>
   }
 
   text = draft.text.char_list()
-  in_name = shelter.name_gaps(text, names)
+  in_tag = shelter.tag_gaps(text)
+  in_name = shelter.name_gaps(text, names, in_tag)
   in_verbatim = shelter.verbatim_gaps(text)
   in_exact_tag = shelter.exact_gaps(text)
   settled = List.filled_by(text.size, at => {
@@ -91,6 +93,7 @@ pub fn divide(draft: Draft, names: [Text], dictionary: Dictionary) -> List<Cell>
     letter: text[at],
     gap: settled[at] else guessed(guesses[at]),
     is_unknown: guesses[at].is_unknown,
+    is_in_tag: in_tag[at],
     is_exact: in_exact_tag[at],
   })
 
@@ -190,10 +193,14 @@ pub spec fn is_held(cells: [Cell], gap: Int) -> Bool {
     0 < gap < cells.size and cells[gap].gap is not :split(_) | :join(_) | :outside
   }
 
-  any named in 1..cells.size {
-    cells[named].gap is :in_name | :in_verbatim_name
-      and every between in min(gap, named)..=max(gap, named) { is_tied(cells, between) }
-  }
+  any named in 1..cells.size { holds(cells, named, gap) }
+}
+
+// Whether the gap at `named` is in a name, and `gap` is tied to it.
+spec fn holds(cells: [Cell], named: Int, gap: Int) -> Bool {
+  0 < named < cells.size
+    and cells[named].gap is :in_name | :in_verbatim_name
+    and every between in min(gap, named)..=max(gap, named) { is_tied(cells, between) }
 }
 
 // So no span begins or ends within a syllable, a link, an address or a merge tag.
@@ -207,12 +214,23 @@ pub proof fn spans_cut_nothing(cells: [Cell], gap: Int) {
 pub proof fn tags_cause_no_span(draft: Draft, names: [Text], dictionary: Dictionary, gap: Int) {
   spec cells = divide(draft, names, dictionary)
   claim if is_held(cells, gap) {
-    any named in 1..cells.size {
-      cells[named].gap.is_in_name()
-        and not shelter.exact_gaps(draft.text.char_list())[named]
-        and every between in min(gap, named)..=max(gap, named) { is_tied(cells, between) }
-    }
+    any named in 1..cells.size { holds(cells, named, gap) and not cells[named].is_in_tag }
   }
+
+  letters = draft.text.char_list()
+  prove every named in 1..cells.size {
+    if holds(cells, named, gap) {
+      any outside in 1..cells.size { holds(cells, outside, gap) and not cells[outside].is_in_tag }
+    }
+  } by {
+    shelter.names_leave_tags(letters, names, shelter.tag_gaps(letters), named)
+  }
+}
+
+// The names that are inside a merge tag somewhere, where nothing can hold them together.
+pub fn names_in_tags(cells: [Cell], names: [Text]) -> List<Text> {
+  (letters, in_tag) = (cells.map(cell => cell.letter), cells.map(cell => cell.is_in_tag))
+  names.filter(name => shelter.occurs_in_tag(letters, name.char_list(), in_tag))
 }
 
 // Whether the letters on both sides of a gap are in one word, be it Thai or Latin.

@@ -2,6 +2,7 @@
 import icons { Icon }
 import extra/code_view
 import widgets/toasts
+import ./division
 import ./editor
 import ./html
 import ./plain
@@ -14,10 +15,12 @@ live prepared = match settings.now.format {
 
 live marks = plain.inserted_marks(editor.cells, settings.now.locks_words)
 
-// No invisible letter stops a browser from breaking at a space.
-live names_at_risk = editor.names.filter(name => {
-  settings.now.format == :plain and name.has(' ') and editor.draft.text.contains(name)
-})
+live names_in_tags = division.names_in_tags(editor.cells, editor.names)
+
+live names_at_risk = match settings.now.format {
+  :html => List<Text>()
+  :plain => plain.names_with_spaces(editor.cells, editor.names)
+}
 
 live names_in_links = match settings.now.format {
   :html => List<Text>()
@@ -98,6 +101,11 @@ pub view Export() {
       <p class="alert warning">
         "Plain text can't stop a break in “{name}”, since it's within a link or a merge tag. "
         "Use HTML to keep it whole, or end the link with a space."
+      </p>
+    }
+    for name in @names_in_tags {
+      <p class="alert warning">
+        "“{name}” is within a merge tag, and can't be held on one line there."
       </p>
     }
     <label>

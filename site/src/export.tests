@@ -99,6 +99,19 @@ test "a name in a condition gets no span, and both forms warn of it" {
   expect tab.texts(css(".alert")) == [name_in_tag]
 }
 
+test "plain text only advises HTML for a name that HTML can hold" {
+  tab = open_unlocked(`{{ "Mali Cafe" }}`)
+  enter(tab, "Protected names", "Mali Cafe")
+  tab.click("Plain text")
+  in_tag = "“Mali Cafe” is within a merge tag, and can't be held on one line there."
+  expect tab.texts(css(".alert")) == [in_tag]
+  tab.type("Email copy", `[[Mali Cafe]] Mali Cafe`)
+  expect tab.texts(css(".alert")) == [
+    "Plain text can't stop a break at the space in “Mali Cafe”. Use HTML to keep it whole.",
+    in_tag,
+  ]
+}
+
 test "a name between two tags has a span to itself, and no warning" {
   tab = open_unlocked(`{% if a %}บ้านสวนกาแฟ{% endif %}`)
   expect copy_result(tab).replace("&#8288;", "")

@@ -16,11 +16,21 @@ test "each name has a span, and the break point between two is outside both" {
   expect written("A B&C ดี", names: ["A B&C"]) == "[A &#8288;B&#8288;&amp;&#8288;C] ดี"
 }
 
-test "a name within a link or a tag is held by a span around all of that" {
+test "a name within a link is held by a span around all of that" {
   expect written("ที่www.a.example/ที่มะลิดี ดี", names: ["มะลิ"]) == "ที่&#8203;[www.a.example/ที่มะลิดี] ดี"
-  expect written(`ที่{{ มะลิ }}ดี`, names: ["มะลิ"]) == `ที่[{{ มะลิ }}]ดี`
+  expect written(`www.a.example/มะลิ/{{ a }} ดี`, names: ["มะลิ"]) == `[www.a.example/มะลิ/{{ a }}] ดี`
   expect written("www.a.example/A B ดี", names: ["A B"]) == "[www.a.example/A &#8288;B] ดี"
   expect written("www.a.exampleมะลิ", names: ["มะลิ"]) == "www.a.example&#8203;[มะ&#8288;ลิ]"
+}
+
+test "a name inside a tag of any kind gets no span, even within a link" {
+  for text in [`ที่{{ มะลิ }}ดี`, `{if $a == "มะลิ"}`, `www.a.example/{{ มะลิ }}/ดี`] {
+    expect written(text, names: ["มะลิ"]) == text
+  }
+}
+
+test "a name that has a tag in it is still held" {
+  expect written(`A {{b}} ดี`, names: [`A {{b}}`]) == `[A &#8288;{{b}}] ดี`
 }
 
 test "a span takes in the whole syllable that a name ends in" {

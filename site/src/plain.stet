@@ -100,9 +100,10 @@ pub proof fn names_are_held(
   locks_words: Bool,
 ) {
   spec cells = division.divide(draft, names, dictionary)
+  spec letters = draft.text.char_list()
   claim every name in names {
     every at in 0..cells.size {
-      if shelter.is_in_name(draft.text.char_list(), name.char_list(), at)
+      if shelter.is_in_name(letters, name.char_list(), shelter.tag_gaps(letters), at)
           and needs_joiner(cells, at) {
         mark_at(cells, at, locks_words) == :joiner or names_in_links(cells, names).has(name)
       }
@@ -110,13 +111,15 @@ pub proof fn names_are_held(
   }
 }
 
-// The names that go without a joiner that they need, because it would be within a link or a tag.
+// The names that go without a joiner that they need, because it would be within a link, or within a
+// tag that the name reaches into.
 pub fn names_in_links(cells: [Cell], names: [Text]) -> List<Text> {
+  spec tags = cells.map(cell => cell.is_in_tag)
   claim every name in names {
     result.has(name) == any at in 0..cells.size {
       cells[at].gap == :in_verbatim_name
         and needs_joiner(cells, at)
-        and shelter.is_in_name(cells.map(cell => cell.letter), name.char_list(), at)
+        and shelter.is_in_name(cells.map(cell => cell.letter), name.char_list(), tags, at)
     }
   }
 
@@ -125,17 +128,24 @@ pub fn names_in_links(cells: [Cell], names: [Text]) -> List<Text> {
   })
 
   if not exposed.has(true) { return [] }
-  letters = cells.map(cell => cell.letter)
-  names.filter(name => has_gap_among(letters, name, exposed))
+  (letters, in_tag) = (cells.map(cell => cell.letter), cells.map(cell => cell.is_in_tag))
+  names.filter(name => has_gap_among(letters, name, in_tag, exposed))
 }
 
-fn has_gap_among(letters: [Char], name: Text, gaps: [Bool]) -> Bool {
-  require gaps.size == letters.size
+// The names that may break at a space, which no invisible letter can stop.
+pub fn names_with_spaces(cells: [Cell], names: [Text]) -> List<Text> {
+  (letters, in_tag) = (cells.map(cell => cell.letter), cells.map(cell => cell.is_in_tag))
+  spaces = letters.map(letter => letter == ' ')
+  names.filter(name => name.has(' ') and has_gap_among(letters, name, in_tag, spaces))
+}
+
+fn has_gap_among(letters: [Char], name: Text, in_tag: [Bool], gaps: [Bool]) -> Bool {
+  require gaps.size == letters.size == in_tag.size
   claim result == any gap in 0..gaps.size {
-    gaps[gap] and shelter.is_in_name(letters, name.char_list(), gap)
+    gaps[gap] and shelter.is_in_name(letters, name.char_list(), in_tag, gap)
   }
 
-  for gap, is_within in shelter.name_gaps(letters, [name]) {
+  for gap, is_within in shelter.name_gaps(letters, [name], in_tag) {
     if is_within and gaps[gap] { return true }
   }
 

@@ -1,43 +1,92 @@
 // Finds the stretches of copy that no break may go into. Each answer has a flag for each gap.
 import ./thai
 
-// The gaps within protected names, wherever those occur and however they overlap.
-pub fn name_gaps(letters: [Char], names: [Text]) -> List<Bool> {
+// The gaps within protected names, wherever those occur and however they overlap. But a name
+// inside a merge tag belongs to the tag, and doesn't count.
+pub fn name_gaps(letters: [Char], names: [Text], in_tag: [Bool]) -> List<Bool> {
+  require in_tag.size == letters.size
   claim result.size == letters.size
-  claim every gap in 0..letters.size { result[gap] == is_in_a_name(letters, names, gap) }
+  claim every gap in 0..letters.size { result[gap] == is_in_a_name(letters, names, in_tag, gap) }
 
   var flags = List.filled(letters.size, false)
-  for name in names { flag_name(edit flags, letters, name.char_list()) }
+  for name in names { flag_name(edit flags, letters, name.char_list(), in_tag) }
 
   flags
 }
 
-pub spec fn is_in_a_name(letters: [Char], names: [Text], gap: Int) -> Bool {
-  any name in names { is_in_name(letters, name.char_list(), gap) }
+pub spec fn is_in_a_name(letters: [Char], names: [Text], in_tag: [Bool], gap: Int) -> Bool {
+  any name in names { is_in_name(letters, name.char_list(), in_tag, gap) }
 }
 
-pub spec fn is_in_name(letters: [Char], name: [Char], gap: Int) -> Bool {
-  any start in 0..letters.size { covers(letters, name, start, gap) }
+pub spec fn is_in_name(letters: [Char], name: [Char], in_tag: [Bool], gap: Int) -> Bool {
+  any start in 0..letters.size { covers(letters, name, in_tag, start, gap) }
 }
 
-spec fn covers(letters: [Char], name: [Char], start: Int, gap: Int) -> Bool {
-  0 <= start < gap < start + name.size <= letters.size and letters[start..start + name.size] == name
+spec fn covers(letters: [Char], name: [Char], in_tag: [Bool], start: Int, gap: Int) -> Bool {
+  start < gap < start + name.size
+    and occurs_at(letters, name, start)
+    and any outside in start + 1..start + name.size { in_tag.get(outside) == false }
 }
 
-fn flag_name(edit flags: [Bool], letters: [Char], name: [Char]) {
-  require flags.size == letters.size
+spec fn occurs_at(letters: [Char], name: [Char], start: Int) -> Bool {
+  0 <= start and start + name.size <= letters.size and letters[start..start + name.size] == name
+}
+
+// From any gap of a name, the name leads on to a gap that's in no tag.
+pub proof fn names_leave_tags(letters: [Char], names: [Text], in_tag: [Bool], gap: Int) {
+  require is_in_a_name(letters, names, in_tag, gap)
+  claim any outside in 1..letters.size {
+    in_tag.get(outside) == false and every between in min(gap, outside)..=max(gap, outside) {
+      is_in_a_name(letters, names, in_tag, between)
+    }
+  }
+}
+
+fn flag_name(edit flags: [Bool], letters: [Char], name: [Char], in_tag: [Bool]) {
+  require flags.size == letters.size == in_tag.size
   claim every gap in 0..letters.size {
-    flags[gap] == ((old flags)[gap] or is_in_name(letters, name, gap))
+    flags[gap] == ((old flags)[gap] or is_in_name(letters, name, in_tag, gap))
   }
 
   for start in 0..letters.size {
     invariant every gap in 0..letters.size {
       flags[gap]
-        == ((old flags)[gap] or any earlier in 0..start { covers(letters, name, earlier, gap) })
+        == ((old flags)[gap]
+          or any earlier in 0..start { covers(letters, name, in_tag, earlier, gap) })
     }
 
-    if letters[start..].starts_with(name) { flag_within(edit flags, start, start + name.size) }
+    end = start + name.size
+    if letters[start..].starts_with(name) and not are_flagged(in_tag, start, end) {
+      flag_within(edit flags, start, end)
+    }
   }
+}
+
+// Whether a name is inside a merge tag anywhere. One of a single letter has no gap to hold, and
+// doesn't count.
+pub fn occurs_in_tag(letters: [Char], name: [Char], in_tag: [Bool]) -> Bool {
+  require in_tag.size == letters.size
+  claim result
+    == (name.size > 1 and any start in 0..letters.size {
+      occurs_at(letters, name, start) and every gap in start + 1..start + name.size { in_tag[gap] }
+    })
+
+  if name.size < 2 { return false }
+  for start in 0..=letters.size - name.size {
+    if are_flagged(in_tag, start, start + name.size) and letters[start..].starts_with(name) {
+      return true
+    }
+  }
+
+  false
+}
+
+fn are_flagged(flags: [Bool], start: Int, end: Int) -> Bool {
+  for gap in start + 1..end {
+    if not flags[gap] { return false }
+  }
+
+  true
 }
 
 fn flag_within(edit flags: [Bool], start: Int, end: Int) {
@@ -50,8 +99,8 @@ fn flag_within(edit flags: [Bool], start: Int, end: Int) {
 pub fn verbatim_gaps(letters: [Char]) -> List<Bool> {
   claim result.size == letters.size
 
-  claim every gap, is_exact in exact_gaps(letters) {
-    if is_exact { result[gap] }
+  claim every gap, is_in_tag in tag_gaps(letters) {
+    if is_in_tag { result[gap] }
   }
 
   // Ordinary copy isn't taken for one, or it would go without its marks.
@@ -59,7 +108,7 @@ pub fn verbatim_gaps(letters: [Char]) -> List<Bool> {
     if result[gap] { may_be_verbatim(letters, gap) }
   }
 
-  var flags = exact_gaps(letters), start = 0
+  var flags = tag_gaps(letters), start = 0
   while start < letters.size {
     rest = letters[start..]
     is_word_start = start == 0 or not is_address_letter(letters[start - 1])
@@ -197,6 +246,32 @@ const exact_brackets: List<(Text, Text)> = [
 ]
 
 pub fn opens_tag(letter: Char) -> Bool { exact_brackets.any(pair => Char(pair.0[0]) == letter) }
+
+// The gaps within merge tags of any kind.
+pub fn tag_gaps(letters: [Char]) -> List<Bool> {
+  claim result.size == letters.size
+  claim every gap, is_exact in exact_gaps(letters) {
+    if is_exact { result[gap] }
+  }
+
+  // Ordinary copy isn't taken for one, or its names would go unprotected.
+  claim every gap in 0..letters.size {
+    if result[gap] {
+      any start in 0..gap {
+        begins_like_tag(letters[start..]) and not letters[start..=gap].has('\n')
+      }
+    }
+  }
+
+  var flags = exact_gaps(letters), start = 0
+  while start < letters.size {
+    length = tag_length(letters[start..]) else 1
+    flag_within(edit flags, start, start + length)
+    start += length
+  }
+
+  flags
+}
 
 // The gaps within exact tags. They're found first, so that a link or a stray { can't hide one.
 pub fn exact_gaps(letters: [Char]) -> List<Bool> {

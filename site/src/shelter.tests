@@ -11,7 +11,8 @@ fn stretches(letters: [Char], flags: [Bool]) -> List<Text> {
 }
 
 fn names_in(text: Str, names: [Text]) -> List<Text> {
-  stretches(text.char_list(), name_gaps(text.char_list(), names))
+  letters = text.char_list()
+  stretches(letters, name_gaps(letters, names, tag_gaps(letters)))
 }
 
 fn verbatim_in(text: Str) -> List<Text> {

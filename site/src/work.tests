@@ -71,7 +71,7 @@ test "each gap of a name lies within a word that the preview measures" (sample: 
     }
   }
 
-  for gap, is_in_name in shelter.name_gaps(letters, made.names) {
+  for gap, is_in_name in shelter.name_gaps(letters, made.names, shelter.tag_gaps(letters)) {
     if is_in_name and letters[gap - 1] != '\n' { expect is_measured[gap] }
   }
 }
