@@ -95,6 +95,32 @@ test "clearing can be undone, and the example keeps one's own names" {
   expect divided(tab) == "ตา|กลม"
 }
 
+test "a new version that's pasted after Clear gets the old one's boundaries" {
+  tab = open_with("เปิดตัวโทรทัศน์รุ่นใหม่")
+  tab.click(tick("Join โทร and ทัศน์"))
+  tab.click("Clear")
+  tab.paste("Email copy", "ขอบคุณค่ะ เปิดตัวโทรทัศน์รุ่นใหม่")
+  expect divided(tab) == "ขอบคุณ|ค่ะ เปิดตัว|โทรทัศน์|รุ่น|ใหม่"
+  expect tab.attribute(css("#prepared .tick.by_hand"), "aria-label") == "Split โทร from ทัศน์"
+  tab.click("Undo")
+  expect tab.value("Email copy") == ""
+  tab.click("Undo")
+  expect divided(tab) == "เปิดตัว|โทรทัศน์|รุ่น|ใหม่"
+}
+
+test "a line that's cut and pasted takes its boundaries with it" {
+  tab = open_with("")
+  tab.paste("Email copy", "เปิดตัวโทรทัศน์รุ่นใหม่\nส่งฟรีทั่วประเทศ")
+  tab.click(tick("Join โทร and ทัศน์"))
+  tab.click(tick("Join ส่ง and ฟรี"))
+  tab.press_in("Email copy", "ctrl+home")
+  for key in ["shift+end", "shift+right", "ctrl+x", "ctrl+end", "enter"] { tab.press(key) }
+  expect tab.value("Email copy") == "ส่งฟรีทั่วประเทศ\n"
+  tab.press("ctrl+v")
+  expect tab.value("Email copy") == "ส่งฟรีทั่วประเทศ\nเปิดตัวโทรทัศน์รุ่นใหม่\n"
+  expect divided(tab) == "ส่งฟรี|ทั่ว|ประเทศ เปิดตัว|โทรทัศน์|รุ่น|ใหม่"
+}
+
 test "two tabs share the work, and neither can undo the other's" {
   first = open_with("ตากลม")
   second = open_tab("/")
