@@ -1,4 +1,4 @@
-import test_tabs { css, open_tab, wait }
+import test_tabs { BrowserTab, css, open_tab, wait }
 import ./page_helpers { divided, enter, open_with, tick }
 
 with test_tabs
@@ -119,6 +119,39 @@ test "a line that's cut and pasted takes its boundaries with it" {
   tab.press("ctrl+v")
   expect tab.value("Email copy") == "ส่งฟรีทั่วประเทศ\nเปิดตัวโทรทัศน์รุ่นใหม่\n"
   expect divided(tab) == "ส่งฟรี|ทั่ว|ประเทศ เปิดตัว|โทรทัศน์|รุ่น|ใหม่"
+}
+
+fn press_all(tab: BrowserTab, keys: [Text]) {
+  tab.focus("Email copy")
+  for key in keys { tab.press(key) }
+}
+
+// Each of these takes out what's selected. The last pastes something else over it.
+const removals: List<Text> = ["ctrl+x", "delete", "backspace", "x", "enter", "ctrl+v"]
+
+// The keys that go to a place, and how the copy ends after a paste there. The second selects a line
+// that begins and ends like the removed one.
+const landings: List<(List<Text>, Text)> = [
+  (["ctrl+end", "home"], "ไปมา โทรทัศน์|ใหม่|โทร|มา|ใหม่"),
+  (["ctrl+end", "shift+home"], "ไปมา โทรทัศน์|ใหม่"),
+  (["ctrl+end", "enter"], "ไปมา โทร|มา|ใหม่ โทรทัศน์|ใหม่"),
+]
+
+test "however a line is removed, and wherever it's pasted, it gets its boundaries back" {
+  set_time_limit(120s)
+  tab = open_with("")
+  tab.paste("Email copy", "โทรทัศน์ใหม่\nไปมา\nโทรมาใหม่")
+  tab.click(tick("Join โทร and ทัศน์"))
+  tab.click(tick("Join ไป and มา"))
+  tab.set_clipboard("โทร")
+  press_all(tab, ["ctrl+home", "shift+end", removals[each(0..removals.size)]])
+
+  for (keys, ending) in landings {
+    press_all(tab, keys)
+    tab.paste("Email copy", "โทรทัศน์ใหม่")
+    expect divided(tab).ends_with(ending)
+    tab.press("ctrl+z")
+  }
 }
 
 test "two tabs share the work, and neither can undo the other's" {
