@@ -10,6 +10,9 @@ pub view CopyField() {
   var selection = (0, 0)
   live selected = work.tidy(editor.draft.text.slice(@selection.0, @selection.1) else "")
 
+  // Where the selection began just before an edit. A paste that a script makes has no beforeinput.
+  var replaced_from: Int? = none
+
   fn note_selection(range: (Int, Int)?) { @selection = range else (0, 0) }
 
   <section class="panel">
@@ -27,8 +30,11 @@ pub view CopyField() {
       spellcheck="false"
       placeholder="พิมพ์หรือวางข้อความที่นี่"
       value={editor.draft.text}
+      on.beforeinput={@replaced_from = start_of_replaced(event)}
+      on.paste={@replaced_from = start_of_replaced(event)}
       on.input={
-        editor.type_text(value, event.selection?.1 else value.size, is_keystroke(event))
+        caret = event.selection?.1 else value.size
+        editor.type_text(value, @replaced_from.take() else caret, caret, kind_of(event.input_type))
         note_selection(event.selection)
       }
       on.keydown={undo_or_redo(event)}
@@ -46,9 +52,16 @@ pub view CopyField() {
   </section>
 }
 
-fn is_keystroke(input: TextEvent) -> Bool {
-  input.input_type is "insertText" | "insertCompositionText" | "deleteContentBackward"
-    | "deleteContentForward"
+table kind_of(input_type: Str) -> editor.Input {
+  "insertText" or "insertCompositionText" => :keystroke
+  "deleteContentBackward" or "deleteContentForward" => :keystroke
+  "insertFromPaste" or "insertFromDrop"   => :paste
+  else                                    => :other
+}
+
+// Text that's dropped goes where the pointer is, and not in place of the selection.
+fn start_of_replaced(input: TextEvent) -> Int? {
+  if input.input_type == "insertFromDrop" { none } else { input.selection?.0 }
 }
 
 fn clear() {

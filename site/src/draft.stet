@@ -97,7 +97,7 @@ fn Draft.choice_for(self, gap: Int, change: Change, before: [Char], after: [Char
   if has_same_neighbors(before, earlier, after, gap) { @choices.get(earlier) } else { none }
 }
 
-fn has_same_neighbors(before: [Char], earlier: Int, after: [Char], gap: Int) -> Bool {
+pub fn has_same_neighbors(before: [Char], earlier: Int, after: [Char], gap: Int) -> Bool {
   0 < earlier < before.size
     and 0 < gap < after.size
     and before[earlier - 1] == after[gap - 1]

@@ -4,6 +4,7 @@ import extra/undo { History }
 import ./dictionary { Dictionary }
 import ./division
 import ./draft { Choice, Draft }
+import ./removal { Replacement, Stretch }
 import ./work { Work }
 
 // Keys that follow each other more quickly than this are undone together.
@@ -11,6 +12,9 @@ const typing_pause = 1s
 
 var history = History<Work>.new(max_steps: 200)
 var last_keystroke: Moment? = none
+
+// The last text that took a boundary with it when it was removed. It isn't saved, or undone.
+var last_removed: Stretch? = none
 
 // Undo would otherwise erase what another tab has done.
 live saved =
@@ -25,24 +29,38 @@ pub live can_redo = @history.can_redo()
 live known = Dictionary(@words)
 pub live cells = division.divide(@draft, @names, @known)
 
-// `caret` is where the edit left the caret, in bytes. A paste or a cut isn't a keystroke.
-pub fn type_text(text: Str, caret: Int, is_keystroke: Bool) {
-  revised = @draft.revised(text, text.first_bytes(caret).char_count())
+pub type Input = keystroke | paste | other
+
+// The selection began at `selection_start` before the edit, which left the caret at `caret`. Both
+// count bytes.
+pub fn type_text(text: Str, selection_start: Int, caret: Int, input: Input) {
+  start = @draft.text.first_bytes(selection_start).char_count()
+  end = text.first_bytes(caret).char_count()
+  var revised = @draft.revised(text, end)
+  replacement = Replacement.between(@draft, revised, start, end)
+  if input == :paste and @last_removed is some(removed) {
+    revised = removal.restored(replacement.inserted, removed)
+  }
+
+  note_removal(replacement)
 
   // This would record no step, so the keys after it would have none to join.
   if revised == @draft { return }
 
   now = Clock.now()
-  if is_keystroke and @last_keystroke is some(last) and now - last < typing_pause {
+  if input == :keystroke and @last_keystroke is some(last) and now - last < typing_pause {
     @saved.set(Work { ..@saved.value, draft: revised })
   } else {
     set_draft(revised)
   }
 
-  @last_keystroke = if is_keystroke { now } else { none }
+  @last_keystroke = if input == :keystroke { now } else { none }
 }
 
-pub fn clear_copy() { set_draft(Draft {}) }
+pub fn clear_copy() {
+  note_removal(Replacement.between(@draft, Draft {}, 0, 0))
+  set_draft(Draft {})
+}
 
 pub fn show_example() {
   example = work.example()
@@ -79,6 +97,10 @@ pub fn undo() {
 pub fn redo() {
   var shown = copy @saved.value
   if @history.redo(edit shown) { save(shown) }
+}
+
+fn note_removal(replacement: Replacement) {
+  if replacement.took_a_boundary() { @last_removed = replacement.removed }
 }
 
 fn set_draft(next: Draft) { change(it => it.draft = next) }

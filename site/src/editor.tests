@@ -1,4 +1,4 @@
-import test_tabs { BrowserTab, css, open_tab, wait }
+import test_tabs { BrowserTab, becomes_true, css, open_tab, wait }
 import ./page_helpers { divided, enter, open_with, tick }
 
 with test_tabs
@@ -126,7 +126,7 @@ fn press_all(tab: BrowserTab, keys: [Text]) {
   for key in keys { tab.press(key) }
 }
 
-// Each of these takes out what's selected. The last pastes something else over it.
+// Each of these takes out what's selected. The last pastes a line that's like it over it.
 const removals: List<Text> = ["ctrl+x", "delete", "backspace", "x", "enter", "ctrl+v"]
 
 // The keys that go to a place, and how the copy ends after a paste there. The second selects a line
@@ -143,7 +143,7 @@ test "however a line is removed, and wherever it's pasted, it gets its boundarie
   tab.paste("Email copy", "โทรทัศน์ใหม่\nไปมา\nโทรมาใหม่")
   tab.click(tick("Join โทร and ทัศน์"))
   tab.click(tick("Join ไป and มา"))
-  tab.set_clipboard("โทร")
+  press_all(tab, ["ctrl+end", "shift+home", "ctrl+c"])
   press_all(tab, ["ctrl+home", "shift+end", removals[each(0..removals.size)]])
 
   for (keys, ending) in landings {
@@ -152,6 +152,69 @@ test "however a line is removed, and wherever it's pasted, it gets its boundarie
     expect divided(tab).ends_with(ending)
     tab.press("ctrl+z")
   }
+}
+
+test "a line that's pasted over one like it gets its boundaries back, with the real clipboard" {
+  tab = open_with("")
+  tab.paste("Email copy", "โทรทัศน์ใหม่\nโทรมาใหม่")
+  tab.click(tick("Join โทร and ทัศน์"))
+  press_all(tab, ["ctrl+home", "shift+end", "ctrl+x", "ctrl+end", "shift+home", "ctrl+v"])
+  expect divided(tab) == "โทรทัศน์|ใหม่"
+}
+
+test "a line that's dragged to another place takes its boundaries with it" {
+  tab = open_with("")
+  tab.paste("Email copy", "โทรทัศน์ใหม่\nไปมา\n")
+  tab.click(tick("Join โทร and ทัศน์"))
+  press_all(tab, ["ctrl+home", "shift+end"])
+  tab.point_at("Email copy", 40.0, 22.0)
+  tab.pointer_down()
+  wait(300ms)
+  for y in [50.0, 100.0, 120.0] { tab.point_at("Email copy", 60.0, y) }
+  tab.pointer_up()
+  expect becomes_true(2s, () => divided(tab) == "ไป|มา โทรทัศน์|ใหม่")
+}
+
+test "only the last removal that took a boundary is remembered, and only until a reload" {
+  tab = open_with("")
+  tab.paste("Email copy", "โทรทัศน์\nส่งฟรี\nไปมา")
+  tab.click(tick("Join โทร and ทัศน์"))
+  tab.click(tick("Join ส่ง and ฟรี"))
+  for _ in 0..3 {
+    press_all(tab, ["ctrl+home", "shift+end", "shift+right", "ctrl+x"])
+  }
+
+  tab.paste("Email copy", "โทรทัศน์ ")
+  tab.paste("Email copy", "ส่งฟรี")
+  expect divided(tab) == "โทร|ทัศน์ ส่งฟรี"
+  tab.reload()
+  press_all(tab, ["ctrl+end", "space"])
+  tab.paste("Email copy", "ส่งฟรี")
+  expect divided(tab) == "โทร|ทัศน์ ส่งฟรี ส่ง|ฟรี"
+}
+
+test "a paste over a boundary gets the old ones back before it becomes the last removal" {
+  tab = open_with("")
+  tab.paste("Email copy", "โทรทัศน์\nส่งฟรี")
+  tab.click(tick("Join โทร and ทัศน์"))
+  tab.click(tick("Join ส่ง and ฟรี"))
+  press_all(tab, [
+    "ctrl+home", "shift+end", "ctrl+x", "ctrl+end", "shift+home", "ctrl+v", "ctrl+home",
+  ])
+  tab.paste("Email copy", "ส่งฟรี")
+  expect divided(tab) == "ส่งฟรี โทรทัศน์"
+}
+
+test "Redo repeats a paste with its boundaries, but typing the text again doesn't bring them back" {
+  tab = open_with("ไปมา")
+  tab.click(tick("Join ไป and มา"))
+  tab.click("Clear")
+  tab.type("Email copy", "ไปมา ")
+  tab.paste("Email copy", "ไปมา")
+  press_all(tab, ["ctrl+z"])
+  expect divided(tab) == "ไป|มา"
+  tab.press("ctrl+y")
+  expect divided(tab) == "ไป|มา ไปมา"
 }
 
 test "two tabs share the work, and neither can undo the other's" {
