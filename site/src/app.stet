@@ -2,12 +2,15 @@ import icons { Icon }
 import widgets/shortcuts { Command }
 import widgets/toasts
 import widgets/tooltips
+import ./copier { BrowserCopier, Copier }
 import ./copy_field { CopyField }
 import ./editor
 import ./export { CopyControls, Export }
 import ./glossary { Glossary }
 import ./preview { Preview }
 import ./review { Review }
+
+with Copier = BrowserCopier {}
 
 type Shortcut = undo | redo | copy_result
 

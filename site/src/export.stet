@@ -2,6 +2,7 @@
 import icons { Icon }
 import extra/code_view
 import widgets/toasts
+import ./copier { Copier }
 import ./division
 import ./editor
 import ./html
@@ -46,7 +47,7 @@ action copy_prepared() {
 
   if editor.draft.text.is_empty() { return }
   count = @marks.count(mark => mark == :break_point).with_noun("break point", "break points")
-  if await Clipboard.write(@prepared) {
+  if await Copier.copy_text(@prepared) is :copied {
     toasts.show("Copied, with {count}.", kind: :success)
   } else {
     @shows_code = true

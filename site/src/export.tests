@@ -1,4 +1,5 @@
-import test_tabs { BrowserTab, css, open_tab }
+import test_tabs { BrowserTab, css, open_tab, wait }
+import ./copier { Copier }
 import ./page_helpers { divided, enter, open_with, tick, visible }
 
 with test_tabs
@@ -146,6 +147,25 @@ test "the shortcut copies what the button does, whichever field is being typed i
   tab.press("ctrl+enter")
   by_shortcut = tab.copied()
   expect by_shortcut == copy_result(tab)
+}
+
+type RefusingCopier {}
+
+RefusingCopier is Copier {
+  fn copy_text(self, _text: Str) -> Copier.copy_text { :refused }
+}
+
+test "if the browser refuses to copy, the page says so and shows the result"
+    with Copier = RefusingCopier {} {
+  tab = open_unlocked("ส่งฟรี")
+  tab.resize(390, 700)
+  expect tab.count(css("#code")) == 0
+  tab.click("Copy result")
+  expect tab.is_visible("This browser wouldn't copy it. Select the result and copy it by hand.")
+  expect not tab.has_text(css("body"), "Copied")
+  expect tab.has_text(css("#code"), "ส่ง&#8203;ฟรี")
+  wait(1s)
+  expect 0.0 <= tab.bounding_box(css("#code")).y < 700.0
 }
 
 test "there's nothing to copy until something is typed" {
