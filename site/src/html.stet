@@ -34,6 +34,8 @@ pub fn write(cells: [Cell], locks_words: Bool) -> Text {
   var html = ""
   for token in all { html.add(spelling(token)) }
 
+  // Without this step, the proof needs a long search.
+  prove html.bytes == all.flat_map(token => spelling(token).bytes) and flags_of(all) == exact
   proof tokens_read_back(all, false)
   proof tokens_read_back(all, true)
   html
@@ -119,7 +121,7 @@ spec fn read_back(html: [u8], exact: [Bool], shows_spans: Bool) -> [u8] {
   if html.starts_with("&gt;") { return ">".bytes + read_back(html[4..], later, shows_spans) }
 
   // Any other tag or entity is a fault, and the text is cut short so that the claim fails.
-  if first == '<' or first == '&' { return [] }
+  if first is '<' | '>' | '&' { return [] }
   [first] + read_back(html[1..], later, shows_spans)
 }
 
@@ -180,7 +182,7 @@ proof fn bytes_read_back(
   exact: [Bool],
   shows_spans: Bool,
 ) {
-  require is_exact or every byte in bytes { byte != '<' and byte != '&' }
+  require is_exact or every byte in bytes { byte is not '<' | '>' | '&' }
   claim read_back(bytes + rest, bytes.map(_ => is_exact) + exact, shows_spans)
     == bytes + read_back(rest, exact, shows_spans)
 

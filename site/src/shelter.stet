@@ -293,10 +293,6 @@ pub fn exact_gaps(letters: [Char]) -> List<Bool> {
     }
 
     length = exact_length(letters[start..]) else 1
-    prove every gap in start + 1..letters.size {
-      exact_tag_covers(letters, start, gap) == (gap < start + length)
-    }
-
     flag_within(edit flags, start, start + length)
     start += length
   }
