@@ -89,7 +89,7 @@ fn are_flagged(flags: [Bool], start: Int, end: Int) -> Bool {
   true
 }
 
-fn flag_within(edit flags: [Bool], start: Int, end: Int) {
+pub fn flag_within(edit flags: [Bool], start: Int, end: Int) {
   claim every gap in 0..flags.size { flags[gap] == ((old flags)[gap] or start < gap < end) }
 
   for gap in start + 1..end { flags[gap] = true }
@@ -358,7 +358,7 @@ fn is_address_letter(letter: Char) -> Bool {
 }
 
 // `opening` is ASCII in lower case, and the letters may be in either case.
-fn begins(letters: [Char], opening: Str) -> Bool {
+pub fn begins(letters: [Char], opening: Str) -> Bool {
   claim result
     == (opening.size <= letters.size
       and every at in 0..opening.size { letters[at].lower_ascii() == Char(opening.bytes[at]) })
