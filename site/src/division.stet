@@ -25,16 +25,57 @@ pub fn Gap.basis(self) -> Basis? {
 pub fn Gap.is_in_name(self) -> Bool { self is :in_name | :in_verbatim_name }
 
 // A letter, and the gap before it. The gap may be within a merge tag, and `is_exact` says that the
-// tag has to be copied as it was typed.
-pub data Cell { letter: Char, gap: Gap, is_unknown: Bool, is_in_tag: Bool, is_exact: Bool }
-  where not is_exact or gap is :in_verbatim | :in_verbatim_name
+// tag has to be copied as it was typed. Only a template has gaps with markup in them.
+pub data Cell {
+  letter: Char,
+  gap: Gap,
+  is_unknown: Bool,
+  is_in_tag: Bool,
+  is_exact: Bool,
+  has_markup: Bool,
+} where not is_exact or gap is :in_verbatim | :in_verbatim_name
 
+// What has been found at each gap. A template's visible letters alone don't show it.
+pub data Survey {
+  in_tag: List<Bool>,
+  in_exact_tag: List<Bool>,
+  in_verbatim: List<Bool>,
+  has_markup: List<Bool>,
+} where in_tag.size == in_exact_tag.size == in_verbatim.size == has_markup.size
+
+// Divides copy that has no markup.
 pub fn divide(draft: Draft, names: [Text], dictionary: Dictionary) -> List<Cell> {
   spec letters = draft.text.char_list()
-  spec tags = shelter.tag_gaps(letters)
+  claim result.map(cell => cell.is_in_tag) == shelter.tag_gaps(letters)
+  claim result.map(cell => cell.is_exact) == shelter.exact_gaps(letters)
+  claim every at, cell in result {
+    (cell.gap is :in_verbatim | :in_verbatim_name) == shelter.verbatim_gaps(letters)[at]
+  }
+
+  text = draft.text.char_list()
+  survey = Survey {
+    in_tag: shelter.tag_gaps(text),
+    in_exact_tag: shelter.exact_gaps(text),
+    in_verbatim: shelter.verbatim_gaps(text),
+    has_markup: List.filled(text.size, false),
+  }
+
+  divide_surveyed(draft, survey, names, dictionary)
+}
+
+pub fn divide_surveyed(
+  draft: Draft,
+  survey: Survey,
+  names: [Text],
+  dictionary: Dictionary,
+) -> List<Cell> {
+  require survey.in_tag.size == draft.text.char_list().size
+  spec letters = draft.text.char_list()
+  spec tags = survey.in_tag
   claim result.map(cell => cell.letter) == letters
   claim result.map(cell => cell.is_in_tag) == tags
-  claim result.map(cell => cell.is_exact) == shelter.exact_gaps(letters)
+  claim result.map(cell => cell.is_exact) == survey.in_exact_tag
+  claim result.map(cell => cell.has_markup) == survey.has_markup
 
   // No break parts a vowel or a tone mark from its consonant, or falls within a name.
   claim every at, cell in result {
@@ -46,7 +87,7 @@ pub fn divide(draft: Draft, names: [Text], dictionary: Dictionary) -> List<Cell>
   // The gaps within names are marked as such, and so are those within links, and no others are.
   claim every at, cell in result {
     (cell.gap is :in_name | :in_verbatim_name) == shelter.is_in_a_name(letters, names, tags, at)
-      and (cell.gap is :in_verbatim | :in_verbatim_name) == shelter.verbatim_gaps(letters)[at]
+      and (cell.gap is :in_verbatim | :in_verbatim_name) == survey.in_verbatim[at]
   }
 
   // Any other gap between Thai letters that can't break is marked as within a syllable, which is
@@ -63,7 +104,7 @@ pub fn divide(draft: Draft, names: [Text], dictionary: Dictionary) -> List<Cell>
   claim every at, cell in result {
     is_open = thai.can_break(letters, at)
       and not shelter.is_in_a_name(letters, names, tags, at)
-      and not shelter.verbatim_gaps(letters)[at]
+      and not survey.in_verbatim[at]
     match (is_open, draft.choices.get(at)) {
       (true, some(:split)) => cell.gap == :split(:by_hand)
       (true, some(:join)) => cell.gap == :join(:by_hand)
@@ -79,12 +120,9 @@ pub fn divide(draft: Draft, names: [Text], dictionary: Dictionary) -> List<Cell>
   }
 
   text = draft.text.char_list()
-  in_tag = shelter.tag_gaps(text)
-  in_name = shelter.name_gaps(text, names, in_tag)
-  in_verbatim = shelter.verbatim_gaps(text)
-  in_exact_tag = shelter.exact_gaps(text)
+  in_name = shelter.name_gaps(text, names, survey.in_tag)
   settled = List.filled_by(text.size, at => {
-    settle(in_verbatim[at], in_name[at], spelling_at(text, at), draft.choices.get(at))
+    settle(survey.in_verbatim[at], in_name[at], spelling_at(text, at), draft.choices.get(at))
   })
 
   given = settled.map(as_given)
@@ -93,8 +131,9 @@ pub fn divide(draft: Draft, names: [Text], dictionary: Dictionary) -> List<Cell>
     letter: text[at],
     gap: settled[at] else guessed(guesses[at]),
     is_unknown: guesses[at].is_unknown,
-    is_in_tag: in_tag[at],
-    is_exact: in_exact_tag[at],
+    is_in_tag: survey.in_tag[at],
+    is_exact: survey.in_exact_tag[at],
+    has_markup: survey.has_markup[at],
   })
 
   prove cells.map(cell => given_at(cell)) == given
