@@ -205,13 +205,26 @@ pub fn held_gaps(cells: [Cell]) -> List<Bool> {
   claim result.size == cells.size + 1
   claim every gap in 0..result.size { result[gap] == is_held(cells, gap) }
 
+  spread(cells, cells.map(cell => cell.gap.is_in_name()))
+}
+
+// Those that do get a span, which mustn't enclose markup.
+pub fn spanned_gaps(cells: [Cell]) -> List<Bool> {
+  (held, parted) = (held_gaps(cells), spread(cells, cells.map(cell => cell.has_markup)))
+  List.filled_by(held.size, gap => held[gap] and not parted[gap])
+}
+
+// Flags each run of tied gaps that has a seed in it.
+fn spread(cells: [Cell], seeds: [Bool]) -> List<Bool> {
+  require seeds.size == cells.size
+
   var flags: List<Bool> = [false], start = 0
   for end in 1..=cells.size {
     invariant start < end and flags.size == start + 1 and not is_tied(cells, start)
     invariant every gap in start + 1..end { is_tied(cells, gap) }
 
     if is_tied(cells, end) { continue }
-    flags.grow_by(end - start - 1, cells[start + 1..end].any(cell => cell.gap.is_in_name()))
+    flags.grow_by(end - start - 1, seeds[start + 1..end].has(true))
     flags.push(false)
     start = end
   }

@@ -2,10 +2,10 @@
 import ./division { Cell }
 import ./plain { Mark }
 
-type Token = letter(Char) | exact(Char) | mark(Mark) | name_start | name_end
+pub type Token = letter(Char) | exact(Char) | mark(Mark) | name_start | name_end
 
 // Marks are written as entities, so that they can be seen in a template.
-table spelling(token: Token) -> Text {
+pub table spelling(token: Token) -> Text {
   :mark(:break_point) => "&#8203;"
   :mark(:joiner)      => "&#8288;"
   :name_start         => `<span style="white-space:nowrap">`

@@ -139,7 +139,7 @@ pub fn names_with_spaces(cells: [Cell], names: [Text]) -> List<Text> {
   names.filter(name => name.has(' ') and has_gap_among(letters, name, in_tag, spaces))
 }
 
-fn has_gap_among(letters: [Char], name: Text, in_tag: [Bool], gaps: [Bool]) -> Bool {
+pub fn has_gap_among(letters: [Char], name: Text, in_tag: [Bool], gaps: [Bool]) -> Bool {
   require gaps.size == letters.size == in_tag.size
   claim result == any gap in 0..gaps.size {
     gaps[gap] and shelter.is_in_name(letters, name.char_list(), in_tag, gap)

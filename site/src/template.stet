@@ -60,6 +60,15 @@ pub fn Template.visible_text(self) -> Text { Text.from_chars(@glyphs.map(glyph =
 pub fn Template.start_of(self, at: Int) -> Size { @parts[@glyphs[at].first].start }
 pub fn Template.end_of(self, at: Int) -> Size { @parts[@glyphs[at].last].end }
 
+// The part before which a gap's mark goes. That's the first after the earlier letter that isn't an
+// end tag.
+pub fn Template.mark_place(self, gap: Size) -> Size {
+  var place = if gap == 0 { 0 } else { @glyphs[gap - 1].last + 1 }
+  while @parts[place].kind == :inline_end { place += 1 }
+
+  place
+}
+
 // The line on which markup opens that never closes.
 pub fn Template.unclosed_line(self) -> Int? {
   part = try @parts.last()

@@ -1,0 +1,182 @@
+import ./dictionary { Dictionary }
+import ./draft { Draft }
+
+const built_in = Dictionary([])
+const names: List<Text> = ["บ้านสวนกาแฟ", "เอ&บี", "Mali Cafe", "มะล"]
+
+// | stands for a break point, ~ for a joiner, and « and » for a span's two tags.
+fn shortened(written: Str) -> Text {
+  written
+    .replace("&#8203;", "|")
+    .replace("&#8288;", "~")
+    .replace(`<span style="white-space:nowrap">`, "«")
+    .replace("</span>", "»")
+}
+
+fn prepared(text: Str, locks_words: Bool = false) -> Text {
+  template = Template(text)
+  shortened(write(template, template.divide(Map(), names, built_in), locks_words))
+}
+
+fn warned(text: Str) -> List<Text> {
+  names_across_markup(Template(text).divide(Map(), names, built_in), names)
+}
+
+// The template is the expected result, less its marks and spans.
+fn expect_result(expected: Str, locks_words: Bool = false) {
+  typed = expected.char_list().filter(letter => letter is not '|' | '~' | '«' | '»')
+  expect prepared(Text.from_chars(typed), locks_words) == expected
+}
+
+test "a mark goes after the end tags that follow a letter, and before other markup" {
+  expect_result("<p>ส่ง|ฟรี|<B>ทั่ว</B>|<i>ประเทศ</i></p><td>ส่ง</td><td>ฟรี</td>")
+  expect_result("ส่ง</b></i>|<!----></u>ฟรี|<b></b>ทั่ว")
+  expect_result("<b>ป~ระ</b>~เท~ศ <b>ก</b>\u{E34}~น", locks_words: true)
+}
+
+test "a name gets its span, across entities and white space too" {
+  expect_result("ที่|<i>«บ้า~น~ส~ว~น~กา~แฟ»</i>")
+  expect_result("«เอ~&amp;~บี»|«เอ~&~บี»")
+  expect_result("«Mali\n    ~Cafe» «Mali &#32; ~Cafe»")
+  expect warned("ที่<i>บ้านสวนกาแฟ</i> <b> Mali Cafe </b> ") == []
+}
+
+test "a name whose span would enclose markup has only its joiners, and is warned of" {
+  expect_result("บ้า~น~<b>ส~ว~น</b>~กา~แฟ")
+  expect_result("Mali <b> ~Cafe</b> Mali<!----> ~Cafe")
+  expect_result("<b>มะ~ล</b>\u{E34}")
+  expect warned("บ้านสวนกาแฟ บ้าน<b>สวน</b>กาแฟ Mali Cafe") == ["บ้านสวนกาแฟ"]
+  expect warned("Mali <!----> Cafe <b>มะล</b>\u{E34}") == ["Mali Cafe", "มะล"]
+}
+
+test "entities and stray signs stay as they were typed" {
+  expect_result("<p>&#3626;&#xE48;&#3591;|ฟรี ราคา < 500 & ส่ง|ฟรี&nbsp;&copy;</p>\n")
+}
+
+test "a written-out link gets no marks, up to the next tag" {
+  expect_result(`<a href="https://x.th/โปรดี">https://x.th/โปรดี</a>|ส่ง|ฟรี`)
+  expect_result(`<a>«x.th/บ้านสวนกาแฟ{{ "<b>" }}»</a>`)
+}
+
+test "a merge tag's signs are never markup" {
+  expect_result(`<td {% if a > 1 %}title="ส่งฟรี"{% endif %}>ส่ง|ฟรี</td>`)
+  expect_result(`<td {if $a > 1}title="ส่งฟรี"{/if}>ส่ง|ฟรี</td>`)
+  expect_result("%%[\nIF @a <b THEN SET @n = \"ส่งฟรี\" ENDIF\n]%%\n<p>ส่ง|ฟรี</p>")
+}
+
+// The rest make up templates from pieces whose meaning is known, so that nothing has to be parsed.
+
+const scraps: List<Text> = [
+  "ส่ง",
+  "ฟรี",
+  "ประ",
+  "เทศ",
+  "บ้านสวน",
+  "กาแฟ",
+  "บ้านสวนกาแฟ",
+  "มะล",
+  "\u{E34}",
+  "เ",
+  "ก",
+  "\u{E48}",
+  "เอ&บี",
+  "Mali Cafe",
+  "5",
+  "😀",
+]
+
+const hidden: List<Text> = [
+  "</b>",
+  "</A >",
+  `<i title='ส่งฟรี > "'>`,
+  "<!-- ส่งฟรี > <p> -->",
+  `<a {% if a > 1 %}b="ส่งฟรี{{ "ส่งฟรี>" }}"{% endif %}>`,
+]
+
+const blocks: List<Text> = [
+  "<br>",
+  "</td>",
+  `<img alt="ส่งฟรี>ส่งฟรี">`,
+  "<title>ส่งฟรี<p></title>",
+  "<!ส่งฟรี>",
+]
+
+type Scrap = Int where 0 <= it <= 15
+type Pick = Int where 0 <= it <= 4
+
+// How one letter is typed, and the inline markup that comes before it.
+type Disguise { markup: List<Pick>, is_entity: Bool }
+
+fn Disguise.markup_with(self, mark: Str) -> Text {
+  tags = @markup.map(pick => hidden[pick])
+  end_tags = tags.find_where(tag => not tag.starts_with("</")) else tags.size
+  tags[..end_tags].join("") + mark + tags[end_tags..].join("")
+}
+
+type Line { block: Pick, words: List<Scrap>, disguises: List<Disguise> }
+
+// The line as it's typed, and with the marks that its letters would get as Text.
+fn Line.forms(self, locks_words: Bool) -> (Text, Text) {
+  text = @words.map(scrap => scraps[scrap]).join("")
+  cells = division.divide(Draft { text }, names, built_in)
+  var typed = copy blocks[@block], marked = copy blocks[@block]
+  for at, cell in cells {
+    disguise = @disguises.get(at) else Disguise { markup: [], is_entity: false }
+    letter = if disguise.is_entity { "&#{u32(cell.letter)};" } else { "{cell.letter}" }
+    mark = plain.mark_at(cells, at, locks_words).map(it => "&#{u32(it.letter())};") else ""
+    typed.add(disguise.markup_with("") + letter)
+    marked.add(disguise.markup_with(mark) + letter)
+  }
+
+  (typed, shortened(marked))
+}
+
+test "however copy is marked up, it gets the marks that it would as Text" (
+  lines: List<Line>,
+  locks_words: Bool,
+) {
+  forms = lines.map(line => line.forms(locks_words))
+  written = prepared(forms.map(pair => pair.0).join(""), locks_words)
+  expect written.replace("«", "").replace("»", "") == forms.map(pair => pair.1).join("")
+  expect written.count("«") == written.count("»")
+  for opened in written.split_text("«")[1..] {
+    (inside, after) = opened.cut_text("»")
+    expect after is not none and not inside.has('<')
+  }
+}
+
+const debris: List<Text> = [
+  "<",
+  ">",
+  "<b",
+  "</b>",
+  "<p>",
+  "<!--",
+  "-->",
+  "<style>",
+  "</style",
+  "=",
+  `"`,
+  "&",
+  "&#",
+  "3626",
+  ";",
+  `{{`,
+  "}}",
+  `{`,
+  "%%[",
+  "]%%",
+  " ",
+  "\n",
+  "x.th/",
+  "ส่งฟรี",
+  "บ้านสวนกาแฟ",
+]
+
+type Debris = Int where 0 <= it <= 24
+
+test "even a broken template comes back as it was typed" (picks: List<Debris>) {
+  typed = picks.map(pick => debris[pick]).join("")
+  kept = prepared(typed, true).char_list().filter(letter => letter is not '|' | '~' | '«' | '»')
+  expect Text.from_chars(kept) == typed
+}
