@@ -6,9 +6,22 @@ import ./plain
 pub type Choice = split | join
 pub Choice is Json
 
-// `choices` is keyed by gap, so an edit has to move the ones after it.
-pub data Draft { text: Text = "", choices: Map<Int, Choice> = Map() }
+// A choice between two letters of a template that have markup between them, or are typed as
+// entities. The earlier one ends at `from`.
+pub data Bridge { from: Size, letters: (Char, Char), choice: Choice }
+pub Bridge is Json
+
+// Both maps are keyed by the gap before the later letter, so an edit has to move the ones after it.
+// Only `boundaries` knows how to move a bridge.
+pub data Draft {
+  text: Text = "",
+  choices: Map<Int, Choice> = Map(),
+  bridges: Map<Int, Bridge> = Map(),
+}
+
 pub Draft is Json
+
+pub fn Draft.boundary_count(self) -> Int { @choices.size + @bridges.size }
 
 // The draft once its text has been edited, which left the caret `caret` letters from the start.
 pub fn Draft.revised(self, text: Str, caret: Size) -> Draft {
@@ -83,7 +96,7 @@ spec fn kept_before(letters: [Char], at: Int) -> Int {
 }
 
 // Whether `after` is `before` with one stretch replaced by what's now from `start` to `end`.
-spec fn is_edit(before: [Char], after: [Char], start: Int, end: Int) -> Bool {
+pub spec fn is_edit(before: [Char], after: [Char], start: Int, end: Int) -> Bool {
   removed_end = end + before.size - after.size
   0 <= start <= end <= after.size
     and start <= removed_end
@@ -114,14 +127,19 @@ fn Change.between(before: [Char], after: [Char], caret: Size) -> Change {
     if is_edit(before, after, start, caret) { start <= result.start and result.end <= caret }
   }
 
+  (start, tail) = untouched_ends(before, after, caret)
+  end = after.size - tail
+  untouched_within = match_gaps(before, after, start, tail)
+  Change { start, end, growth: after.size - before.size, untouched_within }
+}
+
+// How many letters an edit left alone at the start, and how many at the end.
+pub fn untouched_ends(before: [Char], after: [Char], caret: Size) -> (Size, Size) {
   // The texts alone can't say which of two like phrases was deleted. But an edit ends at the caret,
   // so what follows the caret is matched first.
   settled = before.common_suffix(after[min(caret, after.size)..]).size
   start = before[..before.size - settled].common_prefix(after[..after.size - settled]).size
-  tail = before[start..].common_suffix(after[start..]).size
-  end = after.size - tail
-  untouched_within = match_gaps(before, after, start, tail)
-  Change { start, end, growth: after.size - before.size, untouched_within }
+  (start, before[start..].common_suffix(after[start..]).size)
 }
 
 // Where a gap of the new text was in the old one.

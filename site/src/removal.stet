@@ -28,7 +28,8 @@ pub fn Replacement.between(
 
 // Typing into a gap loses its boundary too, but removes nothing that could be pasted.
 pub fn Replacement.took_a_boundary(self) -> Bool {
-  @removed.start < @removed.end and @inserted.draft.choices.size < @removed.draft.choices.size
+  @removed.start < @removed.end
+    and @inserted.draft.boundary_count() < @removed.draft.boundary_count()
 }
 
 // The draft that `pasted` is in, with the choices that it would have had if it had been pasted over
@@ -87,5 +88,5 @@ pub fn restored(pasted: Stretch, removed: Stretch) -> Draft {
     if carried.get(gap + shift) is some(choice) { choices[gap] = choice }
   }
 
-  Draft { text: pasted.draft.text, choices }
+  Draft { ..pasted.draft, choices }
 }

@@ -60,6 +60,12 @@ pub fn Template.visible_text(self) -> Text { Text.from_chars(@glyphs.map(glyph =
 pub fn Template.start_of(self, at: Int) -> Size { @parts[@glyphs[at].first].start }
 pub fn Template.end_of(self, at: Int) -> Size { @parts[@glyphs[at].last].end }
 
+// Where the glyphs that were typed from `start` to `end` begin and end.
+pub fn Template.glyphs_within(self, start: Int, end: Int) -> (Size, Size) {
+  first = @glyphs.partition_point(glyph => @parts[glyph.last].end <= start)
+  (first, @glyphs.partition_point(glyph => @parts[glyph.first].start < end))
+}
+
 // The part before which a gap's mark goes. That's the first after the earlier letter that isn't an
 // end tag.
 pub fn Template.mark_place(self, gap: Size) -> Size {

@@ -1,0 +1,147 @@
+// Keeps the boundaries that were set by hand between the same two letters, whatever markup comes
+// between those. In Text, `draft` and `removal` move the choices, and only the bridges are left.
+import ./draft { Bridge, Choice, Draft }
+import ./markup
+import ./removal { Stretch }
+import ./template { Template }
+
+// The choices of a draft, by their gaps in its visible text.
+pub fn seen(draft: Draft, template: Template) -> Map<Int, Choice> {
+  var choices = Map<Int, Choice>()
+  for gap in 1..template.glyphs.size {
+    found = boundary_at(draft, template.letters, template.start_of(gap)) else continue
+    if found == bridge_over(template, gap, found.choice) { choices[gap] = found.choice }
+  }
+
+  choices
+}
+
+// Sets a gap of the visible text by hand.
+pub fn choose(edit draft: Draft, template: Template, gap: Int, choice: Choice) {
+  put(edit draft, template.letters, template.start_of(gap), bridge_over(template, gap, choice))
+}
+
+// Takes away the boundary before a letter that was typed.
+pub fn forget(edit draft: Draft, gap: Int) {
+  _ = draft.choices.swap_remove(gap)
+  _ = draft.bridges.swap_remove(gap)
+}
+
+fn bridge_over(template: Template, gap: Int, choice: Choice) -> Bridge {
+  letters = (template.glyphs[gap - 1].letter, template.glyphs[gap].letter)
+  Bridge { from: template.end_of(gap - 1), letters, choice }
+}
+
+// A plain choice is given as a bridge of no length.
+fn boundary_at(draft: Draft, letters: [Char], gap: Int) -> Bridge? {
+  if not (0 < gap < letters.size) { return none }
+  if draft.choices.get(gap) is some(choice) {
+    return Bridge { from: gap, letters: (letters[gap - 1], letters[gap]), choice }
+  }
+
+  bridge = try draft.bridges.get(gap)
+  if 0 < bridge.from <= gap { bridge } else { none }
+}
+
+// A boundary is kept as a plain choice if it can be, so that Text has it too.
+fn put(edit draft: Draft, letters: [Char], gap: Int, bridge: Bridge) {
+  forget(edit draft, gap)
+  if bridge.from == gap and bridge.letters == (letters[gap - 1], letters[gap]) {
+    draft.choices[gap] = bridge.choice
+  } else {
+    draft.bridges[gap] = bridge
+  }
+}
+
+// The draft once its text has been edited, which left the caret `caret` letters from the start.
+pub fn revised(before: Draft, text: Str, caret: Size, is_template: Bool) -> Draft {
+  if is_template { return carried(before, text, caret) }
+  after = before.revised(text, caret)
+  if before.bridges.is_empty() { return after }
+
+  var bridged = carried(only_bridges(before), text, caret)
+  for gap, choice in after.choices { bridged.choices[gap] = choice }
+
+  bridged
+}
+
+// The draft that `pasted` is in, with the boundaries that it gets back from `removed`.
+pub fn restored(pasted: Stretch, removed: Stretch, is_template: Bool) -> Draft {
+  if is_template { return matched(pasted, removed) }
+  after = removal.restored(pasted, removed)
+  if removed.draft.bridges.is_empty() { return after }
+  matched(
+    Stretch { ..pasted, draft: after },
+    Stretch { ..removed, draft: only_bridges(removed.draft) },
+  )
+}
+
+fn only_bridges(draft: Draft) -> Draft { Draft { ..draft, choices: Map() } }
+
+// Outside the edit, boundaries follow the letters that were typed, since a tag that's half typed
+// may hide them for a while. Within it, they follow the visible text, whatever became of its
+// markup.
+fn carried(before: Draft, text: Str, caret: Size) -> Draft {
+  if before.boundary_count() == 0 { return Draft { text } }
+  (was, now) = (before.text.char_list(), text.char_list())
+  (start, tail) = draft.untouched_ends(was, now, caret)
+  change = Edit { start, removed_end: was.size - tail, end: now.size - tail }
+  var after = Draft { text }
+  for gap in 1..now.size {
+    if change.inherited(before, was, now, gap) is some(bridge) { put(edit after, now, gap, bridge) }
+  }
+
+  if after.boundary_count() == before.boundary_count() { return after }
+  matched(
+    Stretch { draft: after, start, end: change.end },
+    Stretch { draft: before, start, end: change.removed_end },
+  )
+}
+
+// The letters from `start` to `removed_end` were replaced by those that are now from there to
+// `end`.
+data Edit { start: Size, removed_end: Size, end: Size }
+
+// The boundary that a gap of the new text keeps, since both of its letters are still there.
+fn Edit.inherited(self, before: Draft, was: [Char], now: [Char], gap: Size) -> Bridge? {
+  if gap < @start { return boundary_at(before, was, gap) }
+  if gap < @end { return none }
+  growth = @end - @removed_end
+  bridge = try boundary_at(before, was, gap - growth)
+  if bridge.from > @removed_end { return Bridge { ..bridge, from: bridge.from + growth } }
+  if bridge.from <= @start and may_be_markup(now[bridge.from..gap]) { bridge } else { none }
+}
+
+// A tag is typed, or deleted from either end, a key at a time.
+fn may_be_markup(between: [Char]) -> Bool { between is [] | ['<', ..] | [.., '>'] }
+
+// Does for the visible text of two stretches what `removal.restored` does for Text.
+fn matched(pasted: Stretch, removed: Stretch) -> Draft {
+  (now, was) = (Template(pasted.draft.text), Template(removed.draft.text))
+  var shown = as_seen(pasted, now), gone = as_seen(removed, was)
+
+  // White space at an end may be seen as a space in one place, and as a line break in another.
+  if now.letters[pasted.start..pasted.end] == was.letters[removed.start..removed.end] {
+    trim(edit shown, now)
+    trim(edit gone, was)
+  }
+
+  var after = copy pasted.draft
+  for gap, choice in removal.restored(shown, gone).choices {
+    if not shown.draft.choices.has(gap) { choose(edit after, now, gap, choice) }
+  }
+
+  after
+}
+
+fn as_seen(stretch: Stretch, template: Template) -> Stretch {
+  visible = Draft { text: template.visible_text(), choices: seen(stretch.draft, template) }
+  (start, end) = template.glyphs_within(stretch.start, stretch.end)
+  Stretch { draft: visible, start, end }
+}
+
+fn trim(edit stretch: Stretch, template: Template) {
+  is_white = template.glyphs[stretch.start..stretch.end].map(glyph => markup.is_white(glyph.letter))
+  if is_white is [true, ..] { stretch.start += 1 }
+  if is_white is [_, .., true] { stretch.end -= 1 }
+}

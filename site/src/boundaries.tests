@@ -1,0 +1,124 @@
+import ./helpers
+
+// A template with a boundary before each letter that follows a | or a +, set as a click sets it.
+fn marked_up(marked: Str) -> Draft {
+  typed = helpers.parse(marked)
+  template = Template(typed.text)
+  var made = Draft { text: typed.text }
+  for gap in 1..template.glyphs.size {
+    if typed.choices.get(template.start_of(gap)) is some(choice) {
+      choose(edit made, template, gap, choice)
+    }
+  }
+
+  made
+}
+
+// The visible text, with | for a split by hand and + for a join.
+fn shown(made: Draft) -> Text {
+  template = Template(made.text)
+  choices = seen(made, template)
+  var text = ""
+  for gap, glyph in template.glyphs {
+    if choices.get(gap) is some(choice) {
+      text.add(if choice == :split { "|" } else { "+" })
+    }
+
+    text.push_char(glyph.letter)
+  }
+
+  text.trim()
+}
+
+fn replaced(
+  before: Draft,
+  start: Int,
+  end: Int,
+  typed: Str,
+  is_template: Bool = true,
+) -> removal.Replacement {
+  letters = before.text.char_list()
+  text = Text.from_chars(letters[..start] + typed.char_list() + letters[end..])
+  caret = start + typed.char_count()
+  removal.Replacement.between(before, revised(before, text, caret, is_template), start, caret)
+}
+
+fn edited(before: Draft, start: Int, end: Int, typed: Str, is_template: Bool = true) -> Draft {
+  replaced(before, start, end, typed, is_template).inserted.draft
+}
+
+test "a boundary can be set across tags or between entities, and any other is one that Text has too" {
+  expect shown(marked_up("<p>ไป</b><i>+มา|&#3604;&#3637;+&#3604;\u{E35}")) == "ไป+มา|ดี+ดี"
+  expect marked_up("<p>ไป+มา") == helpers.parse("<p>ไป+มา")
+}
+
+const tags: List<Text> = ["<b>", "</strong>", `<a href="{{ a }}>" title='ไป'>`, "<!-- มา -->"]
+
+test "boundaries survive a tag that's typed at any gap, and deleted from either end, key by key" {
+  original = marked_up("<p>ไป+มา<i>|ดี</i>+มาก</p>")
+  at = Template(original.text).end_of(each(0..10))
+  tag = tags[each(0..tags.size)].char_list()
+  var made = copy original
+  for index, key in tag { made = edited(made, at + index, at + index, "{key}") }
+
+  expect shown(made) == "ไป+มา|ดี+มาก"
+  is_backspace = each(true, false)
+  for index in reverse 0..tag.size {
+    place = if is_backspace { at + index } else { at }
+    change = replaced(made, place, place + 1, "")
+    expect not change.took_a_boundary()
+    made = change.inserted.draft
+  }
+
+  expect made == original
+}
+
+test "a boundary goes when copy is typed into its gap, or one of its letters is changed" {
+  expect edited(marked_up("ไป+มา"), 2, 2, "ก") == Draft { text: "ไปกมา" }
+  bridged = marked_up("ไป<b>+มา")
+  at = each(2, 5)
+  expect shown(edited(bridged, at, at, "ป")) == "ไปปมา"
+  expect edited(bridged, 1, 2, "") == Draft { text: "ไ<b>มา" }
+  expect shown(edited(marked_up("ไป+&#3617;า"), 7, 8, "8")) == "ไปยา"
+}
+
+test "in Text, markup that's typed into a gap still takes its boundary" {
+  expect edited(marked_up("ไป+มา"), 2, 2, "<b>", is_template: false) == Draft { text: "ไป<b>มา" }
+}
+
+test "edits in Text keep the boundaries that only a template shows" {
+  made = edited(marked_up("ไป<b>+มา|ดี"), 0, 0, "ขอ", is_template: false)
+  expect shown(made) == "ขอไป+มา|ดี"
+  expect edited(made, 4, 7, "", is_template: false) == helpers.parse("ขอไป+มา|ดี")
+}
+
+test "boundaries survive a new version with other markup and other copy" {
+  before = marked_up("<p>ลด 10%</p><p>ไป+มา</p><p>ดูโทร<b>+ทัศน์</b>|ใหม่</p>ถึงศุกร์")
+  after = "<td>ลด 25%</td>\n<td>ดู<i>โท&#3619;ทัศน์ใหม่</i><br>ถึงเสาร์<h1>10%</h1>ไป<u>มา</u><br>"
+  expect shown(edited(before, 0, before.text.char_count(), after))
+    == "ลด 25%\nดูโทร+ทัศน์|ใหม่\nถึงเสาร์\n10%\nไป+มา"
+}
+
+test "what's cut and pasted gets its boundaries back, in either form" {
+  (cuts_template, pastes_template) = (each(true, false), each(true, false))
+  cut = replaced(marked_up("<p> ไป<b>+มา</b></p>ดี|มาก"), 3, 15, "", cuts_template)
+  expect cut.took_a_boundary() and shown(cut.inserted.draft) == "ดี|มาก"
+  paste = replaced(cut.inserted.draft, 12, 12, " ไป<b>มา</b>", pastes_template)
+  expect shown(restored(paste.inserted, cut.removed, pastes_template)) == "ดี|มาก ไป+มา"
+}
+
+const phrases: List<Text> = ["ดวงตา|กลมโต", "ตาก|ลม", "ตากลม", "ส่วน+ลด", "ก", "😀", "ก ไป+มา"]
+
+type Phrase = Int where 0 <= it <= 6
+
+test "with no markup, an edit does to a template's boundaries what it does to Text's" (
+  chosen: List<Phrase>,
+  ends: (u8, u8),
+  typed: List<Phrase>,
+) {
+  before = helpers.parse(chosen.map(phrase => phrases[phrase]).join(""))
+  text = helpers.parse(typed.map(phrase => phrases[phrase]).join("")).text
+  places = before.text.char_count() + 1
+  (start, end) = (min(ends.0 % places, ends.1 % places), max(ends.0 % places, ends.1 % places))
+  expect edited(before, start, end, text) == edited(before, start, end, text, is_template: false)
+}
