@@ -79,6 +79,8 @@ html, body { background: var(--desk) }
 
 .toggle { display: flex; align-items: center; gap: 0.4rem; margin-right: 0.35rem; font-weight: 400 }
 
+.form-switch { justify-self: start }
+
 #copy { min-height: 12rem; max-height: 60vh; font-size: 1.0625rem; line-height: 1.75 }
 
 .old-marks { display: flex; align-items: center; gap: 0.75rem }

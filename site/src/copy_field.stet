@@ -4,6 +4,7 @@ import widgets/shortcuts
 import ./dictionary
 import ./editor
 import ./plain
+import ./settings { Settings }
 import ./work
 
 pub view CopyField() {
@@ -24,6 +25,7 @@ pub view CopyField() {
         <button class="ghost small" on.click={clear()}>"Clear"</button>
       }
     </header>
+    <FormSwitch/>
     <textarea
       id="copy"
       lang="th"
@@ -50,6 +52,19 @@ pub view CopyField() {
       }
     </div>
   </section>
+}
+
+view FormSwitch() {
+  <div class="segmented form-switch" role="group" aria-label="Kind of copy">
+    for is_template in [false, true] {
+      <button
+        aria-pressed={is_template == settings.is_template}
+        on.click={settings.set(Settings { ..settings.now, is_template })}
+      >
+        if is_template { "HTML template" } else { "Text" }
+      </button>
+    }
+  </div>
 }
 
 table kind_of(input_type: Str) -> editor.Input {

@@ -1,10 +1,13 @@
 // The work in progress, which is saved in the browser, and every way to change it.
 import storage
 import extra/undo { History }
+import ./boundaries
 import ./dictionary { Dictionary }
 import ./division
 import ./draft { Choice, Draft }
 import ./removal { Replacement, Stretch }
+import ./settings
+import ./template { Template }
 import ./work { Work }
 
 // Keys that follow each other more quickly than this are undone together.
@@ -27,7 +30,17 @@ pub live can_undo = @history.can_undo()
 pub live can_redo = @history.can_redo()
 
 live known = Dictionary(@words)
-pub live cells = division.divide(@draft, @names, @known)
+
+// This is none for Text.
+pub live template: Template? = if settings.is_template { Template(@draft.text) } else { none }
+
+// The visible text, in which the ticks count their gaps.
+pub live cells = match @template {
+  some(parsed) => parsed.divide(boundaries.seen(@draft, parsed), @names, @known)
+  none => division.divide(@draft, @names, @known)
+}
+
+pub live visible_text = @template?.visible_text() else @draft.text
 
 pub type Input = keystroke | paste | other
 
@@ -36,10 +49,10 @@ pub type Input = keystroke | paste | other
 pub fn type_text(text: Str, selection_start: Int, caret: Int, input: Input) {
   start = @draft.text.first_bytes(selection_start).char_count()
   end = text.first_bytes(caret).char_count()
-  var revised = @draft.revised(text, end)
+  var revised = boundaries.revised(@draft, text, end, settings.is_template)
   replacement = Replacement.between(@draft, revised, start, end)
   if input == :paste and @last_removed is some(removed) {
-    revised = removal.restored(replacement.inserted, removed)
+    revised = boundaries.restored(replacement.inserted, removed, settings.is_template)
   }
 
   note_removal(replacement)
@@ -73,13 +86,26 @@ pub fn show_example() {
 pub fn remove_old_marks() { set_draft(@draft.without_marks()) }
 
 pub fn choose(choices: [(Int, Choice)]) {
-  change(it => for (gap, choice) in choices { it.draft.choices[gap] = choice })
+  var chosen = copy @draft
+  for (gap, choice) in choices {
+    match @template {
+      some(parsed) => boundaries.choose(edit chosen, parsed, gap, choice)
+      none => chosen.choices[gap] = choice
+    }
+  }
+
+  set_draft(chosen)
 }
 
 // Gives a gap back to the dictionary.
-pub fn forget_choice(gap: Int) { change(it => _ = it.draft.choices.swap_remove(gap)) }
+pub fn forget_choice(gap: Int) {
+  typed_gap = @template?.start_of(gap) else gap
+  change(it => boundaries.forget(edit it.draft, typed_gap))
+}
 
-pub fn forget_all_choices() { change(it => it.draft.choices.clear()) }
+pub fn forget_all_choices() {
+  set_draft(Draft { ..@draft, choices: Map(), bridges: Map() })
+}
 
 pub fn set_names(entries: [Text]) { change(it => it.names = work.tidy_all(entries)) }
 

@@ -8,22 +8,24 @@ import ./editor
 import ./html
 import ./plain
 import ./settings { Format, Settings }
+import ./weave
 
-live prepared = match settings.now.format {
-  :html => html.write(editor.cells, settings.now.locks_words)
-  :plain => plain.write(editor.cells, settings.now.locks_words)
+live prepared = match (editor.template, settings.format) {
+  (some(template), _) => weave.write(template, editor.cells, settings.now.locks_words)
+  (none, :html) => html.write(editor.cells, settings.now.locks_words)
+  (none, :plain) => plain.write(editor.cells, settings.now.locks_words)
 }
 
 live marks = plain.inserted_marks(editor.cells, settings.now.locks_words)
 
 live names_in_tags = division.names_in_tags(editor.cells, editor.names)
 
-live names_at_risk = match settings.now.format {
+live names_at_risk = match settings.format {
   :html => List<Text>()
   :plain => plain.names_with_spaces(editor.cells, editor.names)
 }
 
-live names_in_links = match settings.now.format {
+live names_in_links = match settings.format {
   :html => List<Text>()
   :plain => plain.names_in_links(editor.cells, editor.names)
 }
@@ -63,7 +65,8 @@ pub view CopyControls() {
   <div class="segmented" role="group" aria-label="Format">
     for format in Format.all {
       <button
-        aria-pressed={format == settings.now.format}
+        aria-pressed={format == settings.format}
+        disabled={settings.is_template and format != :html}
         on.click={settings.set(Settings { ..settings.now, format })}
       >
         {format.label}
@@ -83,7 +86,7 @@ pub view CopyControls() {
 pub view Export() {
   <section class="panel">
     <header>
-      <h2>"Result "<span class="badge">{settings.now.format.label}</span></h2>
+      <h2>"Result "<span class="badge">{settings.format.label}</span></h2>
       <button
         class="ghost small"
         aria-expanded={@shows_code}
@@ -124,7 +127,7 @@ pub view Export() {
     </small>
     if @shows_code {
       <div id="code">
-        if settings.now.format == :html {
+        if settings.format == :html {
           <code_view.Code text={@prepared} language="html" line_numbers={false} wrap={true}/>
         } else {
           <textarea aria-label="Prepared text" lang="th" readonly value={@prepared}></textarea>

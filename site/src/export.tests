@@ -1,13 +1,8 @@
 import test_tabs { BrowserTab, css, open_tab, wait }
 import ./copier { Copier }
-import ./page_helpers { divided, enter, open_with, tick, visible }
+import ./page_helpers { copy_result, divided, enter, open_with, tick, visible }
 
 with test_tabs
-
-fn copy_result(tab: BrowserTab) -> Text {
-  tab.click("Copy result")
-  tab.copied() else panic("nothing was copied")
-}
 
 test "the HTML that's copied is what the figures count, and what's shown" {
   tab = open_with("ชิม<มะลิ>วันนี้ดี")

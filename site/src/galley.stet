@@ -1,4 +1,5 @@
 // Sets divided copy out as the paragraphs, words and ticks that the preview draws.
+import unicode
 import ./division { Basis, Cell }
 import ./plain
 import ./shelter
@@ -31,6 +32,15 @@ pub fn paragraphs(cells: [Cell], options: Options) -> List<Paragraph> {
   }
 
   found
+}
+
+// Whether it has only spaces of any kind and invisible letters, as a template's spacers do.
+pub fn Paragraph.is_blank(self) -> Bool {
+  @words.all(
+    word => word.original.chars.all(
+      letter => letter.is_space() or unicode.is_default_ignorable(letter)
+    )
+  )
 }
 
 pub fn words(cells: [Cell], options: Options) -> List<Word> {

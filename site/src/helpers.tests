@@ -19,3 +19,12 @@ pub fn parse(marked: Str) -> Draft {
 pub fn cells_of(marked: Str, names: [Text] = [], words: [Text] = []) -> List<Cell> {
   division.divide(parse(marked), names, Dictionary(words))
 }
+
+// | stands for a break point, ~ for a joiner, and « and » for a span's two tags.
+pub fn shortened(written: Str) -> Text {
+  written
+    .replace("&#8203;", "|")
+    .replace("&#8288;", "~")
+    .replace(`<span style="white-space:nowrap">`, "«")
+    .replace("</span>", "»")
+}

@@ -22,3 +22,8 @@ pub fn enter(tab: BrowserTab, field: Str, entry: Str) {
 
 // A tick in the preview.
 pub fn tick(label: Str) -> Text { css("#prepared [aria-label='{label}']") }
+
+pub fn copy_result(tab: BrowserTab) -> Text {
+  tab.click("Copy result")
+  tab.copied() else panic("nothing was copied")
+}

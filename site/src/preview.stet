@@ -18,7 +18,13 @@ live options = galley.Options {
   shows_every_gap: settings.now.shows_every_gap,
 }
 
-live paragraphs = galley.paragraphs(editor.cells, @options)
+live paragraphs = {
+  var all = galley.paragraphs(editor.cells, @options)
+  if settings.is_template { all.retain(paragraph => not paragraph.is_blank()) }
+  all
+}
+
+live is_blank = @paragraphs.is_empty() or editor.visible_text.is_blank()
 live unchecked_links = galley.links_with_thai(editor.cells)
 
 pub view Preview() {
@@ -47,7 +53,7 @@ pub view Preview() {
     <header><h2>"Preview"</h2><Controls/></header>
     <div
       class="stage"
-      class.html={settings.now.format == :html}
+      class.html={settings.format == :html}
       style.--width="{settings.now.width}px"
       style.--text-size="{settings.now.text_size}px"
     >
@@ -58,7 +64,7 @@ pub view Preview() {
           <span class="verdict"><Verdict faults={@prepared}/></span>
         </figcaption>
         <div class="sheet">
-          if editor.draft.text.is_blank() {
+          if @is_blank {
             <p class="muted">"Type or paste some Thai, and its words will show here."</p>
           } else {
             <TickedText id="prepared" paragraphs={@paragraphs} faults={@prepared}/>
@@ -66,7 +72,7 @@ pub view Preview() {
           <Handle/>
         </div>
       </figure>
-      if settings.now.compares and not editor.draft.text.is_blank() {
+      if settings.now.compares and not @is_blank {
         <Untouched faults={@untouched}/>
       }
     </div>
@@ -109,7 +115,7 @@ view Verdict(faults: Faults) {
   if faults.too_wide > 0 {
     <span class="status warning">"{faults.too_wide} too wide"</span>
   }
-  if faults == Faults {} and not editor.draft.text.is_blank() {
+  if faults == Faults {} and not @is_blank {
     if @unchecked_links.is_empty() {
       <span class="status success">"No word cut"</span>
     } else {

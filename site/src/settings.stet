@@ -1,4 +1,4 @@
-// How the copy is previewed and written out. These are saved, but Undo leaves them alone.
+// How the copy is read, previewed and written out. These are saved, but Undo leaves them alone.
 import json { Json }
 import storage
 
@@ -22,6 +22,7 @@ pub data Settings {
   shows_every_gap: Bool = false,
   format: Format = :html,
   locks_words: Bool = true,
+  is_template: Bool = false,
 }
 
 pub Settings is Json
@@ -29,6 +30,10 @@ pub Settings is Json
 live saved = storage.slot("thai-line-breaks.settings", Settings {})
 
 pub live now = @saved.value
+pub live is_template = @now.is_template
+
+// A template is only written as HTML. The format that was chosen is kept for Text.
+pub live format = if @is_template { Format.html } else { @now.format }
 
 pub fn set(changed: Settings) { @saved.set(changed) }
 

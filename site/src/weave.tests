@@ -1,17 +1,9 @@
 import ./dictionary { Dictionary }
 import ./draft { Draft }
+import ./helpers { shortened }
 
 const built_in = Dictionary([])
 const names: List<Text> = ["บ้านสวนกาแฟ", "เอ&บี", "Mali Cafe", "มะล"]
-
-// | stands for a break point, ~ for a joiner, and « and » for a span's two tags.
-fn shortened(written: Str) -> Text {
-  written
-    .replace("&#8203;", "|")
-    .replace("&#8288;", "~")
-    .replace(`<span style="white-space:nowrap">`, "«")
-    .replace("</span>", "»")
-}
 
 fn prepared(text: Str, locks_words: Bool = false) -> Text {
   template = Template(text)

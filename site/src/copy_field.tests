@@ -1,0 +1,121 @@
+// The page, with its switch on "HTML template".
+import test_tabs { BrowserTab, css, open_blank_tab, wait }
+import ./helpers { shortened }
+import ./page_helpers { copy_result, divided, enter, open_with, tick, visible }
+
+with test_tabs
+
+// "Lock every word" is off, and บ้านสวนกาแฟ is protected.
+fn open_template(text: Str) -> BrowserTab {
+  tab = open_with("")
+  tab.click("HTML template")
+  tab.click("Lock every word")
+  tab.paste("Email copy", text)
+  tab
+}
+
+fn result(tab: BrowserTab) -> Text { shortened(copy_result(tab)) }
+
+fn lines(tab: BrowserTab) -> List<Text> {
+  tab.texts(css("#prepared .paragraph")).map(line => visible(line).replace("+", ""))
+}
+
+fn press_times(tab: BrowserTab, key: Str, count: Int) {
+  for _ in 0..count { tab.press(key) }
+}
+
+fn type_keys(tab: BrowserTab, keys: Str) {
+  for key in keys.chars { tab.press("{key}") }
+}
+
+test "a whole template comes back with marks in its visible text alone, and is never rendered" {
+  head =
+    `<!DOCTYPE html><html><head><title>ส่งฟรี</title><style>p>b{font-family:"ส่งฟรี"}</style></head>`
+      + `<body><!-- ส่งฟรี > ส่งฟรี --><img src="logo.png" alt="ส่งฟรี > ส่งฟรี">`
+  foot = `<script>alert("<p>ส่งฟรี")</script></body></html>`
+  tab = open_template("{head}<p>ส่งฟรีทั่วประเทศ</p>{foot}")
+  expect result(tab) == "{head}<p>ส่ง|ฟรี|ทั่ว|ประเทศ</p>{foot}"
+  expect lines(tab) == ["ส่ง|ฟรี|ทั่ว|ประเทศ"] and tab.texts(css("#untouched")) == ["ส่งฟรีทั่วประเทศ"]
+  expect tab.texts(css(".figures dd")) == ["3", "0", "{copy_result(tab).size}"]
+  expect tab.is_disabled("Plain text") and tab.count(css(".alert")) == 0
+  tab.click("Show it")
+  expect tab.has_text(css("#code"), foot)
+  expect tab.count(css(".app :is(img, script, style, title)")) == 0
+}
+
+test "the preview has a line for each stretch that isn't blank" {
+  tab = open_template("<p>ส่งฟรี<B>ทั่ว</B><i>ประเทศ</i></p><td>ส่ง</td>\n<td>&nbsp;</td><td>ฟรี</td>")
+  expect lines(tab) == ["ส่ง|ฟรี|ทั่ว|ประเทศ", "ส่ง", "ฟรี"]
+  tab.type("Email copy", "<p> </p>")
+  expect tab.is_visible("Type or paste some Thai, and its words will show here.")
+}
+
+test "a join survives edits to the markup, a reload and the switch" {
+  tab = open_template(`<p style="color:red">เปิดตัวโทรทัศน์รุ่นใหม่</p>`)
+  tab.click(tick("Join โทร and ทัศน์"))
+  tab.press_in("Email copy", "ctrl+home")
+  press_times(tab, "right", 19)
+  press_times(tab, "backspace", 3)
+  type_keys(tab, "navy")
+  tab.press("ctrl+end")
+  press_times(tab, "left", 7)
+  type_keys(tab, "<b>")
+  press_times(tab, "right", 3)
+  type_keys(tab, "</b>")
+  tab.reload()
+  expect tab.attribute("HTML template", "aria-pressed") == "true"
+  expect result(tab).replace("~", "") == `<p style="color:navy">เปิดตัว|โทรทัศน์|รุ่น|<b>ใหม่</b></p>`
+  expect tab.attribute(css("#prepared .tick.by_hand"), "aria-label") == "Split โทร from ทัศน์"
+  tab.click("Text")
+  expect result(tab).replace("~", "")
+    == `&lt;p style="color:navy"&gt;เปิดตัว|โทรทัศน์|รุ่น&lt;b&gt;ใหม่&lt;/b&gt;&lt;/p&gt;`
+  expect tab.attribute(css("#prepared .tick.by_hand"), "aria-label") == "Split โทร from ทัศน์"
+}
+
+test "a join across a tag is saved, cut and pasted, undone, given back and cleared" {
+  tab = open_template("<p>โทร<b>ทัศน์</b></p>\n<p>ไปมา</p>")
+  tab.click(tick("Join โทร and ทัศน์"))
+  tab.click("Text")
+  tab.reload()
+  tab.click("HTML template")
+  expect result(tab) == "<p>โทร~<b>ทัศน์</b></p>\n<p>ไป|มา</p>"
+  tab.press_in("Email copy", "ctrl+home")
+  for key in ["shift+end", "ctrl+x", "ctrl+end", "ctrl+v"] { tab.press(key) }
+  expect lines(tab) == ["ไป|มา", "โทรทัศน์"]
+  press_times(tab, "ctrl+z", 2)
+  expect lines(tab) == ["โทรทัศน์", "ไป|มา"]
+  tab.press_in(tick("Split โทร from ทัศน์"), "delete")
+  expect lines(tab) == ["โทร|ทัศน์", "ไป|มา"]
+  tab.click("Undo")
+  tab.click("Clear 1 set by hand")
+  expect lines(tab) == ["โทร|ทัศน์", "ไป|มา"]
+}
+
+test "a doubt is listed as its visible text, and can be settled there" {
+  tab = open_template(`<p title="ตากลม">นั่งตา<b>ก</b>ลม</p>`)
+  expect tab.count(css(".doubt")) == 1
+  tab.click("Looks right: ตากลม")
+  expect tab.is_visible("No doubtful boundaries.")
+  expect result(tab) == `<p title="ตากลม">นั่ง|ตา~<b>ก</b>|ลม</p>`
+}
+
+test "a name is counted where the reader sees it" {
+  tab = open_template(`<img alt="บ้านสวนกาแฟ">บ้าน<b>สวน</b>กาแฟ บ้านสวนกาแ&#3615;`)
+  expect tab.texts(css(".chip small")) == ["used 2 times"]
+}
+
+test "work that was saved before there were templates opens as Text, which keeps its format" {
+  tab = open_blank_tab()
+  tab.store(
+    :local,
+    "thai-line-breaks.work",
+    `{"draft":{"text":"<b>ไปมาดี","choices":[[5,"join"]]},"names":[],"words":[]}`,
+  )
+  tab.store(:local, "thai-line-breaks.settings", `{"format":"plain","locks_words":false}`)
+  tab.visit("/")
+  expect tab.attribute("Text", "aria-pressed") == "true" and divided(tab) == "<b>ไปมา|ดี"
+  tab.click("HTML template")
+  expect result(tab) == "<b>ไป~มา|ดี" and tab.attribute("HTML", "aria-pressed") == "true"
+  tab.click("Text")
+  expect visible(copy_result(tab)) == "<b>ไป+มา|ดี"
+}
