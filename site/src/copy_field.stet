@@ -42,6 +42,11 @@ pub view CopyField() {
       on.keydown={undo_or_redo(event)}
       on.selectionchange={note_selection(event.selection)}
     ></textarea>
+    if editor.template?.unclosed_line() is some(line) {
+      <p class="alert warning">
+        "The markup that opens on line {line} never closes, so nothing after it gets marks."
+      </p>
+    }
     <OldMarks/>
     <div class="selection">
       if @selected.is_empty() or @selected.has('\n') {

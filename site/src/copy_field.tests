@@ -119,3 +119,42 @@ test "work that was saved before there were templates opens as Text, which keeps
   tab.click("Text")
   expect visible(copy_result(tab)) == "<b>ไป+มา|ดี"
 }
+
+test "a name that has markup in it is warned of, and the preview lets it wrap" {
+  tab = open_template("Mali Cafe and Bakery ที่<i>บ้านสวนกาแฟ</i>")
+  enter(tab, "Protected names", "Mali Cafe and Bakery")
+  tab.click("180")
+  wait(200ms)
+  expect tab.count(css(".alert")) == 0 and tab.count(css("#prepared .cut")) == 0
+  tab.type("Email copy", "Mali <b>Cafe</b> and Bakery บ้าน<b>สวน</b>กาแฟ")
+  wait(200ms)
+  expect tab.texts(css(".alert")) == ["บ้านสวนกาแฟ", "Mali Cafe and Bakery"].map(name => {
+    "“{name}” has only its joiners in one place or more, since its span would enclose markup."
+  })
+
+  expect tab.count(css("#prepared .name")) == 2 and tab.count(css("#prepared .cut")) == 1
+}
+
+test "markup that never closes is warned of by its line, but a merge tag's signs aren't" {
+  tab = open_template("<p>ส่งฟรี</p>\n<!-- ส่งฟรี<p>ทั่วประเทศ</p>")
+  expect result(tab) == "<p>ส่ง|ฟรี</p>\n<!-- ส่งฟรี<p>ทั่วประเทศ</p>"
+  expect tab.texts(css(".alert"))
+    == ["The markup that opens on line 2 never closes, so nothing after it gets marks."]
+  tab.click("Clear")
+  tab.paste("Email copy", `<td {% if a > 1 %}title="ส่งฟรี"{% endif %}>ส่งฟรี</td>`)
+  tab.paste("Email copy", "%%[\nIF @a <b THEN SET @n = \"ส่งฟรี\" ENDIF\n]%%\n<p>ส่งฟรี</p>")
+  expect tab.count(css(".alert")) == 0 and result(tab).count("|") == 2
+}
+
+test "a template's result of over 100,000 bytes may be clipped by Gmail" {
+  set_time_limit(120s)
+  tab = open_template("<!--{"ส่งฟรี\n".repeat(5_261)}xxxxxxxxxxxxxxx-->ไปมา")
+  expect copy_result(tab).size == 100_000 and tab.count(css(".alert")) == 0
+  tab.press_in("Email copy", "!")
+  warning = "The result is over 100,000 bytes, so Gmail may clip it."
+  expect tab.texts(css(".figures dd"))[2] == "100,001" and tab.texts(css(".alert")) == [warning]
+  tab.click("Lock every word")
+  expect tab.texts(css(".alert")) == ["{warning} Turn off “Lock every word” to make it smaller."]
+  tab.click("Text")
+  expect tab.count(css(".alert")) == 0
+}

@@ -208,9 +208,12 @@ pub fn held_gaps(cells: [Cell]) -> List<Bool> {
   spread(cells, cells.map(cell => cell.gap.is_in_name()))
 }
 
-// Those that do get a span, which mustn't enclose markup.
+// The gaps of each name, link or syllable that has markup in it.
+pub fn parted_gaps(cells: [Cell]) -> List<Bool> { spread(cells, cells.map(cell => cell.has_markup)) }
+
+// The held gaps that do get a span, which mustn't enclose markup.
 pub fn spanned_gaps(cells: [Cell]) -> List<Bool> {
-  (held, parted) = (held_gaps(cells), spread(cells, cells.map(cell => cell.has_markup)))
+  (held, parted) = (held_gaps(cells), parted_gaps(cells))
   List.filled_by(held.size, gap => held[gap] and not parted[gap])
 }
 

@@ -10,6 +10,9 @@ import ./plain
 import ./settings { Format, Settings }
 import ./weave
 
+// Gmail may clip an email of more bytes than this.
+const gmail_limit = 100_000
+
 live prepared = match (editor.template, settings.format) {
   (some(template), _) => weave.write(template, editor.cells, settings.now.locks_words)
   (none, :html) => html.write(editor.cells, settings.now.locks_words)
@@ -29,6 +32,8 @@ live names_in_links = match settings.format {
   :html => List<Text>()
   :plain => plain.names_in_links(editor.cells, editor.names)
 }
+
+live names_across_markup = weave.names_across_markup(editor.cells, editor.names)
 
 var shows_code = false
 
@@ -110,6 +115,17 @@ pub view Export() {
     for name in @names_in_tags {
       <p class="alert warning">
         "“{name}” is within a merge tag, and can't be held on one line there."
+      </p>
+    }
+    for name in @names_across_markup {
+      <p class="alert warning">
+        "“{name}” has only its joiners in one place or more, since its span would enclose markup."
+      </p>
+    }
+    if settings.is_template and @prepared.size > gmail_limit {
+      <p class="alert warning">
+        "The result is over {gmail_limit.with_commas()} bytes, so Gmail may clip it."
+        if settings.now.locks_words { " Turn off “Lock every word” to make it smaller." }
       </p>
     }
     <label>

@@ -5,7 +5,8 @@ import ./plain
 import ./shelter
 import ./thai
 
-pub type Role = ordinary | unknown | name | verbatim
+// A bare name is one that gets no span, so the preview lets it wrap as the email would.
+pub type Role = ordinary | unknown | name | bare_name | verbatim
 
 // A gap that can be clicked. `mark` is the invisible letter that the prepared copy has there.
 pub data Tick { gap: Int, is_break: Bool, basis: Basis, mark: Text, label: Text }
@@ -104,7 +105,7 @@ fn Word.add(edit self, letter: Char, role: Role, take tick: Tick?, mark: Str) {
 }
 
 fn should_stay_whole(letter: Char, role: Role) -> Bool {
-  role == :name or (role != :verbatim and thai.is_thai(letter))
+  role is :name | :bare_name or (role != :verbatim and thai.is_thai(letter))
 }
 
 fn begins_word(cells: [Cell], at: Int, role: Role, current: Word) -> Bool {
@@ -114,8 +115,12 @@ fn begins_word(cells: [Cell], at: Int, role: Role, current: Word) -> Bool {
 
 fn roles_of(cells: [Cell]) -> List<Role> {
   held = division.held_gaps(cells)
+  parted = division.parted_gaps(cells)
   List.filled_by(cells.size, at => {
-    if held[at] or held[at + 1] { return Role.name }
+    if held[at] or held[at + 1] {
+      return if parted[at] or parted[at + 1] { Role.bare_name } else { Role.name }
+    }
+
     if cells[at].gap == :in_verbatim or cells.get(at + 1)?.gap == :in_verbatim { return :verbatim }
     if cells[at].is_unknown { :unknown } else { :ordinary }
   })

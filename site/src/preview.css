@@ -47,7 +47,7 @@ figcaption {
 
 /* HTML collapses runs of spaces, and has a span that holds each name on one line. */
 .html .sheet { white-space: pre-line }
-.html .sheet :global(.name) { white-space: nowrap }
+.html .sheet :global(.name:not(.bare_name)) { white-space: nowrap }
 
 .handle {
   position: absolute;
