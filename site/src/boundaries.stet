@@ -2,6 +2,7 @@
 // between those. In Text, `draft` and `removal` move the choices, and only the bridges are left.
 import ./draft { Bridge, Choice, Draft }
 import ./markup
+import ./plain
 import ./removal { Stretch }
 import ./template { Template }
 
@@ -74,6 +75,32 @@ pub fn restored(pasted: Stretch, removed: Stretch, is_template: Bool) -> Draft {
     Stretch { ..pasted, draft: after },
     Stretch { ..removed, draft: only_bridges(removed.draft) },
   )
+}
+
+// The draft with no old marks in its visible text.
+pub fn without_marks(before: Draft, is_template: Bool) -> Draft {
+  if is_template { return without(before, Template(before.text).old_marks()) }
+  is_mark = before.text.char_list().map(plain.is_mark)
+  Draft { ..before.without_marks(), bridges: without(only_bridges(before), is_mark).bridges }
+}
+
+// Each boundary stays with the letter after it.
+fn without(before: Draft, is_dropped: [Bool]) -> Draft {
+  was = before.text.char_list()
+  var now = List<Char>(), places = List<Size>()
+  for at, letter in was {
+    places.push(now.size)
+    if not is_dropped[at] { now.push(letter) }
+  }
+
+  var after = Draft { text: Text.from_chars(now) }
+  for gap in 1..was.size {
+    bridge = boundary_at(before, was, gap) else continue
+    if is_dropped[gap] or is_dropped[bridge.from - 1] { continue }
+    put(edit after, now, places[gap], Bridge { ..bridge, from: places[bridge.from] })
+  }
+
+  after
 }
 
 fn only_bridges(draft: Draft) -> Draft { Draft { ..draft, choices: Map() } }

@@ -122,3 +122,14 @@ test "with no markup, an edit does to a template's boundaries what it does to Te
   (start, end) = (min(ends.0 % places, ends.1 % places), max(ends.0 % places, ends.1 % places))
   expect edited(before, start, end, text) == edited(before, start, end, text, is_template: false)
 }
+
+test "removing a template's old marks leaves its markup and its boundaries alone" {
+  hidden = "<b title='\u{200B}&#8203;'><!--\u{2060}-->"
+  before = marked_up("&#x200b;ไ\u{2060}ป{hidden}+มา|ดี&#8288;&NoBreak;\{\{ '&#8203;' }}")
+  expect without_marks(before, true) == marked_up("ไป{hidden}+มา|ดี&NoBreak;\{\{ '&#8203;' }}")
+}
+
+test "removing old marks in Text keeps the boundaries that only a template shows" {
+  before = marked_up("\u{200B}&#8203;ไป<b \u{2060}>+มา|ดี")
+  expect without_marks(before, false) == marked_up("&#8203;ไป<b >+มา|ดี")
+}

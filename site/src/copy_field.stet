@@ -9,7 +9,7 @@ import ./work
 
 pub view CopyField() {
   var selection = (0, 0)
-  live selected = work.tidy(editor.draft.text.slice(@selection.0, @selection.1) else "")
+  live selected = work.tidy(editor.selected_text(@selection.0, @selection.1))
 
   // Where the selection began just before an edit. A paste that a script makes has no beforeinput.
   var replaced_from: Int? = none

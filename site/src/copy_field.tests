@@ -158,3 +158,26 @@ test "a template's result of over 100,000 bytes may be clipped by Gmail" {
   tab.click("Text")
   expect tab.count(css(".alert")) == 0
 }
+
+test "old marks are counted and removed in the visible text alone" {
+  typed = `<p title="a&#8203;b">ส่ง&#8203;ฟรี</p>`
+  tab = open_template(typed)
+  expect copy_result(tab) == typed and tab.has_text(css(".old-marks"), "has 1 invisible mark.")
+  tab.click("Remove marks")
+  expect tab.value("Email copy") == `<p title="a&#8203;b">ส่งฟรี</p>`
+  expect tab.count(css(".old-marks")) == 0
+}
+
+test "a selection is protected, or added as a word, as its visible text" {
+  tab = open_template("<p>ที่ลม<b>ทะเ&#3621;</b>")
+  press_times(tab, "shift+left", 19)
+  wait(100ms)
+  tab.click(each("Protect ลมทะเล", "Add word ลมทะเล"))
+  expect lines(tab) == ["ที่|ลมทะเล"] and tab.texts(css(".chip [lang]")) == ["บ้านสวนกาแฟ", "ลมทะเล"]
+}
+
+test "a name that was entered with two spaces is still found" {
+  tab = open_template("ไปมา  ดี")
+  enter(tab, "Protected names", "ไปมา  ดี")
+  expect result(tab) == "«ไป~มา  ~ดี»" and tab.texts(css(".chip small"))[1] == "used 1 time"
+}

@@ -7,7 +7,7 @@ import ./division
 import ./draft { Choice, Draft }
 import ./removal { Replacement, Stretch }
 import ./settings
-import ./template { Template }
+import ./template { Template, with_single_spaces }
 import ./work { Work }
 
 // Keys that follow each other more quickly than this are undone together.
@@ -34,13 +34,26 @@ live known = Dictionary(@words)
 // This is none for Text.
 pub live template: Template? = if settings.is_template { Template(@draft.text) } else { none }
 
+pub live sought_names = @names.map(name => as_sought(name))
+
 // The visible text, in which the ticks count their gaps.
 pub live cells = match @template {
-  some(parsed) => parsed.divide(boundaries.seen(@draft, parsed), @names, @known)
+  some(parsed) => parsed.divide(boundaries.seen(@draft, parsed), @sought_names, @known)
   none => division.divide(@draft, @names, @known)
 }
 
 pub live visible_text = @template?.visible_text() else @draft.text
+
+// A name as it's looked for in the visible text.
+pub fn as_sought(name: Str) -> Text { if settings.is_template { with_single_spaces(name) } else { name } }
+
+// The visible text of a selection, whose ends count bytes. It may be left over from an earlier draft.
+pub fn selected_text(start: Int, end: Int) -> Text {
+  typed = @draft.text.slice(start, end) else return ""
+  parsed = @template else return typed
+  from = @draft.text.first_bytes(start).char_count()
+  parsed.visible_within(from, from + typed.char_count())
+}
 
 pub type Input = keystroke | paste | other
 
@@ -83,7 +96,7 @@ pub fn show_example() {
   })
 }
 
-pub fn remove_old_marks() { set_draft(@draft.without_marks()) }
+pub fn remove_old_marks() { set_draft(boundaries.without_marks(@draft, settings.is_template)) }
 
 pub fn choose(choices: [(Int, Choice)]) {
   var chosen = copy @draft

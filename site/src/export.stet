@@ -21,7 +21,7 @@ live prepared = match (editor.template, settings.format) {
 
 live marks = plain.inserted_marks(editor.cells, settings.now.locks_words)
 
-live names_in_tags = division.names_in_tags(editor.cells, editor.names)
+live names_in_tags = division.names_in_tags(editor.cells, editor.sought_names)
 
 live names_at_risk = match settings.format {
   :html => List<Text>()
@@ -33,7 +33,7 @@ live names_in_links = match settings.format {
   :plain => plain.names_in_links(editor.cells, editor.names)
 }
 
-live names_across_markup = weave.names_across_markup(editor.cells, editor.names)
+live names_across_markup = weave.names_across_markup(editor.cells, editor.sought_names)
 
 var shows_code = false
 

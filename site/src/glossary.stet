@@ -19,7 +19,7 @@ pub view Glossary() {
         view chip(name) {
           <span lang="th">{name.label}</span>
           <small class="muted">
-            " used {editor.visible_text.count(name.value).with_noun("time", "times")}"
+            " used {editor.visible_text.count(editor.as_sought(name.value)).with_noun("time", "times")}"
           </small>
         }
       </MultiSelect>

@@ -4,6 +4,7 @@ import ./division { Cell, Survey }
 import ./draft { Choice, Draft }
 import ./markup { Part }
 import ./merge_tags
+import ./plain
 import ./shelter
 
 // A letter that the reader sees, which was typed as the parts from `first` to `last`. A run of
@@ -37,6 +38,9 @@ fn seen_as(part: Part, letters: [Char]) -> Char? {
   }
 }
 
+// A name as it would be in the visible text.
+pub fn with_single_spaces(name: Str) -> Text { name.words().map(word => Text(word)).join(" ") }
+
 // `seen` says how each part is seen.
 fn glyphs_of(seen: [Char?]) -> List<Glyph> {
   var glyphs = List<Glyph>()
@@ -64,6 +68,27 @@ pub fn Template.end_of(self, at: Int) -> Size { @parts[@glyphs[at].last].end }
 pub fn Template.glyphs_within(self, start: Int, end: Int) -> (Size, Size) {
   first = @glyphs.partition_point(glyph => @parts[glyph.last].end <= start)
   (first, @glyphs.partition_point(glyph => @parts[glyph.first].start < end))
+}
+
+// What the reader sees of the letters from `start` to `end`.
+pub fn Template.visible_within(self, start: Int, end: Int) -> Text {
+  if start == end { return "" }
+  (first, past) = @glyphs_within(start, end)
+  Text.from_chars(@glyphs[first..past].map(glyph => glyph.letter))
+}
+
+// A flag for each letter that was typed, which says that it's a mark, or in a mark's entity,
+// outside any markup.
+pub fn Template.old_marks(self) -> List<Bool> {
+  var flags = List<Bool>()
+  for part in @parts {
+    flags.grow_by(
+      part.end - part.start,
+      seen_as(part, @letters) is some(letter) and plain.is_mark(letter),
+    )
+  }
+
+  flags
 }
 
 // The part before which a gap's mark goes. That's the first after the earlier letter that isn't an

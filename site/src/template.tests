@@ -52,3 +52,9 @@ test "markup that never closes is given by the line that it opens on" {
   expect Template("<p").unclosed_line() == 1
   expect Template("<p\n>\{\{\n}}<style>\n\n").unclosed_line() == 3
 }
+
+test "a selection is seen as the reader sees it, wherever it begins and ends" {
+  template = Template(`<a b="ดี">ไป</a>&amp;มา`)
+  expect template.visible_within(6, 22) == "ไป&ม" and template.visible_within(11, 18) == "ป&"
+  expect template.visible_within(6, 8) == "" and template.visible_within(18, 18) == ""
+}
