@@ -181,3 +181,17 @@ test "a name that was entered with two spaces is still found" {
   enter(tab, "Protected names", "ไปมา  ดี")
   expect result(tab) == "«ไป~มา  ~ดี»" and tab.texts(css(".chip small"))[1] == "used 1 time"
 }
+
+test "a template of sixty thousand characters can be edited" {
+  set_time_limit(120s)
+  spacer =
+    "<tr>\n  <td style=\"padding:0 24px\"><img src=\"\{\{ logo }}\" alt=\"ส่งฟรี\"></td>\n</tr>\n"
+  tab = open_template("{spacer.repeat(7)}<p>นั่งตา<b>กลม</b>ที่บ้านสวนกาแฟวันนี้</p>\n".repeat(100))
+  tab.click(css("#prepared .paragraph:last-child [aria-label='Split ตา from ก']"))
+  tab.press_in("Email copy", "ctrl+home")
+  type_keys(tab, "<p>ไปมา")
+  expect tab.value("Email copy").char_count() > 60_000
+  shown = lines(tab)
+  expect shown.size == 101 and shown[0] == "ไป|มา"
+  expect shown[100] == "นั่ง|ตา|กลม|ที่|บ้านสวนกาแฟ|วันนี้"
+}
