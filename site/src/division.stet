@@ -209,7 +209,9 @@ pub fn held_gaps(cells: [Cell]) -> List<Bool> {
 }
 
 // The gaps of each name, link or syllable that has markup in it.
-pub fn parted_gaps(cells: [Cell]) -> List<Bool> { spread(cells, cells.map(cell => cell.has_markup)) }
+pub fn parted_gaps(cells: [Cell]) -> List<Bool> {
+  spread(cells, cells.map(cell => cell.has_markup))
+}
 
 // The held gaps that do get a span, which mustn't enclose markup.
 pub fn spanned_gaps(cells: [Cell]) -> List<Bool> {

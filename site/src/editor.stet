@@ -45,9 +45,12 @@ pub live cells = match @template {
 pub live visible_text = @template?.visible_text() else @draft.text
 
 // A name as it's looked for in the visible text.
-pub fn as_sought(name: Str) -> Text { if settings.is_template { with_single_spaces(name) } else { name } }
+pub fn as_sought(name: Str) -> Text {
+  if settings.is_template { with_single_spaces(name) } else { name }
+}
 
-// The visible text of a selection, whose ends count bytes. It may be left over from an earlier draft.
+// The visible text of a selection, whose ends count bytes. It may be left over from an earlier
+// draft.
 pub fn selected_text(start: Int, end: Int) -> Text {
   typed = @draft.text.slice(start, end) else return ""
   parsed = @template else return typed
@@ -96,7 +99,9 @@ pub fn show_example() {
   })
 }
 
-pub fn remove_old_marks() { set_draft(boundaries.without_marks(@draft, settings.is_template)) }
+pub fn remove_old_marks() {
+  set_draft(boundaries.without_marks(@draft, settings.is_template))
+}
 
 pub fn choose(choices: [(Int, Choice)]) {
   var chosen = copy @draft

@@ -11,6 +11,8 @@ pub data Entity { letter: Char, length: Int }
 
 // The entity that these letters begin with.
 pub fn read(letters: [Char]) -> Entity? {
+  claim if result is some(found) { 0 < found.length <= letters.size }
+
   match letters {
     ['&', '#', 'x' | 'X', ..] => numeric(letters, 3, 16)
     ['&', '#', ..] => numeric(letters, 2, 10)

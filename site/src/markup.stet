@@ -24,6 +24,14 @@ const raw_names: List<Text> = ["style", "script", "title", "textarea"]
 pub fn is_white(letter: Char) -> Bool { letter is ' ' | '\t' | '\n' | '\r' | '\u{C}' }
 
 pub fn parts(letters: [Char]) -> List<Part> {
+  claim are_end_to_end(result, letters.size)
+
+  // Markup begins just where it should, and goes on to a > or else to the end.
+  claim every part in result { part.is_markup() == opens_markup(letters, part.start) }
+  claim every part in result {
+    if part.is_markup() { letters[part.end - 1] == '>' or part.end == letters.size }
+  }
+
   var found = List<Part>(), start = 0
   while start < letters.size {
     (kind, closed_at) = part_at(letters, start)
@@ -35,8 +43,24 @@ pub fn parts(letters: [Char]) -> List<Part> {
   found
 }
 
+pub spec fn are_end_to_end(all: [Part], size: Int) -> Bool {
+  (if all.size == 0 { 0 } else { all[all.size - 1].end }) == size and every index, part in all {
+    part.start == (if index == 0 { 0 } else { all[index - 1].end })
+      and part.start < part.end <= size
+  }
+}
+
+spec fn opens_markup(letters: [Char], at: Int) -> Bool {
+  letters.get(at) == '<' and letters.get(at + 1) is some('a'..='z' | 'A'..='Z' | '/' | '!' | '?')
+}
+
 // What begins at `start`, and where it ends.
 fn part_at(letters: [Char], start: Size) -> (Kind, Int?) {
+  claim (result.0 is not :letter(_)) == opens_markup(letters, start)
+  claim if result.1 is some(end) {
+    start < end <= letters.size and (result.0 is :letter(_) or letters[end - 1] == '>')
+  }
+
   rest = letters[start..]
   if rest[0] == '<' {
     if rest is ['<', '!', '-', '-', ..] { return (:comment, comment_end(letters, start)) }

@@ -13,6 +13,8 @@ table Kind  | opening: Str | closing: Str | spans_lines: Bool {
 
 // Which gaps are within a tag, from the one before the first letter to the one after the last.
 pub fn gaps(letters: [Char]) -> List<Bool> {
+  claim result.size == letters.size + 1 and not result[0] and not result[letters.size]
+
   var flags = List.filled(letters.size + 1, false), start = 0
 
   // How far each kind is known not to close, so that many openings don't each search the rest.
@@ -33,6 +35,8 @@ pub fn gaps(letters: [Char]) -> List<Bool> {
 }
 
 fn exact_end(letters: [Char], start: Int, edit searched: [Int]) -> Int? {
+  claim if result is some(end) { start < end <= letters.size }
+
   for index, kind in Kind.all {
     if start < searched[index] or not shelter.begins(letters[start..], kind.opening) { continue }
     for at in start + kind.opening.size..letters.size {

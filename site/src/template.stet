@@ -6,6 +6,7 @@ import ./markup { Part }
 import ./merge_tags
 import ./plain
 import ./shelter
+import ./thai
 
 // A letter that the reader sees, which was typed as the parts from `first` to `last`. A run of
 // white space is one space, or one line break if it has a tag that ends the text.
@@ -17,12 +18,41 @@ pub type Template {
   pub readonly parts: List<Part>,
   pub readonly glyphs: List<Glyph>,
 }
+  claim markup.are_end_to_end(@parts, @letters.size) and are_glyphs_of(@glyphs, @parts)
+  claim @in_tag.size == @letters.size + 1 and not @in_tag[0] and not @in_tag[@letters.size]
+
+  // No markup begins or ends within a merge tag.
+  claim every part in @parts {
+    if part.is_markup() { not @in_tag[part.start] and not @in_tag[part.end] }
+  }
+
+// The glyphs are in order, and only markup lies between them.
+spec fn are_glyphs_of(glyphs: [Glyph], parts: [Part]) -> Bool {
+  (every glyph in glyphs {
+    glyph.first <= glyph.last < parts.size and parts[glyph.first].kind != :inline_end
+  })
+    and (every later in 0..glyphs.size {
+      every earlier in 0..later { glyphs[earlier].last < glyphs[later].first }
+    })
+    and every gap in 0..=glyphs.size {
+      every index in part_after(glyphs, gap)..(glyphs.get(gap)?.first else parts.size) {
+        parts[index].is_markup()
+      }
+    }
+}
+
+// The part that follows a gap's earlier letter.
+pub spec fn part_after(glyphs: [Glyph], gap: Int) -> Int {
+  if 0 < gap <= glyphs.size { glyphs[gap - 1].last + 1 } else { 0 }
+}
 
 pub fn Template.new(text: Str) -> Template {
+  claim result.letters == text.char_list() and result.in_tag == merge_tags.gaps(text.char_list())
+
   letters = text.char_list()
   in_tag = merge_tags.gaps(letters)
   parts = markup.parts(merge_tags.masked(letters, in_tag))
-  glyphs = glyphs_of(parts.map(part => seen_as(part, letters)))
+  glyphs = glyphs_of(parts, letters)
   Template { letters, in_tag, parts, glyphs }
 }
 
@@ -41,11 +71,14 @@ fn seen_as(part: Part, letters: [Char]) -> Char? {
 // A name as it would be in the visible text.
 pub fn with_single_spaces(name: Str) -> Text { name.words().map(word => Text(word)).join(" ") }
 
-// `seen` says how each part is seen.
-fn glyphs_of(seen: [Char?]) -> List<Glyph> {
+fn glyphs_of(parts: [Part], letters: [Char]) -> List<Glyph> {
+  claim are_glyphs_of(result, parts)
+
   var glyphs = List<Glyph>()
-  for index in 0..seen.size {
-    letter = seen[index] else continue
+  for index, part in parts {
+    invariant are_glyphs_of(glyphs, parts[..index])
+
+    letter = seen_as(part, letters) else continue
     if letter is ' ' | '\n' and glyphs.last()?.letter is some(' ' | '\n') {
       edit run = glyphs[glyphs.size - 1]
       run.last = index
@@ -94,6 +127,11 @@ pub fn Template.old_marks(self) -> List<Bool> {
 // The part before which a gap's mark goes. That's the first after the earlier letter that isn't an
 // end tag.
 pub fn Template.mark_place(self, gap: Size) -> Size {
+  require gap < @glyphs.size
+  claim part_after(@glyphs, gap) <= result <= @glyphs[gap].first
+    and @parts[result].kind != :inline_end
+  claim every index in part_after(@glyphs, gap)..result { @parts[index].kind == :inline_end }
+
   var place = if gap == 0 { 0 } else { @glyphs[gap - 1].last + 1 }
   while @parts[place].kind == :inline_end { place += 1 }
 
@@ -113,10 +151,44 @@ pub fn Template.divide(
   names: [Text],
   dictionary: Dictionary,
 ) -> List<Cell> {
+  spec letters = @glyphs.map(glyph => glyph.letter)
+  claim result.map(cell => cell.letter) == letters and is_divided_as(self, result)
+
+  // No break parts a vowel or a tone mark from its consonant, or falls within a name, whatever
+  // markup lies between the letters and however they're typed.
+  claim every at, cell in result {
+    if cell.gap is :split(_) {
+      thai.is_harmless(letters, at)
+        and not shelter.is_in_a_name(letters, names, result.map(it => it.is_in_tag), at)
+    }
+  }
+
   division.divide_surveyed(Draft { text: @visible_text(), choices }, @survey(), names, dictionary)
 }
 
+// Whether these cells know where a template's merge tags and markup are.
+pub spec fn is_divided_as(template: Template, cells: [Cell]) -> Bool {
+  cells.size == template.glyphs.size and every at, cell in cells {
+    (if template.in_tag[template.start_of(at)] { cell.gap is :in_verbatim | :in_verbatim_name })
+      and (cell.has_markup or is_bare(template, at))
+  }
+}
+
+// Whether there's no markup in a gap, or in the glyph on either side.
+spec fn is_bare(template: Template, gap: Int) -> Bool {
+  0 <= gap < template.glyphs.size
+    and every index in template.glyphs[max(gap - 1, 0)].first..=template.glyphs[gap].last {
+      not template.parts[index].is_markup()
+    }
+}
+
 fn Template.survey(self) -> Survey {
+  claim result.in_tag.size == @glyphs.size
+  claim every at in 0..@glyphs.size { result.has_markup[at] == not is_bare(self, at) }
+  claim every at in 0..@glyphs.size {
+    if @in_tag[@start_of(at)] { result.in_verbatim[at] }
+  }
+
   count = @glyphs.size
   letters = List.filled_by(count, at => @searched_as(at))
 

@@ -104,7 +104,9 @@ view TickedParagraph(
               on.keydown={on.press((event, tick.gap))}
             />
           }
-          <span class={piece.role.name} class.name={piece.role is :name | :bare_name}>{piece.text}</span>
+          <span class={piece.role.name} class.name={piece.role is :name | :bare_name}>
+            {piece.text}
+          </span>
         }
       </span>
     }
