@@ -210,11 +210,25 @@ pub fn held_gaps(cells: [Cell]) -> List<Bool> {
 
 // The gaps of each name, link or syllable that has markup in it.
 pub fn parted_gaps(cells: [Cell]) -> List<Bool> {
+  claim result.size == cells.size + 1
+  claim every gap in 0..result.size { result[gap] == is_parted(cells, gap) }
+
   spread(cells, cells.map(cell => cell.has_markup))
 }
 
 // The held gaps that do get a span, which mustn't enclose markup.
 pub fn spanned_gaps(cells: [Cell]) -> List<Bool> {
+  claim result.size == cells.size + 1
+  claim every gap in 0..result.size {
+    result[gap] == (is_held(cells, gap) and not is_parted(cells, gap))
+  }
+
+  // No span has markup in it, or stops within a syllable, a link or a merge tag.
+  claim every gap, cell in cells { not (result[gap] and cell.has_markup) }
+  claim every gap in 1..cells.size {
+    if is_tied(cells, gap) and (result[gap - 1] or result[gap + 1]) { result[gap] }
+  }
+
   (held, parted) = (held_gaps(cells), parted_gaps(cells))
   List.filled_by(held.size, gap => held[gap] and not parted[gap])
 }
@@ -258,6 +272,14 @@ spec fn holds(cells: [Cell], named: Int, gap: Int) -> Bool {
   0 < named < cells.size
     and cells[named].gap is :in_name | :in_verbatim_name
     and every between in min(gap, named)..=max(gap, named) { is_tied(cells, between) }
+}
+
+// Whether this gap is tied to one that has markup in it.
+spec fn is_parted(cells: [Cell], gap: Int) -> Bool {
+  any marked in 1..cells.size {
+    cells[marked].has_markup
+      and every between in min(gap, marked)..=max(gap, marked) { is_tied(cells, between) }
+  }
 }
 
 // So no span begins or ends within a syllable, a link, an address or a merge tag.

@@ -129,7 +129,7 @@ spec fn tag(byte: u8, is_shown: Bool) -> [u8] {
   if is_shown { [byte] } else { [] }
 }
 
-spec fn utf8(letters: [Char]) -> [u8] { letters.flat_map(letter => "{letter}".bytes) }
+pub spec fn utf8(letters: [Char]) -> [u8] { letters.flat_map(letter => "{letter}".bytes) }
 
 // The proof.
 

@@ -2,32 +2,81 @@
 import ./division { Cell }
 import ./html
 import ./plain { Mark }
-import ./template { Template }
+import ./template { Template, is_divided_as }
 
 // What's added between two parts. A span runs across each seam that's held.
 data Seam { mark: Mark? = none, is_held: Bool = false }
 
 pub fn write(template: Template, cells: [Cell], locks_words: Bool) -> Text {
   require cells.size == template.glyphs.size
+  claim result.bytes == woven(template, seams(template, cells, locks_words), template.parts.size)
 
   all = seams(template, cells, locks_words)
   var written = ""
   for index, part in template.parts {
+    invariant written.bytes == woven(template, all, index)
+
     (before, after) = (all[index], all[index + 1])
     if before.mark is some(mark) { written.add(html.spelling(:mark(mark))) }
     if after.is_held and not before.is_held { written.add(html.spelling(:name_start)) }
-    written.add(Text.from_chars(template.letters[part.start..part.end]))
+    written.add(as_typed(template.letters[part.start..part.end]))
     if before.is_held and not after.is_held { written.add(html.spelling(:name_end)) }
   }
 
   written
 }
 
-// From the seam before the first part to the one after the last.
+fn as_typed(letters: [Char]) -> Text {
+  claim result.bytes == html.utf8(letters)
+
+  Text.from_chars(letters)
+}
+
+// From the seam before the first part to the one after the last. A tag, a comment or an entity is
+// one part, so it has no seam for anything to be added at.
 fn seams(template: Template, cells: [Cell], locks_words: Bool) -> List<Seam> {
+  require cells.size == template.glyphs.size
+  spec is_divided = is_divided_as(template, cells)
+  spec spans = division.spanned_gaps(cells)
+  claim result.size == template.parts.size + 1
+
+  // Each gap has its mark, and there are no others.
+  claim every at in 0..cells.size {
+    result[template.mark_place(at)].mark == plain.mark_at(cells, at, locks_words)
+  }
+
+  claim every index, seam in result {
+    seam.mark is none or any at in 0..cells.size { template.mark_place(at) == index }
+  }
+
+  // A seam is held if it's in a gap that has a span, or amid white space that's in one.
+  claim every index, seam in result {
+    seam.is_held == any at in 0..cells.size { holds(template, spans, at, index) }
+  }
+
+  // Each span is closed, and none encloses markup.
+  claim not result[0].is_held and not result[template.parts.size].is_held
+  claim every index, part in template.parts {
+    if is_divided and part.is_markup() {
+      not result[index].is_held and not result[index + 1].is_held
+    }
+  }
+
+  // No mark is put within a merge tag, and no span begins or ends there.
+  claim every index in 1..template.parts.size {
+    if is_divided and template.in_tag[template.parts[index].start] {
+      result[index].mark is none
+        and (result[index].is_held or not (result[index - 1].is_held or result[index + 1].is_held))
+    }
+  }
+
   spanned = division.spanned_gaps(cells)
   var all = List.filled(template.parts.size + 1, Seam {})
   for at, glyph in template.glyphs {
+    invariant every index, seam in all {
+      seam.is_held == any done in 0..at { holds(template, spans, done, index) }
+    }
+
     all[template.mark_place(at)].mark = plain.mark_at(cells, at, locks_words)
     all[glyph.first].is_held = spanned[at]
     for seam in glyph.first + 1..=glyph.last { all[seam].is_held = spanned[at] or spanned[at + 1] }
@@ -42,4 +91,45 @@ pub fn names_across_markup(cells: [Cell], names: [Text]) -> List<Text> {
   (letters, in_tag) = (cells.map(cell => cell.letter), cells.map(cell => cell.is_in_tag))
   bare = division.spanned_gaps(cells)[..cells.size].map(is_spanned => not is_spanned)
   names.filter(name => plain.has_gap_among(letters, name, in_tag, bare))
+}
+
+// What the claims mean.
+
+// The first `count` parts as they were typed, with whatever `all` adds at their seams.
+spec fn woven(template: Template, all: [Seam], count: Int) -> [u8] {
+  decreases count
+
+  part = template.parts.get(count - 1) else return []
+  (before, after) = (all.get(count - 1) else Seam {}, all.get(count) else Seam {})
+  var text = woven(template, all, count - 1)
+  if before.mark == :break_point { text = text + "&#8203;".bytes }
+  if before.mark == :joiner { text = text + "&#8288;".bytes }
+  typed = html.utf8(template.letters[part.start..part.end])
+  match (before.is_held, after.is_held) {
+    (false, true) => text + `<span style="white-space:nowrap">`.bytes + typed
+    (true, false) => text + typed + "</span>".bytes
+    else => text + typed
+  }
+}
+
+spec fn holds(template: Template, spans: [Bool], at: Int, seam: Int) -> Bool {
+  glyph = template.glyphs.get(at) else return false
+  glyph.first <= seam <= glyph.last
+    and (spans.get(at) == true or (seam > glyph.first and spans.get(at + 1) == true))
+}
+
+// With nothing added at the seams, what's written is the template, character for character.
+pub proof fn only_seams_differ(template: Template) {
+  claim woven(template, [], template.parts.size) == html.utf8(template.letters)
+
+  parts_add_up(template, template.parts.size)
+}
+
+proof fn parts_add_up(template: Template, count: Size) {
+  require count <= template.parts.size
+
+  spec end = if count == 0 { 0 } else { template.parts[count - 1].end }
+  claim woven(template, [], count) == html.utf8(template.letters[..end])
+
+  if count > 0 { parts_add_up(template, count - 1) }
 }
