@@ -8,13 +8,31 @@ import ./template { Template }
 
 // The choices of a draft, by their gaps in its visible text.
 pub fn seen(draft: Draft, template: Template) -> Map<Int, Choice> {
+  claim every gap in 1..template.glyphs.size { result.get(gap) == counted(draft, template, gap) }
+
   var choices = Map<Int, Choice>()
   for gap in 1..template.glyphs.size {
+    invariant every other in 1..template.glyphs.size {
+      choices.get(other) == (if other < gap { counted(draft, template, other) } else { none })
+    }
+
     found = boundary_at(draft, template.letters, template.start_of(gap)) else continue
     if found == bridge_over(template, gap, found.choice) { choices[gap] = found.choice }
   }
 
   choices
+}
+
+// A boundary counts just where the reader sees its own two letters side by side.
+spec fn counted(draft: Draft, template: Template, gap: Int) -> Choice? {
+  if not (0 < gap < template.glyphs.size) { return none }
+  bridge = try boundary_at(draft, template.letters, template.start_of(gap))
+  letters = (template.glyphs[gap - 1].letter, template.glyphs[gap].letter)
+  if bridge.from == template.end_of(gap - 1) and bridge.letters == letters {
+    bridge.choice
+  } else {
+    none
+  }
 }
 
 // Sets a gap of the visible text by hand.
@@ -113,11 +131,7 @@ fn carried(before: Draft, text: Str, caret: Size) -> Draft {
   (was, now) = (before.text.char_list(), text.char_list())
   (start, tail) = draft.untouched_ends(was, now, caret)
   change = Edit { start, removed_end: was.size - tail, end: now.size - tail }
-  var after = Draft { text }
-  for gap in 1..now.size {
-    if change.inherited(before, was, now, gap) is some(bridge) { put(edit after, now, gap, bridge) }
-  }
-
+  after = Draft { ..change.kept(before, was, now), text }
   if after.boundary_count() == before.boundary_count() { return after }
   matched(
     Stretch { draft: after, start, end: change.end },
@@ -128,6 +142,53 @@ fn carried(before: Draft, text: Str, caret: Size) -> Draft {
 // The letters from `start` to `removed_end` were replaced by those that are now from there to
 // `end`.
 data Edit { start: Size, removed_end: Size, end: Size }
+
+// The boundaries that the edit leaves both letters of, in a draft that has no text yet.
+fn Edit.kept(self, before: Draft, was: [Char], now: [Char]) -> Draft {
+  proved require draft.is_edit(was, now, @start, @end)
+    and was.size - @removed_end == now.size - @end
+  spec growth = now.size - was.size
+
+  // Each is kept if the edit is after it, before it, or in the markup between its letters.
+  claim every gap in 1..was.size {
+    if boundary_at(before, was, gap) is some(bridge) {
+      moved = boundary_at(result, now, gap + growth)
+      if gap < @start {
+        boundary_at(result, now, gap) == bridge
+      } else if bridge.from > @removed_end {
+        moved is some(it)
+          and it.from == bridge.from + growth
+          and it.letters == bridge.letters
+          and it.choice == bridge.choice
+      } else if bridge.from <= @start and gap >= @removed_end {
+        if now[bridge.from] == '<' or now[gap + growth - 1] == '>' or bridge.from == gap + growth {
+          moved == bridge
+        }
+      }
+    }
+  }
+
+  // None is made up, or is now for other letters.
+  claim every gap in 1..now.size {
+    if boundary_at(result, now, gap) is some(bridge) {
+      boundary_at(before, was, if gap < @start { gap } else { gap - growth }) is some(earlier)
+        and earlier.letters == bridge.letters
+        and earlier.choice == bridge.choice
+    }
+  }
+
+  var after = Draft {}
+  for gap in 1..now.size {
+    invariant every other in 1..now.size {
+      boundary_at(after, now, other)
+        == (if other < gap { @inherited(before, was, now, other) } else { none })
+    }
+
+    if @inherited(before, was, now, gap) is some(bridge) { put(edit after, now, gap, bridge) }
+  }
+
+  after
+}
 
 // The boundary that a gap of the new text keeps, since both of its letters are still there.
 fn Edit.inherited(self, before: Draft, was: [Char], now: [Char], gap: Size) -> Bridge? {
