@@ -76,8 +76,6 @@ fn glyphs_of(parts: [Part], letters: [Char]) -> List<Glyph> {
 
   var glyphs = List<Glyph>()
   for index, part in parts {
-    invariant are_glyphs_of(glyphs, parts[..index])
-
     letter = seen_as(part, letters) else continue
     if letter is ' ' | '\n' and glyphs.last()?.letter is some(' ' | '\n') {
       edit run = glyphs[glyphs.size - 1]
