@@ -46,21 +46,23 @@ pub data Survey {
 // Divides copy that has no markup.
 pub fn divide(draft: Draft, names: [Text], dictionary: Dictionary) -> List<Cell> {
   spec letters = draft.text.char_list()
+  claim result == divide_surveyed(draft, survey_of(letters), names, dictionary)
   claim result.map(cell => cell.is_in_tag) == shelter.tag_gaps(letters)
   claim result.map(cell => cell.is_exact) == shelter.exact_gaps(letters)
   claim every at, cell in result {
     (cell.gap is :in_verbatim | :in_verbatim_name) == shelter.verbatim_gaps(letters)[at]
   }
 
-  text = draft.text.char_list()
-  survey = Survey {
-    in_tag: shelter.tag_gaps(text),
-    in_exact_tag: shelter.exact_gaps(text),
-    in_verbatim: shelter.verbatim_gaps(text),
-    has_markup: List.filled(text.size, false),
-  }
+  divide_surveyed(draft, survey_of(draft.text.char_list()), names, dictionary)
+}
 
-  divide_surveyed(draft, survey, names, dictionary)
+fn survey_of(letters: [Char]) -> Survey {
+  Survey {
+    in_tag: shelter.tag_gaps(letters),
+    in_exact_tag: shelter.exact_gaps(letters),
+    in_verbatim: shelter.verbatim_gaps(letters),
+    has_markup: List.filled(letters.size, false),
+  }
 }
 
 pub fn divide_surveyed(
