@@ -168,7 +168,7 @@ pub fn Template.divide(
 pub spec fn is_divided_as(template: Template, cells: [Cell]) -> Bool {
   cells.size == template.glyphs.size and every at, cell in cells {
     (if template.in_tag[template.start_of(at)] { cell.gap is :in_verbatim | :in_verbatim_name })
-      and (cell.has_markup or is_bare(template, at))
+      and cell.has_markup == not is_bare(template, at)
   }
 }
 
