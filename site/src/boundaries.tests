@@ -133,3 +133,40 @@ test "removing old marks in Text keeps the boundaries that only a template shows
   before = marked_up("\u{200B}&#8203;ไป<b \u{2060}>+มา|ดี")
   expect without_marks(before, false) == marked_up("&#8203;ไป<b >+มา|ดี")
 }
+
+const insertions: List<Text> = [
+  "",
+  "<",
+  ">",
+  "<b>",
+  "<br>",
+  "<!--",
+  "-->",
+  `"`,
+  " ",
+  "&#8203;",
+  `{{`,
+  "}}",
+]
+
+type Insertion = Int where 0 <= it <= 11
+type Length = Int where 0 <= it <= 9
+type Step { at: u8, removes: Length, inserts: Insertion, is_template: Bool, removes_marks: Bool }
+
+test "no edits, in either form, put a boundary between other letters" (steps: List<Step>) {
+  var made = marked_up(`<p>กข<a b="c">+คง|จ</a>&#3593;+ช</p>`)
+  for step in steps {
+    size = made.text.char_count()
+    start = step.at % (size + 1)
+    made = edited(
+      made,
+      start,
+      min(start + step.removes, size),
+      insertions[step.inserts],
+      step.is_template,
+    )
+    if step.removes_marks { made = without_marks(made, step.is_template) }
+    rest = shown(made).replace_first("ข+ค", "").replace_first("ง|จ", "").replace_first("ฉ+ช", "")
+    expect not rest.has('+') and not rest.has('|')
+  }
+}
