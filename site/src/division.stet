@@ -1,8 +1,9 @@
 // Decides each gap of a text. Spelling, links and names come first, then the boundaries that were
-// set by hand, and the dictionary has what's left.
+// set by hand, then numbers with their units, and the dictionary has what's left.
 import ./dictionary { Dictionary }
 import ./draft { Choice, Draft }
 import ./guess { Given, Guess }
+import ./pairs
 import ./shelter
 import ./thai
 
@@ -14,6 +15,7 @@ pub type Gap =
   | in_verbatim  // It's within a link, an address or a merge tag.
   | in_name
   | in_verbatim_name  // It's within both, so only a span around the whole link can hold it.
+  | in_pair           // It's between a number and its unit.
   | join(Basis)
   | split(Basis)
 
@@ -102,7 +104,7 @@ pub fn divide_surveyed(
   }
 
   // Nothing else overrules a boundary that was set by hand, whatever the dictionary holds. Each
-  // other gap that's open is left to the dictionary.
+  // other gap that's open is left to the dictionary, unless it's between a number and its unit.
   claim every at, cell in result {
     is_open = thai.can_break(letters, at)
       and not shelter.is_in_a_name(letters, names, tags, at)
@@ -110,6 +112,7 @@ pub fn divide_surveyed(
     match (is_open, draft.choices.get(at)) {
       (true, some(:split)) => cell.gap == :split(:by_hand)
       (true, some(:join)) => cell.gap == :join(:by_hand)
+      (true, none) if pairs.is_pair_gap(letters, at) => cell.gap == :in_pair
       (true, none) => cell.gap is :split(:sure | :doubtful) | :join(:sure | :doubtful)
       (false, _) => cell.gap is not :split(_) | :join(_)
     }
@@ -124,7 +127,8 @@ pub fn divide_surveyed(
   text = draft.text.char_list()
   in_name = shelter.name_gaps(text, names, survey.in_tag)
   settled = List.filled_by(text.size, at => {
-    settle(survey.in_verbatim[at], in_name[at], spelling_at(text, at), draft.choices.get(at))
+    (spelling, is_pair) = (spelling_at(text, at), pairs.is_pair_gap(text, at))
+    settle(survey.in_verbatim[at], in_name[at], spelling, draft.choices.get(at), is_pair)
   })
 
   given = settled.map(as_given)
@@ -146,7 +150,7 @@ pub fn divide_surveyed(
 spec fn given_at(cell: Cell) -> Given {
   match cell.gap {
     :split(:by_hand) => :split
-    :split(_) | :join(_) => :free
+    :split(_) | :join(_) | :in_pair => :free
     :outside | :in_syllable => :unbreakable
     :in_name | :in_verbatim | :in_verbatim_name => :sheltered
   }
@@ -171,14 +175,21 @@ fn spelling_at(letters: [Char], gap: Size) -> Spelling {
 }
 
 // This is none if the gap is left to the dictionary.
-table settle(is_verbatim: Bool, is_name: Bool, spelling: Spelling, choice: Choice?) -> Gap? {
-  true  | true  | _           | _          => :in_verbatim_name
-  true  | false | _           | _          => :in_verbatim
-  false | true  | _           | _          => :in_name
-  false | false | :has_no_say | _          => :outside
-  false | false | :forbids    | _          => :in_syllable
-  false | false | :allows     | some(made) => set_by_hand(made)
-  false | false | :allows     | none       => none
+table settle(
+  is_verbatim: Bool,
+  is_name: Bool,
+  spelling: Spelling,
+  choice: Choice?,
+  is_pair: Bool,
+) -> Gap? {
+  true  | true  | _           | _          | _     => :in_verbatim_name
+  true  | false | _           | _          | _     => :in_verbatim
+  false | true  | _           | _          | _     => :in_name
+  false | false | :allows     | some(made) | _     => set_by_hand(made)
+  false | false | _           | _          | true  => :in_pair
+  false | false | :has_no_say | _          | false => :outside
+  false | false | :forbids    | _          | false => :in_syllable
+  false | false | :allows     | none       | false => none
 }
 
 table set_by_hand(choice: Choice) -> Gap {
@@ -189,10 +200,10 @@ table set_by_hand(choice: Choice) -> Gap {
 // A join only takes a break away. If the dictionary heard of it, a new break could spring up
 // beside the one that was just clicked.
 table as_given(gap: Gap?) -> Given {
-  none or some(:join(_))               => :free
-  some(:outside) or some(:in_syllable) => :unbreakable
+  none or some(:join(_)) or some(:in_pair) => :free
+  some(:outside) or some(:in_syllable)     => :unbreakable
   some(:in_verbatim) or some(:in_name) or some(:in_verbatim_name) => :sheltered
-  some(:split(_))                      => :split
+  some(:split(_))                          => :split
 }
 
 fn guessed(from_dictionary: Guess) -> Gap {
@@ -318,7 +329,7 @@ pub fn names_in_tags(cells: [Cell], names: [Text]) -> List<Text> {
 pub fn is_within_word(cells: [Cell], gap: Int) -> Bool {
   if gap <= 0 or gap >= cells.size { return false }
   match cells[gap].gap {
-    :split(_) => false
+    :split(_) | :in_pair => false
     :outside => cells[gap - 1..gap + 1].all(cell => thai.kind_of(cell.letter) == :alphanumeric)
     else => true
   }

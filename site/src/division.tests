@@ -1,7 +1,8 @@
 import ./dictionary
 import ./helpers { cells_of }
 
-// | is a sure break, ? a doubtful break and ~ a doubtful join. ! and + were set by hand.
+// | is a sure break, ? a doubtful break and ~ a doubtful join. ! and + were set by hand, and =
+// is between a number and its unit.
 fn shown(marked: Str, names: [Text] = [], words: [Text] = []) -> Text {
   var text = ""
   for cell in cells_of(marked, names, words) {
@@ -11,6 +12,7 @@ fn shown(marked: Str, names: [Text] = [], words: [Text] = []) -> Text {
       :join(:doubtful) => "~"
       :split(:by_hand) => "!"
       :join(:by_hand) => "+"
+      :in_pair => "="
       else => ""
     })
 
@@ -22,7 +24,7 @@ fn shown(marked: Str, names: [Text] = [], words: [Text] = []) -> Text {
 
 test "ordinary copy is divided into its words" {
   expect shown("รับส่วนลดพิเศษเมื่อสั่งซื้อสินค้าผ่านแอป") == "รับ|ส่วนลด|พิเศษ|เมื่อ|สั่งซื้อ|สินค้า|ผ่าน|แอป"
-  expect shown("ลด50บาท ซื้อiPhoneได้ง่ายๆทุกวัน") == "ลด|50|บาท ซื้อ|iPhone|ได้|ง่ายๆ|ทุก|วัน"
+  expect shown("ลด50บาท ซื้อiPhoneได้ง่ายๆทุกวัน") == "ลด|50=บาท ซื้อ|iPhone|ได้|ง่ายๆ|ทุก|วัน"
   expect shown("ง่าย ๆ ทุกวัน") == "ง่าย ๆ ทุก|วัน"
   expect shown("") == "" and shown("Hello, world") == "Hello, world"
 }
@@ -124,6 +126,15 @@ test "a vowel that's spelled around two consonants isn't parted, even by hand" {
   expect shown("เส|มื|อนจริง") == "เสมือ~น?จริง"
 }
 
+test "a number is kept with its unit, and the words around them are divided as ever" {
+  expect shown("ส่งฟรี3วันแรก 3วันนี้ รับ2กล่อง") == "ส่ง|ฟรี|3=วัน|แรก 3=วันนี้ รับ|2|กล่อง"
+  expect shown("2คน\u{E4C}") == "2=คน\u{E4C}"
+}
+
+test "a boundary that was set by hand between a number and its unit still counts" {
+  expect shown("200|บาท 200+บาท") == "200!บาท 200+บาท"
+}
+
 test "links and merge tags aren't divided" {
   expect shown(`ดูที่https://a.example/เมนูใหม่ {{ชื่อลูกค้า}}ได้เลย`)
     == `ดู|ที่|https://a.example/เมนูใหม่ {{ชื่อลูกค้า}}ได้|เลย`
@@ -150,9 +161,9 @@ test "whole sentences from service emails are divided as a reader would" {
     "เรียน|ลูกค้า|ทุก|ท่าน|เนื่องจาก|ระบบ|จะ|ปิด|ปรับปรุง|ชั่วคราว|ใน|วัน|เสาร์",
     "คำสั่งซื้อ|ของ|คุณ|ได้|รับ|การ|ยืนยัน|แล้ว|และ|จะ|ถูก|จัดส่ง|ภายใน|สาม|วัน|ทำการ",
     "กรุณา|แก้ไข|รหัสผ่าน|และ|แก้ไข|วันที่|ตาม|เงื่อนไข|ล่าสุด",
-    "หาก|มี|ข้อ|สงสัย|กรุณา|ติดต่อ|ฝ่าย|บริการ|ลูกค้า|ได้|ตลอด|24|ชั่วโมง",
+    "หาก|มี|ข้อ|สงสัย|กรุณา|ติดต่อ|ฝ่าย|บริการ|ลูกค้า|ได้|ตลอด|24=ชั่วโมง",
     "พักผ่อน|ท่ามกลาง|ธรรมชาติ|อัน|เงียบ|สงบ|พร้อม|สระ|ว่าย|น้ำ|ส่วนตัว",
   ] {
-    expect shown(expected.replace("|", "")) == expected
+    expect shown(expected.replace("|", "").replace("=", "")) == expected
   }
 }

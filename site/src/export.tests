@@ -1,5 +1,6 @@
 import test_tabs { BrowserTab, css, open_tab, wait }
 import ./copier { Copier }
+import ./helpers { shortened }
 import ./page_helpers { copy_result, divided, enter, open_with, tick, visible }
 
 with test_tabs
@@ -142,6 +143,35 @@ test "the shortcut copies what the button does, whichever field is being typed i
   tab.press("ctrl+enter")
   by_shortcut = tab.copied()
   expect by_shortcut == copy_result(tab)
+}
+
+// The result in the form that's chosen, with its marks and spans as `shortened` has them.
+fn result(tab: BrowserTab) -> Text { shortened(visible(copy_result(tab)).replace("+", "~")) }
+
+test "a number and its unit get a joiner in both forms, whether or not the lock is on" {
+  tab = open_unlocked("ลด200บาททันที")
+  tab.click(each("HTML", "Plain text"))
+  expect result(tab) == "ลด|200~บาท|ทันที" and tab.texts(css(".figures dd"))[..2] == ["2", "1"]
+  expect visible(tab.texts(css("#prepared"))[0]) == "ลด|200+บาท|ทันที"
+  expect tab.is_visible("No doubtful boundaries.") and tab.count(css(".alert")) == 0
+  tab.click("Lock every word")
+  expect result(tab) == "ล~ด|200~บา~ท|ทั~น~ที"
+  tab.click("Lock every word")
+  tab.type("Email copy", "ลด๒๐๐บาท")
+  expect result(tab) == "ลด|๒๐๐~บาท"
+  tab.type("Email copy", "ส่งฟรี3วันแรก")
+  expect result(tab) == "ส่ง|ฟรี|3~วัน|แรก"
+}
+
+test "a split by hand that comes to lie in a pair counts until it's given back" {
+  tab = open_unlocked("200บา")
+  tab.click(tick("Join 200 and บา"))
+  tab.press("enter")
+  tab.press_in("Email copy", "ctrl+end")
+  tab.press("ท")
+  expect result(tab) == "200|บาท"
+  tab.press_in(tick("Join 200 and บาท"), "delete")
+  expect result(tab) == "200~บาท"
 }
 
 type RefusingCopier {}

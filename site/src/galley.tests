@@ -24,6 +24,12 @@ test "a tick says what a click will do" {
   expect found[2].tick?.label == "Join ซูชิ and 20"
 }
 
+test "a number and its unit are still two words, with no tick between them" {
+  cells = cells_of("ลด200บาท")
+  expect words(cells, Options {}).map(word => word.original) == ["ลด", "200", "บาท"]
+  expect gaps_in(paragraphs(cells, Options { shows_every_gap: true })) == [1, 2, 7]
+}
+
 test "a link with Thai in it is listed, but not a merge tag, or a link that's measured as a name" {
   text = `{{ชื่อ}}www.a.example/เมนู www.b.example ที่www.c.example/มะลิดี %%ชื่อ%%`
   expect links_with_thai(cells_of(text, ["มะลิ"])) == ["www.a.example/เมนู"]

@@ -35,6 +35,9 @@ pub fn mark_at(cells: [Cell], at: Size, locks_words: Bool) -> Mark? {
   claim if cells[at].gap == :in_name { (result == :joiner) == needs_joiner(cells, at) }
   claim if cells[at].gap is :join(basis) { (result == :joiner) == (locks_words or basis != :sure) }
 
+  // So does a number and its unit.
+  claim if cells[at].gap == :in_pair { result == :joiner }
+
   // The lock also covers a syllable's own consonants.
   claim if locks_words and cells[at].gap == :in_syllable and at > 0 {
     (result == :joiner) == thai.could_part(cells[at - 1].letter, cells[at].letter)
@@ -49,6 +52,7 @@ pub fn mark_at(cells: [Cell], at: Size, locks_words: Bool) -> Mark? {
     :in_syllable if (locks_words or cells[at].is_unknown) and syllable_could_break(cells, at) =>
       :joiner
     :in_name if name_could_break(cells, at) => :joiner
+    :in_pair => :joiner
     else => none
   }
 }

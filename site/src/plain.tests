@@ -42,6 +42,12 @@ test "a name in a link is reported if a line could break in it" {
   expect names_in_links(cells_of("www.a.exampleมะลิ", names), names) == []
 }
 
+test "a number and its unit get one joiner, even in a name, but none in a link or a tag" {
+  expect written("ทุก20บาท", names: ["20บาท"], locks_words: false) == "ทุก|20+บา+ท"
+  expect written("A24วัน", names: ["A24"], locks_words: false) == "A24+วัน"
+  expect written(`{{20บาท}} www.a.example/20บาท`) == `{{20บาท}} www.a.example/20บาท`
+}
+
 test "marks that the copy already had are kept, and aren't doubled" {
   expect written("ไป\u{200B}มา\u{2060}ดีมาก") == "ไป|มา+ดี|มา+ก"
 }
