@@ -26,6 +26,8 @@ pub fn Gap.basis(self) -> Basis? {
 
 pub fn Gap.is_in_name(self) -> Bool { self is :in_name | :in_verbatim_name }
 
+fn Gap.is_in_verbatim(self) -> Bool { self is :in_verbatim | :in_verbatim_name }
+
 // A letter, and the gap before it. The gap may be within a merge tag, and `is_exact` says that the
 // tag has to be copied as it was typed. Only a template has gaps with markup in them.
 pub data Cell {
@@ -317,6 +319,26 @@ pub proof fn tags_cause_no_span(draft: Draft, names: [Text], dictionary: Diction
   } by {
     shelter.names_leave_tags(letters, names, shelter.tag_gaps(letters), named)
   }
+}
+
+// A flag for each letter, which says that it's the space within a pair. One that's inside a merge
+// tag belongs to the tag, and doesn't count.
+pub fn pair_spaces(cells: [Cell]) -> List<Bool> {
+  claim result.size == cells.size
+  claim every at in 0..cells.size { result[at] == is_pair_space(cells, at) }
+
+  letters = cells.map(cell => cell.letter)
+  List.filled_by(cells.size, at => {
+    pairs.is_pair_space(letters, at)
+      and not cells[at].gap.is_in_verbatim()
+      and not cells[at + 1].gap.is_in_verbatim()
+  })
+}
+
+pub spec fn is_pair_space(cells: [Cell], at: Int) -> Bool {
+  0 < at < cells.size - 1
+    and pairs.is_pair_space(cells.map(cell => cell.letter), at)
+    and every gap in at..=at + 1 { cells[gap].gap is not :in_verbatim | :in_verbatim_name }
 }
 
 // The names that are inside a merge tag somewhere, where nothing can hold them together.

@@ -28,6 +28,8 @@ live names_at_risk = match settings.format {
   :plain => plain.names_with_spaces(editor.cells, editor.names)
 }
 
+live has_pairs_at_risk = settings.format == :plain and division.pair_spaces(editor.cells).has(true)
+
 live names_in_links = match settings.format {
   :html => List<Text>()
   :plain => plain.names_in_links(editor.cells, editor.names)
@@ -104,6 +106,12 @@ pub view Export() {
     for name in @names_at_risk {
       <p class="alert warning">
         "Plain text can't stop a break at the space in “{name}”. Use HTML to keep it whole."
+      </p>
+    }
+    if @has_pairs_at_risk {
+      <p class="alert warning">
+        "Plain text can't stop a break at the space between a number and its unit, or before ๆ. "
+        "HTML would hold them together."
       </p>
     }
     for name in @names_in_links {

@@ -163,6 +163,45 @@ test "a number and its unit get a joiner in both forms, whether or not the lock 
   expect result(tab) == "ส่ง|ฟรี|3~วัน|แรก"
 }
 
+const pairs_at_risk =
+  "Plain text can't stop a break at the space between a number and its unit, or before ๆ. "
+    + "HTML would hold them together."
+
+test "HTML holds a pair's space, and plain text has one warning however many there are" {
+  tab = open_unlocked("เพียงสั่งเครื่องดื่มครบ 200 บาท รับฟรี 1 แก้ว")
+  tab.click("Plain text")
+  expect result(tab) == "เพียง|สั่ง|เครื่องดื่ม|ครบ 200 บาท รับ|ฟรี 1 แก้ว"
+  expect tab.texts(css(".alert")) == [pairs_at_risk]
+  tab.click("HTML")
+  expect result(tab) == "เพียง|สั่ง|เครื่องดื่ม|ครบ 200« »บาท รับ|ฟรี 1« »แก้ว"
+  expect tab.count(css(".alert")) == 0
+  tab.type("Email copy", "ราคา 1,290 บาท เปิด 10.30 น. ทุกวัน ส่งฟรี 3 วันแรก")
+  expect result(tab) == "ราคา 1,290« »บาท เปิด 10.30« »น. ทุก|วัน ส่ง|ฟรี 3« »วัน|แรก"
+  tab.type("Email copy", "กาแฟร้านนี้อร่อยมาก ๆ เลย")
+  expect result(tab) == "กาแฟ|ร้าน|นี้|อร่อย|มาก« »ๆ เลย"
+  tab.click("Plain text")
+  expect tab.texts(css(".alert")) == [pairs_at_risk]
+}
+
+test "copy that has no pair outside a merge tag gets nothing for one, and no warning" {
+  tab = open_unlocked("")
+  tab.click(each("HTML", "Plain text"))
+  for expected in [
+    "รับ|2|กล่อง",
+    "รับ 2 กล่อง",
+    "สอง|ร้อย|บาท",
+    "บาท 200",
+    `{{price}} บาท`,
+    "200  บาท",
+    "200\nบาท",
+    `{{ 200 บาท }}`,
+  ] {
+    tab.press_in("Email copy", "ctrl+a")
+    tab.paste("Email copy", expected.replace("|", ""))
+    expect result(tab).replace("<br>\n", "\n") == expected and tab.count(css(".alert")) == 0
+  }
+}
+
 test "a split by hand that comes to lie in a pair counts until it's given back" {
   tab = open_unlocked("200บา")
   tab.click(tick("Join 200 and บา"))

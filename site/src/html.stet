@@ -2,14 +2,14 @@
 import ./division { Cell }
 import ./plain { Mark }
 
-pub type Token = letter(Char) | exact(Char) | mark(Mark) | name_start | name_end
+pub type Token = letter(Char) | exact(Char) | mark(Mark) | span_start | span_end
 
 // Marks are written as entities, so that they can be seen in a template.
 pub table spelling(token: Token) -> Text {
   :mark(:break_point) => "&#8203;"
   :mark(:joiner)      => "&#8288;"
-  :name_start         => `<span style="white-space:nowrap">`
-  :name_end           => "</span>"
+  :span_start         => `<span style="white-space:nowrap">`
+  :span_end           => "</span>"
   :exact(letter)      => "{letter}"
   :letter('&')        => "&amp;"
   :letter('<')        => "&lt;"
@@ -47,7 +47,7 @@ fn tokens(cells: [Cell], locks_words: Bool) -> List<Token> {
   claim shown(result, false) == utf8(plain.prepared(cells, cells.size, locks_words))
   claim shown(result, true) == with_spans(cells, cells.size, locks_words)
 
-  held = division.held_gaps(cells)
+  (held, pair_spaces) = (division.held_gaps(cells), division.pair_spaces(cells))
   var found = List<Token>()
   for at, cell in cells {
     invariant flags_of(found) == exact_bytes(cells[..at]) and keeps_tags_whole(found)
@@ -56,9 +56,10 @@ fn tokens(cells: [Cell], locks_words: Bool) -> List<Token> {
     invariant shown(found, true) == with_spans(cells, at, locks_words)
 
     if plain.mark_at(cells, at, locks_words) is some(mark) { found.push(:mark(mark)) }
-    if held[at + 1] and not held[at] { found.push(:name_start) }
+    is_spanned = held[at] or held[at + 1] or pair_spaces[at]
+    if is_spanned and not held[at] { found.push(:span_start) }
     found.push(if cell.is_exact { :exact(cell.letter) } else { :letter(cell.letter) })
-    if held[at] and not held[at + 1] { found.push(:name_end) }
+    if is_spanned and not held[at + 1] { found.push(:span_end) }
   }
 
   found
@@ -70,7 +71,8 @@ fn tokens(cells: [Cell], locks_words: Bool) -> List<Token> {
 const span_start: u8 = 0xFE
 const span_end: u8 = 0xFF
 
-// The first `count` letters with their marks, and a span around each run of gaps that are held.
+// The first `count` letters with their marks, and a span around each run of gaps that are held. A
+// pair's space that isn't in one of those has a span to itself.
 spec fn with_spans(cells: [Cell], count: Int, locks_words: Bool) -> [u8] {
   decreases count
 
@@ -82,6 +84,7 @@ spec fn with_spans(cells: [Cell], count: Int, locks_words: Bool) -> [u8] {
   match (division.is_held(cells, at), division.is_held(cells, at + 1)) {
     (false, true) => text + [span_start] + letter
     (true, false) => text + letter + [span_end]
+    (false, false) if division.is_pair_space(cells, at) => text + [span_start] + letter + [span_end]
     else => text + letter
   }
 }
@@ -141,8 +144,8 @@ spec fn shown_by(token: Token, shows_spans: Bool) -> [u8] {
   match token {
     :letter(letter) | :exact(letter) => "{letter}".bytes
     :mark(mark) => "{mark.letter()}".bytes
-    :name_start => tag(span_start, shows_spans)
-    :name_end => tag(span_end, shows_spans)
+    :span_start => tag(span_start, shows_spans)
+    :span_end => tag(span_end, shows_spans)
   }
 }
 

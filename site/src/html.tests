@@ -33,6 +33,20 @@ test "a name that has a tag in it is still held" {
   expect written(`A {{b}} ดี`, names: [`A {{b}}`]) == `[A &#8288;{{b}}] ดี`
 }
 
+test "a pair's space has a span to itself, unless a name's holds it already" {
+  expect written("200 บาท 1 แก้ว มาก ๆ ๆ เลย") == "200[ ]บาท 1[ ]แก้ว มาก[ ]ๆ[ ]ๆ เลย"
+  expect written("A 7 ปี", names: ["A 7 ปี"]) == "[A &#8288;7 &#8288;ปี]"
+  expect written("A24 ปีA", names: ["A24", "ปีA"]) == "[A24][ ][ปี&#8288;A]"
+}
+
+test "a pair gets no span inside a merge tag, and none reaches into a link" {
+  for text in [`{{ 200 บาท }}`, `{if $a == "ดี ๆ"}`, `www.a.example/{{ 2 คน }}`] {
+    expect written(text) == text
+  }
+
+  expect written("www.a.example/200 บาท") == "www.a.example/200[ ]บาท"
+}
+
 test "a span takes in the whole syllable that a name ends in" {
   expect written("ไปมะลิ่ดี", names: ["มะล"]) == "ไป&#8203;[มะ&#8288;ลิ่]&#8203;ดี"
 }

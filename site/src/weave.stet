@@ -18,9 +18,9 @@ pub fn write(template: Template, cells: [Cell], locks_words: Bool) -> Text {
 
     (before, after) = (all[index], all[index + 1])
     if before.mark is some(mark) { written.add(html.spelling(:mark(mark))) }
-    if after.is_held and not before.is_held { written.add(html.spelling(:name_start)) }
+    if after.is_held and not before.is_held { written.add(html.spelling(:span_start)) }
     written.add(as_typed(template.letters[part.start..part.end]))
-    if before.is_held and not after.is_held { written.add(html.spelling(:name_end)) }
+    if before.is_held and not after.is_held { written.add(html.spelling(:span_end)) }
   }
 
   written
