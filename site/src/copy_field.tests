@@ -50,6 +50,15 @@ test "the preview has a line for each stretch that isn't blank" {
   expect tab.is_visible("Type or paste some Thai, and its words will show here.")
 }
 
+test "a number is kept with its unit in the visible text, but not from one cell to the next" {
+  tab = open_template("<p>เพียงสั่งเครื่องดื่มครบ 200\n    บาท</p>")
+  expect result(tab) == "<p>เพียง|สั่ง|เครื่องดื่ม|ครบ 200«\n    »บาท</p>"
+  tab.type("Email copy", "<p>ลด200บาท</p>")
+  expect result(tab) == "<p>ลด|200~บาท</p>"
+  tab.type("Email copy", "<td>200</td><td>บาท</td>")
+  expect result(tab) == "<td>200</td><td>บาท</td>"
+}
+
 test "a join survives edits to the markup, a reload and the switch" {
   tab = open_template(`<p style="color:red">เปิดตัวโทรทัศน์รุ่นใหม่</p>`)
   tab.click(tick("Join โทร and ทัศน์"))

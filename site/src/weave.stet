@@ -7,20 +7,32 @@ import ./template { Template, is_divided_as }
 // What's added between two parts. A span runs across each seam that's held.
 data Seam { mark: Mark? = none, is_held: Bool = false }
 
+// What a part gets to hold a pair. Its white space has a span. But Chromium still breaks there if
+// two end tags come just before that, unless an empty span lies between them.
+type PairSpan = around | empty_before
+
 pub fn write(template: Template, cells: [Cell], locks_words: Bool) -> Text {
   require cells.size == template.glyphs.size
-  claim result.bytes == woven(template, seams(template, cells, locks_words), template.parts.size)
+  claim result.bytes == woven(
+    template,
+    seams(template, cells, locks_words),
+    pair_spans(template, cells),
+    template.parts.size,
+  )
 
-  all = seams(template, cells, locks_words)
+  (all, for_pairs) = (seams(template, cells, locks_words), pair_spans(template, cells))
+  (span_start, span_end) = (html.spelling(:span_start), html.spelling(:span_end))
   var written = ""
   for index, part in template.parts {
-    invariant written.bytes == woven(template, all, index)
+    invariant written.bytes == woven(template, all, for_pairs, index)
 
     (before, after) = (all[index], all[index + 1])
     if before.mark is some(mark) { written.add(html.spelling(:mark(mark))) }
-    if after.is_held and not before.is_held { written.add(html.spelling(:span_start)) }
+    if for_pairs[index] == :empty_before { written.add(span_start + span_end) }
+    is_spanned = before.is_held or after.is_held or for_pairs[index] == :around
+    if is_spanned and not before.is_held { written.add(span_start) }
     written.add(as_typed(template.letters[part.start..part.end]))
-    if before.is_held and not after.is_held { written.add(html.spelling(:span_end)) }
+    if is_spanned and not after.is_held { written.add(span_end) }
   }
 
   written
@@ -85,6 +97,31 @@ fn seams(template: Template, cells: [Cell], locks_words: Bool) -> List<Seam> {
   all
 }
 
+// An answer for each part. A space may be typed as several, with markup among them.
+fn pair_spans(template: Template, cells: [Cell]) -> List<PairSpan?> {
+  require cells.size == template.glyphs.size
+
+  var spans: List<PairSpan?> = List.filled(template.parts.size, none)
+  for at, is_pair_space in division.pair_spaces(cells) {
+    if not is_pair_space { continue }
+    space = template.glyphs[at]
+    for index in template.glyphs[at - 1].last + 2..space.first {
+      if template.parts[index].kind == :inline_end { spans[index] = :empty_before }
+    }
+
+    for index in space.first..=space.last {
+      if can_have_span(template, index) { spans[index] = :around }
+    }
+  }
+
+  spans
+}
+
+fn can_have_span(template: Template, index: Int) -> Bool {
+  part = template.parts[index]
+  not part.is_markup() and not template.in_tag[part.start] and not template.in_tag[part.end]
+}
+
 // The names that go without a span somewhere, because it would enclose markup.
 pub fn names_across_markup(cells: [Cell], names: [Text]) -> List<Text> {
   if not cells.any(cell => cell.has_markup) { return [] }
@@ -95,19 +132,27 @@ pub fn names_across_markup(cells: [Cell], names: [Text]) -> List<Text> {
 
 // What the claims mean.
 
-// The first `count` parts as they were typed, with whatever `all` adds at their seams.
-spec fn woven(template: Template, all: [Seam], count: Int) -> [u8] {
+// The first `count` parts as they were typed, with whatever `all` and `for_pairs` add at their
+// seams.
+spec fn woven(template: Template, all: [Seam], for_pairs: [PairSpan?], count: Int) -> [u8] {
   decreases count
 
   part = template.parts.get(count - 1) else return []
   (before, after) = (all.get(count - 1) else Seam {}, all.get(count) else Seam {})
-  var text = woven(template, all, count - 1)
+  var text = woven(template, all, for_pairs, count - 1)
   if before.mark == :break_point { text = text + "&#8203;".bytes }
   if before.mark == :joiner { text = text + "&#8288;".bytes }
+  for_pair = for_pairs.get(count - 1) else none
+  if for_pair == :empty_before {
+    text = text + `<span style="white-space:nowrap"></span>`.bytes
+  }
+
   typed = html.utf8(template.letters[part.start..part.end])
   match (before.is_held, after.is_held) {
     (false, true) => text + `<span style="white-space:nowrap">`.bytes + typed
     (true, false) => text + typed + "</span>".bytes
+    (false, false) if for_pair == :around =>
+      text + `<span style="white-space:nowrap">`.bytes + typed + "</span>".bytes
     else => text + typed
   }
 }
@@ -120,7 +165,7 @@ spec fn holds(template: Template, spans: [Bool], at: Int, seam: Int) -> Bool {
 
 // With nothing added at the seams, what's written is the template, character for character.
 pub proof fn only_seams_differ(template: Template) {
-  claim woven(template, [], template.parts.size) == html.utf8(template.letters)
+  claim woven(template, [], [], template.parts.size) == html.utf8(template.letters)
 
   parts_add_up(template, template.parts.size)
 }
@@ -129,7 +174,7 @@ proof fn parts_add_up(template: Template, count: Size) {
   require count <= template.parts.size
 
   spec end = if count == 0 { 0 } else { template.parts[count - 1].end }
-  claim woven(template, [], count) == html.utf8(template.letters[..end])
+  claim woven(template, [], [], count) == html.utf8(template.letters[..end])
 
   if count > 0 { parts_add_up(template, count - 1) }
 }

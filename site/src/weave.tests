@@ -41,6 +41,27 @@ test "a name whose span would enclose markup has only its joiners, and is warned
   expect warned("Mali <!----> Cafe <b>มะล</b>\u{E34}") == ["Mali Cafe", "มะล"]
 }
 
+test "a pair's white space gets a span, however it's typed and whatever inline markup is there" {
+  expect_result("<p>200«\n    »บาท</p><p>2«&#32;»«  »&#3588;น มาก« »ๆ</p>")
+  expect_result("<b>200</b>« »บาท <b>200« »</b><i>บาท</i> 200« »<!----><i>«\n»บาท</i>")
+  expect_result("<b>200</b>~<i>บาท</i>")
+}
+
+test "an empty span parts the end tags that come before a pair's space" {
+  expect_result("<a><b><i>200</i>«»</b><!---->«»</a>« »บาท <a><b>มาก« »</b></a>ๆ")
+}
+
+test "a pair in a name is held by the name's span, or by its own if the name has none" {
+  template = Template("A 7 ปี <b>A</b> 7 ปี")
+  expect shortened(write(template, template.divide(Map(), ["A 7 ปี"], built_in), false))
+    == "«A ~7 ~ปี» <b>A</b> ~7« »~ปี"
+}
+
+test "there's no pair across other markup or &nbsp;, or within markup or a merge tag" {
+  expect_result(`200 <br> บาท 200&nbsp;บาท <a title="200 บาท"><!-- 200บาท -->`)
+  expect_result("\{\{ 200\n บาท }} \{% 200บาท %} \{a <b>200</b> บาท}")
+}
+
 test "entities and stray signs stay as they were typed" {
   expect_result("<p>&#3626;&#xE48;&#3591;|ฟรี ราคา < 500 & ส่ง|ฟรี&nbsp;&copy;</p>\n")
 }
@@ -75,6 +96,9 @@ const scraps: List<Text> = [
   "Mali Cafe",
   "5",
   "😀",
+  "5คน",
+  "5 คน",
+  "ดี ๆ",
 ]
 
 const hidden: List<Text> = [
@@ -93,7 +117,7 @@ const blocks: List<Text> = [
   "<!ส่งฟรี>",
 ]
 
-type Scrap = Int where 0 <= it <= 15
+type Scrap = Int where 0 <= it <= 18
 type Pick = Int where 0 <= it <= 4
 
 // How one letter is typed, and the inline markup that comes before it.
@@ -163,9 +187,11 @@ const debris: List<Text> = [
   "x.th/",
   "ส่งฟรี",
   "บ้านสวนกาแฟ",
+  "คน",
+  "6 คน",
 ]
 
-type Debris = Int where 0 <= it <= 24
+type Debris = Int where 0 <= it <= 26
 
 test "even a broken template comes back as it was typed" (picks: List<Debris>) {
   typed = picks.map(pick => debris[pick]).join("")

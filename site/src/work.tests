@@ -12,10 +12,10 @@ import ./thai
 const scraps: List<Text> = [
   "ตา", "กลม", "ก", "มา", "ว่า", "เปลี่ยน", "ซูชิ", "มะลิ", "เ", "ไ", "า", "ำ", "\u{E31}", "\u{E48}",
   "\u{E4C}", "ๆ", "ฯลฯ", " ", "\n", "-", "A", "๕", "<", "&", "😀", `{{`, `}}`, "www.", "\u{200B}",
-  "www.a.example", "/", "เส", "มือ", "แม", "ณ", "อบ",
+  "www.a.example", "/", "เส", "มือ", "แม", "ณ", "อบ", "คน", "๕ คน", "๕คน", " ๆ",
 ]
 
-type Scrap = Int where 0 <= it <= 35
+type Scrap = Int where 0 <= it <= 39
 type Sample { copy_scraps: List<Scrap>, name: (Scrap, Scrap), choices: List<(u8, Choice)> }
 
 fn Sample.work(self) -> Work {
