@@ -11,8 +11,9 @@ pub type Role = ordinary | unknown | name | bare_name | verbatim
 // A gap that can be clicked. `mark` is the invisible letter that the prepared copy has there.
 pub data Tick { gap: Int, is_break: Bool, basis: Basis, mark: Text, label: Text }
 
-// Some letters that look alike, with their marks, and the tick that stands before them.
-pub data Piece { tick: Tick?, role: Role, text: Text }
+// Some letters that look alike, with their marks, and the tick that stands before them. A pair's
+// space is a piece by itself, unless a name's span holds it.
+pub data Piece { tick: Tick?, role: Role, is_pair_space: Bool, text: Text }
 
 // A word or a name, or else the spaces and other text between two of those.
 pub data Word { tick: Tick?, pieces: List<Piece>, original: Text, must_stay_whole: Bool }
@@ -45,6 +46,7 @@ pub fn Paragraph.is_blank(self) -> Bool {
 }
 
 pub fn words(cells: [Cell], options: Options) -> List<Word> {
+  pair_spaces = division.pair_spaces(cells)
   var found = List<Word>()
   for at, role in roles_of(cells) {
     mark = if at == 0 { "" } else { mark_text(cells, at, options) }
@@ -54,7 +56,8 @@ pub fn words(cells: [Cell], options: Options) -> List<Word> {
       found.push(Word { tick: tick.take(), pieces: [], original: "", must_stay_whole: false })
     }
 
-    found[found.size - 1].add(cells[at].letter, role, tick, mark_in_piece)
+    is_pair_space = pair_spaces[at] and role != :name
+    found[found.size - 1].add(cells[at].letter, role, is_pair_space, tick, mark_in_piece)
   }
 
   found
@@ -94,9 +97,11 @@ pub fn links_with_thai(cells: [Cell]) -> List<Text> {
   found
 }
 
-fn Word.add(edit self, letter: Char, role: Role, take tick: Tick?, mark: Str) {
-  if tick is not none or @pieces.last()?.role != role {
-    @pieces.push(Piece { tick, role, text: "" })
+fn Word.add(edit self, letter: Char, role: Role, is_pair_space: Bool, take tick: Tick?, mark: Str) {
+  is_alike =
+    @pieces.last() is some(last) and last.role == role and last.is_pair_space == is_pair_space
+  if tick is not none or not is_alike {
+    @pieces.push(Piece { tick, role, is_pair_space, text: "" })
   }
 
   @pieces[@pieces.size - 1].text.add("{mark}{letter}")

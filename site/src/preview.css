@@ -45,9 +45,13 @@ figcaption {
 
 .untouched { box-shadow: none; background: color-mix(in srgb, var(--paper) 62%, var(--mat)) }
 
-/* HTML collapses runs of spaces, and has a span that holds each name on one line. */
+/* HTML collapses runs of spaces, and has a span that holds each name on one line, and one around
+   each pair's space. */
 .html .sheet { white-space: pre-line }
-.html .sheet :global(.name:not(.bare_name)) { white-space: nowrap }
+.html .sheet :global(:is(.name:not(.bare_name), .pair_space)) { white-space: nowrap }
+
+/* A word's two end tags may come just before that space, and Chromium would break after them. */
+.html .sheet :global(.pair_space)::before { content: "\2060" }
 
 .handle {
   position: absolute;

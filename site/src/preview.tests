@@ -83,6 +83,34 @@ test "a name with spaces is too wide in HTML, and is cut in plain text" {
   expect tab.count(css("#prepared .cut")) == 1
 }
 
+fn make_narrowest(tab: BrowserTab) {
+  pull_handle(tab, -300.0)
+  tab.pointer_up()
+}
+
+// Whether the last word of the prepared column is on a later line than its first.
+fn is_wrapped(tab: BrowserTab) -> Bool {
+  boxes = tab.bounding_boxes(css("#prepared .run"))
+  boxes[boxes.size - 1].y > boxes[0].y + 10.0
+}
+
+test "a pair that's too wide for its line is only parted in plain text, and is never a cut word" {
+  tab = open_with(each("1,000,000 บาท", "ประสบการณ์ ๆ"))
+  tab.type("Text size", "24 px text")
+  make_narrowest(tab)
+  expect not is_wrapped(tab) and verdicts(tab)[0].ends_with("too wide")
+  expect tab.count(css("#prepared :is(.name, .cut)")) == 0
+  tab.click("Plain text")
+  expect is_wrapped(tab) and tab.count(css("#prepared :is(.name, .cut)")) == 0
+}
+
+test "a pair that's parted as typed isn't counted as a word that's cut" {
+  tab = open_with("ราคา 1,290 บาท")
+  make_narrowest(tab)
+  expect tab.bounding_box(css("#untouched")).height > 40.0
+  expect verdicts(tab) == ["No word cut", "No word cut"]
+}
+
 test "a name after a link with no path stays on one line" {
   tab = open_with("ดูที่www.shop.co.thได้เลยวันนี้ที่บ้านสวนกาแฟ")
   tab.click(each("HTML", "Plain text"))
