@@ -1,0 +1,122 @@
+<!doctype html>
+<meta charset="utf-8">
+<title>Where lines end, at each width from 120 to 400 px</title>
+<iframe id="page" src="/" width="1280" height="800"></iframe>
+<iframe id="email"></iframe>
+<script type="module">
+// Each case has the kind of copy, the copy, and its visible text. In that, _ is a space at which no
+// line may end, and / is a place where one has to begin at some width.
+const order = "เพียงสั่งเครื่องดื่มครบ"
+const cases = [
+  ["Text", `${order} 200 บาท รับฟรี 1 แก้ว`, `${order} /200_บาท /รับฟรี /1_แก้ว`],
+  [
+    "Text",
+    "ราคา 1,290 บาท เปิด 10.30 น. ทุกวัน ส่งฟรี 3 วันแรก",
+    "ราคา 1,290_บาท /เปิด /10.30_น. /ทุกวัน ส่งฟรี /3_วัน/แรก",
+  ],
+  ["Text", "กาแฟร้านนี้อร่อยมาก ๆ เลย", "กาแฟร้านนี้อร่อยมาก_ๆ /เลย"],
+  ["Text", "แวะมาที่บ้านสวนกาแฟ ๆ ๆ เลย", "แวะมาที่บ้านสวนกาแฟ_ๆ_ๆ /เลย"],
+  ["HTML template", `<p>${order} 200\n    บาท</p>`, `${order} /200_บาท`],
+  ...[
+    "<b>200</b> บาท",
+    "<b>200 </b>บาท",
+    "<b>200</b><small> บาท</small>",
+    "<a><b>200</b></a> บาท",
+    "<a><b><i>200</i></b><!-- --></a> <u>บาท</u>",
+    "<a><b>200 </b></a> <!-- -->\n<i>&#32;บาท</i>",
+  ].map(pair => ["HTML template", `<p>${order} ${pair} รับฟรี</p>`, `${order} /200_บาท /รับฟรี`]),
+]
+
+const isBlank = letter => /[\s\u200B\u2060]/.test(letter)
+const pause = () => new Promise(resolve => setTimeout(resolve, 20))
+
+// The letters that begin a line at some width, counting only those that aren't blank.
+function lineStarts(element, setWidth) {
+  const ranges = []
+  const walker = element.ownerDocument.createTreeWalker(element, NodeFilter.SHOW_TEXT)
+  while (walker.nextNode()) {
+    const node = walker.currentNode
+    for (let at = 0; at < node.length; at++) {
+      if (isBlank(node.data[at])) continue
+      const range = new Range()
+      range.setStart(node, at)
+      range.setEnd(node, at + 1)
+      ranges.push(range)
+    }
+  }
+
+  const starts = new Set()
+  for (let width = 120; width <= 400; width++) {
+    setWidth(`${width}px`)
+    const tops = ranges.map(range => [...range.getClientRects()].at(-1).top)
+    tops.forEach((top, at) => { if (top > tops[at - 1] + 10) starts.add(at) })
+  }
+
+  return starts
+}
+
+function faultsIn(starts, expected) {
+  const faults = []
+  let at = 0
+  for (const letter of expected) {
+    if (letter === "_" && starts.has(at)) faults.push(`a line begins with letter ${at}`)
+    if (letter === "/" && !starts.has(at)) faults.push(`no line begins with letter ${at}`)
+    if (!"_/ ".includes(letter)) at += 1
+  }
+
+  return faults
+}
+
+async function run() {
+  const [page, email] = ["page", "email"].map(id => document.getElementById(id).contentWindow)
+  const find = selector => page.document.querySelector(selector)
+  while (!find("#prepared")) await pause()
+
+  let copied
+  page.navigator.clipboard.writeText = async text => { copied = text }
+  async function click(label) {
+    const controls = [...page.document.querySelectorAll("button, label")]
+    controls.find(control => control.textContent.trim() === label).click()
+    await pause()
+  }
+
+  const font = page.getComputedStyle(find("#prepared")).font
+  const faces = [...page.document.styleSheets].flatMap(sheet => [...sheet.cssRules])
+    .filter(rule => rule instanceof page.CSSFontFaceRule)
+  email.document.head.innerHTML = `<style>${faces.map(face => face.cssText).join("")}</style>`
+  await Promise.all([page, email].map(frame => frame.document.fonts.load(font, "ก")))
+
+  const faults = []
+  for (const lock of ["off", "on"]) {
+    await click("Lock every word")
+    for (const [kind, copy, expected] of cases) {
+      await click(kind)
+      find("#copy").value = copy
+      find("#copy").dispatchEvent(new page.InputEvent("input", { bubbles: true }))
+      await pause()
+      copied = undefined
+      await click("Copy result")
+      while (copied === undefined) await pause()
+
+      const body = email.document.body
+      body.style.font = font
+      body.innerHTML = copied
+      const stage = find(".stage").style
+      const found = {
+        "the prepared column": lineStarts(find("#prepared"), it => stage.setProperty("--width", it)),
+        "the copied HTML": lineStarts(body, it => { body.style.width = it }),
+      }
+
+      for (const [where, starts] of Object.entries(found)) {
+        for (const fault of faultsIn(starts, expected)) {
+          faults.push(`${copy}: in ${where}, with the lock ${lock}, ${fault}`)
+        }
+      }
+    }
+  }
+
+  return faults.join("\n")
+}
+
+fetch("/", { method: "POST", body: await run().catch(error => `${error.stack}`) })
+</script>
