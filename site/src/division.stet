@@ -120,6 +120,24 @@ pub fn divide_surveyed(
     }
   }
 
+  // Only a number and its unit are joined as a pair.
+  claim every at, cell in result {
+    if cell.gap == :in_pair { pairs.is_pair_gap(letters, at) }
+  }
+
+  // Nothing but a link, a name or a boundary set by hand takes a pair's gap for itself.
+  claim every at, cell in result {
+    if pairs.is_pair_gap(letters, at) and not survey.in_verbatim[at] {
+      cell.gap is :in_pair | :in_name | :join(:by_hand)
+        or (cell.gap == :split(:by_hand) and draft.choices.get(at) == :split)
+    }
+  }
+
+  // No break point is put beside a space, where it would undo the span that holds a pair.
+  claim every at, cell in result {
+    if cell.gap is :split(_) { letters[at - 1] != ' ' and letters[at] != ' ' }
+  }
+
   // Those gaps follow a split with the fewest unknown pieces, as closely as `are_best` says.
   claim any guesses: List<Guess> {
     guess.are_best(letters, result.map(cell => given_at(cell)), dictionary, guesses)

@@ -56,6 +56,9 @@ fn tokens(cells: [Cell], locks_words: Bool) -> List<Token> {
     invariant shown(found, true) == with_spans(cells, at, locks_words)
 
     if plain.mark_at(cells, at, locks_words) is some(mark) { found.push(:mark(mark)) }
+    prove pair_spaces[at] == division.is_pair_space(cells, at)
+    prove held[at] == division.is_held(cells, at)
+      and held[at + 1] == division.is_held(cells, at + 1)
     is_spanned = held[at] or held[at + 1] or pair_spaces[at]
     if is_spanned and not held[at] { found.push(:span_start) }
     found.push(if cell.is_exact { :exact(cell.letter) } else { :letter(cell.letter) })

@@ -1,8 +1,9 @@
 // Writes divided copy as plain text, with invisible marks between its letters.
 import unicode
 import ./dictionary { Dictionary }
-import ./division { Cell, Gap }
+import ./division { Cell, Gap, Survey }
 import ./draft { Draft }
+import ./pairs
 import ./shelter
 import ./thai
 
@@ -111,6 +112,27 @@ pub proof fn names_are_held(
           and needs_joiner(cells, at) {
         mark_at(cells, at, locks_words) == :joiner or names_in_links(cells, names).has(name)
       }
+    }
+  }
+}
+
+// From the draft to the marks, for Text or a template: a number and its unit have a joiner between
+// them, unless they're within a link or a tag, or were split by hand.
+pub proof fn pairs_are_joined(
+  draft: Draft,
+  survey: Survey,
+  names: [Text],
+  dictionary: Dictionary,
+  locks_words: Bool,
+) {
+  require survey.in_tag.size == draft.text.char_list().size
+
+  spec cells = division.divide_surveyed(draft, survey, names, dictionary)
+  claim every at in 0..cells.size {
+    if pairs.is_pair_gap(draft.text.char_list(), at)
+        and not survey.in_verbatim[at]
+        and draft.choices.get(at) != :split {
+      mark_at(cells, at, locks_words) == :joiner
     }
   }
 }

@@ -104,7 +104,11 @@ view TickedParagraph(
               on.keydown={on.press((event, tick.gap))}
             />
           }
-          <span class={piece.role.name} class.name={piece.role is :name | :bare_name} class.pair_space={piece.is_pair_space}>
+          <span
+            class={piece.role.name}
+            class.name={piece.role is :name | :bare_name}
+            class.pair_space={piece.is_pair_space}
+          >
             {piece.text}
           </span>
         }

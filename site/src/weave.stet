@@ -100,6 +100,32 @@ fn seams(template: Template, cells: [Cell], locks_words: Bool) -> List<Seam> {
 // An answer for each part. A space may be typed as several, with markup among them.
 fn pair_spans(template: Template, cells: [Cell]) -> List<PairSpan?> {
   require cells.size == template.glyphs.size
+  claim result.size == template.parts.size
+
+  // Each part of a pair's white space has a span, and there are no others.
+  claim every index, span in result {
+    (span == :around)
+      == (can_have_span(template, index) and any at in 0..cells.size {
+        division.is_pair_space(cells, at)
+          and template.glyphs[at].first <= index <= template.glyphs[at].last
+      })
+  }
+
+  // An empty span only goes before an end tag, in the gap before a pair's space.
+  claim every index, span in result {
+    if span == :empty_before {
+      template.parts[index].kind == :inline_end and any at in 1..cells.size {
+        division.is_pair_space(cells, at)
+          and template.glyphs[at - 1].last < index < template.glyphs[at].first
+      }
+    }
+  }
+
+  // None encloses markup, or begins or ends within a merge tag.
+  claim every index, part in template.parts {
+    (if result[index] is not none { not template.in_tag[part.start] })
+      and (if result[index] == :around { not part.is_markup() and not template.in_tag[part.end] })
+  }
 
   var spans: List<PairSpan?> = List.filled(template.parts.size, none)
   for at, is_pair_space in division.pair_spaces(cells) {
