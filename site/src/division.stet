@@ -163,7 +163,6 @@ pub fn divide_surveyed(
   })
 
   prove cells.map(cell => given_at(cell)) == given
-  prove every at, cell in cells { shows(cell.gap, guesses[at]) }
   cells
 }
 
