@@ -147,7 +147,8 @@ pub view Export() {
     </label>
     <small class="muted">
       "Joiners stop a mail program from breaking a word where its own dictionary would. "
-      "Without the lock, only names, doubts and your own joins get them, so the email is smaller."
+      "Without the lock, only names, doubts, numbers with their units and your own joins get them, "
+      "so the email is smaller."
     </small>
     if @shows_code {
       <div id="code">
