@@ -81,3 +81,72 @@ README.md allows each of these, but each could hurt. None has a warning unless i
    does. It breaks before บาท at 41 widths of the ticket's example, though the page does warn.
 6. **With the lock off, should a syllable still get joiners?** Chromium then cuts 160 of the 1,429
    built-in words, some inside a vowel, as in สต็/อก and ออ/เด/อร์. The preview does count such a cut.
+
+## 2027-01-09, second review, of 1ad996f
+
+The code is as it was above, so those bugs and questions are still open, and the numbers go on from
+theirs. I drove the built page in Chromium, and looked mostly at the dictionary's fields, the other
+ways to edit, and real Thai. No other browser or mail program was tried. The notation is the same, and
+the lock is off.
+
+These showed no fault:
+
+- 2,949 lines of real Thai that have no pair. Each gave the result that it gave before the ticket, as
+  plain text, as HTML and as a template, with the lock on and off.
+- A real list of 25,110 words, pasted into "Your words". None of them then had a break point in it. A
+  list that long takes five seconds to paste, and copy of 40,000 letters takes a quarter second a key.
+- 120 generated texts with names, drawn at 94 widths. Lines could end at the same places in the
+  prepared column and in the result. 104 pairs beside a name, a link or inline tags all held.
+- "Looks right" on 486 doubts moved no break point. The middle of each tick in the example hits that
+  tick, even with "Every gap" on.
+- Dragging text, composing it with an input method, emoji, correcting a name in its field, and typing,
+  cutting or replacing a tag in a gap that was joined by hand. Also a phone's width, in dark mode.
+
+### Bugs, worst first
+
+**4. After a change in a dictionary field, Ctrl+Z takes back an edit to the copy instead.**
+
+- *Input.* The copy is `บ้านสวนกาแฟลด 200 บาท`, with บ้านสวนกาแฟ protected. Select the 2 and type 3.
+  Click the × on the name, as if by mistake, and press Ctrl+Z.
+- *Right answer.* The name is protected again, and the price is still 300. README.md says that
+  "Ctrl+Z undoes any change to the copy, the ticks or the dictionary", and the name was the last change.
+- *What it did.* The price went back to 200, and the name stayed removed. The result is
+  `บ้าน|สวน|กาแฟ|ลด 200 บาท`, with no warning. A second Ctrl+Z brings back the 300, and a third the name,
+  but only if she notices before the page is reloaded.
+- *Also,* paste `ลดราคาทีรามิสุ` over the example, paste the two lines `ทีรามิสุ` and `ครัวซองต์` into
+  "Your words", and press Ctrl+Z. The words stay, and her whole copy is replaced by the example. Typing
+  a name and pressing Enter does the same, at the second Ctrl+Z.
+- *Also,* if the copy hasn't been edited since the page was opened, Ctrl+Z after the × does nothing.
+
+**5. The browser's own Undo brings text back without its boundaries.**
+
+- *Input.* Type `เปิดตัวโทรทัศน์รุ่นใหม่`, and join โทร|ทัศน์ by hand. Select the line and press Delete. Then
+  choose Undo from the right-click or Edit menu. (I sent the command that those menus send.)
+- *Right answer.* `เปิดตัว|โทร~ทัศน์|รุ่น|ใหม่`, as the page's Undo button gives. The delete was undone, so
+  nothing that she set should have changed.
+- *What it did.* `เปิดตัว|โทร|ทัศน์|รุ่น|ใหม่`, with the wrong break shown as sure and nothing to check. It's
+  the same in a template. It also happens if she cuts the line, and presses Ctrl+Z while the focus is in
+  "Protected names".
+
+### For the owner to decide
+
+README.md allows each of these, but each could hurt. None has a warning unless it says so.
+
+7. **Should a name match when it only looks the same?** Each of these goes unprotected. The only sign
+   is the count beside the name, which isn't 0 if the name is also there as it was entered.
+   - In a template, `ชาไทย&nbsp;ริมน้ำ` for the name ชาไทย ริมน้ำ, which gives `ชา|ไทย&nbsp;ริม|น้ำ`. That's
+     how a developer would already have tried to hold a name. Also `Caf&eacute; Amazon` for Café Amazon.
+   - แ typed as เ twice, or ำ as U+0E4D and า. บ้านสวนกาเเฟ gets the sure break บ้าน|สวน, though the rest
+     of it is doubted. `2 เเก้ว` isn't held as a pair either.
+8. **Should a merge tag that has markup in it be warned of?** If a `}` is left off `{{name}}` in a
+   template, all up to the next `}}` is one tag, however many paragraphs on. None of it gets marks, its
+   pairs aren't held, and the preview says "No word cut", though it does show the markup.
+9. **Should a removed boundary come back in another word?** Settle `นั่งตากลมริมน้ำ` as ตาก|ลม, delete
+   ตากลม, and paste `ตากล้อง` on another line. It's split as ตาก|ล้อง, and that's shown as set by hand.
+   Without the earlier delete, it's ตา|กล้อง.
+10. **Should boundaries outlive these two ways of working?** In both, โทร|ทัศน์ is a sure break again.
+    - Moving a line by copying it, pasting it, and only then deleting the old one.
+    - Pasting the page's own result over the copy, and pressing "Remove marks".
+11. **Should a link that begins with a merge tag be found?** Written out in the copy,
+    `{{base_url}}/สินค้าใหม่` gets a break point, which changes the address. So does `ร้านกาแฟ.com/ส่งฟรี`,
+    though its host has a usual ending. See question 2.
