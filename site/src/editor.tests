@@ -82,6 +82,27 @@ test "the shortcuts work from a tick" {
   expect tab.copied() == "ตา&#8288;ก&#8203;ล&#8288;ม"
 }
 
+fn entries(tab: BrowserTab) -> List<Text> { tab.texts(css(".chip [lang]")) }
+
+test "Ctrl+Z brings back a name that was removed, and leaves an earlier edit to the copy" {
+  tab = open_with("บ้านสวนกาแฟลด 200 บาท")
+  for _ in 0..6 { tab.press("left") }
+  press_all(tab, ["shift+left", "3"])
+  tab.click(css(".chip-remove"))
+  tab.press("ctrl+z")
+  expect entries(tab) == ["บ้านสวนกาแฟ"] and tab.value("Email copy") == "บ้านสวนกาแฟลด 300 บาท"
+}
+
+test "Ctrl+Z takes back a pasted list of words, and leaves an earlier paste of the copy" {
+  tab = open_tab("/")
+  press_all(tab, ["ctrl+a"])
+  tab.paste("Email copy", "ลดราคาทีรามิสุ")
+  tab.paste("Your words", "ทีรามิสุ\nครัวซองต์")
+  expect entries(tab) == ["บ้านสวนกาแฟ", "ทีรามิสุ", "ครัวซองต์"]
+  tab.press("ctrl+z")
+  expect entries(tab) == ["บ้านสวนกาแฟ"] and tab.value("Email copy") == "ลดราคาทีรามิสุ"
+}
+
 test "clearing can be undone, and the example keeps one's own names" {
   tab = open_with("ตากลม")
   tab.click(tick("Split ตา from ก"))
