@@ -103,6 +103,84 @@ test "Ctrl+Z takes back a pasted list of words, and leaves an earlier paste of t
   expect entries(tab) == ["บ้านสวนกาแฟ"] and tab.value("Email copy") == "ลดราคาทีรามิสุ"
 }
 
+// The copy, its ticks and the dictionary.
+fn work_shown(tab: BrowserTab) -> List<Text> {
+  entries(tab) + [tab.value("Email copy"), divided(tab)]
+}
+
+// Each of these changes the work in a way of its own.
+type Change = typing | flip | new_name | new_words | removed_name
+
+fn make(tab: BrowserTab, change: Change) {
+  match change {
+    :typing => press_all(tab, ["ctrl+end", "5"])
+    :flip => tab.press_in(css("#prepared [tabindex='0']"), "enter")
+    :new_name => enter(tab, "Protected names", "มะลิ")
+    :new_words => tab.paste("Your words", "ซูชิ\nชาเขียว")
+    :removed_name => tab.click("Remove: บ้านสวนกาแฟ")
+  }
+}
+
+// One of each kind of thing that can have the focus.
+const controls: List<Text> = [
+  "#copy",
+  "#names",
+  "#words",
+  ".chip:first-child:has(~ #names) .chip-remove",
+  "#prepared [tabindex='0']",
+  "[aria-label='Prepared text']",
+  "[aria-label='Text size']",
+  "[aria-label='Column width']",
+  ".toggle:first-of-type input",
+  "#copy-result",
+]
+
+test "wherever the focus is, the keys undo the newest change and no other, and redo it" {
+  set_time_limit(120s)
+  tab = open_with("ไปมาดี")
+  enter(tab, "Protected names", "ลมเย็น")
+  for label in ["Plain text", "Show it"] { tab.click(label) }
+  for change in Change.all {
+    before = work_shown(tab)
+    make(tab, change)
+    after = work_shown(tab)
+    expect after != before
+    for index, control in controls {
+      tab.press_in(css(control), "ctrl+z")
+      expect work_shown(tab) == before
+      tab.press_in(css(control), if index % 2 == 0 { "ctrl+y" } else { "ctrl+shift+z" })
+      expect work_shown(tab) == after
+    }
+  }
+}
+
+test "while an entry is unfinished, the keys change nothing else, however it was begun" {
+  set_time_limit(120s)
+  field = each("Protected names", "Your words")
+  tab = open_with("ไปมา")
+  enter(tab, field, "มะลิ")
+  press_all(tab, ["ctrl+end", "5"])
+  before = tab.stored(:local, "thai-line-breaks.work")
+
+  // Backspace in the empty field takes the last entry out to be corrected.
+  for keys in ["backspace", "ก", "backspace ก", "backspace ctrl+a delete"] {
+    tab.focus(field)
+    for key in keys.words() { tab.press(key) }
+    typed = tab.value(field)
+    for key in ["ctrl+z", "ctrl+y"] {
+      tab.press(key)
+      expect tab.stored(:local, "thai-line-breaks.work") == before and tab.is_focused(field)
+      if key == "ctrl+z" and keys != "backspace" { expect tab.value(field) != typed }
+    }
+
+    expect tab.value(field) == typed
+    tab.press(if keys == "ก" { "backspace" } else { "escape" })
+  }
+
+  tab.press("ctrl+z")
+  expect tab.value("Email copy") == "ไปมา"
+}
+
 test "clearing can be undone, and the example keeps one's own names" {
   tab = open_with("ตากลม")
   tab.click(tick("Split ตา from ก"))
