@@ -9,6 +9,7 @@ import ./export { CopyControls, Export }
 import ./glossary { Glossary }
 import ./preview { Preview }
 import ./review { Review }
+import ./unfinished
 
 with Copier = BrowserCopier {}
 
@@ -23,8 +24,8 @@ const commands: List<Command<Shortcut>> = [
 
 fn run(shortcut: Shortcut) {
   match shortcut {
-    :undo => editor.undo()
-    :redo => editor.redo()
+    :undo => if not unfinished.undo() { copy_field.with_caret_at_change(() => editor.undo()) }
+    :redo => if not unfinished.redo() { copy_field.with_caret_at_change(() => editor.redo()) }
     :copy_result => export.copy_by_key()
   }
 }
@@ -32,10 +33,13 @@ fn run(shortcut: Shortcut) {
 view Page() {
   var listener = shortcuts.Listener()
 
-  <div
-    class="app"
-    on.keydown={if @listener.press(event, commands) is some(shortcut) { run(shortcut) }}
-  >
+  // The listener would leave Undo and Redo to a text field, whose own know nothing of the rest.
+  fn press(key: KeyEvent) {
+    anywhere = KeyEvent { ..key, in_text_field: false }
+    if @listener.press(anywhere, commands) is some(shortcut) { run(shortcut) }
+  }
+
+  <div class="app" on.keydown={press(event)}>
     <Masthead/>
     <main class="desk">
       <div class="side"><CopyField/><Glossary/></div>

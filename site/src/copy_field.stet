@@ -1,6 +1,5 @@
 // Where the copy is typed. Whatever is selected in it can be made a name or a word.
 import icons { Icon }
-import widgets/shortcuts
 import ./dictionary
 import ./editor
 import ./plain
@@ -39,7 +38,6 @@ pub view CopyField() {
         editor.type_text(value, @replaced_from.take() else caret, caret, kind_of(event.input_type))
         note_selection(event.selection)
       }
-      on.keydown={undo_or_redo(event)}
       on.selectionchange={note_selection(event.selection)}
     ></textarea>
     if editor.template?.unclosed_line() is some(line) {
@@ -89,19 +87,12 @@ fn clear() {
   Window.focus("copy")
 }
 
-// The field's own Undo would bring back the text, but not the boundaries that were set in it.
-fn undo_or_redo(key: KeyEvent) {
+// Makes a change from outside the field. If she's typing there, she goes on from where it was made.
+pub fn with_caret_at_change(make_change: fn()) {
   before = copy editor.draft.text
-  match shortcuts.keys_of(key) else "" {
-    "mod+z" => editor.undo()
-    "mod+shift+z" | "mod+y" => editor.redo()
-    else => return
-  }
-
-  key.prevent_default()
-  key.stop_propagation()
+  make_change()
   after = editor.draft.text
-  if after != before {
+  if after != before and not Window.find("#copy:focus", "id").is_empty() {
     Window.place_caret("copy", after.trim_suffix(after.common_suffix(before)))
   }
 }

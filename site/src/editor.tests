@@ -181,6 +181,36 @@ test "while an entry is unfinished, the keys change nothing else, however it was
   expect tab.value("Email copy") == "ไปมา"
 }
 
+test "once Undo has emptied an entry, the keys go on to the rest of the work" {
+  tab = open_with("ไปมา")
+  tab.click("Clear")
+  tab.type("Protected names", "มะลิ")
+  for _ in 0..2 { tab.press("ctrl+z") }
+  expect tab.value("Protected names") == "" and tab.value("Email copy") == "ไปมา"
+  tab.press("ctrl+y")
+  expect tab.value("Protected names") == "" and tab.value("Email copy") == ""
+}
+
+test "the keys don't bring an earlier entry into one that's being corrected" {
+  tab = open_with("ไปมา")
+  tab.type("Protected names", "ลม,")
+  enter(tab, "Protected names", "มะลิ")
+  tab.press("backspace")
+  for key in ["ctrl+z", "ctrl+y"] {
+    for _ in 0..4 { tab.press(key) }
+  }
+
+  tab.press("enter")
+  expect entries(tab) == ["บ้านสวนกาแฟ", "ลม", "มะลิ"]
+}
+
+test "an entry is entered as Undo left it" {
+  tab = open_with("ไปมา")
+  tab.type("Protected names", "มะลิ")
+  for key in ["backspace", "backspace", "ctrl+z", "enter"] { tab.press(key) }
+  expect entries(tab) == ["บ้านสวนกาแฟ", "มะลิ"]
+}
+
 test "clearing can be undone, and the example keeps one's own names" {
   tab = open_with("ตากลม")
   tab.click(tick("Split ตา from ก"))

@@ -2,9 +2,16 @@
 import widgets/combobox { MultiSelect, Option }
 import ./dictionary
 import ./editor
+import ./unfinished
 
 pub view Glossary() {
-  <section class="panel">
+  <section
+    class="panel"
+    on.beforeinput={unfinished.catch_up()}
+    on.paste={unfinished.catch_up()}
+    on.input={unfinished.note_edit(event)}
+    on.focusout={unfinished.forget()}
+  >
     <header><h2>"Dictionary"</h2></header>
     <div class="glossary-field">
       <label for="names">"Protected names"</label>
