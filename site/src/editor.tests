@@ -1,5 +1,5 @@
 import test_tabs { BrowserTab, becomes_true, css, open_tab, wait }
-import ./page_helpers { divided, enter, open_with, tick }
+import ./page_helpers { divided, enter, open_with, tick, visible }
 
 with test_tabs
 
@@ -235,6 +235,42 @@ test "a new version that's pasted after Clear gets the old one's boundaries" {
   expect tab.value("Email copy") == ""
   tab.click("Undo")
   expect divided(tab) == "เปิดตัว|โทรทัศน์|รุ่น|ใหม่"
+}
+
+fn paste_over(tab: BrowserTab, text: Str, clears: Bool = false) {
+  if clears { tab.click("Clear") } else { press_all(tab, ["ctrl+a"]) }
+  tab.paste("Email copy", text)
+}
+
+// The preview's lines, with a | at each break point and a + at each joiner.
+fn lines(tab: BrowserTab) -> List<Text> {
+  tab.texts(css("#prepared .paragraph")).map(line => visible(line))
+}
+
+test "a line keeps its join when a new version adds one like it" {
+  (is_template, clears) = (each(false, true), each(false, true))
+  (start, end) = if is_template { ("<p>", "</p>") } else { ("", "") }
+  (hello, mine) = ("{start}สวัสดีค่ะ{end}", "{start}เปิดตัวโทรทัศน์รุ่นใหม่{end}")
+  tab = open_with("")
+  tab.click("Lock every word")
+  if is_template { tab.click("HTML template") }
+  tab.paste("Email copy", "{hello}\n{mine}")
+  tab.click(tick("Join โทร and ทัศน์"))
+  paste_over(tab, "{hello}\n{start}เปิดตัวโทรทัศน์จอใหญ่{end}\n{mine}", clears)
+  expect lines(tab) == ["สวัสดี|ค่ะ", "เปิดตัว|โทร|ทัศน์|จอ|ใหญ่", "เปิดตัว|โทร+ทัศน์|รุ่น|ใหม่"]
+}
+
+test "two lines that begin alike don't trade boundaries when they trade places" {
+  (first, second) = ("ขอให้ทุกคนตากลมริมแม่น้ำ", "ขอให้ทุกคนตากลมโตสดใส")
+  tab = open_with(first)
+  tab.click("Lock every word")
+  tab.click("Looks right: ตากลม")
+  press_all(tab, ["ctrl+end"])
+  tab.paste("Email copy", "\n{second}")
+  tab.click(css("#prepared .paragraph:last-child [aria-label='Split ตา from ก']"))
+  expect lines(tab)[0].contains("ตา+ก|ลม|ริม") and lines(tab)[1].contains("ตา|กลม|โต")
+  paste_over(tab, "{second}\n{first}")
+  expect lines(tab)[0].contains("ตา|กลม|โต") and lines(tab)[1].contains("ตา+ก|ลม|ริม")
 }
 
 test "a line that's cut and pasted takes its boundaries with it" {
