@@ -170,3 +170,77 @@ test "no edits, in either form, put a boundary between other letters" (steps: Li
     expect not rest.has('+') and not rest.has('|')
   }
 }
+
+// These begin and end like each other, for longer than any surroundings that tell gaps apart.
+const like_lines: List<Text> = [
+  "ขอใหทกคนตากลมรมแมนำ",
+  "ขอใหทกคนตากลมโตสดใส",
+  "วนนขอใหทกคนตากลมรมแมนำ",
+  "ขอใหทกคนตากลมรมแมนำวนน",
+  "ตากลม",
+]
+
+const line_markup: List<(Text, Text)> = [
+  ("<p>", "</p>"),
+  ("<td>\n  <b>", "</b>\n</td>\n"),
+  ("\n", "\n<br>"),
+]
+
+type LikeLine = Int where 0 <= it <= 4
+type LineMarkup = Int where 0 <= it <= 2
+type Line { text: LikeLine, markup: LineMarkup, gap: u8, has_tag: Bool }
+type Lines = List<Line> where 1 <= it.size <= 6
+
+// Its letters, with `sign` in its gap.
+fn Line.marked(self, sign: Str) -> Text {
+  letters = like_lines[@text].char_list()
+  gap = 1 + @gap % (letters.size - 1)
+  Text.from_chars(letters[..gap]) + sign + Text.from_chars(letters[gap..])
+}
+
+fn version(lines: [Line], signs: [Text], is_template: Bool) -> Text {
+  typed = List.filled_by(lines.size, at => {
+    if not is_template { return lines[at].marked(signs[at]) }
+    (start, end) = line_markup[lines[at].markup]
+    start + lines[at].marked(if lines[at].has_tag { "<i>{signs[at]}" } else { signs[at] }) + end
+  })
+
+  typed.join(if is_template { "" } else { "\n" })
+}
+
+// The line of `others` that has the same text as `lines[at]`, and as many like it before it.
+fn partner(lines: [Line], at: Int, others: [Line]) -> Line? {
+  rank = lines[..at].count(line => line.text == lines[at].text)
+  others.filter(line => line.text == lines[at].text).get(rank)
+}
+
+test "a line that a paste leaves unchanged has just its own boundaries, and no other has them" (
+  old_lines: Lines,
+  new_lines: Lines,
+) {
+  (is_template, clears) = (each(false, true), each(false, true))
+
+  // The lines that stay have a join each, and those that go have a split.
+  signs = List.filled_by(old_lines.size, at => {
+    if partner(old_lines, at, new_lines) is none { Text("|") } else { "+" }
+  })
+
+  typed = version(old_lines, signs, is_template)
+  before = if is_template { marked_up(typed) } else { helpers.parse(typed) }
+  text = version(new_lines, List.filled(new_lines.size, Text("")), is_template)
+  size = before.text.char_count()
+  var after = edited(before, 0, size, text, is_template)
+  if clears {
+    cut = replaced(before, 0, size, "", is_template)
+    after = restored(replaced(Draft {}, 0, 0, text, is_template).inserted, cut.removed, is_template)
+  }
+
+  found = shown(after).words().list()
+  expect found.size == new_lines.size
+  for at, line in found {
+    match partner(new_lines, at, old_lines) {
+      some(same) => expect line == same.marked("+")
+      none => expect not line.has('+')
+    }
+  }
+}

@@ -273,6 +273,15 @@ test "two lines that begin alike don't trade boundaries when they trade places" 
   expect lines(tab)[0].contains("ตา|กลม|โต") and lines(tab)[1].contains("ตา+ก|ลม|ริม")
 }
 
+test "a line that a paste leaves unchanged gets no boundary from an earlier removal" {
+  tab = open_with("เปิดตัวโทรทัศน์รุ่นใหม่")
+  tab.click(tick("Join โทร and ทัศน์"))
+  paste_over(tab, "เปิดตัวโทรทัศน์รุ่นใหม่", clears: true)
+  tab.press_in(tick("Split โทร from ทัศน์"), "delete")
+  paste_over(tab, each("เปิดตัวโทรทัศน์รุ่นใหม่", "เปิดตัวโทรทัศน์รุ่นใหม่\nไปมา"), each(false, true))
+  expect divided(tab).starts_with("เปิดตัว|โทร|ทัศน์|รุ่น|ใหม่")
+}
+
 test "a line that's cut and pasted takes its boundaries with it" {
   tab = open_with("")
   tab.paste("Email copy", "เปิดตัวโทรทัศน์รุ่นใหม่\nส่งฟรีทั่วประเทศ")
