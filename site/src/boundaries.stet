@@ -3,7 +3,7 @@
 import ./draft { Bridge, Choice, Draft }
 import ./markup
 import ./plain
-import ./removal { Stretch }
+import ./removal { Replacement, Stretch }
 import ./template { Template }
 
 // The choices of a draft, by their gaps in its visible text.
@@ -72,20 +72,48 @@ fn put(edit draft: Draft, letters: [Char], gap: Int, bridge: Bridge) {
   }
 }
 
-// The draft once its text has been edited, which left the caret `caret` letters from the start.
-pub fn revised(before: Draft, text: Str, caret: Size, is_template: Bool) -> Draft {
-  if is_template { return carried(before, text, caret) }
-  after = before.revised(text, caret)
+// The draft once its text has been edited. The selection began `start` letters in, and the edit
+// left the caret at `caret`.
+pub fn revised(before: Draft, text: Str, start: Size, caret: Size, is_template: Bool) -> Draft {
+  if is_template { return carried(before, text, start, caret) }
+  after = before.revised(text, start, caret)
   if before.bridges.is_empty() { return after }
 
-  var bridged = carried(only_bridges(before), text, caret)
+  var bridged = carried(only_bridges(before), text, start, caret)
   for gap, choice in after.choices { bridged.choices[gap] = choice }
 
   bridged
 }
 
-// The draft that `pasted` is in, with the boundaries that it gets back from `removed`.
-pub fn restored(pasted: Stretch, removed: Stretch, is_template: Bool) -> Draft {
+// The draft after a paste, with the boundaries that it gets back from `removed`. A line that was
+// there already gets none, unless just what was removed is being pasted over a part of the copy.
+pub fn after_paste(paste: Replacement, removed: Stretch, is_template: Bool) -> Draft {
+  var after = restored(paste.inserted, removed, is_template)
+  is_whole = paste.removed.letters().size == paste.removed.draft.text.char_count()
+  if not is_whole and paste.inserted.letters() == removed.letters() { return after }
+
+  own = paste.inserted.draft
+  for gap in unchanged_gaps(paste, is_template) {
+    if not own.choices.has(gap) and not own.bridges.has(gap) { forget(edit after, gap) }
+  }
+
+  after
+}
+
+// Those of the lines that an edit left unchanged, counted among the letters that were typed.
+fn unchanged_gaps(change: Replacement, is_template: Bool) -> List<Int> {
+  if not is_template { return change.unchanged_gaps() }
+  (was, now) = (Template(change.removed.draft.text), Template(change.inserted.draft.text))
+  visible = Replacement {
+    removed: as_seen(change.removed, was),
+    inserted: as_seen(change.inserted, now),
+  }
+
+  visible.unchanged_gaps().filter(gap => gap < now.glyphs.size).map(gap => now.start_of(gap))
+}
+
+// The draft that `pasted` is in, with all the boundaries that `removed` has for it.
+fn restored(pasted: Stretch, removed: Stretch, is_template: Bool) -> Draft {
   if is_template { return matched(pasted, removed) }
   after = removal.restored(pasted, removed)
   if removed.draft.bridges.is_empty() { return after }
@@ -126,17 +154,31 @@ fn only_bridges(draft: Draft) -> Draft { Draft { ..draft, choices: Map() } }
 // Outside the edit, boundaries follow the letters that were typed, since a tag that's half typed
 // may hide them for a while. Within it, they follow the visible text, whatever became of its
 // markup.
-fn carried(before: Draft, text: Str, caret: Size) -> Draft {
+fn carried(before: Draft, text: Str, selection_start: Size, caret: Size) -> Draft {
   if before.boundary_count() == 0 { return Draft { text } }
   (was, now) = (before.text.char_list(), text.char_list())
-  (start, tail) = draft.untouched_ends(was, now, caret)
+  selected = draft.unselected_ends(was, now, selection_start, caret)
+  (start, tail) = draft.same_ends(was, now, selected.1)
   change = Edit { start, removed_end: was.size - tail, end: now.size - tail }
   after = Draft { ..change.kept(before, was, now), text }
-  if after.boundary_count() == before.boundary_count() { return after }
-  matched(
-    Stretch { draft: after, start, end: change.end },
-    Stretch { draft: before, start, end: change.removed_end },
-  )
+  if selected == (start, tail) and after.boundary_count() == before.boundary_count() {
+    return after
+  }
+
+  // A paste may begin or end like what it replaced, and still have other lines there.
+  Replacement { removed, inserted } = Replacement.between(before, after, selection_start, caret)
+  matched(without_seen(inserted), removed)
+}
+
+// The stretch without the boundaries that show within it.
+fn without_seen(take stretch: Stretch) -> Stretch {
+  template = Template(stretch.draft.text)
+  visible = as_seen(stretch, template)
+  for gap, _ in visible.draft.choices {
+    if visible.start < gap < visible.end { forget(edit stretch.draft, template.start_of(gap)) }
+  }
+
+  stretch
 }
 
 // The letters from `start` to `removed_end` were replaced by those that are now from there to
@@ -222,8 +264,13 @@ fn matched(pasted: Stretch, removed: Stretch) -> Draft {
   after
 }
 
+// A space at either end of a template is no part of a line in the preview, so it's given as a
+// break.
 fn as_seen(stretch: Stretch, template: Template) -> Stretch {
-  visible = Draft { text: template.visible_text(), choices: seen(stretch.draft, template) }
+  var letters = template.glyphs.map(glyph => glyph.letter)
+  if letters is [' ', ..] { letters[0] = '\n' }
+  if letters is [.., ' '] { letters[letters.size - 1] = '\n' }
+  visible = Draft { text: Text.from_chars(letters), choices: seen(stretch.draft, template) }
   (start, end) = template.glyphs_within(stretch.start, stretch.end)
   Stretch { draft: visible, start, end }
 }

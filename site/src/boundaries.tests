@@ -40,7 +40,12 @@ fn replaced(
   letters = before.text.char_list()
   text = Text.from_chars(letters[..start] + typed.char_list() + letters[end..])
   caret = start + typed.char_count()
-  removal.Replacement.between(before, revised(before, text, caret, is_template), start, caret)
+  removal.Replacement.between(
+    before,
+    revised(before, text, start, caret, is_template),
+    start,
+    caret,
+  )
 }
 
 fn edited(before: Draft, start: Int, end: Int, typed: Str, is_template: Bool = true) -> Draft {
@@ -104,7 +109,7 @@ test "what's cut and pasted gets its boundaries back, in either form" {
   cut = replaced(marked_up("<p> ไป<b>+มา</b></p>ดี|มาก"), 3, 15, "", cuts_template)
   expect cut.took_a_boundary() and shown(cut.inserted.draft) == "ดี|มาก"
   paste = replaced(cut.inserted.draft, 12, 12, " ไป<b>มา</b>", pastes_template)
-  expect shown(restored(paste.inserted, cut.removed, pastes_template)) == "ดี|มาก ไป+มา"
+  expect shown(after_paste(paste, cut.removed, pastes_template)) == "ดี|มาก ไป+มา"
 }
 
 const phrases: List<Text> = ["ดวงตา|กลมโต", "ตาก|ลม", "ตากลม", "ส่วน+ลด", "ก", "😀", "ก ไป+มา"]
@@ -232,7 +237,7 @@ test "a line that a paste leaves unchanged has just its own boundaries, and no o
   var after = edited(before, 0, size, text, is_template)
   if clears {
     cut = replaced(before, 0, size, "", is_template)
-    after = restored(replaced(Draft {}, 0, 0, text, is_template).inserted, cut.removed, is_template)
+    after = after_paste(replaced(Draft {}, 0, 0, text, is_template), cut.removed, is_template)
   }
 
   found = shown(after).words().list()
@@ -243,4 +248,19 @@ test "a line that a paste leaves unchanged has just its own boundaries, and no o
       none => expect not line.has('+')
     }
   }
+}
+
+test "what was cut gets its boundaries back over an equal line, if that isn't the whole copy" {
+  is_template = each(false, true)
+  cut = replaced(helpers.parse("ไป+มา\nไปมา"), 0, 4, "", is_template)
+  expect after_paste(
+    replaced(cut.inserted.draft, 1, 5, "ไปมา", is_template),
+    cut.removed,
+    is_template,
+  ) == helpers.parse("\nไป+มา")
+}
+
+test "a hidden boundary is kept if a paste changes nothing up to it" {
+  before = helpers.parse("<!--ไป+มา--><p>ดี")
+  expect edited(before, 0, 16, "<!--ไปมา--><p>ดีมาก") == helpers.parse("<!--ไป+มา--><p>ดีมาก")
 }

@@ -1,6 +1,7 @@
 // The copy as it was typed, and the boundaries that were set in it by hand.
 import diff
 import json { Json }
+import ./lines
 import ./plain
 
 pub type Choice = split | join
@@ -23,8 +24,9 @@ pub Draft is Json
 
 pub fn Draft.boundary_count(self) -> Int { @choices.size + @bridges.size }
 
-// The draft once its text has been edited, which left the caret `caret` letters from the start.
-pub fn Draft.revised(self, text: Str, caret: Size) -> Draft {
+// The draft once its text has been edited. The selection began `selection_start` letters in, and
+// the edit left the caret at `caret`.
+pub fn Draft.revised(self, text: Str, selection_start: Size, caret: Size) -> Draft {
   spec before = @text.char_list()
   spec after = text.char_list()
   spec growth = after.size - before.size
@@ -32,7 +34,7 @@ pub fn Draft.revised(self, text: Str, caret: Size) -> Draft {
 
   // Whatever was replaced, each gap before it and each gap after it has the choice that it had.
   claim every start in 0..=caret {
-    if is_edit(before, after, start, caret) {
+    if is_edit(before, after, start, caret) and (start <= selection_start or before == after) {
       (every gap in 1..start { result.choices.get(gap) == @choices.get(gap) })
         and every gap in caret + 1..after.size {
           result.choices.get(gap) == @choices.get(gap - growth)
@@ -48,7 +50,7 @@ pub fn Draft.revised(self, text: Str, caret: Size) -> Draft {
   }
 
   (was, now) = (@text.char_list(), text.char_list())
-  change = Change.between(was, now, caret)
+  change = Change.between(was, now, selection_start, caret)
   var choices = Map<Int, Choice>()
   for gap in 1..now.size {
     invariant every other: Int {
@@ -120,25 +122,38 @@ pub fn has_same_neighbors(before: [Char], earlier: Int, after: [Char], gap: Int)
 // How a text became another. The letters before `start`, and from `end` on, weren't touched.
 data Change { start: Int, end: Int, growth: Int, untouched_within: Map<Int, Int> }
 
-fn Change.between(before: [Char], after: [Char], caret: Size) -> Change {
+fn Change.between(before: [Char], after: [Char], selection_start: Size, caret: Size) -> Change {
   claim result.growth == after.size - before.size
   claim is_edit(before, after, result.start, result.end)
   claim every start in 0..=caret {
-    if is_edit(before, after, start, caret) { start <= result.start and result.end <= caret }
+    if is_edit(before, after, start, caret) and (start <= selection_start or before == after) {
+      start <= result.start and result.end <= caret
+    }
   }
 
-  (start, tail) = untouched_ends(before, after, caret)
+  first = if before == after { caret } else { selection_start }
+  (start, tail) = unselected_ends(before, after, first, caret)
   end = after.size - tail
   untouched_within = match_gaps(before, after, start, tail)
   Change { start, end, growth: after.size - before.size, untouched_within }
 }
 
-// How many letters an edit left alone at the start, and how many at the end.
-pub fn untouched_ends(before: [Char], after: [Char], caret: Size) -> (Size, Size) {
-  // The texts alone can't say which of two like phrases was deleted. But an edit ends at the caret,
-  // so what follows the caret is matched first.
-  settled = before.common_suffix(after[min(caret, after.size)..]).size
-  start = before[..before.size - settled].common_prefix(after[..after.size - settled]).size
+// How many letters lay before what an edit replaced, and how many after it. The texts alone can't
+// say that a selection was replaced by letters that begin or end like it.
+pub fn unselected_ends(
+  before: [Char],
+  after: [Char],
+  selection_start: Size,
+  caret: Size,
+) -> (Size, Size) {
+  tail = before.common_suffix(after[min(caret, after.size)..]).size
+  end = min(selection_start, after.size - tail)
+  (before[..before.size - tail].common_prefix(after[..end]).size, tail)
+}
+
+// How many letters are the same at the start, and how many at the end, which has at least `tail`.
+pub fn same_ends(before: [Char], after: [Char], tail: Size) -> (Size, Size) {
+  start = before[..before.size - tail].common_prefix(after[..after.size - tail]).size
   (start, before[start..].common_suffix(after[start..]).size)
 }
 
@@ -149,26 +164,53 @@ fn Change.origin_of(self, gap: Int) -> Int? {
   @untouched_within.get(gap)
 }
 
-// Pasting a whole new version over the old one can change several places at once. This finds the
-// gaps among those changes whose surroundings are as they were, and says where each one came from.
-fn match_gaps(before: [Char], after: [Char], start: Int, tail: Int) -> Map<Int, Int> {
+// Pasting a whole new version over the old one can change several places at once. This says where
+// each gap that's among those changes came from, if it's as it was.
+fn match_gaps(before: [Char], after: [Char], start: Size, tail: Size) -> Map<Int, Int> {
+  (removed_end, end) = (before.size - tail, after.size - tail)
+  (old_lines, new_lines) =
+    (lines.within(before, start, removed_end), lines.within(after, start, end))
+  var origins = lines.origins(before, old_lines, after, new_lines)
+  var taken = Set.of(origins.values())
+
+  // The lines that have changed share out what's left, first by the two ends that are the same.
+  (same_start, same_tail) = same_ends(before, after, tail)
+  for gap in start..=end {
+    if same_start <= gap <= after.size - same_tail { continue }
+    earlier = if gap < same_start { gap } else { gap + removed_end - end }
+    if origins.has(gap) or taken.has(earlier) { continue }
+    origins[gap] = earlier
+    taken.add(earlier)
+  }
+
+  was = gaps_from(start, removed_end).filter(gap => not taken.has(gap))
+  now = gaps_from(start, end).filter(gap => not origins.has(gap))
+  for at, earlier in match_surroundings(before, was, after, now) { origins[now[at]] = was[earlier] }
+
+  origins
+}
+
+fn gaps_from(first: Int, last: Int) -> List<Int> {
+  List.filled_by(last - first + 1, at => first + at)
+}
+
+// For each of the gaps in `now` whose surroundings are as they were, which of `was` it is.
+fn match_surroundings(before: [Char], was: [Int], after: [Char], now: [Int]) -> Map<Int, Int> {
   var origins = Map<Int, Int>()
 
   // Surroundings that each version has just once show where a gap went, even if it has moved.
   for reach in least_reach..=most_reach {
-    was = lone_places(contexts(before, start, tail, reach))
-    for context, gap in lone_places(contexts(after, start, tail, reach)) {
-      if was.get(context) is some(earlier) { origins[start + gap] = start + earlier }
+    places = lone_places(contexts(before, was, reach))
+    for context, at in lone_places(contexts(after, now, reach)) {
+      if places.get(context) is some(earlier) { origins[at] = earlier }
     }
   }
 
   // Those that are repeated can only be told apart by their order.
   taken = Set.of(origins.values())
-  removed = contexts(before, start, tail, least_reach)
-  for item in diff.items(removed, contexts(after, start, tail, least_reach)) {
-    :same(earlier, gap) = item else continue
-    if origins.has(start + gap) or taken.has(start + earlier) { continue }
-    origins[start + gap] = start + earlier
+  for item in diff.items(contexts(before, was, least_reach), contexts(after, now, least_reach)) {
+    :same(earlier, at) = item else continue
+    if not origins.has(at) and not taken.has(earlier) { origins[at] = earlier }
   }
 
   origins
@@ -183,10 +225,8 @@ const most_reach = 8
 // The letters on a gap's left, and those on its right.
 type Context = (Text, Text)
 
-// That of each gap from `start` on, apart from those in the last `tail` letters.
-fn contexts(letters: [Char], start: Int, tail: Int, reach: Int) -> List<Context> {
-  List.filled_by(letters.size - tail - start + 1, offset => {
-    gap = start + offset
+fn contexts(letters: [Char], gaps: [Int], reach: Int) -> List<Context> {
+  gaps.map(gap => {
     left = Text.from_chars(letters[max(gap - reach, 0)..gap])
     (left, Text.from_chars(letters[gap..min(gap + reach, letters.size)]))
   })

@@ -1,8 +1,8 @@
 import ./helpers { parse }
 
-// The caret is at the ^, or else at the end.
+// The selection began at the start, and the caret is left at the ^, or else at the end.
 fn edited(marked: Str, text: Str) -> Draft {
-  parse(marked).revised(text.replace("^", ""), text.cut('^').0.char_count())
+  parse(marked).revised(text.replace("^", ""), 0, text.cut('^').0.char_count())
 }
 
 test "choices move with their letters" {
@@ -80,4 +80,19 @@ test "choices keep their places when old marks are removed" {
 
 test "a choice isn't carried into unrelated copy that has the same two letters" {
   expect edited("ดวงตา|กลมโต", "ฝากเงิน") == parse("ฝากเงิน")
+}
+
+test "a changed line keeps its choice when an unchanged one that's like it takes its place" {
+  (changed, same) = ("ขอให้ทุกคนตาก|ลมริมแม่น้ำ", "ขอให้ทุกคนตากลมโตสดใส")
+  after = parse("{same}\n{changed}นะคะ")
+  expect edited("{changed}\n{same}", after.text) == after
+}
+
+test "a line that's only partly selected is still matched" {
+  before = parse("ดี\nตา|กลมโต")
+  expect before.revised("ดี\nตากลมเย็น\nตากลมโต", 1, 19) == parse("ดี\nตากลมเย็น\nตา|กลมโต")
+}
+
+test "a line that isn't selected keeps its choices when an equal one is pasted ahead of it" {
+  expect parse("ตา|กลม").revised("ตากลม\nตากลม", 0, 6) == parse("ตากลม\nตา|กลม")
 }

@@ -19,6 +19,9 @@ var last_keystroke: Moment? = none
 // The last text that took a boundary with it when it was removed. It isn't saved, or undone.
 var last_removed: Stretch? = none
 
+// The copy as it was before it was last emptied, which a paste into the empty field goes over.
+var last_cleared = Draft {}
+
 // Undo would otherwise erase what another tab has done.
 live saved =
   storage.slot("thai-line-breaks.work", work.example(), on.outside_change: forget_history())
@@ -65,10 +68,11 @@ pub type Input = keystroke | paste | other
 pub fn type_text(text: Str, selection_start: Int, caret: Int, input: Input) {
   start = @draft.text.first_bytes(selection_start).char_count()
   end = text.first_bytes(caret).char_count()
-  var revised = boundaries.revised(@draft, text, end, settings.is_template)
-  replacement = Replacement.between(@draft, revised, start, end)
+  before = if input == :paste and @draft.text.is_empty() { @last_cleared } else { @draft }
+  var revised = boundaries.revised(before, text, start, end, settings.is_template)
+  replacement = Replacement.between(before, revised, start, end)
   if input == :paste and @last_removed is some(removed) {
-    revised = boundaries.restored(replacement.inserted, removed, settings.is_template)
+    revised = boundaries.after_paste(replacement, removed, settings.is_template)
   }
 
   note_removal(replacement)
@@ -145,6 +149,7 @@ pub fn redo() {
 
 fn note_removal(replacement: Replacement) {
   if replacement.took_a_boundary() { @last_removed = replacement.removed }
+  if replacement.inserted.draft.text.is_empty() { @last_cleared = replacement.removed.draft }
 }
 
 fn set_draft(next: Draft) { change(it => it.draft = next) }

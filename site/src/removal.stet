@@ -1,15 +1,17 @@
 // Gives text that was removed its boundaries back when it's pasted.
 import ./draft { Choice, Draft }
+import ./lines
 
 // Some of a draft's letters. The rest is kept too, since a boundary is known by its surroundings.
 pub data Stretch { draft: Draft, start: Size, end: Size }
   where start <= end <= draft.text.char_list().size
 
+pub fn Stretch.letters(self) -> List<Char> { @draft.text.char_list()[@start..@end] }
+
 // What an edit took out of one draft, and what it put into the next.
 pub data Replacement { removed: Stretch, inserted: Stretch }
 
-// The texts alone can't say that a selection was replaced by letters that begin or end like it. So
-// this is told where the selection began, and where the edit left the caret.
+// This is told where the selection began, and where the edit left the caret.
 pub fn Replacement.between(
   before: Draft,
   after: Draft,
@@ -17,9 +19,8 @@ pub fn Replacement.between(
   caret: Size,
 ) -> Replacement {
   (was, now) = (before.text.char_list(), after.text.char_list())
-  tail = was.common_suffix(now[min(caret, now.size)..]).size
+  (start, tail) = draft.unselected_ends(was, now, selection_start, caret)
   (removed_end, end) = (was.size - tail, now.size - tail)
-  start = was[..removed_end].common_prefix(now[..min(selection_start, end)]).size
   Replacement {
     removed: Stretch { draft: before, start, end: removed_end },
     inserted: Stretch { draft: after, start, end },
@@ -30,6 +31,13 @@ pub fn Replacement.between(
 pub fn Replacement.took_a_boundary(self) -> Bool {
   @removed.start < @removed.end
     and @inserted.draft.boundary_count() < @removed.draft.boundary_count()
+}
+
+// The gaps of the lines that are in both drafts, as they're counted in the later one.
+pub fn Replacement.unchanged_gaps(self) -> List<Int> {
+  (was, now) = (@removed.draft.text.char_list(), @inserted.draft.text.char_list())
+  old_lines = lines.within(was, @removed.start, @removed.end)
+  lines.origins(was, old_lines, now, lines.within(now, @inserted.start, @inserted.end)).keys()
 }
 
 // The draft that `pasted` is in, with the choices that it would have had if it had been pasted over
@@ -64,7 +72,8 @@ pub fn restored(pasted: Stretch, removed: Stretch) -> Draft {
   (was, now) = (removed.draft.text.char_list(), pasted.draft.text.char_list())
   in_place = was[..removed.start] + now[pasted.start..pasted.end] + was[removed.end..]
   shift = removed.start - pasted.start
-  carried = removed.draft.revised(Text.from_chars(in_place), pasted.end + shift).choices
+  carried =
+    removed.draft.revised(Text.from_chars(in_place), removed.start, pasted.end + shift).choices
   prove if now[pasted.start..pasted.end] == was[removed.start..removed.end] {
     in_place == was
       and every gap in 1..removed.end { carried.get(gap) == removed.draft.choices.get(gap) }

@@ -17,7 +17,8 @@ fn replacing(selected: Stretch, typed: Str) -> Replacement {
   letters = selected.draft.text.char_list()
   text = Text.from_chars(letters[..selected.start] + typed.char_list() + letters[selected.end..])
   caret = selected.start + typed.char_count()
-  Replacement.between(selected.draft, selected.draft.revised(text, caret), selected.start, caret)
+  after = selected.draft.revised(text, selected.start, caret)
+  Replacement.between(selected.draft, after, selected.start, caret)
 }
 
 test "pasted text gets its own choices back, and the rest of the copy gets none" {
