@@ -30,6 +30,7 @@ pub fn Draft.revised(self, text: Str, selection_start: Size, caret: Size) -> Dra
   spec before = @text.char_list()
   spec after = text.char_list()
   spec growth = after.size - before.size
+  spec unchanged = unchanged_within(before, after, 0, 0)
   claim result.text == text
 
   // Whatever was replaced, each gap before it and each gap after it has the choice that it had.
@@ -40,6 +41,21 @@ pub fn Draft.revised(self, text: Str, selection_start: Size, caret: Size) -> Dra
           result.choices.get(gap) == @choices.get(gap - growth)
         }
     }
+  }
+
+  // When a new version is pasted over all of it, each gap of an unchanged line has the choice that
+  // it had, and no other gap has one of theirs.
+  claim if selection_start == 0 and caret == after.size and before != after {
+    (every gap, earlier in unchanged {
+      if has_same_neighbors(before, earlier, after, gap) {
+        result.choices.get(gap) == @choices.get(earlier)
+      }
+    })
+      and every gap, choice in result.choices {
+        unchanged.has(gap) or any earlier, made in @choices {
+          made == choice and not unchanged.values().has(earlier)
+        }
+      }
   }
 
   // No choice is made up, or lands between other letters than the two that it was set between.
@@ -167,15 +183,22 @@ fn Change.origin_of(self, gap: Int) -> Int? {
 // Pasting a whole new version over the old one can change several places at once. This says where
 // each gap that's among those changes came from, if it's as it was.
 fn match_gaps(before: [Char], after: [Char], start: Size, tail: Size) -> Map<Int, Int> {
+  spec unchanged = unchanged_within(before, after, start, tail)
+  claim every gap, earlier in unchanged { result.get(gap) == earlier }
+  claim every gap, earlier in result { unchanged.has(gap) or not unchanged.values().has(earlier) }
+
   (removed_end, end) = (before.size - tail, after.size - tail)
-  (old_lines, new_lines) =
-    (lines.within(before, start, removed_end), lines.within(after, start, end))
-  var origins = lines.origins(before, old_lines, after, new_lines)
+  var origins = unchanged_within(before, after, start, tail)
   var taken = Set.of(origins.values())
 
   // The lines that have changed share out what's left, first by the two ends that are the same.
   (same_start, same_tail) = same_ends(before, after, tail)
   for gap in start..=end {
+    invariant every from in unchanged.values() { taken.has(from) }
+    invariant every other, from in origins {
+      unchanged.has(other) or not unchanged.values().has(from)
+    }
+
     if same_start <= gap <= after.size - same_tail { continue }
     earlier = if gap < same_start { gap } else { gap + removed_end - end }
     if origins.has(gap) or taken.has(earlier) { continue }
@@ -185,9 +208,20 @@ fn match_gaps(before: [Char], after: [Char], start: Size, tail: Size) -> Map<Int
 
   was = gaps_from(start, removed_end).filter(gap => not taken.has(gap))
   now = gaps_from(start, end).filter(gap => not origins.has(gap))
-  for at, earlier in match_surroundings(before, was, after, now) { origins[now[at]] = was[earlier] }
+  prove every gap in was { not unchanged.values().has(gap) }
+  for at, earlier in match_surroundings(before, was, after, now) {
+    invariant every gap, from in origins { unchanged.has(gap) or not unchanged.values().has(from) }
+
+    origins[now[at]] = was[earlier]
+  }
 
   origins
+}
+
+// Where each gap of an unchanged line came from, among the lines that the edit touched.
+fn unchanged_within(before: [Char], after: [Char], start: Size, tail: Size) -> Map<Int, Int> {
+  old_lines = lines.within(before, start, before.size - tail)
+  lines.origins(before, old_lines, after, lines.within(after, start, after.size - tail))
 }
 
 fn gaps_from(first: Int, last: Int) -> List<Int> {
