@@ -27,15 +27,24 @@ const cases = [
   ].map(pair => ["HTML template", `<p>${order} ${pair} รับฟรี</p>`, `${order} /200_บาท /รับฟรี`]),
 ]
 
+// These have styles, which the prepared column doesn't follow. Each has its visible text too.
+const styledCases = [
+  [`<div style="display:flex">${order} 200 บาท รับฟรี</div>`, `${order} /200_บาท /รับฟรี`],
+  [`<div style="display:grid">เพียงมาที่บ้านสวนกาแฟวันนี้</div>`, "เพียงมาที่บ้าน_สวน_กาแฟวันนี้"],
+  [`<a style="display:inline-flex">ลด 200 บาท</a>`, "ลด 200_บาท"],
+  [`<style>.promo span{display:block}</style><p class="promo">ลด 200 บาท</p>`, "ลด 200_บาท"],
+]
+
 const isBlank = letter => /[\s\u200B\u2060]/.test(letter)
 const pause = () => new Promise(resolve => setTimeout(resolve, 20))
 
-// The letters that begin a line at some width, counting only those that aren't blank.
-function lineStarts(element, setWidth) {
+// A range for each letter that isn't blank.
+function lettersOf(element) {
   const ranges = []
   const walker = element.ownerDocument.createTreeWalker(element, NodeFilter.SHOW_TEXT)
   while (walker.nextNode()) {
     const node = walker.currentNode
+    if (node.parentNode.localName === "style") continue
     for (let at = 0; at < node.length; at++) {
       if (isBlank(node.data[at])) continue
       const range = new Range()
@@ -45,14 +54,37 @@ function lineStarts(element, setWidth) {
     }
   }
 
+  return ranges
+}
+
+const boxOf = range => [...range.getClientRects()].at(-1)
+
+// The letters that begin a line at some width.
+function lineStarts(element, setWidth) {
+  const ranges = lettersOf(element)
   const starts = new Set()
   for (let width = 120; width <= 400; width++) {
     setWidth(`${width}px`)
-    const tops = ranges.map(range => [...range.getClientRects()].at(-1).top)
+    const tops = ranges.map(range => boxOf(range).top)
     tops.forEach((top, at) => { if (top > tops[at - 1] + 10) starts.add(at) })
   }
 
   return starts
+}
+
+// With room enough that nothing wraps, each letter has to be where it is in the template as typed.
+function layoutFaults(body, typed, copied) {
+  body.style.width = "900px"
+  const [before, after] = [typed, copied].map(html => {
+    body.innerHTML = html
+    return lettersOf(body).map(boxOf)
+  })
+
+  const moved = before.findIndex((box, at) => {
+    return Math.hypot(box.left - after[at].left, box.top - after[at].top) > 1
+  })
+
+  return moved < 0 ? [] : [`letter ${moved} has moved`]
 }
 
 function faultsIn(starts, expected) {
@@ -86,25 +118,37 @@ async function run() {
   email.document.head.innerHTML = `<style>${faces.map(face => face.cssText).join("")}</style>`
   await Promise.all([page, email].map(frame => frame.document.fonts.load(font, "ก")))
 
+  async function prepare(kind, copy) {
+    await click(kind)
+    find("#copy").value = copy
+    find("#copy").dispatchEvent(new page.InputEvent("input", { bubbles: true }))
+    await pause()
+    copied = undefined
+    await click("Copy result")
+    while (copied === undefined) await pause()
+  }
+
+  const body = email.document.body
+  body.style.font = font
+  const setBodyWidth = width => { body.style.width = width }
   const faults = []
   for (const lock of ["off", "on"]) {
     await click("Lock every word")
-    for (const [kind, copy, expected] of cases) {
-      await click(kind)
-      find("#copy").value = copy
-      find("#copy").dispatchEvent(new page.InputEvent("input", { bubbles: true }))
-      await pause()
-      copied = undefined
-      await click("Copy result")
-      while (copied === undefined) await pause()
+    for (const [copy, expected] of styledCases) {
+      await prepare("HTML template", copy)
+      const moved = layoutFaults(body, copy, copied)
+      for (const fault of [...moved, ...faultsIn(lineStarts(body, setBodyWidth), expected)]) {
+        faults.push(`${copy}: with the lock ${lock}, ${fault}`)
+      }
+    }
 
-      const body = email.document.body
-      body.style.font = font
+    for (const [kind, copy, expected] of cases) {
+      await prepare(kind, copy)
       body.innerHTML = copied
       const stage = find(".stage").style
       const found = {
         "the prepared column": lineStarts(find("#prepared"), it => stage.setProperty("--width", it)),
-        "the copied HTML": lineStarts(body, it => { body.style.width = it }),
+        "the copied HTML": lineStarts(body, setBodyWidth),
       }
 
       for (const [where, starts] of Object.entries(found)) {
