@@ -35,6 +35,36 @@ const styledCases = [
   [`<style>.promo span{display:block}</style><p class="promo">ลด 200 บาท</p>`, "ลด 200_บาท"],
 ]
 
+// Whatever is added, in each kind of box and under each kind of rule for spans. Where tags make boxes
+// of a name's or a pair's parts, it's only the layout that has to stay.
+const boxes = [
+  ...["flex", "inline-flex", "grid", "inline-grid"].map(it => `display:${it};gap:9px`),
+  "DISPLAY : grid; grid-template-columns:auto auto",
+]
+const spanRules = ["block", "block!important", "inline-block;margin:9px", "none", "flex"]
+const bare = [
+  [`${order} 200 บาท รับฟรี`, `${order} /200_บาท /รับฟรี`],
+  [`${order} 200 <!-- -->\n บาท ลด200บาท มาก ๆ`, `${order} 200_บาท ลด200_บาท มาก_ๆ`],
+  [`${order}ที่บ้านสวนกาแฟวันนี้`, `${order}ที่/บ้าน_สวน_กาแฟ/วันนี้`],
+]
+const tagged = [
+  ...["<b>200</b> บาท", "<b>200</b> <i>บาท</i>", "<b>200</b><i>บาท</i>", "<u><b>200</b></u> บาท"]
+    .map(pair => [`${order} ${pair} รับฟรี`, `${order} 200_บาท รับฟรี`]),
+  [`${order}<br><b>ที่</b><b>บ้าน</b><!-- --><i>สวนกาแฟ</i>`, `${order}ที่บ้าน_สวน_กาแฟ`],
+]
+for (const [copy, expected] of [...bare, ...tagged]) {
+  const isBare = bare.some(other => other[0] === copy)
+  for (const box of boxes) {
+    styledCases.push([`<div style="${box}">${copy}</div>`, isBare ? expected : ""])
+  }
+  for (const rule of spanRules) {
+    styledCases.push([`<style>p span{display:${rule}}</style><p>${copy}</p>`, expected])
+  }
+}
+for (const box of boxes) {
+  styledCases.push([`<p>ลด <a style="${box}"><s>300</s><b>200</b></a> บาท</p>`, ""])
+}
+
 const isBlank = letter => /[\s\u200B\u2060]/.test(letter)
 const pause = () => new Promise(resolve => setTimeout(resolve, 20))
 
@@ -65,7 +95,7 @@ function lineStarts(element, setWidth) {
   const starts = new Set()
   for (let width = 120; width <= 400; width++) {
     setWidth(`${width}px`)
-    const tops = ranges.map(range => boxOf(range).top)
+    const tops = ranges.map(range => boxOf(range)?.top)
     tops.forEach((top, at) => { if (top > tops[at - 1] + 10) starts.add(at) })
   }
 
@@ -81,7 +111,7 @@ function layoutFaults(body, typed, copied) {
   })
 
   const moved = before.findIndex((box, at) => {
-    return Math.hypot(box.left - after[at].left, box.top - after[at].top) > 1
+    return !after[at] || Math.hypot(box.left - after[at].left, box.top - after[at].top) > 1
   })
 
   return moved < 0 ? [] : [`letter ${moved} has moved`]
