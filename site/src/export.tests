@@ -8,8 +8,7 @@ with test_tabs
 test "the HTML that's copied is what the figures count, and what's shown" {
   tab = open_with("ชิม<มะลิ>วันนี้ดี")
   enter(tab, "Protected names", "มะลิ")
-  expected =
-    `ชิ&#8288;ม&lt;<span style="white-space:nowrap">มะ&#8288;ลิ</span>&gt;วั&#8288;น&#8288;นี้&#8203;ดี`
+  expected = `ชิ&#8288;ม&lt;<span style="white-space:nowrap;display:contents!important">มะ&#8288;ลิ</span>&gt;วั&#8288;น&#8288;นี้&#8203;ดี`
   expect copy_result(tab) == expected
   expect tab.is_visible("Copied, with 1 break point.")
   expect tab.texts(css(".figures div")) == ["Break points 1", "Joiners 4", "Bytes {expected.size}"]
@@ -47,7 +46,8 @@ test "a name with a space gets a warning in plain text, if it's used" {
 
 test "a name within a link gets a span in HTML, and a warning in plain text" {
   tab = open_with("www.a.example/บ้านสวนกาแฟ")
-  expect copy_result(tab) == `<span style="white-space:nowrap">www.a.example/บ้านสวนกาแฟ</span>`
+  expect copy_result(tab)
+    == `<span style="white-space:nowrap;display:contents!important">www.a.example/บ้านสวนกาแฟ</span>`
   expect tab.count(css(".alert")) == 0
   tab.click("Plain text")
   expect copy_result(tab) == "www.a.example/บ้านสวนกาแฟ"
@@ -112,7 +112,7 @@ test "plain text only advises HTML for a name that HTML can hold" {
 test "a name between two tags has a span to itself, and no warning" {
   tab = open_unlocked(`{% if a %}บ้านสวนกาแฟ{% endif %}`)
   expect copy_result(tab).replace("&#8288;", "")
-    == `{% if a %}<span style="white-space:nowrap">บ้านสวนกาแฟ</span>{% endif %}`
+    == `{% if a %}<span style="white-space:nowrap;display:contents!important">บ้านสวนกาแฟ</span>{% endif %}`
   expect tab.count(css(".alert")) == 0
   tab.click("Plain text")
   expect tab.count(css(".alert")) == 0

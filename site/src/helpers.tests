@@ -20,11 +20,17 @@ pub fn cells_of(marked: Str, names: [Text] = [], words: [Text] = []) -> List<Cel
   division.divide(parse(marked), names, Dictionary(words))
 }
 
-// | stands for a break point, ~ for a joiner, and « and » for a span's two tags.
+// | stands for a break point, ~ for a joiner, and « and » for a span's two tags. ‹ begins one
+// that takes a mark out of the layout.
 pub fn shortened(written: Str) -> Text {
   written
     .replace("&#8203;", "|")
     .replace("&#8288;", "~")
-    .replace(`<span style="white-space:nowrap">`, "«")
+    .replace(`<span style="white-space:nowrap;display:contents!important">`, "«")
+    .replace(
+      `<span style="white-space:nowrap;display:inline!important;margin:0;padding:0;border:0">`,
+      "«",
+    )
+    .replace(`<span style="white-space:nowrap;position:absolute">`, "‹")
     .replace("</span>", "»")
 }

@@ -4,11 +4,12 @@ import ./plain { Mark }
 
 pub type Token = letter(Char) | exact(Char) | mark(Mark) | span_start | span_end
 
-// Marks are written as entities, so that they can be seen in a template.
+// Marks are written as entities, so that they can be seen in a template. A span makes no box of its
+// own, so flex and grid don't take it for an item, whatever display a template gives its spans.
 pub table spelling(token: Token) -> Text {
   :mark(:break_point) => "&#8203;"
   :mark(:joiner)      => "&#8288;"
-  :span_start         => `<span style="white-space:nowrap">`
+  :span_start         => `<span style="white-space:nowrap;display:contents!important">`
   :span_end           => "</span>"
   :exact(letter)      => "{letter}"
   :letter('&')        => "&amp;"
@@ -105,8 +106,8 @@ spec fn read_back(html: [u8], exact: [Bool], shows_spans: Bool) -> [u8] {
   first = html.first() else return []
   later = exact[min(1, exact.size)..]
   if exact.first() == true { return [first] + read_back(html[1..], later, shows_spans) }
-  if html.starts_with(`<span style="white-space:nowrap">`) {
-    return tag(span_start, shows_spans) + read_back(html[33..], exact, shows_spans)
+  if html.starts_with(`<span style="white-space:nowrap;display:contents!important">`) {
+    return tag(span_start, shows_spans) + read_back(html[60..], exact, shows_spans)
   }
 
   if html.starts_with("</span>") {

@@ -3,7 +3,7 @@ import ./helpers { cells_of }
 // Square brackets stand for a span that can't wrap.
 fn written(marked: Str, names: [Text] = []) -> Text {
   write(cells_of(marked, names), false)
-    .replace(`<span style="white-space:nowrap">`, "[")
+    .replace(`<span style="white-space:nowrap;display:contents!important">`, "[")
     .replace("</span>", "]")
 }
 

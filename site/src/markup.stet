@@ -19,7 +19,7 @@ const inline_names: List<Text> = [
 ]
 
 // What's inside these isn't visible text.
-const raw_names: List<Text> = ["style", "script", "title", "textarea"]
+pub const raw_names: List<Text> = ["style", "script", "title", "textarea"]
 
 pub fn is_white(letter: Char) -> Bool { letter is ' ' | '\t' | '\n' | '\r' | '\u{C}' }
 
@@ -99,7 +99,7 @@ fn tag_at(letters: [Char], start: Size) -> (Kind, Int?) {
 }
 
 // A tag's name, in lower case. A merge tag may follow it with no space.
-fn name_at(letters: [Char], start: Int) -> Text {
+pub fn name_at(letters: [Char], start: Int) -> Text {
   rest = letters[start..]
   Text.from_chars(rest[..(rest.find_where(ends_name) else rest.size)]).lower_ascii()
 }

@@ -1,4 +1,5 @@
 // Writes a template back as it was typed, with marks and spans at the seams between its parts.
+import ./boxes
 import ./division { Cell }
 import ./html
 import ./plain { Mark }
@@ -11,24 +12,37 @@ data Seam { mark: Mark? = none, is_held: Bool = false }
 // two end tags come just before that, unless an empty span lies between them.
 type PairSpan = around | empty_before
 
+// That one only works if it does make a box, which has to take no room.
+const empty_span =
+  `<span style="white-space:nowrap;display:inline!important;margin:0;padding:0;border:0"></span>`
+
+// This takes a mark out of the layout, where it would otherwise be an item of a flex or grid box.
+const aside_start = `<span style="white-space:nowrap;position:absolute">`
+
 pub fn write(template: Template, cells: [Cell], locks_words: Bool) -> Text {
   require cells.size == template.glyphs.size
   claim result.bytes == woven(
     template,
     seams(template, cells, locks_words),
     pair_spans(template, cells),
+    before_items(template),
     template.parts.size,
   )
 
   (all, for_pairs) = (seams(template, cells, locks_words), pair_spans(template, cells))
+  aside = before_items(template)
   (span_start, span_end) = (html.spelling(:span_start), html.spelling(:span_end))
   var written = ""
   for index, part in template.parts {
-    invariant written.bytes == woven(template, all, for_pairs, index)
+    invariant written.bytes == woven(template, all, for_pairs, aside, index)
 
     (before, after) = (all[index], all[index + 1])
-    if before.mark is some(mark) { written.add(html.spelling(:mark(mark))) }
-    if for_pairs[index] == :empty_before { written.add(span_start + span_end) }
+    if before.mark is some(mark) {
+      spelled = html.spelling(:mark(mark))
+      written.add(if aside[index] { aside_start + spelled + span_end } else { spelled })
+    }
+
+    if for_pairs[index] == :empty_before { written.add(empty_span) }
     is_spanned = before.is_held or after.is_held or for_pairs[index] == :around
     if is_spanned and not before.is_held { written.add(span_start) }
     written.add(as_typed(template.letters[part.start..part.end]))
@@ -42,6 +56,17 @@ fn as_typed(letters: [Char]) -> Text {
   claim result.bytes == html.utf8(letters)
 
   Text.from_chars(letters)
+}
+
+// A flag for each part, which says that an item of a flex or grid box begins there, comments aside.
+fn before_items(template: Template) -> List<Bool> {
+  claim result.size == template.parts.size
+
+  in_box = boxes.inside(template)
+  List.filled_by(template.parts.size, index => {
+    in_box[index]
+      and template.parts[index..].first_where(part => part.kind != :comment)?.kind == :inline_start
+  })
 }
 
 // From the seam before the first part to the one after the last. A tag, a comment or an entity is
@@ -127,12 +152,15 @@ fn pair_spans(template: Template, cells: [Cell]) -> List<PairSpan?> {
       and (if result[index] == :around { not part.is_markup() and not template.in_tag[part.end] })
   }
 
+  in_box = boxes.inside(template)
   var spans: List<PairSpan?> = List.filled(template.parts.size, none)
   for at, is_pair_space in division.pair_spaces(cells) {
     if not is_pair_space { continue }
     space = template.glyphs[at]
     for index in template.glyphs[at - 1].last + 2..space.first {
-      if template.parts[index].kind == :inline_end { spans[index] = :empty_before }
+      if template.parts[index].kind == :inline_end and not in_box[index] {
+        spans[index] = :empty_before
+      }
     }
 
     for index in space.first..=space.last {
@@ -159,26 +187,39 @@ pub fn names_across_markup(cells: [Cell], names: [Text]) -> List<Text> {
 // What the claims mean.
 
 // The first `count` parts as they were typed, with whatever `all` and `for_pairs` add at their
-// seams.
-spec fn woven(template: Template, all: [Seam], for_pairs: [PairSpan?], count: Int) -> [u8] {
+// seams. A mark has a span of its own where `aside` says so.
+spec fn woven(
+  template: Template,
+  all: [Seam],
+  for_pairs: [PairSpan?],
+  aside: [Bool],
+  count: Int,
+) -> [u8] {
   decreases count
 
   part = template.parts.get(count - 1) else return []
   (before, after) = (all.get(count - 1) else Seam {}, all.get(count) else Seam {})
-  var text = woven(template, all, for_pairs, count - 1)
+  var text = woven(template, all, for_pairs, aside, count - 1)
+  is_aside = before.mark is not none and aside.get(count - 1) == true
+  if is_aside {
+    text = text + `<span style="white-space:nowrap;position:absolute">`.bytes
+  }
+
   if before.mark == :break_point { text = text + "&#8203;".bytes }
   if before.mark == :joiner { text = text + "&#8288;".bytes }
+  if is_aside { text = text + "</span>".bytes }
   for_pair = for_pairs.get(count - 1) else none
   if for_pair == :empty_before {
-    text = text + `<span style="white-space:nowrap"></span>`.bytes
+    text = text + `<span style="white-space:nowrap;display:inline!important;`.bytes
+    text = text + `margin:0;padding:0;border:0"></span>`.bytes
   }
 
   typed = html.utf8(template.letters[part.start..part.end])
+  opening = `<span style="white-space:nowrap;display:contents!important">`.bytes
   match (before.is_held, after.is_held) {
-    (false, true) => text + `<span style="white-space:nowrap">`.bytes + typed
+    (false, true) => text + opening + typed
     (true, false) => text + typed + "</span>".bytes
-    (false, false) if for_pair == :around =>
-      text + `<span style="white-space:nowrap">`.bytes + typed + "</span>".bytes
+    (false, false) if for_pair == :around => text + opening + typed + "</span>".bytes
     else => text + typed
   }
 }
@@ -191,7 +232,7 @@ spec fn holds(template: Template, spans: [Bool], at: Int, seam: Int) -> Bool {
 
 // With nothing added at the seams, what's written is the template, character for character.
 pub proof fn only_seams_differ(template: Template) {
-  claim woven(template, [], [], template.parts.size) == html.utf8(template.letters)
+  claim woven(template, [], [], [], template.parts.size) == html.utf8(template.letters)
 
   parts_add_up(template, template.parts.size)
 }
@@ -200,7 +241,7 @@ proof fn parts_add_up(template: Template, count: Size) {
   require count <= template.parts.size
 
   spec end = if count == 0 { 0 } else { template.parts[count - 1].end }
-  claim woven(template, [], [], count) == html.utf8(template.letters[..end])
+  claim woven(template, [], [], [], count) == html.utf8(template.letters[..end])
 
   if count > 0 { parts_add_up(template, count - 1) }
 }

@@ -16,7 +16,7 @@ fn warned(text: Str) -> List<Text> {
 
 // The template is the expected result, less its marks and spans.
 fn expect_result(expected: Str, locks_words: Bool = false) {
-  typed = expected.char_list().filter(letter => letter is not '|' | '~' | '«' | '»')
+  typed = expected.char_list().filter(letter => letter is not '|' | '~' | '«' | '‹' | '»')
   expect prepared(Text.from_chars(typed), locks_words) == expected
 }
 
@@ -49,6 +49,13 @@ test "a pair's white space gets a span, however it's typed and whatever inline m
 
 test "an empty span parts the end tags that come before a pair's space" {
   expect_result("<a><b><i>200</i>«»</b><!---->«»</a>« »บาท <a><b>มาก« »</b></a>ๆ")
+}
+
+test "nothing that's added is an item of a flex or grid box" {
+  expect_result(
+    `<p style="display:flex">ลด|200« »บาท‹|»<b>200</b>‹~»<!----><i>บาท|<u>ส่ง</u></i>|ฟรี`
+  )
+  expect_result(`<u><a style="display:inline-grid"><b>200</b></a>«»</u>« »บาท`)
 }
 
 test "a pair in a name is held by the name's span, or by its own if the name has none" {
