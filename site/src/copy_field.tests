@@ -191,6 +191,16 @@ test "a name that was entered with two spaces is still found" {
   expect result(tab) == "«ไป~มา  ~ดี»" and tab.texts(css(".chip small"))[1] == "used 1 time"
 }
 
+test "a name is protected where the copy has a no-break space" {
+  (kind, space) = each(("HTML template", "&nbsp;"), ("HTML template", "&#160;"), ("Text", "\u{A0}"))
+  (start, end) = if kind == "Text" { ("", "") } else { ("<p>", "</p>") }
+  tab = open_template("{start}ที่ชาไทย{space}ริมน้ำวันนี้{end}")
+  tab.click(kind)
+  enter(tab, "Protected names", "ชาไทย ริมน้ำ")
+  expect result(tab).replace("~", "") == "{start}ที่|«ชาไทย{space}ริมน้ำ»|วันนี้{end}"
+  expect tab.texts(css(".chip small"))[1] == "used 1 time"
+}
+
 test "a template of sixty thousand characters can be edited" {
   set_time_limit(120s)
   spacer =
