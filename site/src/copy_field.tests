@@ -201,6 +201,25 @@ test "a name is protected where the copy has a no-break space" {
   expect tab.texts(css(".chip small"))[1] == "used 1 time"
 }
 
+// Each of these is a space, or a run of them, in a template.
+const spaces: List<Text> = [
+  " ",
+  "\u{A0}",
+  "&nbsp;",
+  "&#160;",
+  "&#xa0",
+  "&NonBreakingSpace;",
+  "&nbsp;\n  ",
+  " &nbsp;&nbsp;",
+]
+
+test "however its space is typed, in the name or in a template, a name is held and counted" {
+  tab = open_template(spaces.map(space => "<p>ที่ชาไทย{space}ริมน้ำ</p>").join(""))
+  enter(tab, "Protected names", each("ชาไทย ริมน้ำ", "ชาไทย\u{A0}ริมน้ำ", "ชาไทย \u{A0}ริมน้ำ"))
+  expect result(tab).replace("~", "") == spaces.map(space => "<p>ที่|«ชาไทย{space}ริมน้ำ»</p>").join("")
+  expect tab.texts(css(".chip small"))[1] == "used {spaces.size} times"
+}
+
 test "a template of sixty thousand characters can be edited" {
   set_time_limit(120s)
   spacer =

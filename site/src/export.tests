@@ -44,6 +44,15 @@ test "a name with a space gets a warning in plain text, if it's used" {
     == ["Plain text can't stop a break at the space in “Mali Cafe”. Use HTML to keep it whole."]
 }
 
+test "that warning goes by the copy's space, whichever kind the name has" {
+  tab = open_with("ที่ Mali\u{A0}Cafe")
+  enter(tab, "Protected names", each("Mali Cafe", "Mali\u{A0}Cafe"))
+  tab.click("Plain text")
+  expect tab.count(css(".alert")) == 0 and tab.texts(css(".chip small"))[1] == "used 1 time"
+  tab.type("Email copy", "ที่ Mali Cafe")
+  expect tab.count(css(".alert")) == 1 and tab.texts(css(".chip small"))[1] == "used 1 time"
+}
+
 test "a name within a link gets a span in HTML, and a warning in plain text" {
   tab = open_with("www.a.example/บ้านสวนกาแฟ")
   expect copy_result(tab)

@@ -29,7 +29,14 @@ spec fn covers(letters: [Char], name: [Char], in_tag: [Bool], start: Int, gap: I
 }
 
 spec fn occurs_at(letters: [Char], name: [Char], start: Int) -> Bool {
-  0 <= start and start + name.size <= letters.size and letters[start..start + name.size] == name
+  0 <= start
+    and start + name.size <= letters.size
+    and every at, letter in name { are_alike(letters[start + at], letter) }
+}
+
+// A no-break space counts as a space, on either side.
+spec fn are_alike(first: Char, second: Char) -> Bool {
+  first == second or (u32(first) is 0x20 | 0xA0 and u32(second) is 0x20 | 0xA0)
 }
 
 // From any gap of a name, the name leads on to a gap that's in no tag.
