@@ -7,7 +7,8 @@ import ./division
 import ./draft { Choice, Draft }
 import ./removal { Replacement, Stretch }
 import ./settings
-import ./template { Template, with_single_spaces }
+import ./shelter
+import ./template { Template }
 import ./work { Work }
 
 // Keys that follow each other more quickly than this are undone together.
@@ -37,7 +38,7 @@ live known = Dictionary(@words)
 // This is none for Text.
 pub live template: Template? = if settings.is_template { Template(@draft.text) } else { none }
 
-pub live sought_names = @names.map(name => as_sought(name))
+pub live sought_names = @names.flat_map(name => as_sought(name))
 
 // The visible text, in which the ticks count their gaps.
 pub live cells = match @template {
@@ -47,9 +48,13 @@ pub live cells = match @template {
 
 pub live visible_text = @template?.visible_text() else @draft.text
 
-// A name as it's looked for in the visible text.
-pub fn as_sought(name: Str) -> Text {
-  if settings.is_template { with_single_spaces(name) } else { name }
+live searched_text = shelter.with_plain_spaces(@visible_text)
+
+// The forms of a name that are looked for in the visible text.
+fn as_sought(name: Str) -> List<Text> { @template?.spacings_of(name) else [name] }
+
+pub fn times_used(name: Str) -> Int {
+  as_sought(name).sum(form => @searched_text.count(shelter.with_plain_spaces(form)))
 }
 
 // The visible text of a selection, whose ends count bytes. It may be left over from an earlier

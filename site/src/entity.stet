@@ -46,13 +46,13 @@ fn named(letters: [Char]) -> Entity? {
 }
 
 table letter_named(name: Str) -> Char {
-  "amp"  => '&'
-  "lt"   => '<'
-  "gt"   => '>'
-  "quot" => '"'
-  "apos" => '\''
-  "nbsp" => '\u{A0}'
-  other  => symbol_named(other)
+  "amp"                        => '&'
+  "lt"                         => '<'
+  "gt"                         => '>'
+  "quot"                       => '"'
+  "apos"                       => '\''
+  "nbsp" or "NonBreakingSpace" => '\u{A0}'
+  other                        => symbol_named(other)
 }
 
 // One in ASCII could be taken for part of a link or a merge tag.

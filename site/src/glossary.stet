@@ -26,7 +26,7 @@ pub view Glossary() {
         view chip(name) {
           <span lang="th">{name.label}</span>
           <small class="muted">
-            " used {editor.visible_text.count(editor.as_sought(name.value)).with_noun("time", "times")}"
+            " used {editor.times_used(name.value).with_noun("time", "times")}"
           </small>
         }
       </MultiSelect>

@@ -162,7 +162,10 @@ pub fn names_in_links(cells: [Cell], names: [Text]) -> List<Text> {
 pub fn names_with_spaces(cells: [Cell], names: [Text]) -> List<Text> {
   (letters, in_tag) = (cells.map(cell => cell.letter), cells.map(cell => cell.is_in_tag))
   spaces = letters.map(letter => letter == ' ')
-  names.filter(name => name.has(' ') and has_gap_among(letters, name, in_tag, spaces))
+  names.filter(
+    name => shelter.with_plain_spaces(name).has(' ')
+      and has_gap_among(letters, name, in_tag, spaces)
+  )
 }
 
 pub fn has_gap_among(letters: [Char], name: Text, in_tag: [Bool], gaps: [Bool]) -> Bool {

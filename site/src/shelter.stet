@@ -1,6 +1,8 @@
 // Finds the stretches of copy that no break may go into. Each answer has a flag for each gap.
 import ./thai
 
+const no_break_space = '\u{A0}'
+
 // The gaps within protected names, wherever those occur and however they overlap. But a name
 // inside a merge tag belongs to the tag, and doesn't count.
 pub fn name_gaps(letters: [Char], names: [Text], in_tag: [Bool]) -> List<Bool> {
@@ -63,7 +65,7 @@ fn flag_name(edit flags: [Bool], letters: [Char], name: [Char], in_tag: [Bool]) 
     }
 
     end = start + name.size
-    if letters[start..].starts_with(name) and not are_flagged(in_tag, start, end) {
+    if begins_with_name(letters[start..], name) and not are_flagged(in_tag, start, end) {
       flag_within(edit flags, start, end)
     }
   }
@@ -80,13 +82,31 @@ pub fn occurs_in_tag(letters: [Char], name: [Char], in_tag: [Bool]) -> Bool {
 
   if name.size < 2 { return false }
   for start in 0..=letters.size - name.size {
-    if are_flagged(in_tag, start, start + name.size) and letters[start..].starts_with(name) {
+    if are_flagged(in_tag, start, start + name.size) and begins_with_name(letters[start..], name) {
       return true
     }
   }
 
   false
 }
+
+fn begins_with_name(letters: [Char], name: [Char]) -> Bool {
+  claim result == occurs_at(letters, name, 0)
+
+  if letters.size < name.size { return false }
+  for at, letter in name {
+    if as_matched(letters[at]) != as_matched(letter) { return false }
+  }
+
+  true
+}
+
+// When names are matched, a no-break space counts as a space.
+pub fn as_matched(letter: Char) -> Char {
+  if letter == no_break_space { ' ' } else { letter }
+}
+
+pub fn with_plain_spaces(text: Str) -> Text { text.replace("{no_break_space}", " ") }
 
 fn are_flagged(flags: [Bool], start: Int, end: Int) -> Bool {
   for gap in start + 1..end {
