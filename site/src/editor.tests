@@ -1,5 +1,5 @@
 import test_tabs { BrowserTab, becomes_true, css, open_tab, wait }
-import ./page_helpers { divided, enter, open_with, tick, visible }
+import ./page_helpers { divided, enter, entries, open_with, tick, visible }
 
 with test_tabs
 
@@ -81,8 +81,6 @@ test "the shortcuts work from a tick" {
   tab.press("ctrl+enter")
   expect tab.copied() == "ตา&#8288;ก&#8203;ล&#8288;ม"
 }
-
-fn entries(tab: BrowserTab) -> List<Text> { tab.texts(css(".chip [lang]")) }
 
 test "Ctrl+Z brings back a name that was removed, and leaves an earlier edit to the copy" {
   tab = open_with("บ้านสวนกาแฟลด 200 บาท")

@@ -1,5 +1,6 @@
 import test_tabs { css, wait }
-import ./page_helpers { divided, enter, open_with }
+import ./helpers { shortened }
+import ./page_helpers { copy_result, divided, enter, entries, open_with }
 
 with test_tabs
 
@@ -28,4 +29,14 @@ test "what's selected in the copy can be protected, once" {
   wait(100ms)
   tab.click("Protect ลมทะเล")
   expect divided(tab) == "ที่|ลมทะเล" and tab.is_disabled("Protect ลมทะเล")
+}
+
+test "a name that's typed in double quotes is protected without them" {
+  tab = open_with("ที่ร้านชา, กาแฟและขนมวันนี้")
+  tab.click("Lock every word")
+  enter(tab, "Protected names", `"ร้านชา, กาแฟและขนม"`)
+  expect entries(tab) == ["บ้านสวนกาแฟ", "ร้านชา, กาแฟและขนม"]
+  expect shortened(copy_result(tab)) == "ที่|«ร้า~น~ชา~, ~กา~แฟ~และ~ข~น~ม»|วันนี้"
+  tab.paste("Protected names", `"Steins;Gate", ชาไทย`)
+  expect entries(tab)[2..] == ["Steins;Gate", "ชาไทย"]
 }

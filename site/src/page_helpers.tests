@@ -20,6 +20,9 @@ pub fn enter(tab: BrowserTab, field: Str, entry: Str) {
   tab.press("enter")
 }
 
+// The names, and then the words.
+pub fn entries(tab: BrowserTab) -> List<Text> { tab.texts(css(".chip [lang]")) }
+
 // A tick in the preview.
 pub fn tick(label: Str) -> Text { css("#prepared [aria-label='{label}']") }
 
