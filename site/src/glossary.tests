@@ -1,4 +1,4 @@
-import test_tabs { css, wait }
+import test_tabs { css, open_blank_tab, wait }
 import ./helpers { shortened }
 import ./page_helpers { copy_result, divided, enter, entries, open_with }
 
@@ -39,4 +39,46 @@ test "a name that's typed in double quotes is protected without them" {
   expect shortened(copy_result(tab)) == "ที่|«ร้า~น~ชา~, ~กา~แฟ~และ~ข~น~ม»|วันนี้"
   tab.paste("Protected names", `"Steins;Gate", ชาไทย`)
   expect entries(tab)[2..] == ["Steins;Gate", "ชาไทย"]
+}
+
+// Each entry, and how it's typed.
+const spellings: List<(Text, Text)> = [
+  ("มะลิ", `"มะลิ"`),
+  ("ชา, ขนม; นม", `" ชา, ขนม; นม "`),
+  (`ร้าน "ดี"`, `ร้าน "ดี"`),
+  (`"A" and "B"`, `"A" and "B"`),
+  (`ร้าน "ดี", ขนม`, `"ร้าน ""ดี"", ขนม"`),
+  (`"ลมเย็น"`, `"""ลมเย็น"""`),
+]
+
+test "each entry is the same whether it's typed, pasted, in a list or put back after a correction" {
+  set_time_limit(120s)
+  field = each("Protected names", "Your words")
+  tab = open_with("ไปมา")
+  tab.click("Remove: บ้านสวนกาแฟ")
+  for (entry, typed) in spellings {
+    enter(tab, field, typed)
+    expect entries(tab) == [entry]
+    for key in ["backspace", "enter"] { tab.press(key) }
+    expect entries(tab) == [entry]
+    tab.click("Undo")
+    tab.paste(field, typed)
+    tab.press("enter")
+    expect entries(tab) == [entry]
+    tab.click("Undo")
+  }
+
+  for separator in [", ", ";", "\t", "\n"] {
+    tab.paste(field, spellings.map(pair => pair.1).join(separator))
+    expect entries(tab) == spellings.map(pair => pair.0)
+    tab.click("Undo")
+  }
+}
+
+test "a name that was saved with its quotes stays as it is, and can be entered without them" {
+  tab = open_blank_tab()
+  tab.store(:local, "thai-line-breaks.work", `{"names":["\"ชา, ขนม\""]}`)
+  tab.visit("/")
+  enter(tab, "Protected names", `"ชา, ขนม"`)
+  expect entries(tab) == [`"ชา, ขนม"`, "ชา, ขนม"]
 }
