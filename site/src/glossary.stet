@@ -3,6 +3,7 @@ import widgets/combobox { MultiSelect, Option }
 import ./dictionary
 import ./editor
 import ./unfinished
+import ./work
 
 pub view Glossary() {
   <section
@@ -21,13 +22,12 @@ pub view Glossary() {
         allows_custom={true}
         options={[]}
         chosen={as_options(editor.names)}
-        on.change={editor.set_names(value.map(option => option.value))}
+        on.change={editor.set_names(as_entries(value))}
       >
         view chip(name) {
-          <span lang="th">{name.label}</span>
-          <small class="muted">
-            " used {editor.times_used(name.value).with_noun("time", "times")}"
-          </small>
+          entry = work.unquoted(name.value)
+          <span lang="th">{entry}</span>
+          <small class="muted">" used {editor.times_used(entry).with_noun("time", "times")}"</small>
         }
       </MultiSelect>
       <small>"Kept whole, even where you split by hand."</small>
@@ -40,11 +40,12 @@ pub view Glossary() {
         allows_custom={true}
         options={[]}
         chosen={as_options(editor.words)}
-        on.change={editor.set_words(value.map(option => option.value))}
+        on.change={editor.set_words(as_entries(value))}
       >
         view chip(word) {
-          <span lang="th">{word.label}</span>
-          if not dictionary.is_word(word.value) {
+          entry = work.unquoted(word.value)
+          <span lang="th">{entry}</span>
+          if not dictionary.is_word(entry) {
             <small class="danger">" not one Thai word"</small>
           }
         }
@@ -56,6 +57,11 @@ pub view Glossary() {
 
 live built_in_count = dictionary.built_in_words().size
 
+// MultiSelect only lets a chip be corrected if its label is its value, and puts that in the field.
 fn as_options(entries: [Text]) -> List<Option> {
-  entries.map(entry => Option { value: entry, label: entry })
+  entries.map(entry => work.as_typed(entry)).map(typed => Option { value: typed, label: typed })
+}
+
+fn as_entries(options: [Option]) -> List<Text> {
+  options.map(option => work.unquoted(option.value))
 }
