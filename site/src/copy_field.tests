@@ -155,6 +155,17 @@ test "markup that never closes is warned of by its line, but a merge tag's signs
   expect tab.count(css(".alert")) == 0 and result(tab).count("|") == 2
 }
 
+test "PHP's and ASP's tags get no marks in a template, and are ordinary copy in Text" {
+  tab = open_template(`<p><?php echo $a->b . "ส่งฟรี"; ?></p><p>ส่งฟรี</p>`)
+  expect result(tab) == `<p><?php echo $a->b . "ส่งฟรี"; ?></p><p>ส่ง|ฟรี</p>`
+  tab.type("Email copy", `<p><% if (city == "เชียงใหม่และลำพูน") { %>ส่งฟรี<% } %></p>`)
+  expect result(tab) == `<p><% if (city == "เชียงใหม่และลำพูน") { %>ส่ง|ฟรี<% } %></p>`
+  expect tab.count(css(".alert")) == 0
+  tab.click("Text")
+  tab.type("Email copy", `<?= ส่งฟรี ?> <% ส่งฟรี %>`)
+  expect result(tab) == `&lt;?= ส่ง|ฟรี ?&gt; &lt;% ส่ง|ฟรี %&gt;`
+}
+
 test "a template's result of over 100,000 bytes may be clipped by Gmail" {
   set_time_limit(120s)
   tab = open_template("<!--{"ส่งฟรี\n".repeat(5_261)}xxxxxxxxxxxxxxx-->ไปมา")
