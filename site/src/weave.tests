@@ -1,5 +1,6 @@
 import ./dictionary { Dictionary }
 import ./draft { Draft }
+import ./galley
 import ./helpers { shortened }
 
 const built_in = Dictionary([])
@@ -166,6 +167,70 @@ test "however copy is marked up, it gets the marks that it would as Text" (
     (inside, after) = opened.cut_text("»")
     expect after is not none and not inside.has('<')
   }
+}
+
+// Each kind of code that may run over several lines.
+const code_brackets: List<(Text, Text)> = [
+  (`{{`, `}}`),
+  (`{%`, `%}`),
+  ("%%[", "]%%"),
+  ("<?php", "?>"),
+  ("<?PHP", "?>"),
+  ("<?=", "?>"),
+  ("<%", "%>"),
+]
+
+const code_scraps: List<Text> = [
+  "ส่งฟรี",
+  "บ้านสวนกาแฟ",
+  "5 คน",
+  "5คน",
+  " $a->b",
+  "\n",
+  `"`,
+  " '",
+  "<p>",
+  "</b>",
+  "<!--",
+  ` { `,
+  ` } `,
+]
+
+// What's on each side of the code, with the marks that it has to get.
+const code_places: List<(Text, Text)> = [
+  ("<p>ส่ง|ฟรี", "ส่ง|ฟรี</p>"),
+  (`<a href="`, `">ส่ง|ฟรี</a>`),
+  ("<td ", ">ส่ง|ฟรี"),
+  ("<!--", "-->ส่ง|ฟรี"),
+  ("<style>", "</style>ส่ง|ฟรี"),
+]
+
+type CodeKind = Int where 0 <= it <= 6
+type CodeScrap = Int where 0 <= it <= 12
+type Code { kind: CodeKind, inside: List<CodeScrap>, place: Pick }
+
+test "code of any kind gets nothing wherever it is, and the copy around it is prepared" (
+  all: List<Code>,
+) {
+  expected = all.map(code => {
+    ((opening, closing), (before, after)) = (code_brackets[code.kind], code_places[code.place])
+    before
+      + opening
+      + code.inside.map(scrap => code_scraps[scrap]).join("")
+      + closing
+      + after
+      + "<br>"
+  })
+
+  expect_result(expected.join(""))
+  cells = Template(expected.join("").replace("|", "")).divide(Map(), names, built_in)
+  expect galley.links_with_thai(cells) == []
+}
+
+test "PHP that's never closed is code to the end of the template" {
+  typed = "<p>ส่ง|ฟรี</p>\n{each("<?php", "<?=")} $a->b . 'ส่งฟรี';"
+  expect_result(typed)
+  expect Template(typed).unclosed_line() == 2
 }
 
 const debris: List<Text> = [
