@@ -64,6 +64,9 @@ fn part_at(letters: [Char], start: Size) -> (Kind, Int?) {
   rest = letters[start..]
   if rest[0] == '<' {
     if rest is ['<', '!', '-', '-', ..] { return (:comment, comment_end(letters, start)) }
+
+    // PHP that closes has been masked. Any other is code to the end, whatever > it has in it.
+    if shelter.begins(rest, "<?php") or shelter.begins(rest, "<?=") { return (:block, none) }
     if rest is ['<', 'a'..='z' | 'A'..='Z' | '/' | '!' | '?', ..] { return tag_at(letters, start) }
   }
 

@@ -6,6 +6,9 @@ table Kind  | opening: Str | closing: Str | spans_lines: Bool {
   field     | `{{`         | `}}`         | true
   statement | `{%`         | `%}`         | true
   script    | "%%["        | "]%%"        | true
+  php       | "<?php"      | "?>"         | true
+  php_echo  | "<?="        | "?>"         | true
+  asp       | "<%"         | "%>"         | true
   percents  | "%%"         | "%%"         | false
   stars     | "*|"         | "|*"         | false
   brackets  | "[["         | "]]"         | false
@@ -20,7 +23,7 @@ pub fn gaps(letters: [Char]) -> List<Bool> {
   // How far each kind is known not to close, so that many openings don't each search the rest.
   var searched = List.filled(Kind.all.size, 0)
   while start < letters.size {
-    if letters[start] is not '\{' | '%' | '*' | '[' {
+    if letters[start] is not '\{' | '%' | '*' | '[' | '<' {
       start += 1
     } else if exact_end(letters, start, edit searched) is some(end) {
       shelter.flag_within(edit flags, start, end)

@@ -8,7 +8,8 @@ test "each kind of tag is found, wherever it is" {
     == `<a {___} b="{___}">{___}<!--{___}{___}`
 }
 
-test "three kinds may run over several lines, and the others can't" {
+test "six kinds may run over several lines, and the others can't" {
+  expect blanked("<?php\n?> <?=\n?> <%\n%> <?xml ?>") == `{______} {____} {___} <?xml ?>`
   expect blanked("\{\{\n}} \{%\n%} %%[\n]%%") == `{___} {___} {_____}`
   for text in ["*|\n|*", "%%\n%%", "[[\n]]", "\{\n}"] { expect blanked(text) == text }
 }

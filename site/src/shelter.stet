@@ -272,8 +272,6 @@ const exact_brackets: List<(Text, Text)> = [
   ("[[", "]]"),
 ]
 
-pub fn opens_tag(letter: Char) -> Bool { exact_brackets.any(pair => Char(pair.0[0]) == letter) }
-
 // The gaps within merge tags of any kind.
 pub fn tag_gaps(letters: [Char]) -> List<Bool> {
   claim result.size == letters.size

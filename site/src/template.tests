@@ -34,7 +34,7 @@ test "a link ends at any tag, but not at a comment, an entity or a merge tag" {
     == `x.th/ไปมา&ไปมา{{ a }}ไปมา ไป|มา`
 }
 
-test "only three kinds of merge tag run over a line, though the reader sees a space there" {
+test "only some kinds of merge tag run over a line, though the reader sees a space there" {
   expect divided("\{\{ไปมา\n}} \{%ไปมา\n%} %%[ไปมา\n]%%") == `{{ไปมา }} {%ไปมา %} %%[ไปมา ]%%`
   expect divided("[[ไปมา\n]] %%ไปมา\n%% \{ไปมา\n}") == `[[ไป|มา ]] %%ไป|มา %% {ไป|มา }`
 }
