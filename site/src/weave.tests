@@ -48,6 +48,12 @@ test "a pair's white space gets a span, however it's typed and whatever inline m
   expect_result("<b>200</b>~<i>บาท</i>")
 }
 
+test "a price that's struck out or marked is held with its unit" {
+  tag = each("del", "ins", "strike", "mark")
+  expect_result("<p>เพียง|สั่ง|เครื่องดื่ม|ครบ <{tag}>300</{tag}>« »บาท</p>")
+  expect_result("<p>ลด|<{tag}>300</{tag}>~บาท</p>")
+}
+
 test "an empty span parts the end tags that come before a pair's space" {
   expect_result("<a><b><i>200</i>«»</b><!---->«»</a>« »บาท <a><b>มาก« »</b></a>ๆ")
 }
