@@ -19,6 +19,7 @@ const cases = [
   ["HTML template", `<p>${order} 200\n    บาท</p>`, `${order} /200_บาท`],
   ...[
     "<b>200</b> บาท",
+    ...["del", "ins", "strike", "mark"].map(tag => `<${tag}>200</${tag}> บาท`),
     "<b>200 </b>บาท",
     "<b>200</b><small> บาท</small>",
     "<a><b>200</b></a> บาท",

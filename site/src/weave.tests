@@ -115,6 +115,20 @@ const scraps: List<Text> = [
   "ดี ๆ",
 ]
 
+const inline_tags = "a b strong i em u s span font small sup sub del ins strike mark"
+
+test "words, names and pairs run on across each inline tag, as they do across b" {
+  text = "ทั่วประเทศบ้านสวนกาแฟ5 คนดี ๆ5คน".char_list()
+  at = each(0..=text.size)
+  (left, right) = (Text.from_chars(text[..at]), Text.from_chars(text[at..]))
+  for name in inline_tags.words() {
+    for (tag, like) in [("<{name}>", "<b>"), ("</{name}>", "</b>")] {
+      expect prepared("{left}{tag}{right}", true)
+        == prepared("{left}{like}{right}", true).replace(like, shortened(tag))
+    }
+  }
+}
+
 const hidden: List<Text> = [
   "</b>",
   "</A >",
