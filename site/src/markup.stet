@@ -15,7 +15,8 @@ pub data Part { kind: Kind, start: Size, end: Size, is_closed: Bool }
 pub fn Part.is_markup(self) -> Bool { @kind is not :letter(_) }
 
 const inline_names: List<Text> = [
-  "a", "b", "strong", "i", "em", "u", "s", "span", "font", "small", "sup", "sub",
+  "a", "b", "strong", "i", "em", "u", "s", "span", "font", "small", "sup", "sub", "del", "ins",
+  "strike", "mark",
 ]
 
 // What's inside these isn't visible text.

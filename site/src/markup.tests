@@ -25,8 +25,8 @@ test "a < begins markup only before a Latin letter, /, ! or ?" {
   expect outline("< a <5 <ก <é <<b> <") == "< a <5 <ก <é <( <"
 }
 
-test "twelve tags are inline, in any capitals, and those that only begin like them aren't" {
-  for name in "a b strong i em u s span font small sup sub".words() {
+test "sixteen tags are inline, in any capitals, and those that only begin like them aren't" {
+  for name in "a b strong i em u s span font small sup sub del ins strike mark".words() {
     expect outline("<{name}\nx></{name.upper_ascii()} ><{name}/>") == "()("
   }
 
