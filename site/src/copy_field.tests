@@ -166,6 +166,28 @@ test "PHP's and ASP's tags get no marks in a template, and are ordinary copy in 
   expect result(tab) == `&lt;?= ส่ง|ฟรี ?&gt; &lt;% ส่ง|ฟรี %&gt;`
 }
 
+fn brace_warning(line: Int) -> Text {
+  "The merge tag that opens on line {line} has another \{\{ in it, so it may be missing a brace. "
+    + "Nothing in it gets marks."
+}
+
+test "a merge tag that's missing a brace is warned of by its line, and the result is as it was" {
+  typed = "<p>สวัสดีคุณ \{\{name}</p>\n<p>วันนี้ลด 200 บาททุกเมนู</p>\n<p>รหัส \{\{code}}</p>"
+  tab = open_template(typed)
+  expect tab.texts(css(".alert")) == [brace_warning(1)]
+  expect result(tab) == typed.replace("สวัสดีคุณ", "สวัสดี|คุณ")
+  tab.press_in("Email copy", "ctrl+home")
+  tab.press("end")
+  press_times(tab, "left", 4)
+  tab.press("}")
+  expect tab.count(css(".alert")) == 0
+  tab.type("Email copy", `<p>{{{body}}} ส่งฟรี</p>`)
+  expect tab.count(css(".alert")) == 0
+  tab.click("Text")
+  tab.type("Email copy", `สวัสดีคุณ {{name} วันนี้ส่งฟรี {{code}}`)
+  expect tab.texts(css(".alert")) == [brace_warning(1)]
+}
+
 test "a template's result of over 100,000 bytes may be clipped by Gmail" {
   set_time_limit(120s)
   tab = open_template("<!--{"ส่งฟรี\n".repeat(5_261)}xxxxxxxxxxxxxxx-->ไปมา")
