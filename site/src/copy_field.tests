@@ -188,6 +188,31 @@ test "a merge tag that's missing a brace is warned of by its line, and the resul
   expect tab.texts(css(".alert")) == [brace_warning(1)]
 }
 
+// Lines with tags in them, and whether each has a {{ after a tag's opening braces.
+const braced_lines: List<(Text, Bool)> = [
+  (`ส่งฟรี {{a}}{{b}}`, false),
+  (`{{{a}}} {{{{b}}}}`, false),
+  (`{{ {a} { { }}`, false),
+  (`{% {{a} {{ %}`, false),
+  (`{{a} {{b}}`, true),
+  (`{{{a{{{b}}}`, true),
+  (`{{a}}<a href="{{ {{b}}">`, true),
+]
+
+test "whatever tags there are, in either form, just the first that has another in it is warned of" {
+  set_time_limit(120s)
+  tab = open_template("")
+  tab.click(each("Text", "HTML template"))
+  for first in braced_lines {
+    for second in braced_lines {
+      tab.press_in("Email copy", "ctrl+a")
+      tab.paste("Email copy", "{first.0}\n\n{second.0}")
+      line = [first.1, false, second.1].find(true).map(at => at + 1)
+      expect tab.texts(css(".alert")) == (if line is some(it) { [brace_warning(it)] } else { [] })
+    }
+  }
+}
+
 test "a template's result of over 100,000 bytes may be clipped by Gmail" {
   set_time_limit(120s)
   tab = open_template("<!--{"ส่งฟรี\n".repeat(5_261)}xxxxxxxxxxxxxxx-->ไปมา")
