@@ -2,6 +2,7 @@
 import icons { Icon }
 import ./dictionary
 import ./editor
+import ./merge_tags
 import ./plain
 import ./settings { Settings }
 import ./work
@@ -45,6 +46,7 @@ pub view CopyField() {
         "The markup that opens on line {line} never closes, so nothing after it gets marks."
       </p>
     }
+    <RunawayTag/>
     <OldMarks/>
     <div class="selection">
       if @selected.is_empty() or @selected.has('\n') {
@@ -94,6 +96,23 @@ pub fn with_caret_at_change(make_change: fn()) {
   after = editor.draft.text
   if after != before and not Window.find("#copy:focus", "id").is_empty() {
     Window.place_caret("copy", after.trim_suffix(after.common_suffix(before)))
+  }
+}
+
+view RunawayTag() {
+  live line = match editor.template {
+    some(template) => merge_tags.runaway_line(template.letters, template.in_tag)
+    none => merge_tags.runaway_line(
+      editor.draft.text.char_list(),
+      editor.cells.map(cell => cell.is_exact),
+    )
+  }
+
+  if @line is some(line) {
+    <p class="alert warning">
+      "The merge tag that opens on line {line} has another \{\{ in it, so it may be missing a brace. "
+      "Nothing in it gets marks."
+    </p>
   }
 }
 

@@ -64,6 +64,25 @@ fn braces_length(letters: [Char]) -> Int? {
   if rest[end] != '}' or has_markup or has_lone_quote { none } else { end + 2 }
 }
 
+// The line on which the first {{…}} opens that has another {{ after its opening braces, as it does
+// if its own closing was mistyped. `in_tag` flags the gaps within tags, which may be those of Text.
+pub fn runaway_line(letters: [Char], in_tag: [Bool]) -> Int? {
+  var start = 0
+  for end in 1..=letters.size {
+    if in_tag.get(end) == true { continue }
+    if is_runaway(letters[start..end]) { return letters[..start].count(letter => letter == '\n') + 1 }
+    start = end
+  }
+
+  none
+}
+
+fn is_runaway(tag: [Char]) -> Bool {
+  if tag is not ['\{', '\{', ..] { return false }
+  inside = tag[(tag.find_where(letter => letter != '\{') else tag.size)..]
+  Text.from_chars(inside).contains(`{{`)
+}
+
 // The letters with each tag blanked out as {___}, so that nothing in one is read as anything else.
 pub fn masked(letters: [Char], in_tag: [Bool]) -> List<Char> {
   require in_tag.size == letters.size + 1
