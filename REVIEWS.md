@@ -1,5 +1,9 @@
 # Reviews
 
+Since these were written, bugs 1 to 4 have been fixed. So have `<%…%>` in question 1, `<del>` in
+question 3, `&nbsp;` in question 7 and the missing brace in question 8. The owner left the other points
+as they are, and README.md gives each as a limit.
+
 ## 2027-01-09, of 6e3535c
 
 I drove the built page in Chromium, with real keys and the real clipboard, and drew the copied HTML by
