@@ -33,7 +33,7 @@ fn run(shortcut: Shortcut) {
 view Page() {
   var listener = shortcuts.Listener()
 
-  // The listener would leave Undo and Redo to a text field, whose own know nothing of the rest.
+  // The listener would leave these keys to a text field, whose own Undo knows nothing of the rest.
   fn press(key: KeyEvent) {
     anywhere = KeyEvent { ..key, in_text_field: false }
     if @listener.press(anywhere, commands) is some(shortcut) { run(shortcut) }

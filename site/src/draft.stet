@@ -147,6 +147,7 @@ fn Change.between(before: [Char], after: [Char], selection_start: Size, caret: S
     }
   }
 
+  // A paste that changes nothing has nothing to match.
   first = if before == after { caret } else { selection_start }
   (start, tail) = unselected_ends(before, after, first, caret)
   end = after.size - tail

@@ -17,6 +17,8 @@ pub fn within(letters: [Char], start: Size, end: Size) -> List<Line> {
   while from < end {
     invariant from == 0 or from == letters.size + 1 or letters.get(from - 1) == '\n'
     invariant are_in_order(found) and every line in found { line.end < from }
+
+    // Those that begin before `from` have all been found.
     invariant every line: Line {
       found.has(line) == (line.start < from and is_line_within(letters, line, start, end))
     }

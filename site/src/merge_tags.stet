@@ -70,7 +70,10 @@ pub fn runaway_line(letters: [Char], in_tag: [Bool]) -> Int? {
   var start = 0
   for end in 1..=letters.size {
     if in_tag.get(end) == true { continue }
-    if is_runaway(letters[start..end]) { return letters[..start].count(letter => letter == '\n') + 1 }
+    if is_runaway(letters[start..end]) {
+      return letters[..start].count(letter => letter == '\n') + 1
+    }
+
     start = end
   }
 

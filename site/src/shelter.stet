@@ -58,6 +58,7 @@ fn flag_name(edit flags: [Bool], letters: [Char], name: [Char], in_tag: [Bool]) 
   }
 
   for start in 0..letters.size {
+    // The gaps of each earlier occurrence have been flagged, and no others.
     invariant every gap in 0..letters.size {
       flags[gap]
         == ((old flags)[gap]
@@ -65,9 +66,12 @@ fn flag_name(edit flags: [Bool], letters: [Char], name: [Char], in_tag: [Bool]) 
     }
 
     end = start + name.size
-    if begins_with_name(letters[start..], name) and not are_flagged(in_tag, start, end) {
-      flag_within(edit flags, start, end)
+    counts = has_name_at(letters, name, start) and not are_flagged(in_tag, start, end)
+    prove every gap in 0..letters.size {
+      covers(letters, name, in_tag, start, gap) == (counts and start < gap < end)
     }
+
+    if counts { flag_within(edit flags, start, end) }
   }
 }
 
@@ -82,7 +86,7 @@ pub fn occurs_in_tag(letters: [Char], name: [Char], in_tag: [Bool]) -> Bool {
 
   if name.size < 2 { return false }
   for start in 0..=letters.size - name.size {
-    if are_flagged(in_tag, start, start + name.size) and begins_with_name(letters[start..], name) {
+    if are_flagged(in_tag, start, start + name.size) and has_name_at(letters, name, start) {
       return true
     }
   }
@@ -90,12 +94,12 @@ pub fn occurs_in_tag(letters: [Char], name: [Char], in_tag: [Bool]) -> Bool {
   false
 }
 
-fn begins_with_name(letters: [Char], name: [Char]) -> Bool {
-  claim result == occurs_at(letters, name, 0)
+fn has_name_at(letters: [Char], name: [Char], start: Size) -> Bool {
+  claim result == occurs_at(letters, name, start)
 
-  if letters.size < name.size { return false }
+  if start + name.size > letters.size { return false }
   for at, letter in name {
-    if as_matched(letters[at]) != as_matched(letter) { return false }
+    if as_matched(letters[start + at]) != as_matched(letter) { return false }
   }
 
   true

@@ -37,11 +37,7 @@ pub fn write(template: Template, cells: [Cell], locks_words: Bool) -> Text {
     invariant written.bytes == woven(template, all, for_pairs, aside, index)
 
     (before, after) = (all[index], all[index + 1])
-    if before.mark is some(mark) {
-      spelled = html.spelling(:mark(mark))
-      written.add(if aside[index] { aside_start + spelled + span_end } else { spelled })
-    }
-
+    if before.mark is some(mark) { written.add(mark_text(mark, aside[index])) }
     if for_pairs[index] == :empty_before { written.add(empty_span) }
     is_spanned = before.is_held or after.is_held or for_pairs[index] == :around
     if is_spanned and not before.is_held { written.add(span_start) }
@@ -50,6 +46,13 @@ pub fn write(template: Template, cells: [Cell], locks_words: Bool) -> Text {
   }
 
   written
+}
+
+fn mark_text(mark: Mark, is_aside: Bool) -> Text {
+  claim result.bytes == mark_bytes(mark, is_aside)
+
+  entity = html.spelling(:mark(mark))
+  if is_aside { aside_start + entity + html.spelling(:span_end) } else { entity }
 }
 
 fn as_typed(letters: [Char]) -> Text {
@@ -200,14 +203,7 @@ spec fn woven(
   part = template.parts.get(count - 1) else return []
   (before, after) = (all.get(count - 1) else Seam {}, all.get(count) else Seam {})
   var text = woven(template, all, for_pairs, aside, count - 1)
-  is_aside = before.mark is not none and aside.get(count - 1) == true
-  if is_aside {
-    text = text + `<span style="white-space:nowrap;position:absolute">`.bytes
-  }
-
-  if before.mark == :break_point { text = text + "&#8203;".bytes }
-  if before.mark == :joiner { text = text + "&#8288;".bytes }
-  if is_aside { text = text + "</span>".bytes }
+  if before.mark is some(mark) { text = text + mark_bytes(mark, aside.get(count - 1) == true) }
   for_pair = for_pairs.get(count - 1) else none
   if for_pair == :empty_before {
     text = text + `<span style="white-space:nowrap;display:inline!important;`.bytes
@@ -222,6 +218,12 @@ spec fn woven(
     (false, false) if for_pair == :around => text + opening + typed + "</span>".bytes
     else => text + typed
   }
+}
+
+spec fn mark_bytes(mark: Mark, is_aside: Bool) -> [u8] {
+  entity = if mark == :break_point { "&#8203;".bytes } else { "&#8288;".bytes }
+  if not is_aside { return entity }
+  `<span style="white-space:nowrap;position:absolute">`.bytes + entity + "</span>".bytes
 }
 
 spec fn holds(template: Template, spans: [Bool], at: Int, seam: Int) -> Bool {
