@@ -235,6 +235,15 @@ test "old marks are counted and removed in the visible text alone" {
   expect tab.count(css(".old-marks")) == 0
 }
 
+test "a prepared template that's pasted back keeps its spans, and gets new ones inside them" {
+  tab = open_template("<p>ที่บ้านสวนกาแฟ ลด 200 บาท</p>")
+  prepared = copy_result(tab)
+  tab.press_in("Email copy", "ctrl+a")
+  tab.paste("Email copy", prepared)
+  tab.click("Remove marks")
+  expect result(tab) == "<p>ที่|««บ้า~น~ส~ว~น~กา~แฟ»» ลด 200«« »»บาท</p>"
+}
+
 test "a selection is protected, or added as a word, as its visible text" {
   tab = open_template("<p>ที่ลม<b>ทะเ&#3621;</b>")
   press_times(tab, "shift+left", 19)
