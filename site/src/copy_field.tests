@@ -1,7 +1,7 @@
 // The page, with its switch on "HTML template".
 import test_tabs { BrowserTab, css, open_blank_tab, wait }
-import ./helpers { shortened }
-import ./page_helpers { copy_result, divided, enter, open_with, tick, visible }
+import ./helpers { noted_plain }
+import ./page_helpers { copy_result, divided, enter, open_with, result, tick }
 
 with test_tabs
 
@@ -14,10 +14,8 @@ fn open_template(text: Str) -> BrowserTab {
   tab
 }
 
-fn result(tab: BrowserTab) -> Text { shortened(copy_result(tab)) }
-
 fn lines(tab: BrowserTab) -> List<Text> {
-  tab.texts(css("#prepared .paragraph")).map(line => visible(line).replace("+", ""))
+  tab.texts(css("#prepared .paragraph")).map(line => noted_plain(line).replace("~", ""))
 }
 
 fn press_times(tab: BrowserTab, key: Str, count: Int) {
@@ -126,7 +124,7 @@ test "work that was saved before there were templates opens as Text, which keeps
   tab.click("HTML template")
   expect result(tab) == "<b>ไป~มา|ดี" and tab.attribute("HTML", "aria-pressed") == "true"
   tab.click("Text")
-  expect visible(copy_result(tab)) == "<b>ไป+มา|ดี"
+  expect result(tab) == "<b>ไป~มา|ดี"
 }
 
 test "a name that has markup in it is warned of, and the preview lets it wrap" {

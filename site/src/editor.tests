@@ -1,5 +1,6 @@
 import test_tabs { BrowserTab, becomes_true, css, open_tab, wait }
-import ./page_helpers { divided, enter, entries, open_with, tick, visible }
+import ./helpers { noted_plain }
+import ./page_helpers { divided, enter, entries, open_with, tick }
 
 with test_tabs
 
@@ -240,9 +241,9 @@ fn paste_over(tab: BrowserTab, text: Str, clears: Bool = false) {
   tab.paste("Email copy", text)
 }
 
-// The preview's lines, with a | at each break point and a + at each joiner.
+// The preview's lines, with a | at each break point and a ~ at each joiner.
 fn lines(tab: BrowserTab) -> List<Text> {
-  tab.texts(css("#prepared .paragraph")).map(line => visible(line))
+  tab.texts(css("#prepared .paragraph")).map(line => noted_plain(line))
 }
 
 test "a line keeps its join when a new version adds one like it" {
@@ -255,7 +256,7 @@ test "a line keeps its join when a new version adds one like it" {
   tab.paste("Email copy", "{hello}\n{mine}")
   tab.click(tick("Join โทร and ทัศน์"))
   paste_over(tab, "{hello}\n{start}เปิดตัวโทรทัศน์จอใหญ่{end}\n{mine}", clears)
-  expect lines(tab) == ["สวัสดี|ค่ะ", "เปิดตัว|โทร|ทัศน์|จอ|ใหญ่", "เปิดตัว|โทร+ทัศน์|รุ่น|ใหม่"]
+  expect lines(tab) == ["สวัสดี|ค่ะ", "เปิดตัว|โทร|ทัศน์|จอ|ใหญ่", "เปิดตัว|โทร~ทัศน์|รุ่น|ใหม่"]
 }
 
 test "two lines that begin alike don't trade boundaries when they trade places" {
@@ -266,9 +267,9 @@ test "two lines that begin alike don't trade boundaries when they trade places" 
   press_all(tab, ["ctrl+end"])
   tab.paste("Email copy", "\n{second}")
   tab.click(css("#prepared .paragraph:last-child [aria-label='Split ตา from ก']"))
-  expect lines(tab)[0].contains("ตา+ก|ลม|ริม") and lines(tab)[1].contains("ตา|กลม|โต")
+  expect lines(tab)[0].contains("ตา~ก|ลม|ริม") and lines(tab)[1].contains("ตา|กลม|โต")
   paste_over(tab, "{second}\n{first}")
-  expect lines(tab)[0].contains("ตา|กลม|โต") and lines(tab)[1].contains("ตา+ก|ลม|ริม")
+  expect lines(tab)[0].contains("ตา|กลม|โต") and lines(tab)[1].contains("ตา~ก|ลม|ริม")
 }
 
 test "a line that a paste leaves unchanged gets no boundary from an earlier removal" {

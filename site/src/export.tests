@@ -1,7 +1,7 @@
 import test_tabs { BrowserTab, css, open_tab, wait }
 import ./copier { Copier }
-import ./helpers { shortened }
-import ./page_helpers { copy_result, divided, enter, open_with, tick, visible }
+import ./helpers { noted_plain }
+import ./page_helpers { copy_result, divided, enter, open_with, result, tick }
 
 with test_tabs
 
@@ -20,12 +20,12 @@ test "plain text follows the ticks and the lock" {
   tab = open_with("นั่งตากลมวันนี้")
   tab.click("Plain text")
   tab.click(tick("Split ตา from ก"))
-  expect visible(copy_result(tab)) == "นั่+ง|ตา|ก+ล+ม|วั+น+นี้"
+  expect result(tab) == "นั่~ง|ตา|ก~ล~ม|วั~น~นี้"
   tab.click("Lock every word")
-  expect visible(copy_result(tab)) == "นั่ง|ตา|กลม|วันนี้"
+  expect result(tab) == "นั่ง|ตา|กลม|วันนี้"
   expect tab.texts(css(".figures dd")) == ["3", "0", "54"]
   tab.click("Show it")
-  expect visible(tab.value("Prepared text")) == "นั่ง|ตา|กลม|วันนี้"
+  expect noted_plain(tab.value("Prepared text")) == "นั่ง|ตา|กลม|วันนี้"
 }
 
 test "taking the marks out of the copied example gives back what was typed" {
@@ -142,7 +142,7 @@ test "Ctrl+Enter protects a name that has just been typed" {
   tab.click("Plain text")
   tab.type("Protected names", "ลมทะเล")
   tab.press("ctrl+enter")
-  expect tab.copied().map(text => visible(text)) == "ที่|ล+ม+ทะ+เล"
+  expect tab.copied().map(text => noted_plain(text)) == "ที่|ล~ม~ทะ~เล"
 }
 
 test "the shortcut copies what the button does, whichever field is being typed in" {
@@ -154,14 +154,11 @@ test "the shortcut copies what the button does, whichever field is being typed i
   expect by_shortcut == copy_result(tab)
 }
 
-// The result in the form that's chosen, with its marks and spans as `shortened` has them.
-fn result(tab: BrowserTab) -> Text { shortened(visible(copy_result(tab)).replace("+", "~")) }
-
 test "a number and its unit get a joiner in both forms, whether or not the lock is on" {
   tab = open_unlocked("ลด200บาททันที")
   tab.click(each("HTML", "Plain text"))
   expect result(tab) == "ลด|200~บาท|ทันที" and tab.texts(css(".figures dd"))[..2] == ["2", "1"]
-  expect visible(tab.texts(css("#prepared"))[0]) == "ลด|200+บาท|ทันที"
+  expect noted_plain(tab.texts(css("#prepared"))[0]) == "ลด|200~บาท|ทันที"
   expect tab.is_visible("No doubtful boundaries.") and tab.count(css(".alert")) == 0
   tab.click("Lock every word")
   expect result(tab) == "ล~ด|200~บา~ท|ทั~น~ที"
@@ -247,8 +244,8 @@ test "there's nothing to copy until something is typed" {
 
 test "the lock is followed by the HTML and by the preview" {
   tab = open_with("วันนี้ดี")
-  expect visible(tab.texts(css("#prepared"))[0]) == "วั+น+นี้|ดี"
+  expect noted_plain(tab.texts(css("#prepared"))[0]) == "วั~น~นี้|ดี"
   tab.click("Lock every word")
-  expect visible(tab.texts(css("#prepared"))[0]) == "วันนี้|ดี"
+  expect noted_plain(tab.texts(css("#prepared"))[0]) == "วันนี้|ดี"
   expect copy_result(tab) == "วันนี้&#8203;ดี"
 }

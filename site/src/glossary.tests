@@ -1,6 +1,5 @@
 import test_tabs { css, open_blank_tab, wait }
-import ./helpers { shortened }
-import ./page_helpers { copy_result, divided, enter, entries, open_with }
+import ./page_helpers { divided, enter, entries, open_with, result }
 
 with test_tabs
 
@@ -36,7 +35,7 @@ test "a name that's typed in double quotes is protected without them" {
   tab.click("Lock every word")
   enter(tab, "Protected names", `"ร้านชา, กาแฟและขนม"`)
   expect entries(tab) == ["บ้านสวนกาแฟ", "ร้านชา, กาแฟและขนม"]
-  expect shortened(copy_result(tab)) == "ที่|«ร้า~น~ชา~, ~กา~แฟ~และ~ข~น~ม»|วันนี้"
+  expect result(tab) == "ที่|«ร้า~น~ชา~, ~กา~แฟ~และ~ข~น~ม»|วันนี้"
   tab.paste("Protected names", `"Steins;Gate", ชาไทย`)
   expect entries(tab)[2..] == ["Steins;Gate", "ชาไทย"]
 }

@@ -1,8 +1,17 @@
+// The tests write their copy and their results in this notation. division.tests adds signs of its
+// own, to tell sure gaps from doubtful ones.
+//
+//     |    a break point, or in a draft, a split by hand
+//     ~    a joiner
+//     +    a join by hand
+//     «…»  the span of a name or of a pair's space
+//     ‹…»  the span that takes a mark out of the layout
+//     ∅    the empty span between two end tags
 import ./dictionary { Dictionary }
 import ./division { Cell }
 import ./draft { Draft }
 
-// In `marked`, | stands for a split by hand and + for a join.
+// The draft that has a boundary at each | and +.
 pub fn parse(marked: Str) -> Draft {
   var draft = Draft {}
   for letter in marked.chars {
@@ -20,16 +29,20 @@ pub fn cells_of(marked: Str, names: [Text] = [], words: [Text] = []) -> List<Cel
   division.divide(parse(marked), names, Dictionary(words))
 }
 
-// | stands for a break point, ~ for a joiner, and « and » for a span's two tags. ‹ begins one
-// that takes a mark out of the layout.
-pub fn shortened(written: Str) -> Text {
+// Plain text in the notation. This and `noted_html` each read only their own form's marks, so that
+// a mark in the wrong form shows.
+pub fn noted_plain(written: Str) -> Text {
+  written.replace("\u{200B}", "|").replace("\u{2060}", "~")
+}
+
+pub fn noted_html(written: Str) -> Text {
   written
     .replace("&#8203;", "|")
     .replace("&#8288;", "~")
     .replace(`<span style="white-space:nowrap;display:contents!important">`, "«")
     .replace(
-      `<span style="white-space:nowrap;display:inline!important;margin:0;padding:0;border:0">`,
-      "«",
+      `<span style="white-space:nowrap;display:inline!important;margin:0;padding:0;border:0"></span>`,
+      "∅",
     )
     .replace(`<span style="white-space:nowrap;position:absolute">`, "‹")
     .replace("</span>", "»")

@@ -1,26 +1,23 @@
-import ./helpers { cells_of }
+import ./helpers { cells_of, noted_html }
 
-// Square brackets stand for a span that can't wrap.
 fn written(marked: Str, names: [Text] = []) -> Text {
-  write(cells_of(marked, names), false)
-    .replace(`<span style="white-space:nowrap;display:contents!important">`, "[")
-    .replace("</span>", "]")
+  noted_html(write(cells_of(marked, names), false))
 }
 
 test "markup in the copy is escaped, and lines are kept" {
-  expect written("<b>ไปมา</b> &#8203;\nดี") == "&lt;b&gt;ไป&#8203;มา&lt;/b&gt; &amp;#8203;<br>\nดี"
+  expect written("<b>ไปมา</b> &#8203;\nดี") == "&lt;b&gt;ไป|มา&lt;/b&gt; &amp;#8203;<br>\nดี"
 }
 
 test "each name has a span, and the break point between two is outside both" {
-  expect written("มะลิมะลิดี", names: ["มะลิ"]) == "[มะ&#8288;ลิ]&#8203;[มะ&#8288;ลิ]&#8203;ดี"
-  expect written("A B&C ดี", names: ["A B&C"]) == "[A &#8288;B&#8288;&amp;&#8288;C] ดี"
+  expect written("มะลิมะลิดี", names: ["มะลิ"]) == "«มะ~ลิ»|«มะ~ลิ»|ดี"
+  expect written("A B&C ดี", names: ["A B&C"]) == "«A ~B~&amp;~C» ดี"
 }
 
 test "a name within a link is held by a span around all of that" {
-  expect written("ที่www.a.example/ที่มะลิดี ดี", names: ["มะลิ"]) == "ที่&#8203;[www.a.example/ที่มะลิดี] ดี"
-  expect written(`www.a.example/มะลิ/{{ a }} ดี`, names: ["มะลิ"]) == `[www.a.example/มะลิ/{{ a }}] ดี`
-  expect written("www.a.example/A B ดี", names: ["A B"]) == "[www.a.example/A &#8288;B] ดี"
-  expect written("www.a.exampleมะลิ", names: ["มะลิ"]) == "www.a.example&#8203;[มะ&#8288;ลิ]"
+  expect written("ที่www.a.example/ที่มะลิดี ดี", names: ["มะลิ"]) == "ที่|«www.a.example/ที่มะลิดี» ดี"
+  expect written(`www.a.example/มะลิ/{{ a }} ดี`, names: ["มะลิ"]) == `«www.a.example/มะลิ/{{ a }}» ดี`
+  expect written("www.a.example/A B ดี", names: ["A B"]) == "«www.a.example/A ~B» ดี"
+  expect written("www.a.exampleมะลิ", names: ["มะลิ"]) == "www.a.example|«มะ~ลิ»"
 }
 
 test "a name inside a tag of any kind gets no span, even within a link" {
@@ -30,13 +27,13 @@ test "a name inside a tag of any kind gets no span, even within a link" {
 }
 
 test "a name that has a tag in it is still held" {
-  expect written(`A {{b}} ดี`, names: [`A {{b}}`]) == `[A &#8288;{{b}}] ดี`
+  expect written(`A {{b}} ดี`, names: [`A {{b}}`]) == `«A ~{{b}}» ดี`
 }
 
 test "a pair's space has a span to itself, unless a name's holds it already" {
-  expect written("200 บาท 1 แก้ว มาก ๆ ๆ เลย") == "200[ ]บาท 1[ ]แก้ว มาก[ ]ๆ[ ]ๆ เลย"
-  expect written("A 7 ปี", names: ["A 7 ปี"]) == "[A &#8288;7 &#8288;ปี]"
-  expect written("A24 ปีA", names: ["A24", "ปีA"]) == "[A24][ ][ปี&#8288;A]"
+  expect written("200 บาท 1 แก้ว มาก ๆ ๆ เลย") == "200« »บาท 1« »แก้ว มาก« »ๆ« »ๆ เลย"
+  expect written("A 7 ปี", names: ["A 7 ปี"]) == "«A ~7 ~ปี»"
+  expect written("A24 ปีA", names: ["A24", "ปีA"]) == "«A24»« »«ปี~A»"
 }
 
 test "a pair gets no span inside a merge tag, and none reaches into a link" {
@@ -44,9 +41,9 @@ test "a pair gets no span inside a merge tag, and none reaches into a link" {
     expect written(text) == text
   }
 
-  expect written("www.a.example/200 บาท") == "www.a.example/200[ ]บาท"
+  expect written("www.a.example/200 บาท") == "www.a.example/200« »บาท"
 }
 
 test "a span takes in the whole syllable that a name ends in" {
-  expect written("ไปมะลิ่ดี", names: ["มะล"]) == "ไป&#8203;[มะ&#8288;ลิ่]&#8203;ดี"
+  expect written("ไปมะลิ่ดี", names: ["มะล"]) == "ไป|«มะ~ลิ่»|ดี"
 }

@@ -1,4 +1,5 @@
 import test_tabs { BrowserTab, css, open_tab }
+import ./helpers { noted_html, noted_plain }
 
 // The page, with this copy in place of the example's.
 pub fn open_with(text: Str) -> BrowserTab {
@@ -7,12 +8,9 @@ pub fn open_with(text: Str) -> BrowserTab {
   tab
 }
 
-// | stands for a break point, and + for a joiner.
-pub fn visible(text: Str) -> Text { text.replace("\u{200B}", "|").replace("\u{2060}", "+") }
-
 // The preview's text, with a | at each break point.
 pub fn divided(tab: BrowserTab) -> Text {
-  visible(tab.texts(css("#prepared")).join("")).replace("+", "")
+  noted_plain(tab.texts(css("#prepared")).join("")).replace("~", "")
 }
 
 pub fn enter(tab: BrowserTab, field: Str, entry: Str) {
@@ -29,4 +27,10 @@ pub fn tick(label: Str) -> Text { css("#prepared [aria-label='{label}']") }
 pub fn copy_result(tab: BrowserTab) -> Text {
   tab.click("Copy result")
   tab.copied() else panic("nothing was copied")
+}
+
+// What "Copy result" copies, in the notation of the format that's chosen.
+pub fn result(tab: BrowserTab) -> Text {
+  is_html = tab.attribute("HTML", "aria-pressed") == "true"
+  if is_html { noted_html(copy_result(tab)) } else { noted_plain(copy_result(tab)) }
 }

@@ -1,10 +1,11 @@
 import test_tabs { BrowserTab, css, open_tab }
-import ./page_helpers { divided, open_with, tick, visible }
+import ./helpers { noted_plain }
+import ./page_helpers { divided, open_with, tick }
 
 with test_tabs
 
 fn phrases(tab: BrowserTab) -> List<Text> {
-  tab.texts(css(".phrase")).map(text => visible(text).replace("+", ""))
+  tab.texts(css(".phrase")).map(text => noted_plain(text).replace("~", ""))
 }
 
 test "each of the example's doubts can be settled in its own way" {

@@ -1,14 +1,14 @@
 import ./dictionary { Dictionary }
 import ./draft { Draft }
 import ./galley
-import ./helpers { shortened }
+import ./helpers { noted_html }
 
 const built_in = Dictionary([])
 const names: List<Text> = ["บ้านสวนกาแฟ", "เอ&บี", "Mali Cafe", "มะล"]
 
 fn prepared(text: Str, locks_words: Bool = false) -> Text {
   template = Template(text)
-  shortened(write(template, template.divide(Map(), names, built_in), locks_words))
+  noted_html(write(template, template.divide(Map(), names, built_in), locks_words))
 }
 
 fn warned(text: Str) -> List<Text> {
@@ -17,7 +17,7 @@ fn warned(text: Str) -> List<Text> {
 
 // The template is the expected result, less its marks and spans.
 fn expect_result(expected: Str, locks_words: Bool = false) {
-  typed = expected.char_list().filter(letter => letter is not '|' | '~' | '«' | '‹' | '»')
+  typed = expected.char_list().filter(letter => letter is not '|' | '~' | '«' | '‹' | '»' | '∅')
   expect prepared(Text.from_chars(typed), locks_words) == expected
 }
 
@@ -55,19 +55,19 @@ test "a price that's struck out or marked is held with its unit" {
 }
 
 test "an empty span parts the end tags that come before a pair's space" {
-  expect_result("<a><b><i>200</i>«»</b><!---->«»</a>« »บาท <a><b>มาก« »</b></a>ๆ")
+  expect_result("<a><b><i>200</i>∅</b><!---->∅</a>« »บาท <a><b>มาก« »</b></a>ๆ")
 }
 
 test "nothing that's added is an item of a flex or grid box" {
   expect_result(
     `<p style="display:flex">ลด|200« »บาท‹|»<b>200</b>‹~»<!----><i>บาท|<u>ส่ง</u></i>|ฟรี`
   )
-  expect_result(`<u><a style="display:inline-grid"><b>200</b></a>«»</u>« »บาท`)
+  expect_result(`<u><a style="display:inline-grid"><b>200</b></a>∅</u>« »บาท`)
 }
 
 test "a pair in a name is held by the name's span, or by its own if the name has none" {
   template = Template("A 7 ปี <b>A</b> 7 ปี")
-  expect shortened(write(template, template.divide(Map(), ["A 7 ปี"], built_in), false))
+  expect noted_html(write(template, template.divide(Map(), ["A 7 ปี"], built_in), false))
     == "«A ~7 ~ปี» <b>A</b> ~7« »~ปี"
 }
 
@@ -124,7 +124,7 @@ test "words, names and pairs run on across each inline tag, as they do across b"
   for name in inline_tags.words() {
     for (tag, like) in [("<{name}>", "<b>"), ("</{name}>", "</b>")] {
       expect prepared("{left}{tag}{right}", true)
-        == prepared("{left}{like}{right}", true).replace(like, shortened(tag))
+        == prepared("{left}{like}{right}", true).replace(like, noted_html(tag))
     }
   }
 }
@@ -172,7 +172,7 @@ fn Line.forms(self, locks_words: Bool) -> (Text, Text) {
     marked.add(disguise.markup_with(mark) + letter)
   }
 
-  (typed, shortened(marked))
+  (typed, noted_html(marked))
 }
 
 test "however copy is marked up, it gets the marks that it would as Text" (
@@ -181,7 +181,8 @@ test "however copy is marked up, it gets the marks that it would as Text" (
 ) {
   forms = lines.map(line => line.forms(locks_words))
   written = prepared(forms.map(pair => pair.0).join(""), locks_words)
-  expect written.replace("«", "").replace("»", "") == forms.map(pair => pair.1).join("")
+  expect written.replace("«", "").replace("»", "").replace("∅", "")
+    == forms.map(pair => pair.1).join("")
   expect written.count("«") == written.count("»")
   for opened in written.split_text("«")[1..] {
     (inside, after) = opened.cut_text("»")
@@ -287,6 +288,7 @@ type Debris = Int where 0 <= it <= 26
 
 test "even a broken template comes back as it was typed" (picks: List<Debris>) {
   typed = picks.map(pick => debris[pick]).join("")
-  kept = prepared(typed, true).char_list().filter(letter => letter is not '|' | '~' | '«' | '»')
+  kept =
+    prepared(typed, true).char_list().filter(letter => letter is not '|' | '~' | '«' | '»' | '∅')
   expect Text.from_chars(kept) == typed
 }
