@@ -1,39 +1,21 @@
 // The page, with its switch on "HTML template".
-import test_tabs { BrowserTab, css, open_blank_tab, wait }
-import ./helpers { noted_plain }
-import ./page_helpers { copy_result, divided, enter, open_with, result, tick }
+import test_tabs { css, open_blank_tab, wait }
+import ./page_helpers {
+  copy_result, divided, divided_lines, enter, open_unlocked, paste_over, press_in_copy, result,
+  tick,
+}
 
 with test_tabs
-
-// "Lock every word" is off, and บ้านสวนกาแฟ is protected.
-fn open_template(text: Str) -> BrowserTab {
-  tab = open_with("")
-  tab.click("HTML template")
-  tab.click("Lock every word")
-  tab.paste("Email copy", text)
-  tab
-}
-
-fn lines(tab: BrowserTab) -> List<Text> {
-  tab.texts(css("#prepared .paragraph")).map(line => noted_plain(line).replace("~", ""))
-}
-
-fn press_times(tab: BrowserTab, key: Str, count: Int) {
-  for _ in 0..count { tab.press(key) }
-}
-
-fn type_keys(tab: BrowserTab, keys: Str) {
-  for key in keys.chars { tab.press("{key}") }
-}
 
 test "a whole template comes back with marks in its visible text alone, and is never rendered" {
   head =
     `<!DOCTYPE html><html><head><title>ส่งฟรี</title><style>p>b{font-family:"ส่งฟรี"}</style></head>`
       + `<body><!-- ส่งฟรี > ส่งฟรี --><img src="logo.png" alt="ส่งฟรี > ส่งฟรี">`
   foot = `<script>alert("<p>ส่งฟรี")</script></body></html>`
-  tab = open_template("{head}<p>ส่งฟรีทั่วประเทศ</p>{foot}")
+  tab = open_unlocked(:template, "{head}<p>ส่งฟรีทั่วประเทศ</p>{foot}")
   expect result(tab) == "{head}<p>ส่ง|ฟรี|ทั่ว|ประเทศ</p>{foot}"
-  expect lines(tab) == ["ส่ง|ฟรี|ทั่ว|ประเทศ"] and tab.texts(css("#untouched")) == ["ส่งฟรีทั่วประเทศ"]
+  expect divided_lines(tab) == ["ส่ง|ฟรี|ทั่ว|ประเทศ"]
+    and tab.texts(css("#untouched")) == ["ส่งฟรีทั่วประเทศ"]
   expect tab.texts(css(".figures dd")) == ["3", "0", "{copy_result(tab).size}"]
   expect tab.is_disabled("Plain text") and tab.count(css(".alert")) == 0
   tab.click("Show it")
@@ -42,14 +24,17 @@ test "a whole template comes back with marks in its visible text alone, and is n
 }
 
 test "the preview has a line for each stretch that isn't blank" {
-  tab = open_template("<p>ส่งฟรี<B>ทั่ว</B><i>ประเทศ</i></p><td>ส่ง</td>\n<td>&nbsp;</td><td>ฟรี</td>")
-  expect lines(tab) == ["ส่ง|ฟรี|ทั่ว|ประเทศ", "ส่ง", "ฟรี"]
+  tab = open_unlocked(
+    :template,
+    "<p>ส่งฟรี<B>ทั่ว</B><i>ประเทศ</i></p><td>ส่ง</td>\n<td>&nbsp;</td><td>ฟรี</td>",
+  )
+  expect divided_lines(tab) == ["ส่ง|ฟรี|ทั่ว|ประเทศ", "ส่ง", "ฟรี"]
   tab.type("Email copy", "<p> </p>")
   expect tab.is_visible("Type or paste some Thai, and its words will show here.")
 }
 
 test "a number is kept with its unit in the visible text, but not from one cell to the next" {
-  tab = open_template("<p>เพียงสั่งเครื่องดื่มครบ 200\n    บาท</p>")
+  tab = open_unlocked(:template, "<p>เพียงสั่งเครื่องดื่มครบ 200\n    บาท</p>")
   expect result(tab) == "<p>เพียง|สั่ง|เครื่องดื่ม|ครบ 200«\n    »บาท</p>"
   tab.type("Email copy", "<p>ลด200บาท</p>")
   expect result(tab) == "<p>ลด|200~บาท</p>"
@@ -58,17 +43,17 @@ test "a number is kept with its unit in the visible text, but not from one cell 
 }
 
 test "a join survives edits to the markup, a reload and the switch" {
-  tab = open_template(`<p style="color:red">เปิดตัวโทรทัศน์รุ่นใหม่</p>`)
+  tab = open_unlocked(:template, `<p style="color:red">เปิดตัวโทรทัศน์รุ่นใหม่</p>`)
   tab.click(tick("Join โทร and ทัศน์"))
   tab.press_in("Email copy", "ctrl+home")
-  press_times(tab, "right", 19)
-  press_times(tab, "backspace", 3)
-  type_keys(tab, "navy")
+  press_in_copy(tab, "right", times: 19)
+  press_in_copy(tab, "backspace", times: 3)
+  press_in_copy(tab, "n a v y")
   tab.press("ctrl+end")
-  press_times(tab, "left", 7)
-  type_keys(tab, "<b>")
-  press_times(tab, "right", 3)
-  type_keys(tab, "</b>")
+  press_in_copy(tab, "left", times: 7)
+  press_in_copy(tab, "< b >")
+  press_in_copy(tab, "right", times: 3)
+  press_in_copy(tab, "< / b >")
   tab.reload()
   expect tab.attribute("HTML template", "aria-pressed") == "true"
   expect result(tab).replace("~", "") == `<p style="color:navy">เปิดตัว|โทรทัศน์|รุ่น|<b>ใหม่</b></p>`
@@ -80,26 +65,25 @@ test "a join survives edits to the markup, a reload and the switch" {
 }
 
 test "a join across a tag is saved, cut and pasted, undone, given back and cleared" {
-  tab = open_template("<p>โทร<b>ทัศน์</b></p>\n<p>ไปมา</p>")
+  tab = open_unlocked(:template, "<p>โทร<b>ทัศน์</b></p>\n<p>ไปมา</p>")
   tab.click(tick("Join โทร and ทัศน์"))
   tab.click("Text")
   tab.reload()
   tab.click("HTML template")
   expect result(tab) == "<p>โทร~<b>ทัศน์</b></p>\n<p>ไป|มา</p>"
-  tab.press_in("Email copy", "ctrl+home")
-  for key in ["shift+end", "ctrl+x", "ctrl+end", "ctrl+v"] { tab.press(key) }
-  expect lines(tab) == ["ไป|มา", "โทรทัศน์"]
-  press_times(tab, "ctrl+z", 2)
-  expect lines(tab) == ["โทรทัศน์", "ไป|มา"]
+  press_in_copy(tab, "ctrl+home shift+end ctrl+x ctrl+end ctrl+v")
+  expect divided_lines(tab) == ["ไป|มา", "โทรทัศน์"]
+  press_in_copy(tab, "ctrl+z", times: 2)
+  expect divided_lines(tab) == ["โทรทัศน์", "ไป|มา"]
   tab.press_in(tick("Split โทร from ทัศน์"), "delete")
-  expect lines(tab) == ["โทร|ทัศน์", "ไป|มา"]
+  expect divided_lines(tab) == ["โทร|ทัศน์", "ไป|มา"]
   tab.click("Undo")
   tab.click("Clear 1 set by hand")
-  expect lines(tab) == ["โทร|ทัศน์", "ไป|มา"]
+  expect divided_lines(tab) == ["โทร|ทัศน์", "ไป|มา"]
 }
 
 test "a doubt is listed as its visible text, and can be settled there" {
-  tab = open_template(`<p title="ตากลม">นั่งตา<b>ก</b>ลม</p>`)
+  tab = open_unlocked(:template, `<p title="ตากลม">นั่งตา<b>ก</b>ลม</p>`)
   expect tab.count(css(".doubt")) == 1
   tab.click("Looks right: ตากลม")
   expect tab.is_visible("No doubtful boundaries.")
@@ -107,7 +91,7 @@ test "a doubt is listed as its visible text, and can be settled there" {
 }
 
 test "a name is counted where the reader sees it" {
-  tab = open_template(`<img alt="บ้านสวนกาแฟ">บ้าน<b>สวน</b>กาแฟ บ้านสวนกาแ&#3615;`)
+  tab = open_unlocked(:template, `<img alt="บ้านสวนกาแฟ">บ้าน<b>สวน</b>กาแฟ บ้านสวนกาแ&#3615;`)
   expect tab.texts(css(".chip small")) == ["used 2 times"]
 }
 
@@ -128,7 +112,7 @@ test "work that was saved before there were templates opens as Text, which keeps
 }
 
 test "a name that has markup in it is warned of, and the preview lets it wrap" {
-  tab = open_template("Mali Cafe and Bakery ที่<i>บ้านสวนกาแฟ</i>")
+  tab = open_unlocked(:template, "Mali Cafe and Bakery ที่<i>บ้านสวนกาแฟ</i>")
   enter(tab, "Protected names", "Mali Cafe and Bakery")
   tab.click("180")
   wait(200ms)
@@ -143,7 +127,7 @@ test "a name that has markup in it is warned of, and the preview lets it wrap" {
 }
 
 test "markup that never closes is warned of by its line, but a merge tag's signs aren't" {
-  tab = open_template("<p>ส่งฟรี</p>\n<!-- ส่งฟรี<p>ทั่วประเทศ</p>")
+  tab = open_unlocked(:template, "<p>ส่งฟรี</p>\n<!-- ส่งฟรี<p>ทั่วประเทศ</p>")
   expect result(tab) == "<p>ส่ง|ฟรี</p>\n<!-- ส่งฟรี<p>ทั่วประเทศ</p>"
   expect tab.texts(css(".alert"))
     == ["The markup that opens on line 2 never closes, so nothing after it gets marks."]
@@ -154,7 +138,7 @@ test "markup that never closes is warned of by its line, but a merge tag's signs
 }
 
 test "PHP's and ASP's tags get no marks in a template, and are ordinary copy in Text" {
-  tab = open_template(`<p><?php echo $a->b . "ส่งฟรี"; ?></p><p>ส่งฟรี</p>`)
+  tab = open_unlocked(:template, `<p><?php echo $a->b . "ส่งฟรี"; ?></p><p>ส่งฟรี</p>`)
   expect result(tab) == `<p><?php echo $a->b . "ส่งฟรี"; ?></p><p>ส่ง|ฟรี</p>`
   tab.type("Email copy", `<p><% if (city == "เชียงใหม่และลำพูน") { %>ส่งฟรี<% } %></p>`)
   expect result(tab) == `<p><% if (city == "เชียงใหม่และลำพูน") { %>ส่ง|ฟรี<% } %></p>`
@@ -171,12 +155,12 @@ fn brace_warning(line: Int) -> Text {
 
 test "a merge tag that's missing a brace is warned of by its line, and the result is as it was" {
   typed = "<p>สวัสดีคุณ \{\{name}</p>\n<p>วันนี้ลด 200 บาททุกเมนู</p>\n<p>รหัส \{\{code}}</p>"
-  tab = open_template(typed)
+  tab = open_unlocked(:template, typed)
   expect tab.texts(css(".alert")) == [brace_warning(1)]
   expect result(tab) == typed.replace("สวัสดีคุณ", "สวัสดี|คุณ")
   tab.press_in("Email copy", "ctrl+home")
   tab.press("end")
-  press_times(tab, "left", 4)
+  press_in_copy(tab, "left", times: 4)
   tab.press("}")
   expect tab.count(css(".alert")) == 0
   tab.type("Email copy", `<p>{{{body}}} ส่งฟรี</p>`)
@@ -199,12 +183,11 @@ const braced_lines: List<(Text, Bool)> = [
 
 test "whatever tags there are, in either form, just the first that has another in it is warned of" {
   set_time_limit(120s)
-  tab = open_template("")
+  tab = open_unlocked(:template, "")
   tab.click(each("Text", "HTML template"))
   for first in braced_lines {
     for second in braced_lines {
-      tab.press_in("Email copy", "ctrl+a")
-      tab.paste("Email copy", "{first.0}\n\n{second.0}")
+      paste_over(tab, "{first.0}\n\n{second.0}")
       line = [first.1, false, second.1].find(true).map(at => at + 1)
       expect tab.texts(css(".alert")) == (if line is some(it) { [brace_warning(it)] } else { [] })
     }
@@ -213,7 +196,7 @@ test "whatever tags there are, in either form, just the first that has another i
 
 test "a template's result of over 100,000 bytes may be clipped by Gmail" {
   set_time_limit(120s)
-  tab = open_template("<!--{"ส่งฟรี\n".repeat(5_261)}xxxxxxxxxxxxxxx-->ไปมา")
+  tab = open_unlocked(:template, "<!--{"ส่งฟรี\n".repeat(5_261)}xxxxxxxxxxxxxxx-->ไปมา")
   expect copy_result(tab).size == 100_000 and tab.count(css(".alert")) == 0
   tab.press_in("Email copy", "!")
   warning = "The result is over 100,000 bytes, so Gmail may clip it."
@@ -226,7 +209,7 @@ test "a template's result of over 100,000 bytes may be clipped by Gmail" {
 
 test "old marks are counted and removed in the visible text alone" {
   typed = `<p title="a&#8203;b">ส่ง&#8203;ฟรี</p>`
-  tab = open_template(typed)
+  tab = open_unlocked(:template, typed)
   expect copy_result(tab) == typed and tab.has_text(css(".old-marks"), "has 1 invisible mark.")
   tab.click("Remove marks")
   expect tab.value("Email copy") == `<p title="a&#8203;b">ส่งฟรี</p>`
@@ -234,24 +217,24 @@ test "old marks are counted and removed in the visible text alone" {
 }
 
 test "a prepared template that's pasted back keeps its spans, and gets new ones inside them" {
-  tab = open_template("<p>ที่บ้านสวนกาแฟ ลด 200 บาท</p>")
+  tab = open_unlocked(:template, "<p>ที่บ้านสวนกาแฟ ลด 200 บาท</p>")
   prepared = copy_result(tab)
-  tab.press_in("Email copy", "ctrl+a")
-  tab.paste("Email copy", prepared)
+  paste_over(tab, prepared)
   tab.click("Remove marks")
   expect result(tab) == "<p>ที่|««บ้า~น~ส~ว~น~กา~แฟ»» ลด 200«« »»บาท</p>"
 }
 
 test "a selection is protected, or added as a word, as its visible text" {
-  tab = open_template("<p>ที่ลม<b>ทะเ&#3621;</b>")
-  press_times(tab, "shift+left", 19)
+  tab = open_unlocked(:template, "<p>ที่ลม<b>ทะเ&#3621;</b>")
+  press_in_copy(tab, "shift+left", times: 19)
   wait(100ms)
   tab.click(each("Protect ลมทะเล", "Add word ลมทะเล"))
-  expect lines(tab) == ["ที่|ลมทะเล"] and tab.texts(css(".chip [lang]")) == ["บ้านสวนกาแฟ", "ลมทะเล"]
+  expect divided_lines(tab) == ["ที่|ลมทะเล"]
+    and tab.texts(css(".chip [lang]")) == ["บ้านสวนกาแฟ", "ลมทะเล"]
 }
 
 test "a name that was entered with two spaces is still found" {
-  tab = open_template("ไปมา  ดี")
+  tab = open_unlocked(:template, "ไปมา  ดี")
   enter(tab, "Protected names", "ไปมา  ดี")
   expect result(tab) == "«ไป~มา  ~ดี»" and tab.texts(css(".chip small"))[1] == "used 1 time"
 }
@@ -259,7 +242,7 @@ test "a name that was entered with two spaces is still found" {
 test "a name is protected where the copy has a no-break space" {
   (kind, space) = each(("HTML template", "&nbsp;"), ("HTML template", "&#160;"), ("Text", "\u{A0}"))
   (start, end) = if kind == "Text" { ("", "") } else { ("<p>", "</p>") }
-  tab = open_template("{start}ที่ชาไทย{space}ริมน้ำวันนี้{end}")
+  tab = open_unlocked(:template, "{start}ที่ชาไทย{space}ริมน้ำวันนี้{end}")
   tab.click(kind)
   enter(tab, "Protected names", "ชาไทย ริมน้ำ")
   expect result(tab).replace("~", "") == "{start}ที่|«ชาไทย{space}ริมน้ำ»|วันนี้{end}"
@@ -279,7 +262,7 @@ const spaces: List<Text> = [
 ]
 
 test "however its space is typed, in the name or in a template, a name is held and counted" {
-  tab = open_template(spaces.map(space => "<p>ที่ชาไทย{space}ริมน้ำ</p>").join(""))
+  tab = open_unlocked(:template, spaces.map(space => "<p>ที่ชาไทย{space}ริมน้ำ</p>").join(""))
   enter(tab, "Protected names", each("ชาไทย ริมน้ำ", "ชาไทย\u{A0}ริมน้ำ", "ชาไทย \u{A0}ริมน้ำ"))
   expect result(tab).replace("~", "") == spaces.map(space => "<p>ที่|«ชาไทย{space}ริมน้ำ»</p>").join("")
   expect tab.texts(css(".chip small"))[1] == "used {spaces.size} times"
@@ -289,12 +272,15 @@ test "a template of sixty thousand characters can be edited" {
   set_time_limit(120s)
   spacer =
     "<tr>\n  <td style=\"padding:0 24px\"><img src=\"\{\{ logo }}\" alt=\"ส่งฟรี\"></td>\n</tr>\n"
-  tab = open_template("{spacer.repeat(7)}<p>นั่งตา<b>กลม</b>ที่บ้านสวนกาแฟวันนี้</p>\n".repeat(100))
+  tab = open_unlocked(
+    :template,
+    "{spacer.repeat(7)}<p>นั่งตา<b>กลม</b>ที่บ้านสวนกาแฟวันนี้</p>\n".repeat(100),
+  )
   tab.click(css("#prepared .paragraph:last-child [aria-label='Split ตา from ก']"))
   tab.press_in("Email copy", "ctrl+home")
-  type_keys(tab, "<p>ไปมา")
+  press_in_copy(tab, "< p > ไ ป ม า")
   expect tab.value("Email copy").char_count() > 60_000
-  shown = lines(tab)
+  shown = divided_lines(tab)
   expect shown.size == 101 and shown[0] == "ไป|มา"
   expect shown[100] == "นั่ง|ตา|กลม|ที่|บ้านสวนกาแฟ|วันนี้"
 }

@@ -1,6 +1,7 @@
 import test_tabs { BrowserTab, becomes_true, css, open_tab, wait }
-import ./helpers { noted_plain }
-import ./page_helpers { divided, enter, entries, open_with, tick }
+import ./page_helpers {
+  divided, enter, entries, marked_lines, open_with, paste_over, press_in_copy, tick,
+}
 
 with test_tabs
 
@@ -45,20 +46,12 @@ test "a pause in typing begins a new step" {
 test "typing can be undone even if it began by retyping a selected letter" {
   tab = open_with("ไป")
   tab.reload()
-  tab.press_in("Email copy", "ctrl+end")
-  for key in ["shift+left", "ป", "backspace", "backspace", "ctrl+z"] { tab.press(key) }
+  press_in_copy(tab, "ctrl+end shift+left ป backspace backspace ctrl+z")
   expect tab.value("Email copy") == "ไป"
 }
 
 // Typing ป over a selection may change nothing.
-const edits: List<List<Text>> = [
-  ["ป"],
-  ["shift+left", "ป"],
-  ["ctrl+a", "ป"],
-  ["backspace"],
-  ["ctrl+z"],
-  ["ctrl+y"],
-]
+const edits: List<Text> = ["ป", "shift+left ป", "ctrl+a ป", "backspace", "ctrl+z", "ctrl+y"]
 
 test "whatever is typed, Undo leads back to the copy that was opened" {
   set_time_limit(120s)
@@ -66,8 +59,7 @@ test "whatever is typed, Undo leads back to the copy that was opened" {
   tab.reload()
   for first in edits {
     for second in edits {
-      tab.press_in("Email copy", "ctrl+end")
-      for key in first + second + ["า"] { tab.press(key) }
+      press_in_copy(tab, "ctrl+end {first} {second} า")
       while tab.is_enabled("Undo") { tab.click("Undo") }
 
       expect tab.value("Email copy") == "ป"
@@ -85,8 +77,8 @@ test "the shortcuts work from a tick" {
 
 test "Ctrl+Z brings back a name that was removed, and leaves an earlier edit to the copy" {
   tab = open_with("บ้านสวนกาแฟลด 200 บาท")
-  for _ in 0..6 { tab.press("left") }
-  press_all(tab, ["shift+left", "3"])
+  press_in_copy(tab, "left", times: 6)
+  press_in_copy(tab, "shift+left 3")
   tab.click(css(".chip-remove"))
   tab.press("ctrl+z")
   expect entries(tab) == ["บ้านสวนกาแฟ"] and tab.value("Email copy") == "บ้านสวนกาแฟลด 300 บาท"
@@ -94,7 +86,7 @@ test "Ctrl+Z brings back a name that was removed, and leaves an earlier edit to 
 
 test "Ctrl+Z takes back a pasted list of words, and leaves an earlier paste of the copy" {
   tab = open_tab("/")
-  press_all(tab, ["ctrl+a"])
+  press_in_copy(tab, "ctrl+a")
   tab.paste("Email copy", "ลดราคาทีรามิสุ")
   tab.paste("Your words", "ทีรามิสุ\nครัวซองต์")
   expect entries(tab) == ["บ้านสวนกาแฟ", "ทีรามิสุ", "ครัวซองต์"]
@@ -112,7 +104,7 @@ type Change = typing | flip | new_name | new_words | removed_name
 
 fn make(tab: BrowserTab, change: Change) {
   match change {
-    :typing => press_all(tab, ["ctrl+end", "5"])
+    :typing => press_in_copy(tab, "ctrl+end 5")
     :flip => tab.press_in(css("#prepared [tabindex='0']"), "enter")
     :new_name => enter(tab, "Protected names", "มะลิ")
     :new_words => tab.paste("Your words", "ซูชิ\nชาเขียว")
@@ -158,7 +150,7 @@ test "while an entry is unfinished, the keys change nothing else, however it was
   field = each("Protected names", "Your words")
   tab = open_with("ไปมา")
   enter(tab, field, "มะลิ")
-  press_all(tab, ["ctrl+end", "5"])
+  press_in_copy(tab, "ctrl+end 5")
   before = tab.stored(:local, "thai-line-breaks.work")
 
   // Backspace in the empty field takes the last entry out to be corrected.
@@ -236,16 +228,6 @@ test "a new version that's pasted after Clear gets the old one's boundaries" {
   expect divided(tab) == "เปิดตัว|โทรทัศน์|รุ่น|ใหม่"
 }
 
-fn paste_over(tab: BrowserTab, text: Str, clears: Bool = false) {
-  if clears { tab.click("Clear") } else { press_all(tab, ["ctrl+a"]) }
-  tab.paste("Email copy", text)
-}
-
-// The preview's lines, with a | at each break point and a ~ at each joiner.
-fn lines(tab: BrowserTab) -> List<Text> {
-  tab.texts(css("#prepared .paragraph")).map(line => noted_plain(line))
-}
-
 test "a line keeps its join when a new version adds one like it" {
   (is_template, clears) = (each(false, true), each(false, true))
   (start, end) = if is_template { ("<p>", "</p>") } else { ("", "") }
@@ -256,7 +238,7 @@ test "a line keeps its join when a new version adds one like it" {
   tab.paste("Email copy", "{hello}\n{mine}")
   tab.click(tick("Join โทร and ทัศน์"))
   paste_over(tab, "{hello}\n{start}เปิดตัวโทรทัศน์จอใหญ่{end}\n{mine}", clears)
-  expect lines(tab) == ["สวัสดี|ค่ะ", "เปิดตัว|โทร|ทัศน์|จอ|ใหญ่", "เปิดตัว|โทร~ทัศน์|รุ่น|ใหม่"]
+  expect marked_lines(tab) == ["สวัสดี|ค่ะ", "เปิดตัว|โทร|ทัศน์|จอ|ใหญ่", "เปิดตัว|โทร~ทัศน์|รุ่น|ใหม่"]
 }
 
 test "two lines that begin alike don't trade boundaries when they trade places" {
@@ -264,12 +246,12 @@ test "two lines that begin alike don't trade boundaries when they trade places" 
   tab = open_with(first)
   tab.click("Lock every word")
   tab.click("Looks right: ตากลม")
-  press_all(tab, ["ctrl+end"])
+  press_in_copy(tab, "ctrl+end")
   tab.paste("Email copy", "\n{second}")
   tab.click(css("#prepared .paragraph:last-child [aria-label='Split ตา from ก']"))
-  expect lines(tab)[0].contains("ตา~ก|ลม|ริม") and lines(tab)[1].contains("ตา|กลม|โต")
+  expect marked_lines(tab)[0].contains("ตา~ก|ลม|ริม") and marked_lines(tab)[1].contains("ตา|กลม|โต")
   paste_over(tab, "{second}\n{first}")
-  expect lines(tab)[0].contains("ตา|กลม|โต") and lines(tab)[1].contains("ตา~ก|ลม|ริม")
+  expect marked_lines(tab)[0].contains("ตา|กลม|โต") and marked_lines(tab)[1].contains("ตา~ก|ลม|ริม")
 }
 
 test "a line that a paste leaves unchanged gets no boundary from an earlier removal" {
@@ -286,17 +268,11 @@ test "a line that's cut and pasted takes its boundaries with it" {
   tab.paste("Email copy", "เปิดตัวโทรทัศน์รุ่นใหม่\nส่งฟรีทั่วประเทศ")
   tab.click(tick("Join โทร and ทัศน์"))
   tab.click(tick("Join ส่ง and ฟรี"))
-  tab.press_in("Email copy", "ctrl+home")
-  for key in ["shift+end", "shift+right", "ctrl+x", "ctrl+end", "enter"] { tab.press(key) }
+  press_in_copy(tab, "ctrl+home shift+end shift+right ctrl+x ctrl+end enter")
   expect tab.value("Email copy") == "ส่งฟรีทั่วประเทศ\n"
   tab.press("ctrl+v")
   expect tab.value("Email copy") == "ส่งฟรีทั่วประเทศ\nเปิดตัวโทรทัศน์รุ่นใหม่\n"
   expect divided(tab) == "ส่งฟรี|ทั่ว|ประเทศ เปิดตัว|โทรทัศน์|รุ่น|ใหม่"
-}
-
-fn press_all(tab: BrowserTab, keys: [Text]) {
-  tab.focus("Email copy")
-  for key in keys { tab.press(key) }
 }
 
 // Each of these takes out what's selected. The last pastes a line that's like it over it.
@@ -304,10 +280,10 @@ const removals: List<Text> = ["ctrl+x", "delete", "backspace", "x", "enter", "ct
 
 // The keys that go to a place, and how the copy ends after a paste there. The second selects a line
 // that begins and ends like the removed one.
-const landings: List<(List<Text>, Text)> = [
-  (["ctrl+end", "home"], "ไปมา โทรทัศน์|ใหม่|โทร|มา|ใหม่"),
-  (["ctrl+end", "shift+home"], "ไปมา โทรทัศน์|ใหม่"),
-  (["ctrl+end", "enter"], "ไปมา โทร|มา|ใหม่ โทรทัศน์|ใหม่"),
+const landings: List<(Text, Text)> = [
+  ("ctrl+end home", "ไปมา โทรทัศน์|ใหม่|โทร|มา|ใหม่"),
+  ("ctrl+end shift+home", "ไปมา โทรทัศน์|ใหม่"),
+  ("ctrl+end enter", "ไปมา โทร|มา|ใหม่ โทรทัศน์|ใหม่"),
 ]
 
 test "however a line is removed, and wherever it's pasted, it gets its boundaries back" {
@@ -316,11 +292,11 @@ test "however a line is removed, and wherever it's pasted, it gets its boundarie
   tab.paste("Email copy", "โทรทัศน์ใหม่\nไปมา\nโทรมาใหม่")
   tab.click(tick("Join โทร and ทัศน์"))
   tab.click(tick("Join ไป and มา"))
-  press_all(tab, ["ctrl+end", "shift+home", "ctrl+c"])
-  press_all(tab, ["ctrl+home", "shift+end", removals[each(0..removals.size)]])
+  press_in_copy(tab, "ctrl+end shift+home ctrl+c")
+  press_in_copy(tab, "ctrl+home shift+end {removals[each(0..removals.size)]}")
 
   for (keys, ending) in landings {
-    press_all(tab, keys)
+    press_in_copy(tab, keys)
     tab.paste("Email copy", "โทรทัศน์ใหม่")
     expect divided(tab).ends_with(ending)
     tab.press("ctrl+z")
@@ -331,7 +307,7 @@ test "a line that's pasted over one like it gets its boundaries back, with the r
   tab = open_with("")
   tab.paste("Email copy", "โทรทัศน์ใหม่\nโทรมาใหม่")
   tab.click(tick("Join โทร and ทัศน์"))
-  press_all(tab, ["ctrl+home", "shift+end", "ctrl+x", "ctrl+end", "shift+home", "ctrl+v"])
+  press_in_copy(tab, "ctrl+home shift+end ctrl+x ctrl+end shift+home ctrl+v")
   expect divided(tab) == "โทรทัศน์|ใหม่"
 }
 
@@ -339,7 +315,7 @@ test "a line that's dragged to another place takes its boundaries with it" {
   tab = open_with("")
   tab.paste("Email copy", "โทรทัศน์ใหม่\nไปมา\n")
   tab.click(tick("Join โทร and ทัศน์"))
-  press_all(tab, ["ctrl+home", "shift+end"])
+  press_in_copy(tab, "ctrl+home shift+end")
   tab.point_at("Email copy", 40.0, 22.0)
   tab.pointer_down()
   wait(300ms)
@@ -353,15 +329,12 @@ test "only the last removal that took a boundary is remembered, and only until a
   tab.paste("Email copy", "โทรทัศน์\nส่งฟรี\nไปมา")
   tab.click(tick("Join โทร and ทัศน์"))
   tab.click(tick("Join ส่ง and ฟรี"))
-  for _ in 0..3 {
-    press_all(tab, ["ctrl+home", "shift+end", "shift+right", "ctrl+x"])
-  }
-
+  press_in_copy(tab, "ctrl+home shift+end shift+right ctrl+x", times: 3)
   tab.paste("Email copy", "โทรทัศน์ ")
   tab.paste("Email copy", "ส่งฟรี")
   expect divided(tab) == "โทร|ทัศน์ ส่งฟรี"
   tab.reload()
-  press_all(tab, ["ctrl+end", "space"])
+  press_in_copy(tab, "ctrl+end space")
   tab.paste("Email copy", "ส่งฟรี")
   expect divided(tab) == "โทร|ทัศน์ ส่งฟรี ส่ง|ฟรี"
 }
@@ -371,9 +344,7 @@ test "a paste over a boundary gets the old ones back before it becomes the last 
   tab.paste("Email copy", "โทรทัศน์\nส่งฟรี")
   tab.click(tick("Join โทร and ทัศน์"))
   tab.click(tick("Join ส่ง and ฟรี"))
-  press_all(tab, [
-    "ctrl+home", "shift+end", "ctrl+x", "ctrl+end", "shift+home", "ctrl+v", "ctrl+home",
-  ])
+  press_in_copy(tab, "ctrl+home shift+end ctrl+x ctrl+end shift+home ctrl+v ctrl+home")
   tab.paste("Email copy", "ส่งฟรี")
   expect divided(tab) == "ส่งฟรี โทรทัศน์"
 }
@@ -384,7 +355,7 @@ test "Redo repeats a paste with its boundaries, but typing the text again doesn'
   tab.click("Clear")
   tab.type("Email copy", "ไปมา ")
   tab.paste("Email copy", "ไปมา")
-  press_all(tab, ["ctrl+z"])
+  press_in_copy(tab, "ctrl+z")
   expect divided(tab) == "ไป|มา"
   tab.press("ctrl+y")
   expect divided(tab) == "ไป|มา ไปมา"

@@ -1,7 +1,9 @@
-import test_tabs { BrowserTab, css, open_tab, wait }
+import test_tabs { css, open_tab, wait }
 import ./copier { Copier }
 import ./helpers { noted_plain }
-import ./page_helpers { copy_result, divided, enter, open_with, result, tick }
+import ./page_helpers {
+  copy_result, divided, enter, open_unlocked, open_with, paste_over, result, tick,
+}
 
 with test_tabs
 
@@ -66,22 +68,14 @@ test "a name within a link gets a span in HTML, and a warning in plain text" {
   ]
 }
 
-// The page with this copy pasted in, and "Lock every word" off.
-fn open_unlocked(text: Str) -> BrowserTab {
-  tab = open_with("")
-  tab.paste("Email copy", text)
-  tab.click("Lock every word")
-  tab
-}
-
 test "a condition is copied as it was typed, and the copy around it is escaped" {
-  tab = open_unlocked(`{% if points > 100 %}ส่งฟรี{% endif %} A & B {<b>}`)
+  tab = open_unlocked(:text, `{% if points > 100 %}ส่งฟรี{% endif %} A & B {<b>}`)
   expect copy_result(tab) == `{% if points > 100 %}ส่ง&#8203;ฟรี{% endif %} A &amp; B {&lt;b&gt;}`
 }
 
 test "tags are copied unchanged in both forms, and the page shows them as text" {
   tags = `{{> footer}} *|IF:POINTS < 5|* %%[ IF @a < 5 THEN ]%% {{<b>x</b>}}`
-  tab = open_unlocked(tags)
+  tab = open_unlocked(:text, tags)
   tab.click("Show it")
   expect copy_result(tab) == tags and tab.has_text(css("#code"), tags)
   expect divided(tab) == tags and tab.texts(css("#untouched")) == [tags]
@@ -91,14 +85,14 @@ test "tags are copied unchanged in both forms, and the page shows them as text" 
 }
 
 test "a tag within a link is copied as it was typed, and the rest of the link is escaped" {
-  tab = open_unlocked(`https://shop.co.th/?a=1&b={{ x | default: "A&B" }}`)
+  tab = open_unlocked(:text, `https://shop.co.th/?a=1&b={{ x | default: "A&B" }}`)
   expect copy_result(tab) == `https://shop.co.th/?a=1&amp;b={{ x | default: "A&B" }}`
 }
 
 const name_in_tag = "“บ้านสวนกาแฟ” is within a merge tag, and can't be held on one line there."
 
 test "a name in a condition gets no span, and both forms warn of it" {
-  tab = open_unlocked(`{% if shop == "บ้านสวนกาแฟ" %}ส่งฟรี{% endif %}`)
+  tab = open_unlocked(:text, `{% if shop == "บ้านสวนกาแฟ" %}ส่งฟรี{% endif %}`)
   expect copy_result(tab) == `{% if shop == "บ้านสวนกาแฟ" %}ส่ง&#8203;ฟรี{% endif %}`
   expect tab.texts(css(".alert")) == [name_in_tag]
   tab.click("Plain text")
@@ -106,7 +100,7 @@ test "a name in a condition gets no span, and both forms warn of it" {
 }
 
 test "plain text only advises HTML for a name that HTML can hold" {
-  tab = open_unlocked(`{{ "Mali Cafe" }}`)
+  tab = open_unlocked(:text, `{{ "Mali Cafe" }}`)
   enter(tab, "Protected names", "Mali Cafe")
   tab.click("Plain text")
   in_tag = "“Mali Cafe” is within a merge tag, and can't be held on one line there."
@@ -119,7 +113,7 @@ test "plain text only advises HTML for a name that HTML can hold" {
 }
 
 test "a name between two tags has a span to itself, and no warning" {
-  tab = open_unlocked(`{% if a %}บ้านสวนกาแฟ{% endif %}`)
+  tab = open_unlocked(:text, `{% if a %}บ้านสวนกาแฟ{% endif %}`)
   expect copy_result(tab).replace("&#8288;", "")
     == `{% if a %}<span style="white-space:nowrap;display:contents!important">บ้านสวนกาแฟ</span>{% endif %}`
   expect tab.count(css(".alert")) == 0
@@ -155,7 +149,7 @@ test "the shortcut copies what the button does, whichever field is being typed i
 }
 
 test "a number and its unit get a joiner in both forms, whether or not the lock is on" {
-  tab = open_unlocked("ลด200บาททันที")
+  tab = open_unlocked(:text, "ลด200บาททันที")
   tab.click(each("HTML", "Plain text"))
   expect result(tab) == "ลด|200~บาท|ทันที" and tab.texts(css(".figures dd"))[..2] == ["2", "1"]
   expect noted_plain(tab.texts(css("#prepared"))[0]) == "ลด|200~บาท|ทันที"
@@ -174,7 +168,7 @@ const pairs_at_risk =
     + "HTML would hold them together."
 
 test "HTML holds a pair's space, and plain text has one warning however many there are" {
-  tab = open_unlocked("เพียงสั่งเครื่องดื่มครบ 200 บาท รับฟรี 1 แก้ว")
+  tab = open_unlocked(:text, "เพียงสั่งเครื่องดื่มครบ 200 บาท รับฟรี 1 แก้ว")
   tab.click("Plain text")
   expect result(tab) == "เพียง|สั่ง|เครื่องดื่ม|ครบ 200 บาท รับ|ฟรี 1 แก้ว"
   expect tab.texts(css(".alert")) == [pairs_at_risk]
@@ -190,7 +184,7 @@ test "HTML holds a pair's space, and plain text has one warning however many the
 }
 
 test "copy that has no pair outside a merge tag gets nothing for one, and no warning" {
-  tab = open_unlocked("")
+  tab = open_unlocked(:text, "")
   tab.click(each("HTML", "Plain text"))
   for expected in [
     "รับ|2|กล่อง",
@@ -202,14 +196,13 @@ test "copy that has no pair outside a merge tag gets nothing for one, and no war
     "200\nบาท",
     `{{ 200 บาท }}`,
   ] {
-    tab.press_in("Email copy", "ctrl+a")
-    tab.paste("Email copy", expected.replace("|", ""))
+    paste_over(tab, expected.replace("|", ""))
     expect result(tab).replace("<br>\n", "\n") == expected and tab.count(css(".alert")) == 0
   }
 }
 
 test "a split by hand that comes to lie in a pair counts until it's given back" {
-  tab = open_unlocked("200บา")
+  tab = open_unlocked(:text, "200บา")
   tab.click(tick("Join 200 and บา"))
   tab.press("enter")
   tab.press_in("Email copy", "ctrl+end")
@@ -227,7 +220,7 @@ RefusingCopier is Copier {
 
 test "if the browser refuses to copy, the page says so and shows the result"
     with Copier = RefusingCopier {} {
-  tab = open_unlocked("ส่งฟรี")
+  tab = open_unlocked(:text, "ส่งฟรี")
   tab.resize(390, 700)
   expect tab.count(css("#code")) == 0
   tab.click("Copy result")
