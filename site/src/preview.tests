@@ -155,13 +155,15 @@ test "no word of the example is cut as the column narrows, though some are as it
   expect was_ever_cut
 }
 
-// A line of this size holds only a few letters, so most words meet a line's end.
+// At its narrowest, a line of this size holds only a few letters, so most words meet a line's end.
 test "this browser cuts no word of the dictionary once it's locked" {
   set_time_limit(120s)
   tab = open_with("")
   tab.type("Text size", "32 px text")
-  tab.press_in("Column width", "home")
+  width = each(120.0, 320.0)
+  if width == 120.0 { make_narrowest(tab) }
   tab.paste("Email copy", dictionary.built_in_words().join(""))
   wait(200ms)
+  expect column_width(tab) == width
   expect tab.count(css("#prepared .cut")) == 0 and tab.count(css("#untouched .cut")) > 0
 }
