@@ -1,6 +1,7 @@
 import test_tabs { BrowserTab, becomes_true, css, open_tab, wait }
 import ./page_helpers {
-  divided, enter, entries, marked_lines, open_with, paste_over, press_in_copy, tick,
+  divided, enter, entries, marked_lines, open_unlocked, open_with, paste_over, press_in_copy,
+  result, tick,
 }
 
 with test_tabs
@@ -18,6 +19,16 @@ test "Undo takes back a click, a name and a burst of typing, and Redo repeats th
   expect tab.value("Email copy") == work.example().draft.text and tab.is_disabled("Undo")
   for _ in 0..3 { tab.click("Redo") }
   expect divided(tab) == "นั่งตา|กลม" and tab.is_disabled("Redo")
+}
+
+test "Undo leaves the format and the width alone, and a new word leaves nothing to redo" {
+  tab = open_unlocked(:text, "ไปมาดี")
+  tab.click(tick("Join ไป and มา"))
+  for label in ["Plain text", "240", "Undo"] { tab.click(label) }
+  expect result(tab) == "ไป|มา|ดี" and tab.is_enabled("Redo")
+  for label in ["Plain text", "240"] { expect tab.attribute(label, "aria-pressed") == "true" }
+  enter(tab, "Your words", "มาดี")
+  expect result(tab) == "ไป|มาดี" and tab.is_disabled("Redo")
 }
 
 test "the keys undo a deletion in the field, with its boundary and its caret" {
@@ -226,6 +237,15 @@ test "a new version that's pasted after Clear gets the old one's boundaries" {
   expect tab.value("Email copy") == ""
   tab.click("Undo")
   expect divided(tab) == "เปิดตัว|โทรทัศน์|รุ่น|ใหม่"
+}
+
+test "a join in Text that's deleted comes back in a template that has a tag in its gap" {
+  tab = open_unlocked(:text, "เปิดตัวโทรทัศน์รุ่นใหม่")
+  tab.click(tick("Join โทร and ทัศน์"))
+  press_in_copy(tab, "ctrl+a backspace")
+  tab.click("HTML template")
+  tab.paste("Email copy", "<p>เปิดตัวโทร<b>ทัศน์</b>รุ่นใหม่</p>")
+  expect result(tab) == "<p>เปิดตัว|โทร~<b>ทัศน์</b>|รุ่น|ใหม่</p>"
 }
 
 test "a line keeps its join when a new version adds one like it" {

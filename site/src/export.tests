@@ -36,14 +36,16 @@ test "taking the marks out of the copied example gives back what was typed" {
   expect copy_result(tab).replace("\u{200B}", "").replace("\u{2060}", "") == tab.value("Email copy")
 }
 
+const space_in_name =
+  "Plain text can't stop a break at the space in “Mali Cafe”. Use HTML to keep it whole."
+
 test "a name with a space gets a warning in plain text, if it's used" {
   tab = open_with("ที่ Mali Cafe")
   enter(tab, "Protected names", "Mali Cafe")
   enter(tab, "Protected names", "Not Used")
   expect tab.count(css(".alert")) == 0
   tab.click("Plain text")
-  expect tab.texts(css(".alert"))
-    == ["Plain text can't stop a break at the space in “Mali Cafe”. Use HTML to keep it whole."]
+  expect tab.texts(css(".alert")) == [space_in_name]
 }
 
 test "that warning goes by the copy's space, whichever kind the name has" {
@@ -55,6 +57,10 @@ test "that warning goes by the copy's space, whichever kind the name has" {
   expect tab.count(css(".alert")) == 1 and tab.texts(css(".chip small"))[1] == "used 1 time"
 }
 
+const name_in_link =
+  "Plain text can't stop a break in “บ้านสวนกาแฟ”, since it's within a link or a merge tag. "
+    + "Use HTML to keep it whole, or end the link with a space."
+
 test "a name within a link gets a span in HTML, and a warning in plain text" {
   tab = open_with("www.a.example/บ้านสวนกาแฟ")
   expect copy_result(tab)
@@ -62,10 +68,7 @@ test "a name within a link gets a span in HTML, and a warning in plain text" {
   expect tab.count(css(".alert")) == 0
   tab.click("Plain text")
   expect copy_result(tab) == "www.a.example/บ้านสวนกาแฟ"
-  expect tab.texts(css(".alert")) == [
-    "Plain text can't stop a break in “บ้านสวนกาแฟ”, since it's within a link or a merge tag. "
-      + "Use HTML to keep it whole, or end the link with a space.",
-  ]
+  expect tab.texts(css(".alert")) == [name_in_link]
 }
 
 test "a condition is copied as it was typed, and the copy around it is escaped" {
@@ -106,10 +109,7 @@ test "plain text only advises HTML for a name that HTML can hold" {
   in_tag = "“Mali Cafe” is within a merge tag, and can't be held on one line there."
   expect tab.texts(css(".alert")) == [in_tag]
   tab.type("Email copy", `[[Mali Cafe]] Mali Cafe`)
-  expect tab.texts(css(".alert")) == [
-    "Plain text can't stop a break at the space in “Mali Cafe”. Use HTML to keep it whole.",
-    in_tag,
-  ]
+  expect tab.texts(css(".alert")) == [space_in_name, in_tag]
 }
 
 test "a name between two tags has a span to itself, and no warning" {
@@ -181,6 +181,15 @@ test "HTML holds a pair's space, and plain text has one warning however many the
   expect result(tab) == "กาแฟ|ร้าน|นี้|อร่อย|มาก« »ๆ เลย"
   tab.click("Plain text")
   expect tab.texts(css(".alert")) == [pairs_at_risk]
+}
+
+test "plain text has its warnings in order, and HTML has only the one about a merge tag" {
+  tab = open_unlocked(:text, `Mali Cafe ลด 200 บาท www.shop.co.th/บ้านสวนกาแฟ {{บ้านสวนกาแฟ}}`)
+  enter(tab, "Protected names", "Mali Cafe")
+  expect result(tab) == `«Mali ~Cafe» ลด 200« »บาท «www.shop.co.th/บ้านสวนกาแฟ» {{บ้านสวนกาแฟ}}`
+  expect tab.texts(css(".alert")) == [name_in_tag]
+  tab.click("Plain text")
+  expect tab.texts(css(".alert")) == [space_in_name, pairs_at_risk, name_in_link, name_in_tag]
 }
 
 test "copy that has no pair outside a merge tag gets nothing for one, and no warning" {

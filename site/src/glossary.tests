@@ -1,5 +1,5 @@
 import test_tabs { css, open_blank_tab, wait }
-import ./page_helpers { divided, enter, entries, open_with, result }
+import ./page_helpers { divided, enter, entries, open_unlocked, open_with, result }
 
 with test_tabs
 
@@ -10,6 +10,14 @@ test "a name is kept whole and counted, until it's removed" {
   expect tab.texts(css(".chip small")) == ["used 0 times", "used 2 times"]
   tab.click(css(".chip:nth-of-type(2) .chip-remove"))
   expect divided(tab) == "ร้าน|ลม|เย็น|และ|ร้าน|ลม|เย็น"
+}
+
+test "a word stays when the same entry is removed from the names" {
+  tab = open_unlocked(:text, "ชิมทีรามิสุฟรี")
+  for field in ["Your words", "Protected names"] { enter(tab, field, "ทีรามิสุ") }
+  expect result(tab) == "ชิม|«ที~รา~มิ~สุ»|ฟรี"
+  tab.click(css(".glossary-field:has(#names) .chip:nth-of-type(2) .chip-remove"))
+  expect entries(tab) == ["บ้านสวนกาแฟ", "ทีรามิสุ"] and result(tab) == "ชิม|ทีรามิสุ|ฟรี"
 }
 
 test "a pasted list of words is tidied, used and saved" {

@@ -110,6 +110,20 @@ test "work that was saved before there were templates opens as Text, which keeps
   expect result(tab) == "<b>ไป~มา|ดี"
 }
 
+test "work that was saved with a boundary across a tag opens with it" {
+  tab = open_blank_tab()
+  tab.store(
+    :local,
+    "thai-line-breaks.work",
+    `{"draft":{"text":"<p>โทร<b>ทัศน์</b>ไปมา</p>","choices":[[20,"join"]],`
+      + `"bridges":[[9,{"from":6,"letters":["ร","ท"],"choice":"join"}]]},`
+      + `"names":["บ้านสวนกาแฟ"],"words":[]}`,
+  )
+  tab.visit("/")
+  for label in ["HTML template", "Lock every word"] { tab.click(label) }
+  expect result(tab) == "<p>โทร~<b>ทัศน์</b>|ไป~มา</p>" and tab.is_visible("Clear 2 set by hand")
+}
+
 test "a name that has markup in it is warned of, and the preview lets it wrap" {
   tab = open_unlocked(:template, "Mali Cafe and Bakery ที่<i>บ้านสวนกาแฟ</i>")
   enter(tab, "Protected names", "Mali Cafe and Bakery")
@@ -136,6 +150,15 @@ test "PHP's and ASP's tags get no marks in a template, and are ordinary copy in 
   expect result(tab) == `&lt;?= ส่ง|ฟรี ?&gt; &lt;% ส่ง|ฟรี %&gt;`
 }
 
+test "%%[ ends at ]%% in a template but at %% in Text, and a <% that never closes is copy" {
+  tab = open_unlocked(:text, "%%[ a %% ส่งฟรี ]%%ส่งฟรี")
+  expect result(tab) == "%%[ a %% ส่ง|ฟรี ]%%ส่ง|ฟรี"
+  tab.click("HTML template")
+  expect result(tab) == "%%[ a %% ส่งฟรี ]%%ส่ง|ฟรี"
+  tab.type("Email copy", "<p>ลด <% ส่งฟรี</p>")
+  expect result(tab) == "<p>ลด <% ส่ง|ฟรี</p>" and tab.count(css(".alert")) == 0
+}
+
 test "a template's result of over 100,000 bytes may be clipped by Gmail" {
   set_time_limit(120s)
   tab = open_unlocked(:template, "<!--{"ส่งฟรี\n".repeat(5_261)}xxxxxxxxxxxxxxx-->ไปมา")
@@ -153,6 +176,14 @@ test "a name that was entered with two spaces is still found" {
   tab = open_unlocked(:template, "ไปมา  ดี")
   enter(tab, "Protected names", "ไปมา  ดี")
   expect result(tab) == "«ไป~มา  ~ดี»" and tab.texts(css(".chip small"))[1] == "used 1 time"
+}
+
+test "a name's one space matches two in a template, but not in Text" {
+  tab = open_unlocked(:text, "ที่ชาไทย  ริมน้ำ")
+  enter(tab, "Protected names", "ชาไทย ริมน้ำ")
+  expect result(tab) == "ที่|ชา|ไทย  ริม|น้ำ" and tab.texts(css(".chip small"))[1] == "used 0 times"
+  tab.click("HTML template")
+  expect result(tab) == "ที่|«ชา~ไท~ย  ~ริ~ม~น้ำ»" and tab.texts(css(".chip small"))[1] == "used 1 time"
 }
 
 test "a name is protected where the copy has a no-break space" {
