@@ -1,9 +1,11 @@
 // Keeps the boundaries that were set by hand between the same two letters, whatever markup comes
 // between those. In Text, `draft` and `removal` move the choices, and only the bridges are left.
-import ./draft { Bridge, Choice, Draft }
+import ./draft { Bridge, Choice, Draft, Stretch }
+import ./edits { Edit }
+import ./lines
 import ./markup
 import ./plain
-import ./removal { Replacement, Stretch }
+import ./removal
 import ./template { Template }
 
 // The choices of a draft, by their gaps in its visible text.
@@ -72,14 +74,13 @@ fn put(edit draft: Draft, letters: [Char], gap: Int, bridge: Bridge) {
   }
 }
 
-// The draft once its text has been edited. The selection began `start` letters in, and the edit
-// left the caret at `caret`.
-pub fn revised(before: Draft, text: Str, start: Size, caret: Size, is_template: Bool) -> Draft {
-  if is_template { return carried(before, text, start, caret) }
-  after = before.revised(text, start, caret)
+// The draft once its text has been edited.
+pub fn revised(before: Draft, change: Edit, is_template: Bool) -> Draft {
+  if is_template { return carried(before, change) }
+  after = before.revised(change)
   if before.bridges.is_empty() { return after }
 
-  var bridged = carried(only_bridges(before), text, start, caret)
+  var bridged = carried(only_bridges(before), change)
   for gap, choice in after.choices { bridged.choices[gap] = choice }
 
   bridged
@@ -87,29 +88,37 @@ pub fn revised(before: Draft, text: Str, start: Size, caret: Size, is_template: 
 
 // The draft after a paste, with the boundaries that it gets back from `removed`. A line that was
 // there already gets none, unless just what was removed is being pasted over a part of the copy.
-pub fn after_paste(paste: Replacement, removed: Stretch, is_template: Bool) -> Draft {
-  var after = restored(paste.inserted, removed, is_template)
-  is_whole = paste.removed.letters().size == paste.removed.draft.text.char_count()
-  if not is_whole and paste.inserted.letters() == removed.letters() { return after }
+pub fn after_paste(
+  before: Draft,
+  paste: Edit,
+  kept: Draft,
+  removed: Stretch,
+  is_template: Bool,
+) -> Draft {
+  var after = restored(paste.inserted_in(kept), removed, is_template)
+  is_whole = paste.start == 0 and paste.removed_end == paste.before.size
+  if not is_whole and paste.after[paste.start..paste.end] == removed.letters() { return after }
 
-  own = paste.inserted.draft
-  for gap in unchanged_gaps(paste, is_template) {
-    if not own.choices.has(gap) and not own.bridges.has(gap) { forget(edit after, gap) }
+  unchanged = if is_template {
+    unchanged_gaps(paste.removed_from(before), paste.inserted_in(kept))
+  } else {
+    paste.unchanged_gaps().keys()
+  }
+
+  for gap in unchanged {
+    if not kept.choices.has(gap) and not kept.bridges.has(gap) { forget(edit after, gap) }
   }
 
   after
 }
 
-// Those of the lines that an edit left unchanged, counted among the letters that were typed.
-fn unchanged_gaps(change: Replacement, is_template: Bool) -> List<Int> {
-  if not is_template { return change.unchanged_gaps() }
-  (was, now) = (Template(change.removed.draft.text), Template(change.inserted.draft.text))
-  visible = Replacement {
-    removed: as_seen(change.removed, was),
-    inserted: as_seen(change.inserted, now),
-  }
-
-  visible.unchanged_gaps().filter(gap => gap < now.glyphs.size).map(gap => now.start_of(gap))
+// The gaps of the preview's lines that an edit left unchanged, among the letters that were typed.
+fn unchanged_gaps(removed: Stretch, inserted: Stretch) -> List<Int> {
+  now = Template(inserted.draft.text)
+  (gone, shown) = (as_seen(removed, Template(removed.draft.text)), as_seen(inserted, now))
+  (before, after) = (gone.draft.text.char_list(), shown.draft.text.char_list())
+  origins = lines.unchanged_gaps(before, (gone.start, gone.end), after, (shown.start, shown.end))
+  origins.keys().filter(gap => gap < now.glyphs.size).map(gap => now.start_of(gap))
 }
 
 // The draft that `pasted` is in, with all the boundaries that `removed` has for it.
@@ -154,20 +163,16 @@ fn only_bridges(draft: Draft) -> Draft { Draft { ..draft, choices: Map() } }
 // Outside the edit, boundaries follow the letters that were typed, since a tag that's half typed
 // may hide them for a while. Within it, they follow the visible text, whatever became of its
 // markup.
-fn carried(before: Draft, text: Str, selection_start: Size, caret: Size) -> Draft {
+fn carried(before: Draft, change: Edit) -> Draft {
+  text = Text.from_chars(change.after)
   if before.boundary_count() == 0 { return Draft { text } }
-  (was, now) = (before.text.char_list(), text.char_list())
-  selected = draft.unselected_ends(was, now, selection_start, caret)
-  (start, tail) = draft.same_ends(was, now, selected.1)
-  change = Edit { start, removed_end: was.size - tail, end: now.size - tail }
-  after = Draft { ..change.kept(before, was, now), text }
-  if selected == (start, tail) and after.boundary_count() == before.boundary_count() {
-    return after
-  }
+  differing = change.narrowed()
+  after = Draft { ..kept_outside(before, differing), text }
+  is_narrow = (differing.start, differing.end) == (change.start, change.end)
+  if is_narrow and after.boundary_count() == before.boundary_count() { return after }
 
   // A paste may begin or end like what it replaced, and still have other lines there.
-  Replacement { removed, inserted } = Replacement.between(before, after, selection_start, caret)
-  matched(without_seen(inserted), removed)
+  matched(without_seen(change.inserted_in(after)), change.removed_from(before))
 }
 
 // The stretch without the boundaries that show within it.
@@ -181,28 +186,24 @@ fn without_seen(take stretch: Stretch) -> Stretch {
   stretch
 }
 
-// The letters from `start` to `removed_end` were replaced by those that are now from there to
-// `end`.
-data Edit { start: Size, removed_end: Size, end: Size }
-
 // The boundaries that the edit leaves both letters of, in a draft that has no text yet.
-fn Edit.kept(self, before: Draft, was: [Char], now: [Char]) -> Draft {
-  proved require draft.is_edit(was, now, @start, @end)
-    and was.size - @removed_end == now.size - @end
+fn kept_outside(before: Draft, change: Edit) -> Draft {
+  spec was = change.before
+  spec now = change.after
   spec growth = now.size - was.size
 
   // Each is kept if the edit is after it, before it, or in the markup between its letters.
   claim every gap in 1..was.size {
     if boundary_at(before, was, gap) is some(bridge) {
       moved = boundary_at(result, now, gap + growth)
-      if gap < @start {
+      if gap < change.start {
         boundary_at(result, now, gap) == bridge
-      } else if bridge.from > @removed_end {
+      } else if bridge.from > change.removed_end {
         moved is some(it)
           and it.from == bridge.from + growth
           and it.letters == bridge.letters
           and it.choice == bridge.choice
-      } else if bridge.from <= @start and gap >= @removed_end {
+      } else if bridge.from <= change.start and gap >= change.removed_end {
         if now[bridge.from] == '<' or now[gap + growth - 1] == '>' or bridge.from == gap + growth {
           moved == bridge
         }
@@ -213,33 +214,36 @@ fn Edit.kept(self, before: Draft, was: [Char], now: [Char]) -> Draft {
   // None is made up, or is now for other letters.
   claim every gap in 1..now.size {
     if boundary_at(result, now, gap) is some(bridge) {
-      boundary_at(before, was, if gap < @start { gap } else { gap - growth }) is some(earlier)
+      boundary_at(before, was, if gap < change.start { gap } else { gap - growth }) is some(earlier)
         and earlier.letters == bridge.letters
         and earlier.choice == bridge.choice
     }
   }
 
   var after = Draft {}
-  for gap in 1..now.size {
+  for gap in 1..change.after.size {
     invariant every other in 1..now.size {
       boundary_at(after, now, other)
-        == (if other < gap { @inherited(before, was, now, other) } else { none })
+        == (if other < gap { inherited(before, change, other) } else { none })
     }
 
-    if @inherited(before, was, now, gap) is some(bridge) { put(edit after, now, gap, bridge) }
+    if inherited(before, change, gap) is some(bridge) { put(edit after, change.after, gap, bridge) }
   }
 
   after
 }
 
 // The boundary that a gap of the new text keeps, since both of its letters are still there.
-fn Edit.inherited(self, before: Draft, was: [Char], now: [Char], gap: Size) -> Bridge? {
-  if gap < @start { return boundary_at(before, was, gap) }
-  if gap < @end { return none }
-  growth = @end - @removed_end
-  bridge = try boundary_at(before, was, gap - growth)
-  if bridge.from > @removed_end { return Bridge { ..bridge, from: bridge.from + growth } }
-  if bridge.from <= @start and may_be_markup(now[bridge.from..gap]) { bridge } else { none }
+fn inherited(before: Draft, change: Edit, gap: Size) -> Bridge? {
+  if gap < change.start { return boundary_at(before, change.before, gap) }
+  if gap < change.end { return none }
+  bridge = try boundary_at(before, change.before, gap - change.growth())
+  if bridge.from > change.removed_end {
+    return Bridge { ..bridge, from: bridge.from + change.growth() }
+  }
+
+  is_in_markup = bridge.from <= change.start and may_be_markup(change.after[bridge.from..gap])
+  if is_in_markup { bridge } else { none }
 }
 
 // A tag is typed, or deleted from either end, a key at a time.

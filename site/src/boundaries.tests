@@ -30,26 +30,29 @@ fn shown(made: Draft) -> Text {
   text.trim()
 }
 
-fn replaced(
+fn edited(before: Draft, start: Int, end: Int, typed: Str, is_template: Bool = true) -> Draft {
+  revised(before, helpers.typing_over(before.text, start, end, typed), is_template)
+}
+
+// The draft that's left, and what was removed if that took a boundary.
+fn cut(before: Draft, start: Int, end: Int, is_template: Bool = true) -> (Draft, Stretch?) {
+  change = helpers.typing_over(before.text, start, end, "")
+  after = revised(before, change, is_template)
+  took_one = removal.took_a_boundary(before, change, after)
+  (after, if took_one { change.removed_from(before) } else { none })
+}
+
+fn pasted(
   before: Draft,
   start: Int,
   end: Int,
-  typed: Str,
-  is_template: Bool = true,
-) -> removal.Replacement {
-  letters = before.text.char_list()
-  text = Text.from_chars(letters[..start] + typed.char_list() + letters[end..])
-  caret = start + typed.char_count()
-  removal.Replacement.between(
-    before,
-    revised(before, text, start, caret, is_template),
-    start,
-    caret,
-  )
-}
-
-fn edited(before: Draft, start: Int, end: Int, typed: Str, is_template: Bool = true) -> Draft {
-  replaced(before, start, end, typed, is_template).inserted.draft
+  text: Str,
+  removed: Stretch?,
+  is_template: Bool,
+) -> Draft {
+  change = helpers.typing_over(before.text, start, end, text)
+  kept = revised(before, change, is_template)
+  after_paste(before, change, kept, removed else panic("nothing was removed"), is_template)
 }
 
 test "a boundary can be set across tags or between entities, and any other is one that Text has too" {
@@ -70,9 +73,9 @@ test "boundaries survive a tag that's typed at any gap, and deleted from either 
   is_backspace = each(true, false)
   for index in reverse 0..tag.size {
     place = if is_backspace { at + index } else { at }
-    change = replaced(made, place, place + 1, "")
-    expect not change.took_a_boundary()
-    made = change.inserted.draft
+    (left, removed) = cut(made, place, place + 1)
+    expect removed is none
+    made = left
   }
 
   expect made == original
@@ -106,10 +109,9 @@ test "boundaries survive a new version with other markup and other copy" {
 
 test "what's cut and pasted gets its boundaries back, in either form" {
   (cuts_template, pastes_template) = (each(true, false), each(true, false))
-  cut = replaced(marked_up("<p> ไป<b>+มา</b></p>ดี|มาก"), 3, 15, "", cuts_template)
-  expect cut.took_a_boundary() and shown(cut.inserted.draft) == "ดี|มาก"
-  paste = replaced(cut.inserted.draft, 12, 12, " ไป<b>มา</b>", pastes_template)
-  expect shown(after_paste(paste, cut.removed, pastes_template)) == "ดี|มาก ไป+มา"
+  (left, removed) = cut(marked_up("<p> ไป<b>+มา</b></p>ดี|มาก"), 3, 15, cuts_template)
+  expect removed is not none and shown(left) == "ดี|มาก"
+  expect shown(pasted(left, 12, 12, " ไป<b>มา</b>", removed, pastes_template)) == "ดี|มาก ไป+มา"
 }
 
 const phrases: List<Text> = ["ดวงตา|กลมโต", "ตาก|ลม", "ตากลม", "ส่วน+ลด", "ก", "😀", "ก ไป+มา"]
@@ -236,8 +238,8 @@ test "a line that a paste leaves unchanged has just its own boundaries, and no o
   size = before.text.char_count()
   var after = edited(before, 0, size, text, is_template)
   if clears {
-    cut = replaced(before, 0, size, "", is_template)
-    after = after_paste(replaced(Draft {}, 0, 0, text, is_template), cut.removed, is_template)
+    (left, removed) = cut(before, 0, size, is_template)
+    after = pasted(left, 0, 0, text, removed, is_template)
   }
 
   found = shown(after).words().list()
@@ -252,12 +254,8 @@ test "a line that a paste leaves unchanged has just its own boundaries, and no o
 
 test "what was cut gets its boundaries back over an equal line, if that isn't the whole copy" {
   is_template = each(false, true)
-  cut = replaced(helpers.parse("ไป+มา\nไปมา"), 0, 4, "", is_template)
-  expect after_paste(
-    replaced(cut.inserted.draft, 1, 5, "ไปมา", is_template),
-    cut.removed,
-    is_template,
-  ) == helpers.parse("\nไป+มา")
+  (left, removed) = cut(helpers.parse("ไป+มา\nไปมา"), 0, 4, is_template)
+  expect pasted(left, 1, 5, "ไปมา", removed, is_template) == helpers.parse("\nไป+มา")
 }
 
 test "a hidden boundary is kept if a paste changes nothing up to it" {

@@ -1,8 +1,9 @@
 import ./helpers { parse }
 
-// The selection began at the start, and the caret is left at the ^, or else at the end.
-fn edited(marked: Str, text: Str) -> Draft {
-  parse(marked).revised(text.replace("^", ""), 0, text.cut('^').0.char_count())
+// The caret is left at the ^, or else at the end.
+fn edited(marked: Str, text: Str, selection_start: Size = 0) -> Draft {
+  (before, caret) = (parse(marked), text.cut('^').0.char_count())
+  before.revised(Edit.between(before.text, text.replace("^", ""), selection_start, caret))
 }
 
 test "choices move with their letters" {
@@ -89,10 +90,10 @@ test "a changed line keeps its choice when an unchanged one that's like it takes
 }
 
 test "a line that's only partly selected is still matched" {
-  before = parse("ดี\nตา|กลมโต")
-  expect before.revised("ดี\nตากลมเย็น\nตากลมโต", 1, 19) == parse("ดี\nตากลมเย็น\nตา|กลมโต")
+  expect edited("ดี\nตา|กลมโต", "ดี\nตากลมเย็น\nตากลมโ^ต", selection_start: 1)
+    == parse("ดี\nตากลมเย็น\nตา|กลมโต")
 }
 
 test "a line that isn't selected keeps its choices when an equal one is pasted ahead of it" {
-  expect parse("ตา|กลม").revised("ตากลม\nตากลม", 0, 6) == parse("ตากลม\nตา|กลม")
+  expect edited("ตา|กลม", "ตากลม\n^ตากลม") == parse("ตากลม\nตา|กลม")
 }

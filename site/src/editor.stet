@@ -4,8 +4,9 @@ import extra/undo { History }
 import ./boundaries
 import ./dictionary { Dictionary }
 import ./division
-import ./draft { Choice, Draft }
-import ./removal { Replacement, Stretch }
+import ./draft { Choice, Draft, Stretch }
+import ./edits { Edit }
+import ./removal
 import ./settings
 import ./shelter
 import ./template { Template }
@@ -74,13 +75,14 @@ pub fn type_text(text: Str, selection_start: Int, caret: Int, input: Input) {
   start = @draft.text.first_bytes(selection_start).char_count()
   end = text.first_bytes(caret).char_count()
   before = if input == :paste and @draft.text.is_empty() { @last_cleared } else { @draft }
-  var revised = boundaries.revised(before, text, start, end, settings.is_template)
-  replacement = Replacement.between(before, revised, start, end)
+  typed = Edit.between(before.text, text, start, end)
+  kept = boundaries.revised(before, typed, settings.is_template)
+  var revised = copy kept
   if input == :paste and @last_removed is some(removed) {
-    revised = boundaries.after_paste(replacement, removed, settings.is_template)
+    revised = boundaries.after_paste(before, typed, kept, removed, settings.is_template)
   }
 
-  note_removal(replacement)
+  note_removal(before, typed, kept)
 
   // This would record no step, so the keys after it would have none to join.
   if revised == @draft { return }
@@ -96,7 +98,7 @@ pub fn type_text(text: Str, selection_start: Int, caret: Int, input: Input) {
 }
 
 pub fn clear_copy() {
-  note_removal(Replacement.between(@draft, Draft {}, 0, 0))
+  note_removal(@draft, Edit.between(@draft.text, "", 0, 0), Draft {})
   set_draft(Draft {})
 }
 
@@ -152,9 +154,9 @@ pub fn redo() {
   if @history.redo(edit shown) { save(shown) }
 }
 
-fn note_removal(replacement: Replacement) {
-  if replacement.took_a_boundary() { @last_removed = replacement.removed }
-  if replacement.inserted.draft.text.is_empty() { @last_cleared = replacement.removed.draft }
+fn note_removal(before: Draft, typed: Edit, after: Draft) {
+  if removal.took_a_boundary(before, typed, after) { @last_removed = typed.removed_from(before) }
+  if after.text.is_empty() { @last_cleared = before }
 }
 
 fn set_draft(next: Draft) { change(it => it.draft = next) }

@@ -62,14 +62,14 @@ test "typing can be undone even if it began by retyping a selected letter" {
 }
 
 // Typing ป over a selection may change nothing.
-const edits: List<Text> = ["ป", "shift+left ป", "ctrl+a ป", "backspace", "ctrl+z", "ctrl+y"]
+const key_runs: List<Text> = ["ป", "shift+left ป", "ctrl+a ป", "backspace", "ctrl+z", "ctrl+y"]
 
 test "whatever is typed, Undo leads back to the copy that was opened" {
   set_time_limit(120s)
   tab = open_with("ป")
   tab.reload()
-  for first in edits {
-    for second in edits {
+  for first in key_runs {
+    for second in key_runs {
       press_in_copy(tab, "ctrl+end {first} {second} า")
       while tab.is_enabled("Undo") { tab.click("Undo") }
 

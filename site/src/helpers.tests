@@ -10,6 +10,7 @@
 import ./dictionary { Dictionary }
 import ./division { Cell }
 import ./draft { Draft }
+import ./edits { Edit }
 
 // The draft that has a boundary at each | and +.
 pub fn parse(marked: Str) -> Draft {
@@ -23,6 +24,13 @@ pub fn parse(marked: Str) -> Draft {
   }
 
   draft
+}
+
+// The edit that the field reports once `typed` has replaced the letters from `start` to `end`.
+pub fn typing_over(text: Str, start: Int, end: Int, typed: Str) -> Edit {
+  letters = text.char_list()
+  after = Text.from_chars(letters[..start] + typed.char_list() + letters[end..])
+  Edit.between(text, after, start, start + typed.char_count())
 }
 
 pub fn cells_of(marked: Str, names: [Text] = [], words: [Text] = []) -> List<Cell> {
@@ -47,3 +55,5 @@ pub fn noted_html(written: Str) -> Text {
     .replace(`<span style="white-space:nowrap;position:absolute">`, "‹")
     .replace("</span>", "»")
 }
+
+

@@ -1,10 +1,22 @@
 // Says which lines came through an edit unchanged, wherever they are now.
 
 // The letters from `start` to `end`, with no line break.
-pub data Line { start: Size, end: Size }
+data Line { start: Size, end: Size }
+
+// For each gap of an unchanged line, where it was. The lines that count are those that have a letter
+// in the `removed` stretch of `before`, or in the `inserted` stretch of `after`.
+pub fn unchanged_gaps(
+  before: [Char],
+  removed: (Size, Size),
+  after: [Char],
+  inserted: (Size, Size),
+) -> Map<Int, Int> {
+  old_lines = within(before, removed.0, removed.1)
+  origins(before, old_lines, after, within(after, inserted.0, inserted.1))
+}
 
 // The lines that have a letter from `start` to `end`, in order.
-pub fn within(letters: [Char], start: Size, end: Size) -> List<Line> {
+fn within(letters: [Char], start: Size, end: Size) -> List<Line> {
   require start <= end <= letters.size
   claim every line: Line {
     result.has(line) == is_line_within(letters, line, start, end)
@@ -32,7 +44,7 @@ pub fn within(letters: [Char], start: Size, end: Size) -> List<Line> {
 }
 
 // For each gap of a new line that's unchanged, where it was. Equal lines are matched in order.
-pub fn origins(
+fn origins(
   before: [Char],
   old_lines: [Line],
   after: [Char],

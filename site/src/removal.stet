@@ -1,43 +1,10 @@
 // Gives text that was removed its boundaries back when it's pasted.
-import ./draft { Choice, Draft }
-import ./lines
-
-// Some of a draft's letters. The rest is kept too, since a boundary is known by its surroundings.
-pub data Stretch { draft: Draft, start: Size, end: Size }
-  where start <= end <= draft.text.char_list().size
-
-pub fn Stretch.letters(self) -> List<Char> { @draft.text.char_list()[@start..@end] }
-
-// What an edit took out of one draft, and what it put into the next.
-pub data Replacement { removed: Stretch, inserted: Stretch }
-
-// This is told where the selection began, and where the edit left the caret.
-pub fn Replacement.between(
-  before: Draft,
-  after: Draft,
-  selection_start: Size,
-  caret: Size,
-) -> Replacement {
-  (was, now) = (before.text.char_list(), after.text.char_list())
-  (start, tail) = draft.unselected_ends(was, now, selection_start, caret)
-  (removed_end, end) = (was.size - tail, now.size - tail)
-  Replacement {
-    removed: Stretch { draft: before, start, end: removed_end },
-    inserted: Stretch { draft: after, start, end },
-  }
-}
+import ./draft { Draft, Stretch }
+import ./edits { Edit }
 
 // Typing into a gap loses its boundary too, but removes nothing that could be pasted.
-pub fn Replacement.took_a_boundary(self) -> Bool {
-  @removed.start < @removed.end
-    and @inserted.draft.boundary_count() < @removed.draft.boundary_count()
-}
-
-// The gaps of the lines that are in both drafts, as they're counted in the later one.
-pub fn Replacement.unchanged_gaps(self) -> List<Int> {
-  (was, now) = (@removed.draft.text.char_list(), @inserted.draft.text.char_list())
-  old_lines = lines.within(was, @removed.start, @removed.end)
-  lines.origins(was, old_lines, now, lines.within(now, @inserted.start, @inserted.end)).keys()
+pub fn took_a_boundary(before: Draft, change: Edit, after: Draft) -> Bool {
+  change.start < change.removed_end and after.boundary_count() < before.boundary_count()
 }
 
 // The draft that `pasted` is in, with the choices that it would have had if it had been pasted over
@@ -70,12 +37,11 @@ pub fn restored(pasted: Stretch, removed: Stretch) -> Draft {
   }
 
   (was, now) = (removed.draft.text.char_list(), pasted.draft.text.char_list())
-  in_place = was[..removed.start] + now[pasted.start..pasted.end] + was[removed.end..]
+  in_place = Edit.replacing(was, removed.start, removed.end, now[pasted.start..pasted.end])
   shift = removed.start - pasted.start
-  carried =
-    removed.draft.revised(Text.from_chars(in_place), removed.start, pasted.end + shift).choices
+  carried = removed.draft.revised(in_place).choices
   prove if now[pasted.start..pasted.end] == was[removed.start..removed.end] {
-    in_place == was
+    in_place.after == was
       and every gap in 1..removed.end { carried.get(gap) == removed.draft.choices.get(gap) }
   }
 
@@ -90,7 +56,7 @@ pub fn restored(pasted: Stretch, removed: Stretch) -> Draft {
     }
 
     // At either end, one of the two letters wasn't pasted, and may be another now.
-    if choices.has(gap) or not draft.has_same_neighbors(in_place, gap + shift, now, gap) {
+    if choices.has(gap) or not draft.has_same_neighbors(in_place.after, gap + shift, now, gap) {
       continue
     }
 

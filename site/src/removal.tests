@@ -1,4 +1,4 @@
-import ./helpers { parse }
+import ./helpers { parse, typing_over }
 
 // The letters between [ and ].
 fn stretch(marked: Str) -> Stretch {
@@ -12,13 +12,16 @@ fn stretch(marked: Str) -> Stretch {
 
 fn after_paste(removed: Str, pasted: Str) -> Draft { restored(stretch(pasted), stretch(removed)) }
 
-// The edit that puts `typed` in place of what's selected.
-fn replacing(selected: Stretch, typed: Str) -> Replacement {
-  letters = selected.draft.text.char_list()
-  text = Text.from_chars(letters[..selected.start] + typed.char_list() + letters[selected.end..])
-  caret = selected.start + typed.char_count()
-  after = selected.draft.revised(text, selected.start, caret)
-  Replacement.between(selected.draft, after, selected.start, caret)
+// What `typed` takes out when it replaces what's selected, and what it puts in.
+fn replacing(selected: Stretch, typed: Str) -> (Stretch, Stretch) {
+  change = typing_over(selected.draft.text, selected.start, selected.end, typed)
+  (change.removed_from(selected.draft), change.inserted_in(selected.draft.revised(change)))
+}
+
+fn takes_a_boundary(marked: Str, typed: Str) -> Bool {
+  Stretch { draft: before, start, end } = stretch(marked)
+  change = typing_over(before.text, start, end, typed)
+  took_a_boundary(before, change, before.revised(change))
 }
 
 test "pasted text gets its own choices back, and the rest of the copy gets none" {
@@ -41,12 +44,12 @@ test "a choice that the paste has kept isn't replaced by an older one" {
 
 test "a removal takes a boundary that's within it or at its end, unless the edit keeps that" {
   for selected in ["ไป[ตา|กลม]", "ตา|[ก]ลม", "[ตา]|กลม"] {
-    expect replacing(stretch(selected), each("", "x")).took_a_boundary()
+    expect takes_a_boundary(selected, each("", "x"))
   }
 
-  expect not replacing(stretch("[ไป]ตา|กลม"), "").took_a_boundary()
-  expect not replacing(stretch("[ดวงตา|กลมโต]"), "แมวดวงตากลมโตมาก").took_a_boundary()
-  expect not replacing(stretch("ตา|[]กลม"), "x").took_a_boundary()
+  expect not takes_a_boundary("[ไป]ตา|กลม", "")
+  expect not takes_a_boundary("[ดวงตา|กลมโต]", "แมวดวงตากลมโตมาก")
+  expect not takes_a_boundary("ตา|[]กลม", "x")
 }
 
 // With so few of these, the texts of a test are often alike.
@@ -64,7 +67,7 @@ test "a replacement is of just what was selected, however like it the new text i
 ) {
   selected = stretch("{marked_text(left)}[{marked_text(middle)}]{marked_text(right)}")
   text = parse(marked_text(typed)).text
-  Replacement { removed, inserted } = replacing(selected, text)
+  (removed, inserted) = replacing(selected, text)
   expect removed == selected
   expect (inserted.start, inserted.end) == (selected.start, selected.start + text.char_count())
 }
@@ -77,7 +80,6 @@ test "removing text and then pasting there is the same as pasting over it" (
 ) {
   selected = stretch("{marked_text(left)}[{marked_text(middle)}]{marked_text(right)}")
   text = parse(marked_text(typed)).text
-  cut = replacing(selected, "")
-  paste = replacing(cut.inserted, text)
-  expect restored(paste.inserted, cut.removed) == replacing(selected, text).inserted.draft
+  (removed, emptied) = replacing(selected, "")
+  expect restored(replacing(emptied, text).1, removed) == replacing(selected, text).1.draft
 }
