@@ -1,12 +1,12 @@
 // Keeps the boundaries that were set by hand between the same two letters, whatever markup comes
-// between those. In Text, `draft` and `removal` move the choices, and only the bridges are left.
+// between those. In Text, `text_boundaries` moves the choices, and only the bridges are left.
 import ./draft { Bridge, Choice, Draft, Stretch }
 import ./edits { Edit }
 import ./lines
 import ./markup
 import ./plain
-import ./removal
 import ./template { Template }
+import ./text_boundaries
 
 // The choices of a draft, by their gaps in its visible text.
 pub fn seen(draft: Draft, template: Template) -> Map<Int, Choice> {
@@ -77,13 +77,17 @@ fn put(edit draft: Draft, letters: [Char], gap: Int, bridge: Bridge) {
 // The draft once its text has been edited.
 pub fn revised(before: Draft, change: Edit, is_template: Bool) -> Draft {
   if is_template { return carried(before, change) }
-  after = before.revised(change)
-  if before.bridges.is_empty() { return after }
-
   var bridged = carried(only_bridges(before), change)
-  for gap, choice in after.choices { bridged.choices[gap] = choice }
+  for gap, choice in text_boundaries.move_choices(before.choices, change) {
+    bridged.choices[gap] = choice
+  }
 
   bridged
+}
+
+// Typing into a gap loses its boundary too, but removes nothing that could be pasted.
+pub fn took_a_boundary(before: Draft, change: Edit, after: Draft) -> Bool {
+  change.start < change.removed_end and after.boundary_count() < before.boundary_count()
 }
 
 // The draft after a paste, with the boundaries that it gets back from `removed`. A line that was
@@ -124,7 +128,7 @@ fn unchanged_gaps(removed: Stretch, inserted: Stretch) -> List<Int> {
 // The draft that `pasted` is in, with all the boundaries that `removed` has for it.
 fn restored(pasted: Stretch, removed: Stretch, is_template: Bool) -> Draft {
   if is_template { return matched(pasted, removed) }
-  after = removal.restored(pasted, removed)
+  after = text_boundaries.recover_choices(pasted, removed)
   if removed.draft.bridges.is_empty() { return after }
   matched(
     Stretch { ..pasted, draft: after },
@@ -136,7 +140,10 @@ fn restored(pasted: Stretch, removed: Stretch, is_template: Bool) -> Draft {
 pub fn without_marks(before: Draft, is_template: Bool) -> Draft {
   if is_template { return without(before, Template(before.text).old_marks()) }
   is_mark = before.text.char_list().map(plain.is_mark)
-  Draft { ..before.without_marks(), bridges: without(only_bridges(before), is_mark).bridges }
+  Draft {
+    ..text_boundaries.drop_marks(before),
+    bridges: without(only_bridges(before), is_mark).bridges,
+  }
 }
 
 // Each boundary stays with the letter after it.
@@ -249,7 +256,7 @@ fn inherited(before: Draft, change: Edit, gap: Size) -> Bridge? {
 // A tag is typed, or deleted from either end, a key at a time.
 fn may_be_markup(between: [Char]) -> Bool { between is [] | ['<', ..] | [.., '>'] }
 
-// Does for the visible text of two stretches what `removal.restored` does for Text.
+// Does for the visible text of two stretches what `text_boundaries.recover_choices` does for Text.
 fn matched(pasted: Stretch, removed: Stretch) -> Draft {
   (now, was) = (Template(pasted.draft.text), Template(removed.draft.text))
   var shown = as_seen(pasted, now), gone = as_seen(removed, was)
@@ -261,7 +268,7 @@ fn matched(pasted: Stretch, removed: Stretch) -> Draft {
   }
 
   var after = copy pasted.draft
-  for gap, choice in removal.restored(shown, gone).choices {
+  for gap, choice in text_boundaries.recover_choices(shown, gone).choices {
     if not shown.draft.choices.has(gap) { choose(edit after, now, gap, choice) }
   }
 

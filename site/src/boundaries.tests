@@ -38,7 +38,7 @@ fn edited(before: Draft, start: Int, end: Int, typed: Str, is_template: Bool = t
 fn cut(before: Draft, start: Int, end: Int, is_template: Bool = true) -> (Draft, Stretch?) {
   change = helpers.typing_over(before.text, start, end, "")
   after = revised(before, change, is_template)
-  took_one = removal.took_a_boundary(before, change, after)
+  took_one = took_a_boundary(before, change, after)
   (after, if took_one { change.removed_from(before) } else { none })
 }
 
@@ -105,6 +105,22 @@ test "boundaries survive a new version with other markup and other copy" {
   after = "<td>ลด 25%</td>\n<td>ดู<i>โท&#3619;ทัศน์ใหม่</i><br>ถึงเสาร์<h1>10%</h1>ไป<u>มา</u><br>"
   expect shown(edited(before, 0, before.text.char_count(), after))
     == "ลด 25%\nดูโทร+ทัศน์|ใหม่\nถึงเสาร์\n10%\nไป+มา"
+}
+
+fn takes_a_boundary(marked: Str, typed: Str) -> Bool {
+  Stretch { draft: before, start, end } = helpers.stretch(marked)
+  change = helpers.typing_over(before.text, start, end, typed)
+  took_a_boundary(before, change, revised(before, change, false))
+}
+
+test "a removal takes a boundary that's within it or at its end, unless the edit keeps that" {
+  for selected in ["ไป[ตา|กลม]", "ตา|[ก]ลม", "[ตา]|กลม"] {
+    expect takes_a_boundary(selected, each("", "x"))
+  }
+
+  expect not takes_a_boundary("[ไป]ตา|กลม", "")
+  expect not takes_a_boundary("[ดวงตา|กลมโต]", "แมวดวงตากลมโตมาก")
+  expect not takes_a_boundary("ตา|[]กลม", "x")
 }
 
 test "what's cut and pasted gets its boundaries back, in either form" {

@@ -6,7 +6,6 @@ import ./dictionary { Dictionary }
 import ./division
 import ./draft { Choice, Draft, Stretch }
 import ./edits { Edit }
-import ./removal
 import ./settings
 import ./shelter
 import ./template { Template }
@@ -155,7 +154,7 @@ pub fn redo() {
 }
 
 fn note_removal(before: Draft, typed: Edit, after: Draft) {
-  if removal.took_a_boundary(before, typed, after) { @last_removed = typed.removed_from(before) }
+  if boundaries.took_a_boundary(before, typed, after) { @last_removed = typed.removed_from(before) }
   if after.text.is_empty() { @last_cleared = before }
 }
 

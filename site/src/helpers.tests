@@ -4,12 +4,13 @@
 //     |    a break point, or in a draft, a split by hand
 //     ~    a joiner
 //     +    a join by hand
+//     […]  a selection
 //     «…»  the span of a name or of a pair's space
 //     ‹…»  the span that takes a mark out of the layout
 //     ∅    the empty span between two end tags
 import ./dictionary { Dictionary }
 import ./division { Cell }
-import ./draft { Draft }
+import ./draft { Draft, Stretch }
 import ./edits { Edit }
 
 // The draft that has a boundary at each | and +.
@@ -24,6 +25,16 @@ pub fn parse(marked: Str) -> Draft {
   }
 
   draft
+}
+
+// The letters between [ and ].
+pub fn stretch(marked: Str) -> Stretch {
+  text = parse(marked).text
+  Stretch {
+    draft: parse(marked.replace("[", "").replace("]", "")),
+    start: text.cut('[').0.char_count(),
+    end: text.cut(']').0.char_count() - 1,
+  }
 }
 
 // The edit that the field reports once `typed` has replaced the letters from `start` to `end`.

@@ -7,6 +7,7 @@ import ./galley
 import ./html
 import ./plain
 import ./shelter
+import ./text_boundaries
 import ./thai
 import ./work { Work }
 
@@ -32,7 +33,7 @@ fn cells_for(made: Work) -> List<Cell> { division.divide(made.draft, made.names,
 
 test "no inserted mark stands between a vowel or a tone mark and its consonant" (sample: Sample) {
   var made = sample.work()
-  made.draft = made.draft.without_marks()
+  made.draft = text_boundaries.drop_marks(made.draft)
   written = plain.write(cells_for(made), each(true, false)).char_list()
   for at, letter in written {
     if not plain.is_mark(letter) { continue }

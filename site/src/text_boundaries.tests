@@ -1,9 +1,13 @@
-import ./helpers { parse }
+import ./helpers { parse, stretch, typing_over }
+
+fn after_edit(before: Draft, change: Edit) -> Draft {
+  Draft { text: Text.from_chars(change.after), choices: move_choices(before.choices, change) }
+}
 
 // The caret is left at the ^, or else at the end.
 fn edited(marked: Str, text: Str, selection_start: Size = 0) -> Draft {
   (before, caret) = (parse(marked), text.cut('^').0.char_count())
-  before.revised(Edit.between(before.text, text.replace("^", ""), selection_start, caret))
+  after_edit(before, Edit.between(before.text, text.replace("^", ""), selection_start, caret))
 }
 
 test "choices move with their letters" {
@@ -75,8 +79,7 @@ test "a phrase keeps its choices wherever a new version puts it" (
 }
 
 test "choices keep their places when old marks are removed" {
-  expect parse("\u{200B}ตา|ก\u{2060}ลม\u{200B}\u{200B}ดี+มาก").without_marks()
-    == parse("ตา|กลมดี+มาก")
+  expect drop_marks(parse("\u{200B}ตา|ก\u{2060}ลม\u{200B}\u{200B}ดี+มาก")) == parse("ตา|กลมดี+มาก")
 }
 
 test "a choice isn't carried into unrelated copy that has the same two letters" {
@@ -96,4 +99,64 @@ test "a line that's only partly selected is still matched" {
 
 test "a line that isn't selected keeps its choices when an equal one is pasted ahead of it" {
   expect edited("ตา|กลม", "ตากลม\n^ตากลม") == parse("ตากลม\nตา|กลม")
+}
+
+fn after_paste(removed: Str, pasted: Str) -> Draft {
+  recover_choices(stretch(pasted), stretch(removed))
+}
+
+// What `typed` takes out when it replaces what's selected, and what it puts in.
+fn replacing(selected: Stretch, typed: Str) -> (Stretch, Stretch) {
+  change = typing_over(selected.draft.text, selected.start, selected.end, typed)
+  (change.removed_from(selected.draft), change.inserted_in(after_edit(selected.draft, change)))
+}
+
+test "pasted text gets its own choices back, and the rest of the copy gets none" {
+  expect after_paste("ไป+มา[ตา|กลม]ดี+มาก", "ตากลมไป|มา[ตากลม]ดีมาก") == parse("ตากลมไป|มาตา|กลมดีมาก")
+}
+
+test "a choice at either end comes back only beside the same letter" {
+  expect after_paste("โทร+[ทัศน์]+ดี", "ดูโทร[ทัศน์]ดี") == parse("ดูโทร+ทัศน์+ดี")
+  expect after_paste("โทร+[ทัศน์]+ดี", "วิสัย[ทัศน์]ใหม่") == parse("วิสัยทัศน์ใหม่")
+}
+
+test "a part of what was removed gets its choices, and unrelated copy doesn't" {
+  expect after_paste("[ไป+มา ดวงตา|กลมโต ดี+มาก]", "[แมวดวงตากลมโต]") == parse("แมวดวงตา|กลมโต")
+  expect after_paste("[ดวงตา|กลมโต]", "[ฝากเงิน]") == parse("ฝากเงิน")
+}
+
+test "a choice that the paste has kept isn't replaced by an older one" {
+  expect after_paste("[ตา|กลม+โต]", "[ตา+กลมโต]") == parse("ตา+กลม+โต")
+}
+
+// With so few of these, the texts of a test are often alike.
+const scraps: List<Text> = ["ดวงตา|กลมโต", "ตาก|ลม", "ตากลม", "ส่วน+ลด", "ก", "😀", "\n"]
+
+type Scrap = Int where 0 <= it <= 6
+
+fn marked_text(chosen: [Scrap]) -> Text { chosen.map(scrap => scraps[scrap]).join("") }
+
+test "a replacement is of just what was selected, however like it the new text is" (
+  left: List<Scrap>,
+  middle: List<Scrap>,
+  right: List<Scrap>,
+  typed: List<Scrap>,
+) {
+  selected = stretch("{marked_text(left)}[{marked_text(middle)}]{marked_text(right)}")
+  text = parse(marked_text(typed)).text
+  (removed, inserted) = replacing(selected, text)
+  expect removed == selected
+  expect (inserted.start, inserted.end) == (selected.start, selected.start + text.char_count())
+}
+
+test "removing text and then pasting there is the same as pasting over it" (
+  left: List<Scrap>,
+  middle: List<Scrap>,
+  right: List<Scrap>,
+  typed: List<Scrap>,
+) {
+  selected = stretch("{marked_text(left)}[{marked_text(middle)}]{marked_text(right)}")
+  text = parse(marked_text(typed)).text
+  (removed, emptied) = replacing(selected, "")
+  expect recover_choices(replacing(emptied, text).1, removed) == replacing(selected, text).1.draft
 }
