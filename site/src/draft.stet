@@ -20,6 +20,12 @@ pub Draft is Json
 
 pub fn Draft.boundary_count(self) -> Int { @choices.size + @bridges.size }
 
+// Takes away the boundary before a letter that was typed.
+pub fn Draft.forget(edit self, gap: Int) {
+  _ = @choices.swap_remove(gap)
+  _ = @bridges.swap_remove(gap)
+}
+
 // Some of a draft's letters. The rest is kept too, since a boundary is known by its surroundings.
 pub data Stretch { draft: Draft, start: Size, end: Size }
   where start <= end <= draft.text.char_list().size

@@ -1,14 +1,14 @@
 // The work in progress, which is saved in the browser, and every way to change it.
 import storage
 import extra/undo { History }
-import ./boundaries
 import ./dictionary { Dictionary }
 import ./division
-import ./draft { Choice, Draft, Stretch }
-import ./edits { Edit }
+import ./draft { Choice, Draft }
+import ./revision { Removals, Report }
 import ./settings
 import ./shelter
 import ./template { Template }
+import ./template_boundaries
 import ./work { Work }
 
 // Keys that follow each other more quickly than this are undone together.
@@ -17,11 +17,8 @@ const typing_pause = 1s
 var history = History<Work>.new(max_steps: 200)
 var last_keystroke: Moment? = none
 
-// The last text that took a boundary with it when it was removed. It isn't saved, or undone.
-var last_removed: Stretch? = none
-
-// The copy as it was before it was last emptied, which a paste into the empty field goes over.
-var last_cleared = Draft {}
+// These aren't saved, or undone.
+var removals = Removals {}
 
 // Undo would otherwise erase what another tab has done.
 live saved =
@@ -42,7 +39,7 @@ pub live sought_names = @names.flat_map(name => as_sought(name))
 
 // The visible text, in which the ticks count their gaps.
 pub live cells = match @template {
-  some(parsed) => parsed.divide(boundaries.seen(@draft, parsed), @sought_names, @known)
+  some(parsed) => parsed.divide(template_boundaries.seen(@draft, parsed), @sought_names, @known)
   none => division.divide(@draft, @names, @known)
 }
 
@@ -71,33 +68,34 @@ pub type Input = keystroke | paste | other
 // The selection began at `selection_start` before the edit, which left the caret at `caret`. Both
 // count bytes.
 pub fn type_text(text: Str, selection_start: Int, caret: Int, input: Input) {
-  start = @draft.text.first_bytes(selection_start).char_count()
-  end = text.first_bytes(caret).char_count()
-  before = if input == :paste and @draft.text.is_empty() { @last_cleared } else { @draft }
-  typed = Edit.between(before.text, text, start, end)
-  kept = boundaries.revised(before, typed, settings.is_template)
-  var revised = copy kept
-  if input == :paste and @last_removed is some(removed) {
-    revised = boundaries.after_paste(before, typed, kept, removed, settings.is_template)
+  report = Report {
+    text,
+    selection_start: @draft.text.first_bytes(selection_start).char_count(),
+    caret: text.first_bytes(caret).char_count(),
+    is_paste: input == :paste,
   }
 
-  note_removal(before, typed, kept)
+  revised = revision.revise(@draft, report, settings.is_template, edit @removals)
+  record_typing(revised, input == :keystroke)
+}
 
+// Makes an edit a step of the history, unless it's a key that soon follows another.
+fn record_typing(revised: Draft, is_keystroke: Bool) {
   // This would record no step, so the keys after it would have none to join.
   if revised == @draft { return }
 
   now = Clock.now()
-  if input == :keystroke and @last_keystroke is some(last) and now - last < typing_pause {
+  if is_keystroke and @last_keystroke is some(last) and now - last < typing_pause {
     @saved.set(Work { ..@saved.value, draft: revised })
   } else {
     set_draft(revised)
   }
 
-  @last_keystroke = if input == :keystroke { now } else { none }
+  @last_keystroke = if is_keystroke { now } else { none }
 }
 
 pub fn clear_copy() {
-  note_removal(@draft, Edit.between(@draft.text, "", 0, 0), Draft {})
+  @removals.note_clearing(@draft)
   set_draft(Draft {})
 }
 
@@ -110,14 +108,14 @@ pub fn show_example() {
 }
 
 pub fn remove_old_marks() {
-  set_draft(boundaries.without_marks(@draft, settings.is_template))
+  set_draft(revision.remove_old_marks(@draft, settings.is_template))
 }
 
 pub fn choose(choices: [(Int, Choice)]) {
   var chosen = copy @draft
   for (gap, choice) in choices {
     match @template {
-      some(parsed) => boundaries.choose(edit chosen, parsed, gap, choice)
+      some(parsed) => template_boundaries.choose(edit chosen, parsed, gap, choice)
       none => chosen.choices[gap] = choice
     }
   }
@@ -128,7 +126,7 @@ pub fn choose(choices: [(Int, Choice)]) {
 // Gives a gap back to the dictionary.
 pub fn forget_choice(gap: Int) {
   typed_gap = @template?.start_of(gap) else gap
-  change(it => boundaries.forget(edit it.draft, typed_gap))
+  change(it => it.draft.forget(typed_gap))
 }
 
 pub fn forget_all_choices() {
@@ -151,11 +149,6 @@ pub fn undo() {
 pub fn redo() {
   var shown = copy @saved.value
   if @history.redo(edit shown) { save(shown) }
-}
-
-fn note_removal(before: Draft, typed: Edit, after: Draft) {
-  if boundaries.took_a_boundary(before, typed, after) { @last_removed = typed.removed_from(before) }
-  if after.text.is_empty() { @last_cleared = before }
 }
 
 fn set_draft(next: Draft) { change(it => it.draft = next) }

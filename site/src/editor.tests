@@ -296,7 +296,7 @@ test "a line that's cut and pasted takes its boundaries with it" {
 }
 
 // Each of these takes out what's selected. The last pastes a line that's like it over it.
-const removals: List<Text> = ["ctrl+x", "delete", "backspace", "x", "enter", "ctrl+v"]
+const removing_keys: List<Text> = ["ctrl+x", "delete", "backspace", "x", "enter", "ctrl+v"]
 
 // The keys that go to a place, and how the copy ends after a paste there. The second selects a line
 // that begins and ends like the removed one.
@@ -313,7 +313,7 @@ test "however a line is removed, and wherever it's pasted, it gets its boundarie
   tab.click(tick("Join โทร and ทัศน์"))
   tab.click(tick("Join ไป and มา"))
   press_in_copy(tab, "ctrl+end shift+home ctrl+c")
-  press_in_copy(tab, "ctrl+home shift+end {removals[each(0..removals.size)]}")
+  press_in_copy(tab, "ctrl+home shift+end {removing_keys[each(0..removing_keys.size)]}")
 
   for (keys, ending) in landings {
     press_in_copy(tab, keys)

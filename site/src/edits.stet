@@ -75,7 +75,7 @@ pub fn Edit.inserted_in(self, new_draft: Draft) -> Stretch {
 
 // Where each gap of an unchanged line came from, among the lines that the edit touched.
 pub fn Edit.unchanged_gaps(self) -> Map<Int, Int> {
-  lines.unchanged_gaps(@before, (@start, @removed_end), @after, (@start, @end))
+  lines.match_unchanged(@before, (@start, @removed_end), @after, (@start, @end))
 }
 
 // For the gap before each letter of the new text, where it was in the old one.

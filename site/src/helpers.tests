@@ -11,7 +11,7 @@
 import ./dictionary { Dictionary }
 import ./division { Cell }
 import ./draft { Draft, Stretch }
-import ./edits { Edit }
+import ./revision { Report }
 
 // The draft that has a boundary at each | and +.
 pub fn parse(marked: Str) -> Draft {
@@ -37,11 +37,11 @@ pub fn stretch(marked: Str) -> Stretch {
   }
 }
 
-// The edit that the field reports once `typed` has replaced the letters from `start` to `end`.
-pub fn typing_over(text: Str, start: Int, end: Int, typed: Str) -> Edit {
+// What the field reports once `typed` has replaced the letters from `start` to `end`.
+pub fn typing_over(text: Str, start: Int, end: Int, typed: Str) -> Report {
   letters = text.char_list()
   after = Text.from_chars(letters[..start] + typed.char_list() + letters[end..])
-  Edit.between(text, after, start, start + typed.char_count())
+  Report { text: after, selection_start: start, caret: start + typed.char_count(), is_paste: false }
 }
 
 pub fn cells_of(marked: Str, names: [Text] = [], words: [Text] = []) -> List<Cell> {

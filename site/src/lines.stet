@@ -5,7 +5,7 @@ data Line { start: Size, end: Size }
 
 // For each gap of an unchanged line, where it was. The lines that count are those that have a letter
 // in the `removed` stretch of `before`, or in the `inserted` stretch of `after`.
-pub fn unchanged_gaps(
+pub fn match_unchanged(
   before: [Char],
   removed: (Size, Size),
   after: [Char],

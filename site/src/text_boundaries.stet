@@ -47,17 +47,21 @@ pub fn move_choices(choices: Map<Int, Choice>, change: Edit) -> Map<Int, Choice>
   for gap in 1..origins.size {
     invariant every other: Int {
       moved.get(other)
-        == (if 1 <= other < gap { inherited(choices, change, other, origins[other]) } else { none })
+        == (if 1 <= other < gap {
+          inherited_choice(choices, change, other, origins[other])
+        } else {
+          none
+        })
     }
 
-    if inherited(choices, change, gap, origins[gap]) is some(choice) { moved[gap] = choice }
+    if inherited_choice(choices, change, gap, origins[gap]) is some(choice) { moved[gap] = choice }
   }
 
   moved
 }
 
 // The choice that a gap of the new text inherits from the one that it was.
-fn inherited(choices: Map<Int, Choice>, change: Edit, gap: Int, origin: Int?) -> Choice? {
+fn inherited_choice(choices: Map<Int, Choice>, change: Edit, gap: Int, origin: Int?) -> Choice? {
   earlier = try origin
   if not has_same_neighbors(change.before, earlier, change.after, gap) { return none }
   choices.get(earlier)
@@ -77,7 +81,7 @@ pub proof fn choices_survive_edits(original: Draft, text: Str, selection_start: 
   spec after = text.char_list()
   spec moved =
     move_choices(original.choices, Edit.between(original.text, text, selection_start, caret))
-  spec unchanged = lines.unchanged_gaps(before, (0, before.size), after, (0, after.size))
+  spec unchanged = lines.match_unchanged(before, (0, before.size), after, (0, after.size))
 
   // Whatever was replaced, each gap before it and each gap after it has the choice that it had.
   claim every start in 0..=caret {
@@ -135,6 +139,7 @@ pub fn recover_choices(pasted: Stretch, removed: Stretch) -> Draft {
     }
   }
 
+  if removed.draft.choices.is_empty() { return pasted.draft }
   (was, now) = (removed.draft.text.char_list(), pasted.draft.text.char_list())
   in_place = Edit.replacing(was, removed.start, removed.end, now[pasted.start..pasted.end])
   shift = removed.start - pasted.start

@@ -107,7 +107,8 @@ fn after_paste(removed: Str, pasted: Str) -> Draft {
 
 // What `typed` takes out when it replaces what's selected, and what it puts in.
 fn replacing(selected: Stretch, typed: Str) -> (Stretch, Stretch) {
-  change = typing_over(selected.draft.text, selected.start, selected.end, typed)
+  report = typing_over(selected.draft.text, selected.start, selected.end, typed)
+  change = Edit.between(selected.draft.text, report.text, report.selection_start, report.caret)
   (change.removed_from(selected.draft), change.inserted_in(after_edit(selected.draft, change)))
 }
 

@@ -7,7 +7,7 @@ fn marked_up(marked: Str) -> Draft {
   var made = Draft { text: typed.text }
   for gap in 1..template.glyphs.size {
     if typed.choices.get(template.start_of(gap)) is some(choice) {
-      choose(edit made, template, gap, choice)
+      template_boundaries.choose(edit made, template, gap, choice)
     }
   }
 
@@ -17,7 +17,7 @@ fn marked_up(marked: Str) -> Draft {
 // The visible text, with | for a split by hand and + for a join.
 fn shown(made: Draft) -> Text {
   template = Template(made.text)
-  choices = seen(made, template)
+  choices = template_boundaries.seen(made, template)
   var text = ""
   for gap, glyph in template.glyphs {
     if choices.get(gap) is some(choice) {
@@ -31,15 +31,16 @@ fn shown(made: Draft) -> Text {
 }
 
 fn edited(before: Draft, start: Int, end: Int, typed: Str, is_template: Bool = true) -> Draft {
-  revised(before, helpers.typing_over(before.text, start, end, typed), is_template)
+  var removals = Removals {}
+  revise(before, helpers.typing_over(before.text, start, end, typed), is_template, edit removals)
 }
 
-// The draft that's left, and what was removed if that took a boundary.
-fn cut(before: Draft, start: Int, end: Int, is_template: Bool = true) -> (Draft, Stretch?) {
-  change = helpers.typing_over(before.text, start, end, "")
-  after = revised(before, change, is_template)
-  took_one = took_a_boundary(before, change, after)
-  (after, if took_one { change.removed_from(before) } else { none })
+// The draft that's left, and what's remembered.
+fn cut(before: Draft, start: Int, end: Int, is_template: Bool = true) -> (Draft, Removals) {
+  var removals = Removals {}
+  left =
+    revise(before, helpers.typing_over(before.text, start, end, ""), is_template, edit removals)
+  (left, removals)
 }
 
 fn pasted(
@@ -47,12 +48,11 @@ fn pasted(
   start: Int,
   end: Int,
   text: Str,
-  removed: Stretch?,
+  take removals: Removals,
   is_template: Bool,
 ) -> Draft {
-  change = helpers.typing_over(before.text, start, end, text)
-  kept = revised(before, change, is_template)
-  after_paste(before, change, kept, removed else panic("nothing was removed"), is_template)
+  report = Report { ..helpers.typing_over(before.text, start, end, text), is_paste: true }
+  revise(before, report, is_template, edit removals)
 }
 
 test "a boundary can be set across tags or between entities, and any other is one that Text has too" {
@@ -73,8 +73,8 @@ test "boundaries survive a tag that's typed at any gap, and deleted from either 
   is_backspace = each(true, false)
   for index in reverse 0..tag.size {
     place = if is_backspace { at + index } else { at }
-    (left, removed) = cut(made, place, place + 1)
-    expect removed is none
+    (left, removals) = cut(made, place, place + 1)
+    expect removals.last_removed is none
     made = left
   }
 
@@ -109,8 +109,9 @@ test "boundaries survive a new version with other markup and other copy" {
 
 fn takes_a_boundary(marked: Str, typed: Str) -> Bool {
   Stretch { draft: before, start, end } = helpers.stretch(marked)
-  change = helpers.typing_over(before.text, start, end, typed)
-  took_a_boundary(before, change, revised(before, change, false))
+  var removals = Removals {}
+  _ = revise(before, helpers.typing_over(before.text, start, end, typed), false, edit removals)
+  removals.last_removed is not none
 }
 
 test "a removal takes a boundary that's within it or at its end, unless the edit keeps that" {
@@ -125,9 +126,9 @@ test "a removal takes a boundary that's within it or at its end, unless the edit
 
 test "what's cut and pasted gets its boundaries back, in either form" {
   (cuts_template, pastes_template) = (each(true, false), each(true, false))
-  (left, removed) = cut(marked_up("<p> ไป<b>+มา</b></p>ดี|มาก"), 3, 15, cuts_template)
-  expect removed is not none and shown(left) == "ดี|มาก"
-  expect shown(pasted(left, 12, 12, " ไป<b>มา</b>", removed, pastes_template)) == "ดี|มาก ไป+มา"
+  (left, removals) = cut(marked_up("<p> ไป<b>+มา</b></p>ดี|มาก"), 3, 15, cuts_template)
+  expect removals.last_removed is not none and shown(left) == "ดี|มาก"
+  expect shown(pasted(left, 12, 12, " ไป<b>มา</b>", removals, pastes_template)) == "ดี|มาก ไป+มา"
 }
 
 const phrases: List<Text> = ["ดวงตา|กลมโต", "ตาก|ลม", "ตากลม", "ส่วน+ลด", "ก", "😀", "ก ไป+มา"]
@@ -149,12 +150,12 @@ test "with no markup, an edit does to a template's boundaries what it does to Te
 test "removing a template's old marks leaves its markup and its boundaries alone" {
   hidden = "<b title='\u{200B}&#8203;'><!--\u{2060}-->"
   before = marked_up("&#x200b;ไ\u{2060}ป{hidden}+มา|ดี&#8288;&NoBreak;\{\{ '&#8203;' }}")
-  expect without_marks(before, true) == marked_up("ไป{hidden}+มา|ดี&NoBreak;\{\{ '&#8203;' }}")
+  expect remove_old_marks(before, true) == marked_up("ไป{hidden}+มา|ดี&NoBreak;\{\{ '&#8203;' }}")
 }
 
 test "removing old marks in Text keeps the boundaries that only a template shows" {
   before = marked_up("\u{200B}&#8203;ไป<b \u{2060}>+มา|ดี")
-  expect without_marks(before, false) == marked_up("&#8203;ไป<b >+มา|ดี")
+  expect remove_old_marks(before, false) == marked_up("&#8203;ไป<b >+มา|ดี")
 }
 
 const insertions: List<Text> = [
@@ -188,7 +189,7 @@ test "no edits, in either form, put a boundary between other letters" (steps: Li
       insertions[step.inserts],
       step.is_template,
     )
-    if step.removes_marks { made = without_marks(made, step.is_template) }
+    if step.removes_marks { made = remove_old_marks(made, step.is_template) }
     rest = shown(made).replace_first("ข+ค", "").replace_first("ง|จ", "").replace_first("ฉ+ช", "")
     expect not rest.has('+') and not rest.has('|')
   }
@@ -254,8 +255,11 @@ test "a line that a paste leaves unchanged has just its own boundaries, and no o
   size = before.text.char_count()
   var after = edited(before, 0, size, text, is_template)
   if clears {
-    (left, removed) = cut(before, 0, size, is_template)
-    after = pasted(left, 0, 0, text, removed, is_template)
+    (left, removals) = cut(before, 0, size, is_template)
+
+    // The removal alone has to do it too, as it does if other copy was cleared since.
+    last_cleared = each(removals.last_cleared, Draft {})
+    after = pasted(left, 0, 0, text, Removals { ..removals, last_cleared }, is_template)
   }
 
   found = shown(after).words().list()
@@ -270,8 +274,8 @@ test "a line that a paste leaves unchanged has just its own boundaries, and no o
 
 test "what was cut gets its boundaries back over an equal line, if that isn't the whole copy" {
   is_template = each(false, true)
-  (left, removed) = cut(helpers.parse("ไป+มา\nไปมา"), 0, 4, is_template)
-  expect pasted(left, 1, 5, "ไปมา", removed, is_template) == helpers.parse("\nไป+มา")
+  (left, removals) = cut(helpers.parse("ไป+มา\nไปมา"), 0, 4, is_template)
+  expect pasted(left, 1, 5, "ไปมา", removals, is_template) == helpers.parse("\nไป+มา")
 }
 
 test "a hidden boundary is kept if a paste changes nothing up to it" {
