@@ -3,8 +3,10 @@
 import ./dictionary { Dictionary }
 import ./draft { Choice, Draft }
 import ./guess { Given, Guess }
+import ./links
+import ./merge_tags
+import ./name_search
 import ./pairs
-import ./shelter
 import ./thai
 
 pub type Basis = sure | doubtful | by_hand
@@ -51,10 +53,10 @@ pub data Survey {
 pub fn divide(draft: Draft, names: [Text], dictionary: Dictionary) -> List<Cell> {
   spec letters = draft.text.char_list()
   claim result == divide_surveyed(draft, survey_of(letters), names, dictionary)
-  claim result.map(cell => cell.is_in_tag) == shelter.tag_gaps(letters)
-  claim result.map(cell => cell.is_exact) == shelter.exact_gaps(letters)
+  claim result.map(cell => cell.is_in_tag) == merge_tags.text_gaps(letters)
+  claim result.map(cell => cell.is_exact) == merge_tags.exact_gaps(letters)
   claim every at, cell in result {
-    (cell.gap is :in_verbatim | :in_verbatim_name) == shelter.verbatim_gaps(letters)[at]
+    (cell.gap is :in_verbatim | :in_verbatim_name) == links.verbatim_gaps(letters)[at]
   }
 
   divide_surveyed(draft, survey_of(draft.text.char_list()), names, dictionary)
@@ -62,9 +64,9 @@ pub fn divide(draft: Draft, names: [Text], dictionary: Dictionary) -> List<Cell>
 
 fn survey_of(letters: [Char]) -> Survey {
   Survey {
-    in_tag: shelter.tag_gaps(letters),
-    in_exact_tag: shelter.exact_gaps(letters),
-    in_verbatim: shelter.verbatim_gaps(letters),
+    in_tag: merge_tags.text_gaps(letters),
+    in_exact_tag: merge_tags.exact_gaps(letters),
+    in_verbatim: links.verbatim_gaps(letters),
     has_markup: List.filled(letters.size, false),
   }
 }
@@ -86,13 +88,13 @@ pub fn divide_surveyed(
   // No break parts a vowel or a tone mark from its consonant, or falls within a name.
   claim every at, cell in result {
     if cell.gap is :split(_) {
-      thai.is_harmless(letters, at) and not shelter.is_in_a_name(letters, names, tags, at)
+      thai.is_harmless(letters, at) and not name_search.is_in_a_name(letters, names, tags, at)
     }
   }
 
   // The gaps within names are marked as such, and so are those within links, and no others are.
   claim every at, cell in result {
-    (cell.gap is :in_name | :in_verbatim_name) == shelter.is_in_a_name(letters, names, tags, at)
+    (cell.gap is :in_name | :in_verbatim_name) == name_search.is_in_a_name(letters, names, tags, at)
       and (cell.gap is :in_verbatim | :in_verbatim_name) == survey.in_verbatim[at]
   }
 
@@ -109,7 +111,7 @@ pub fn divide_surveyed(
   // other gap that's open is left to the dictionary, unless it's between a number and its unit.
   claim every at, cell in result {
     is_open = thai.can_break(letters, at)
-      and not shelter.is_in_a_name(letters, names, tags, at)
+      and not name_search.is_in_a_name(letters, names, tags, at)
       and not survey.in_verbatim[at]
     match (is_open, draft.choices.get(at)) {
       (true, some(:split)) => cell.gap == :split(:by_hand)
@@ -145,7 +147,7 @@ pub fn divide_surveyed(
   }
 
   text = draft.text.char_list()
-  in_name = shelter.name_gaps(text, names, survey.in_tag)
+  in_name = name_search.name_gaps(text, names, survey.in_tag)
   settled = List.filled_by(text.size, at => {
     (spelling, is_pair) = (spelling_at(text, at), pairs.is_pair_gap(text, at))
     settle(survey.in_verbatim[at], in_name[at], spelling, draft.choices.get(at), is_pair)
@@ -334,7 +336,7 @@ pub proof fn tags_cause_no_span(draft: Draft, names: [Text], dictionary: Diction
       any outside in 1..cells.size { holds(cells, outside, gap) and not cells[outside].is_in_tag }
     }
   } by {
-    shelter.names_leave_tags(letters, names, shelter.tag_gaps(letters), named)
+    name_search.names_leave_tags(letters, names, merge_tags.text_gaps(letters), named)
   }
 }
 
@@ -361,7 +363,7 @@ pub spec fn is_pair_space(cells: [Cell], at: Int) -> Bool {
 // The names that are inside a merge tag somewhere, where nothing can hold them together.
 pub fn names_in_tags(cells: [Cell], names: [Text]) -> List<Text> {
   (letters, in_tag) = (cells.map(cell => cell.letter), cells.map(cell => cell.is_in_tag))
-  names.filter(name => shelter.occurs_in_tag(letters, name.char_list(), in_tag))
+  names.filter(name => name_search.occurs_in_tag(letters, name.char_list(), in_tag))
 }
 
 // Whether the letters on both sides of a gap are in one word, be it Thai or Latin.

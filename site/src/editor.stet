@@ -4,9 +4,9 @@ import extra/undo { History }
 import ./dictionary { Dictionary }
 import ./division
 import ./draft { Choice, Draft }
+import ./name_search
 import ./revision { Removals, Report }
 import ./settings
-import ./shelter
 import ./template { Template }
 import ./template_boundaries
 import ./work { Work }
@@ -45,13 +45,13 @@ pub live cells = match @template {
 
 pub live visible_text = @template?.visible_text() else @draft.text
 
-live searched_text = shelter.with_plain_spaces(@visible_text)
+live searched_text = name_search.with_plain_spaces(@visible_text)
 
 // The forms of a name that are looked for in the visible text.
 fn as_sought(name: Str) -> List<Text> { @template?.spacings_of(name) else [name] }
 
 pub fn times_used(name: Str) -> Int {
-  as_sought(name).sum(form => @searched_text.count(shelter.with_plain_spaces(form)))
+  as_sought(name).sum(form => @searched_text.count(name_search.with_plain_spaces(form)))
 }
 
 // The visible text of a selection, whose ends count bytes. It may be left over from an earlier

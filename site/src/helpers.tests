@@ -67,4 +67,14 @@ pub fn noted_html(written: Str) -> Text {
     .replace("</span>", "»")
 }
 
+// Each run of letters that flagged gaps tie together.
+pub fn flagged_runs(letters: [Char], flags: [Bool]) -> List<Text> {
+  var found = List<Text>()
+  for gap in 1..letters.size {
+    if not flags[gap] { continue }
+    if not flags[gap - 1] { found.push(Text.from_chars([letters[gap - 1]])) }
+    found[found.size - 1].push_char(letters[gap])
+  }
 
+  found
+}

@@ -1,6 +1,6 @@
 // Cuts a template into its markup and its letters. Its merge tags have been masked by now.
 import ./entity
-import ./shelter
+import ./scan
 
 pub type Kind =
   | letter(Char)  // It's typed as itself, or as an entity. A run of white space is one part.
@@ -67,7 +67,7 @@ fn part_at(letters: [Char], start: Size) -> (Kind, Int?) {
     if rest is ['<', '!', '-', '-', ..] { return (:comment, comment_end(letters, start)) }
 
     // PHP that closes has been masked. Any other is code to the end, whatever > it has in it.
-    if shelter.begins(rest, "<?php") or shelter.begins(rest, "<?=") { return (:block, none) }
+    if scan.begins(rest, "<?php") or scan.begins(rest, "<?=") { return (:block, none) }
     if rest is ['<', 'a'..='z' | 'A'..='Z' | '/' | '!' | '?', ..] { return tag_at(letters, start) }
   }
 
@@ -113,7 +113,7 @@ fn ends_name(letter: Char) -> Bool { is_white(letter) or letter is '/' | '>' | '
 fn raw_end(letters: [Char], start: Size, name: Str) -> Int? {
   closing = "</{name}"
   for at in start..letters.size - closing.size {
-    if letters[at] != '<' or not shelter.begins(letters[at..], closing) { continue }
+    if letters[at] != '<' or not scan.begins(letters[at..], closing) { continue }
     if ends_name(letters[at + closing.size]) { return tag_end(letters, at) }
   }
 

@@ -5,7 +5,7 @@ import ./merge_tags
 fn outline(text: Str) -> Text {
   letters = text.char_list()
   var shown = ""
-  for part in parts(merge_tags.masked(letters, merge_tags.gaps(letters))) {
+  for part in parts(merge_tags.masked(letters, merge_tags.template_gaps(letters))) {
     shown.push_char(match part.kind {
       :letter(letter) => letter
       :comment => '#'

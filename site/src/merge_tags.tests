@@ -1,6 +1,42 @@
+import ./helpers { flagged_runs }
+import ./links
+
+// In Text.
+
+// The tags that are found, each of which has to be spared the marks.
+fn tags_in(text: Str) -> List<Text> {
+  letters = text.char_list()
+  expect links.verbatim_gaps(letters) == text_gaps(letters)
+  flagged_runs(letters, text_gaps(letters))
+}
+
+test "merge tags are found in each style" {
+  expect tags_in(`คุณ{{ ชื่อเล่น }}มี{แต้ม}ที่*|สาขา|*ถึง%%วันที่%%นะ`)
+    == [`{{ ชื่อเล่น }}`, `{แต้ม}`, "*|สาขา|*", "%%วันที่%%"]
+}
+
+fn exact_in(text: Str) -> List<Text> {
+  flagged_runs(text.char_list(), exact_gaps(text.char_list()))
+}
+
+test "an exact tag is found among braces, but no other braces are exact" {
+  expect exact_in(`{a {% b > "}" %} {"c": [[d]]} {e} {%f} {{g}`) == [`{% b > "}" %}`, "[[d]]"]
+  expect tags_in(`คุณ{%ชื่อ}นะ`) == [`{%ชื่อ}`]
+}
+
+test "the end of one tag doesn't begin another" {
+  expect exact_in("%%a%%<b>%%c%% *|d|*|<i>|*") == ["%%a%%", "%%c%%", "*|d|*"]
+}
+
+test "a tag that isn't closed on its line is ordinary text" {
+  expect tags_in("ลด 50%% คุณ\{\{ชื่อ\nเล่น}}") == []
+}
+
+// In a template.
+
 fn blanked(text: Str) -> Text {
   letters = text.char_list()
-  Text.from_chars(masked(letters, gaps(letters)))
+  Text.from_chars(masked(letters, template_gaps(letters)))
 }
 
 test "each kind of tag is found, wherever it is" {

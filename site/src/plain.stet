@@ -3,8 +3,9 @@ import unicode
 import ./dictionary { Dictionary }
 import ./division { Cell, Gap, Survey }
 import ./draft { Draft }
+import ./merge_tags
+import ./name_search
 import ./pairs
-import ./shelter
 import ./thai
 
 pub const zero_width_space = '\u{200B}'
@@ -108,7 +109,7 @@ pub proof fn names_are_held(
   spec letters = draft.text.char_list()
   claim every name in names {
     every at in 0..cells.size {
-      if shelter.is_in_name(letters, name.char_list(), shelter.tag_gaps(letters), at)
+      if name_search.is_in_name(letters, name.char_list(), merge_tags.text_gaps(letters), at)
           and needs_joiner(cells, at) {
         mark_at(cells, at, locks_words) == :joiner or names_in_links(cells, names).has(name)
       }
@@ -145,7 +146,7 @@ pub fn names_in_links(cells: [Cell], names: [Text]) -> List<Text> {
     result.has(name) == any at in 0..cells.size {
       cells[at].gap == :in_verbatim_name
         and needs_joiner(cells, at)
-        and shelter.is_in_name(cells.map(cell => cell.letter), name.char_list(), tags, at)
+        and name_search.is_in_name(cells.map(cell => cell.letter), name.char_list(), tags, at)
     }
   }
 
@@ -163,7 +164,7 @@ pub fn names_with_spaces(cells: [Cell], names: [Text]) -> List<Text> {
   (letters, in_tag) = (cells.map(cell => cell.letter), cells.map(cell => cell.is_in_tag))
   spaces = letters.map(letter => letter == ' ')
   names.filter(
-    name => shelter.with_plain_spaces(name).has(' ')
+    name => name_search.with_plain_spaces(name).has(' ')
       and has_gap_among(letters, name, in_tag, spaces)
   )
 }
@@ -171,10 +172,10 @@ pub fn names_with_spaces(cells: [Cell], names: [Text]) -> List<Text> {
 pub fn has_gap_among(letters: [Char], name: Text, in_tag: [Bool], gaps: [Bool]) -> Bool {
   require gaps.size == letters.size == in_tag.size
   claim result == any gap in 0..gaps.size {
-    gaps[gap] and shelter.is_in_name(letters, name.char_list(), in_tag, gap)
+    gaps[gap] and name_search.is_in_name(letters, name.char_list(), in_tag, gap)
   }
 
-  for gap, is_within in shelter.name_gaps(letters, [name], in_tag) {
+  for gap, is_within in name_search.name_gaps(letters, [name], in_tag) {
     if is_within and gaps[gap] { return true }
   }
 

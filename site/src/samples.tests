@@ -5,8 +5,9 @@ import ./doubts
 import ./draft { Choice, Draft }
 import ./galley
 import ./html
+import ./merge_tags
+import ./name_search
 import ./plain
-import ./shelter
 import ./text_boundaries
 import ./thai
 import ./work { Work }
@@ -74,7 +75,7 @@ test "each gap of a name lies within a word that the preview measures" (sample: 
     }
   }
 
-  for gap, is_in_name in shelter.name_gaps(letters, made.names, shelter.tag_gaps(letters)) {
+  for gap, is_in_name in name_search.name_gaps(letters, made.names, merge_tags.text_gaps(letters)) {
     if is_in_name and letters[gap - 1] != '\n' { expect is_measured[gap] }
   }
 }

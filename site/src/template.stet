@@ -2,10 +2,11 @@
 import ./dictionary { Dictionary }
 import ./division { Cell, Survey }
 import ./draft { Choice, Draft }
+import ./links
 import ./markup { Part }
 import ./merge_tags
+import ./name_search
 import ./plain
-import ./shelter
 import ./thai
 
 // A letter that the reader sees, which was typed as the parts from `first` to `last`. A run of
@@ -47,10 +48,11 @@ pub spec fn part_after(glyphs: [Glyph], gap: Int) -> Int {
 }
 
 pub fn Template.new(text: Str) -> Template {
-  claim result.letters == text.char_list() and result.in_tag == merge_tags.gaps(text.char_list())
+  claim result.letters == text.char_list()
+    and result.in_tag == merge_tags.template_gaps(text.char_list())
 
   letters = text.char_list()
-  in_tag = merge_tags.gaps(letters)
+  in_tag = merge_tags.template_gaps(letters)
   parts = markup.parts(merge_tags.masked(letters, in_tag))
   glyphs = glyphs_of(parts, letters)
   Template { letters, in_tag, parts, glyphs }
@@ -91,10 +93,11 @@ pub fn Template.visible_text(self) -> Text { Text.from_chars(@glyphs.map(glyph =
 // Each way that a name is spaced in the visible text. A run of spaces counts as one, but no-break
 // spaces stay in it.
 pub fn Template.spacings_of(self, name: Str) -> List<Text> {
-  single = shelter.with_plain_spaces(name).words().list().join(" ")
+  single = name_search.with_plain_spaces(name).words().list().join(" ")
   if not single.has(' ') { return [single] }
 
-  (letters, sought) = (@glyphs.map(glyph => shelter.as_matched(glyph.letter)), single.char_list())
+  (letters, sought) =
+    (@glyphs.map(glyph => name_search.as_matched(glyph.letter)), single.char_list())
   var found = List<Text>()
   for start in 0..letters.size {
     length = spaced_length(letters[start..], sought) else continue
@@ -183,7 +186,7 @@ pub fn Template.divide(
   claim every at, cell in result {
     if cell.gap is :split(_) {
       thai.is_harmless(letters, at)
-        and not shelter.is_in_a_name(letters, names, result.map(it => it.is_in_tag), at)
+        and not name_search.is_in_a_name(letters, names, result.map(it => it.is_in_tag), at)
     }
   }
 
@@ -217,7 +220,7 @@ fn Template.survey(self) -> Survey {
   letters = List.filled_by(count, at => @searched_as(at))
 
   // Braces around inline markup weren't taken for a tag before that had been read.
-  in_braces = shelter.tag_gaps(letters)
+  in_braces = merge_tags.text_gaps(letters)
   in_tag = List.filled_by(count, at => in_braces[at] or @in_tag[@start_of(at)])
   in_link = @link_gaps(letters)
   Survey {
@@ -242,9 +245,7 @@ fn Template.link_gaps(self, letters: [Char]) -> List<Bool> {
   for end in 1..=letters.size {
     is_end = end == letters.size
       or @parts_around(end).any(part => part.kind is :inline_start | :inline_end)
-    if is_end {
-      flags.append(shelter.verbatim_gaps(letters[flags.size..end]))
-    }
+    if is_end { flags.append(links.verbatim_gaps(letters[flags.size..end])) }
   }
 
   flags

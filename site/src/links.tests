@@ -1,31 +1,7 @@
-// Each run of letters that flagged gaps tie together.
-fn stretches(letters: [Char], flags: [Bool]) -> List<Text> {
-  var found = List<Text>()
-  for gap in 1..letters.size {
-    if not flags[gap] { continue }
-    if not flags[gap - 1] { found.push(Text.from_chars([letters[gap - 1]])) }
-    found[found.size - 1].push_char(letters[gap])
-  }
-
-  found
-}
-
-fn names_in(text: Str, names: [Text]) -> List<Text> {
-  letters = text.char_list()
-  stretches(letters, name_gaps(letters, names, tag_gaps(letters)))
-}
+import ./helpers { flagged_runs }
 
 fn verbatim_in(text: Str) -> List<Text> {
-  stretches(text.char_list(), verbatim_gaps(text.char_list()))
-}
-
-test "a name is found each time, even twice in a row" {
-  expect names_in("บ้านสวนบ้านสวนและ Mali Cafe", ["บ้านสวน", "Mali Cafe", ""])
-    == ["บ้านสวน", "บ้านสวน", "Mali Cafe"]
-}
-
-test "names that overlap are held as one" {
-  expect names_in("ที่บ้านสวนกาแฟนะ", ["บ้านสวน", "สวนกาแฟ"]) == ["บ้านสวนกาแฟ"]
+  flagged_runs(text.char_list(), verbatim_gaps(text.char_list()))
 }
 
 test "a link with a path runs to the next space" {
@@ -75,26 +51,6 @@ test "a space in a tag doesn't end the link that it's in" {
 
 test "a link within a tag doesn't reach past the tag's end" {
   expect verbatim_in(`{{www.a.example/x}}ได้เลย`) == [`{{www.a.example/x}}`]
-}
-
-test "merge tags are found in each style" {
-  expect verbatim_in(`คุณ{{ ชื่อเล่น }}มี{แต้ม}ที่*|สาขา|*ถึง%%วันที่%%นะ`)
-    == [`{{ ชื่อเล่น }}`, `{แต้ม}`, "*|สาขา|*", "%%วันที่%%"]
-}
-
-fn exact_in(text: Str) -> List<Text> { stretches(text.char_list(), exact_gaps(text.char_list())) }
-
-test "an exact tag is found among braces, but no other braces are exact" {
-  expect exact_in(`{a {% b > "}" %} {"c": [[d]]} {e} {%f} {{g}`) == [`{% b > "}" %}`, "[[d]]"]
-  expect verbatim_in(`คุณ{%ชื่อ}นะ`) == [`{%ชื่อ}`]
-}
-
-test "the end of one tag doesn't begin another" {
-  expect exact_in("%%a%%<b>%%c%% *|d|*|<i>|*") == ["%%a%%", "%%c%%", "*|d|*"]
-}
-
-test "a tag that isn't closed on its line is ordinary text" {
-  expect verbatim_in("ลด 50%% คุณ\{\{ชื่อ\nเล่น}}") == []
 }
 
 test "an email address is found, but not a handle" {
