@@ -101,7 +101,7 @@ pub fn with_caret_at_change(make_change: fn()) {
 
 view RunawayTag() {
   live line = match editor.template {
-    some(template) => merge_tags.runaway_line(template.letters, template.in_tag)
+    some(template) => merge_tags.runaway_line(template.letters, template.in_merge_tag)
     none => merge_tags.runaway_line(
       editor.draft.text.char_list(),
       editor.cells.map(cell => cell.is_exact),

@@ -36,24 +36,24 @@ pub data Cell {
   letter: Char,
   gap: Gap,
   is_unknown: Bool,
-  is_in_tag: Bool,
+  is_in_merge_tag: Bool,
   is_exact: Bool,
   has_markup: Bool,
 } where not is_exact or gap is :in_verbatim | :in_verbatim_name
 
 // What has been found at each gap. A template's visible letters alone don't show it.
 pub data Survey {
-  in_tag: List<Bool>,
-  in_exact_tag: List<Bool>,
+  in_merge_tag: List<Bool>,
+  in_exact_merge_tag: List<Bool>,
   in_verbatim: List<Bool>,
   has_markup: List<Bool>,
-} where in_tag.size == in_exact_tag.size == in_verbatim.size == has_markup.size
+} where in_merge_tag.size == in_exact_merge_tag.size == in_verbatim.size == has_markup.size
 
 // Divides copy that has no markup.
 pub fn divide(draft: Draft, names: [Text], dictionary: Dictionary) -> List<Cell> {
   spec letters = draft.text.char_list()
   claim result == divide_surveyed(draft, survey_of(letters), names, dictionary)
-  claim result.map(cell => cell.is_in_tag) == merge_tags.text_gaps(letters)
+  claim result.map(cell => cell.is_in_merge_tag) == merge_tags.text_gaps(letters)
   claim result.map(cell => cell.is_exact) == merge_tags.exact_gaps(letters)
   claim every at, cell in result {
     (cell.gap is :in_verbatim | :in_verbatim_name) == links.verbatim_gaps(letters)[at]
@@ -64,8 +64,8 @@ pub fn divide(draft: Draft, names: [Text], dictionary: Dictionary) -> List<Cell>
 
 fn survey_of(letters: [Char]) -> Survey {
   Survey {
-    in_tag: merge_tags.text_gaps(letters),
-    in_exact_tag: merge_tags.exact_gaps(letters),
+    in_merge_tag: merge_tags.text_gaps(letters),
+    in_exact_merge_tag: merge_tags.exact_gaps(letters),
     in_verbatim: links.verbatim_gaps(letters),
     has_markup: List.filled(letters.size, false),
   }
@@ -77,24 +77,26 @@ pub fn divide_surveyed(
   names: [Text],
   dictionary: Dictionary,
 ) -> List<Cell> {
-  require survey.in_tag.size == draft.text.char_list().size
+  require survey.in_merge_tag.size == draft.text.char_list().size
   spec letters = draft.text.char_list()
-  spec tags = survey.in_tag
+  spec in_merge_tag = survey.in_merge_tag
   claim result.map(cell => cell.letter) == letters
-  claim result.map(cell => cell.is_in_tag) == tags
-  claim result.map(cell => cell.is_exact) == survey.in_exact_tag
+  claim result.map(cell => cell.is_in_merge_tag) == in_merge_tag
+  claim result.map(cell => cell.is_exact) == survey.in_exact_merge_tag
   claim result.map(cell => cell.has_markup) == survey.has_markup
 
   // No break parts a vowel or a tone mark from its consonant, or falls within a name.
   claim every at, cell in result {
     if cell.gap is :split(_) {
-      thai.is_harmless(letters, at) and not name_search.is_in_a_name(letters, names, tags, at)
+      thai.is_harmless(letters, at)
+        and not name_search.is_in_a_name(letters, names, in_merge_tag, at)
     }
   }
 
   // The gaps within names are marked as such, and so are those within links, and no others are.
   claim every at, cell in result {
-    (cell.gap is :in_name | :in_verbatim_name) == name_search.is_in_a_name(letters, names, tags, at)
+    (cell.gap is :in_name | :in_verbatim_name)
+        == name_search.is_in_a_name(letters, names, in_merge_tag, at)
       and (cell.gap is :in_verbatim | :in_verbatim_name) == survey.in_verbatim[at]
   }
 
@@ -111,7 +113,7 @@ pub fn divide_surveyed(
   // other gap that's open is left to the dictionary, unless it's between a number and its unit.
   claim every at, cell in result {
     is_open = thai.can_break(letters, at)
-      and not name_search.is_in_a_name(letters, names, tags, at)
+      and not name_search.is_in_a_name(letters, names, in_merge_tag, at)
       and not survey.in_verbatim[at]
     match (is_open, draft.choices.get(at)) {
       (true, some(:split)) => cell.gap == :split(:by_hand)
@@ -147,7 +149,7 @@ pub fn divide_surveyed(
   }
 
   text = draft.text.char_list()
-  in_name = name_search.name_gaps(text, names, survey.in_tag)
+  in_name = name_search.name_gaps(text, names, survey.in_merge_tag)
   settled = List.filled_by(text.size, at => {
     (spelling, is_pair) = (spelling_at(text, at), pairs.is_pair_gap(text, at))
     settle(survey.in_verbatim[at], in_name[at], spelling, draft.choices.get(at), is_pair)
@@ -159,8 +161,8 @@ pub fn divide_surveyed(
     letter: text[at],
     gap: settled[at] else guessed(guesses[at]),
     is_unknown: guesses[at].is_unknown,
-    is_in_tag: survey.in_tag[at],
-    is_exact: survey.in_exact_tag[at],
+    is_in_merge_tag: survey.in_merge_tag[at],
+    is_exact: survey.in_exact_merge_tag[at],
     has_markup: survey.has_markup[at],
   })
 
@@ -322,21 +324,30 @@ pub proof fn spans_cut_nothing(cells: [Cell], gap: Int) {
   claim if is_held(cells, gap - 1) or is_held(cells, gap + 1) { is_held(cells, gap) }
 }
 
-// A tag may drop what follows it, and a span's end with that. So what's within a tag is never the
-// reason for a span: each is there for some gap of a name that's outside every tag.
-pub proof fn tags_cause_no_span(draft: Draft, names: [Text], dictionary: Dictionary, gap: Int) {
+// A merge tag may drop what follows it, and a span's end with that. So what's within one is never
+// the reason for a span: each is there for some gap of a name that's outside them all.
+pub proof fn merge_tags_cause_no_span(
+  draft: Draft,
+  names: [Text],
+  dictionary: Dictionary,
+  gap: Int,
+) {
   spec cells = divide(draft, names, dictionary)
   claim if is_held(cells, gap) {
-    any named in 1..cells.size { holds(cells, named, gap) and not cells[named].is_in_tag }
+    any named in 1..cells.size {
+      holds(cells, named, gap) and not cells[named].is_in_merge_tag
+    }
   }
 
   letters = draft.text.char_list()
   prove every named in 1..cells.size {
     if holds(cells, named, gap) {
-      any outside in 1..cells.size { holds(cells, outside, gap) and not cells[outside].is_in_tag }
+      any outside in 1..cells.size {
+        holds(cells, outside, gap) and not cells[outside].is_in_merge_tag
+      }
     }
   } by {
-    name_search.names_leave_tags(letters, names, merge_tags.text_gaps(letters), named)
+    name_search.names_leave_merge_tags(letters, names, merge_tags.text_gaps(letters), named)
   }
 }
 
@@ -361,9 +372,10 @@ pub spec fn is_pair_space(cells: [Cell], at: Int) -> Bool {
 }
 
 // The names that are inside a merge tag somewhere, where nothing can hold them together.
-pub fn names_in_tags(cells: [Cell], names: [Text]) -> List<Text> {
-  (letters, in_tag) = (cells.map(cell => cell.letter), cells.map(cell => cell.is_in_tag))
-  names.filter(name => name_search.occurs_in_tag(letters, name.char_list(), in_tag))
+pub fn names_in_merge_tags(cells: [Cell], names: [Text]) -> List<Text> {
+  (letters, in_merge_tag) =
+    (cells.map(cell => cell.letter), cells.map(cell => cell.is_in_merge_tag))
+  names.filter(name => name_search.occurs_in_merge_tag(letters, name.char_list(), in_merge_tag))
 }
 
 // Whether the letters on both sides of a gap are in one word, be it Thai or Latin.

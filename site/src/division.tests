@@ -148,7 +148,7 @@ test "[[…]] is a merge tag, but […] and %…% are ordinary copy" {
 test "a name is listed if it's inside a tag, but not if it's beside one or around one" {
   names: List<Text> = ["มะลิ", "Mali", "ลม", `ที่{{a}}`, "a", ""]
   cells = cells_of(`มะลิ[[มะลิ]] {Mali} {{a}}ลม{{a}} ที่{{a}}`, names)
-  expect names_in_tags(cells, names) == ["มะลิ", "Mali"]
+  expect names_in_merge_tags(cells, names) == ["มะลิ", "Mali"]
 }
 
 test "the copy after a link with no path is divided, and a name in it is protected" {

@@ -24,8 +24,8 @@ pub spec fn is_edit(before: [Char], after: [Char], start: Int, end: Int) -> Bool
 }
 
 // The edit that the field reports. Its selection began `selection_start` letters in, and its caret
-// was left at `caret`. The texts alone can't say that a selection was replaced by letters that begin
-// or end like it.
+// was left at `caret`. The texts alone can't say that a selection was replaced by letters that
+// begin or end like it.
 pub fn Edit.between(old_text: Str, new_text: Str, selection_start: Size, caret: Size) -> Edit {
   claim result.before == old_text.char_list() and result.after == new_text.char_list()
 

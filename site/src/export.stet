@@ -21,7 +21,7 @@ live prepared = match (editor.template, settings.format) {
 
 live marks = plain.inserted_marks(editor.cells, settings.now.locks_words)
 
-live names_in_tags = division.names_in_tags(editor.cells, editor.sought_names)
+live names_in_merge_tags = division.names_in_merge_tags(editor.cells, editor.sought_names)
 
 live names_at_risk = match settings.format {
   :html => List<Text>()
@@ -120,7 +120,7 @@ pub view Export() {
         "Use HTML to keep it whole, or end the link with a space."
       </p>
     }
-    for name in @names_in_tags {
+    for name in @names_in_merge_tags {
       <p class="alert warning">
         "“{name}” is within a merge tag, and can't be held on one line there."
       </p>

@@ -92,24 +92,24 @@ test "a tag within a link is copied as it was typed, and the rest of the link is
   expect copy_result(tab) == `https://shop.co.th/?a=1&amp;b={{ x | default: "A&B" }}`
 }
 
-const name_in_tag = "“บ้านสวนกาแฟ” is within a merge tag, and can't be held on one line there."
+const name_in_merge_tag = "“บ้านสวนกาแฟ” is within a merge tag, and can't be held on one line there."
 
 test "a name in a condition gets no span, and both forms warn of it" {
   tab = open_unlocked(:text, `{% if shop == "บ้านสวนกาแฟ" %}ส่งฟรี{% endif %}`)
   expect copy_result(tab) == `{% if shop == "บ้านสวนกาแฟ" %}ส่ง&#8203;ฟรี{% endif %}`
-  expect tab.texts(css(".alert")) == [name_in_tag]
+  expect tab.texts(css(".alert")) == [name_in_merge_tag]
   tab.click("Plain text")
-  expect tab.texts(css(".alert")) == [name_in_tag]
+  expect tab.texts(css(".alert")) == [name_in_merge_tag]
 }
 
 test "plain text only advises HTML for a name that HTML can hold" {
   tab = open_unlocked(:text, `{{ "Mali Cafe" }}`)
   enter(tab, "Protected names", "Mali Cafe")
   tab.click("Plain text")
-  in_tag = "“Mali Cafe” is within a merge tag, and can't be held on one line there."
-  expect tab.texts(css(".alert")) == [in_tag]
+  in_merge_tag = "“Mali Cafe” is within a merge tag, and can't be held on one line there."
+  expect tab.texts(css(".alert")) == [in_merge_tag]
   tab.type("Email copy", `[[Mali Cafe]] Mali Cafe`)
-  expect tab.texts(css(".alert")) == [space_in_name, in_tag]
+  expect tab.texts(css(".alert")) == [space_in_name, in_merge_tag]
 }
 
 test "a name between two tags has a span to itself, and no warning" {
@@ -187,9 +187,9 @@ test "plain text has its warnings in order, and HTML has only the one about a me
   tab = open_unlocked(:text, `Mali Cafe ลด 200 บาท www.shop.co.th/บ้านสวนกาแฟ {{บ้านสวนกาแฟ}}`)
   enter(tab, "Protected names", "Mali Cafe")
   expect result(tab) == `«Mali ~Cafe» ลด 200« »บาท «www.shop.co.th/บ้านสวนกาแฟ» {{บ้านสวนกาแฟ}}`
-  expect tab.texts(css(".alert")) == [name_in_tag]
+  expect tab.texts(css(".alert")) == [name_in_merge_tag]
   tab.click("Plain text")
-  expect tab.texts(css(".alert")) == [space_in_name, pairs_at_risk, name_in_link, name_in_tag]
+  expect tab.texts(css(".alert")) == [space_in_name, pairs_at_risk, name_in_link, name_in_merge_tag]
 }
 
 test "copy that has no pair outside a merge tag gets nothing for one, and no warning" {

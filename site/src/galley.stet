@@ -85,7 +85,7 @@ pub fn links_with_thai(cells: [Cell]) -> List<Text> {
   for end in 1..=cells.size {
     if cells.get(end)?.gap == :in_verbatim { continue }
     stretch = cells[start..end]
-    is_link = roles[start] == :verbatim and not stretch[1].is_in_tag
+    is_link = roles[start] == :verbatim and not stretch[1].is_in_merge_tag
     if is_link and stretch.any(cell => thai.is_thai(cell.letter)) {
       found.push(division.text_of(stretch))
     }

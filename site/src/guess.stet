@@ -12,7 +12,7 @@ pub data Guess { is_break: Bool = true, is_doubtful: Bool = false, is_unknown: B
 pub type Given =
   | free
   | unbreakable
-  | sheltered  // It's within a name, a link or a tag.
+  | sheltered  // It's within a name, a link or a merge tag.
   | split      // It was split by hand, so no word may cross it.
 
 pub fn guess_all(letters: [Char], given: [Given], dictionary: Dictionary) -> List<Guess> {

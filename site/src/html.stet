@@ -44,14 +44,14 @@ pub fn write(cells: [Cell], locks_words: Bool) -> Text {
 
 fn tokens(cells: [Cell], locks_words: Bool) -> List<Token> {
   require cells.is_empty() or not cells[0].is_exact
-  claim flags_of(result) == exact_bytes(cells) and keeps_tags_whole(result)
+  claim flags_of(result) == exact_bytes(cells) and keeps_merge_tags_whole(result)
   claim shown(result, false) == utf8(plain.prepared(cells, cells.size, locks_words))
   claim shown(result, true) == with_spans(cells, cells.size, locks_words)
 
   (held, pair_spaces) = (division.held_gaps(cells), division.pair_spaces(cells))
   var found = List<Token>()
   for at, cell in cells {
-    invariant flags_of(found) == exact_bytes(cells[..at]) and keeps_tags_whole(found)
+    invariant flags_of(found) == exact_bytes(cells[..at]) and keeps_merge_tags_whole(found)
     invariant if cells.get(at)?.is_exact == true { found.last() is some(:letter(_) | :exact(_)) }
     invariant shown(found, false) == utf8(plain.prepared(cells, at, locks_words))
     invariant shown(found, true) == with_spans(cells, at, locks_words)
@@ -107,11 +107,11 @@ spec fn read_back(html: [u8], exact: [Bool], shows_spans: Bool) -> [u8] {
   later = exact[min(1, exact.size)..]
   if exact.first() == true { return [first] + read_back(html[1..], later, shows_spans) }
   if html.starts_with(`<span style="white-space:nowrap;display:contents!important">`) {
-    return tag(span_start, shows_spans) + read_back(html[60..], exact, shows_spans)
+    return span_tag(span_start, shows_spans) + read_back(html[60..], exact, shows_spans)
   }
 
   if html.starts_with("</span>") {
-    return tag(span_end, shows_spans) + read_back(html[7..], exact, shows_spans)
+    return span_tag(span_end, shows_spans) + read_back(html[7..], exact, shows_spans)
   }
 
   if html.starts_with("<br>") { return read_back(html[4..], exact, shows_spans) }
@@ -132,7 +132,7 @@ spec fn read_back(html: [u8], exact: [Bool], shows_spans: Bool) -> [u8] {
   [first] + read_back(html[1..], later, shows_spans)
 }
 
-spec fn tag(byte: u8, is_shown: Bool) -> [u8] {
+spec fn span_tag(byte: u8, is_shown: Bool) -> [u8] {
   if is_shown { [byte] } else { [] }
 }
 
@@ -148,8 +148,8 @@ spec fn shown_by(token: Token, shows_spans: Bool) -> [u8] {
   match token {
     :letter(letter) | :exact(letter) => "{letter}".bytes
     :mark(mark) => "{mark.letter()}".bytes
-    :span_start => tag(span_start, shows_spans)
-    :span_end => tag(span_end, shows_spans)
+    :span_start => span_tag(span_start, shows_spans)
+    :span_end => span_tag(span_end, shows_spans)
   }
 }
 
@@ -163,7 +163,7 @@ spec fn flags_for(token: Token) -> [Bool] {
   }
 }
 
-spec fn keeps_tags_whole(all: [Token]) -> Bool {
+spec fn keeps_merge_tags_whole(all: [Token]) -> Bool {
   every at in 1..all.size {
     if all[at] is :exact(_) { all[at - 1] is :letter(_) | :exact(_) }
   }
@@ -199,7 +199,7 @@ proof fn bytes_read_back(
 }
 
 proof fn tokens_read_back(all: [Token], shows_spans: Bool) {
-  require keeps_tags_whole(all)
+  require keeps_merge_tags_whole(all)
   claim if flags_of(all).first() == true { all.first() is some(:exact(_)) }
   claim read_back(all.flat_map(token => spelling(token).bytes), flags_of(all), shows_spans)
     == shown(all, shows_spans)

@@ -3,8 +3,8 @@
 // The letters from `start` to `end`, with no line break.
 data Line { start: Size, end: Size }
 
-// For each gap of an unchanged line, where it was. The lines that count are those that have a letter
-// in the `removed` stretch of `before`, or in the `inserted` stretch of `after`.
+// For each gap of an unchanged line, where it was. The lines that count are those that have a
+// letter in the `removed` stretch of `before`, or in the `inserted` stretch of `after`.
 pub fn match_unchanged(
   before: [Char],
   removed: (Size, Size),
@@ -44,12 +44,7 @@ fn within(letters: [Char], start: Size, end: Size) -> List<Line> {
 }
 
 // For each gap of a new line that's unchanged, where it was. Equal lines are matched in order.
-fn origins(
-  before: [Char],
-  old_lines: [Line],
-  after: [Char],
-  new_lines: [Line],
-) -> Map<Int, Int> {
+fn origins(before: [Char], old_lines: [Line], after: [Char], new_lines: [Line]) -> Map<Int, Int> {
   proved require are_in_order(new_lines)
   spec was = texts(before, old_lines)
   spec now = texts(after, new_lines)

@@ -7,8 +7,8 @@ import ./thai
 pub fn verbatim_gaps(letters: [Char]) -> List<Bool> {
   claim result.size == letters.size
 
-  claim every gap, is_in_tag in merge_tags.text_gaps(letters) {
-    if is_in_tag { result[gap] }
+  claim every gap, is_in_merge_tag in merge_tags.text_gaps(letters) {
+    if is_in_merge_tag { result[gap] }
   }
 
   // Ordinary copy isn't taken for one, or it would go without its marks.
@@ -36,7 +36,7 @@ spec fn may_be_verbatim(letters: [Char], gap: Int) -> Bool {
   }
 }
 
-// Whether a link, a tag or an address that begins with these letters could take in `letters[at]`.
+// Whether a link, a merge tag or an address that begins with these could take in `letters[at]`.
 spec fn may_reach(letters: [Char], at: Int) -> Bool {
   0 <= at < letters.size
     and not letters[..=at].has('\n')
@@ -93,7 +93,7 @@ fn link_length(letters: [Char], is_word_start: Bool) -> Int? {
   length_to_space(letters)
 }
 
-// Whether what follows a host is a path, a tag, or more of the host in Thai, like ไทย.com.
+// Whether what follows a host is a path, a merge tag, or more of the host in Thai, like ไทย.com.
 fn goes_on(after: [Char]) -> Bool {
   if after is ['/' | '?' | '#', ..] or merge_tags.length_in_text(after) is not none { return true }
   thai_length = after.find_where(letter => not thai.is_thai(letter)) else after.size

@@ -68,7 +68,9 @@ fn part_at(letters: [Char], start: Size) -> (Kind, Int?) {
 
     // PHP that closes has been masked. Any other is code to the end, whatever > it has in it.
     if scan.begins(rest, "<?php") or scan.begins(rest, "<?=") { return (:block, none) }
-    if rest is ['<', 'a'..='z' | 'A'..='Z' | '/' | '!' | '?', ..] { return tag_at(letters, start) }
+    if rest is ['<', 'a'..='z' | 'A'..='Z' | '/' | '!' | '?', ..] {
+      return html_tag_at(letters, start)
+    }
   }
 
   if is_white(rest[0]) {
@@ -91,8 +93,8 @@ fn comment_end(letters: [Char], start: Size) -> Int? {
   none
 }
 
-fn tag_at(letters: [Char], start: Size) -> (Kind, Int?) {
-  end = tag_end(letters, start) else return (:block, none)
+fn html_tag_at(letters: [Char], start: Size) -> (Kind, Int?) {
+  end = html_tag_end(letters, start) else return (:block, none)
   is_end_tag = letters[start + 1] == '/'
   name = name_at(letters, if is_end_tag { start + 2 } else { start + 1 })
   if inline_names.has(name) {
@@ -114,13 +116,13 @@ fn raw_end(letters: [Char], start: Size, name: Str) -> Int? {
   closing = "</{name}"
   for at in start..letters.size - closing.size {
     if letters[at] != '<' or not scan.begins(letters[at..], closing) { continue }
-    if ends_name(letters[at + closing.size]) { return tag_end(letters, at) }
+    if ends_name(letters[at + closing.size]) { return html_tag_end(letters, at) }
   }
 
   none
 }
 
-fn tag_end(letters: [Char], start: Size) -> Int? {
+fn html_tag_end(letters: [Char], start: Size) -> Int? {
   var place = Place.between
   for at in start..letters.size {
     if letters[at] == '>' and place is not :in_double | :in_single { return at + 1 }

@@ -5,29 +5,33 @@ const no_break_space = '\u{A0}'
 
 // The gaps within protected names, wherever those occur and however they overlap. But a name
 // inside a merge tag belongs to the tag, and doesn't count.
-pub fn name_gaps(letters: [Char], names: [Text], in_tag: [Bool]) -> List<Bool> {
-  require in_tag.size == letters.size
+pub fn name_gaps(letters: [Char], names: [Text], in_merge_tag: [Bool]) -> List<Bool> {
+  require in_merge_tag.size == letters.size
   claim result.size == letters.size
-  claim every gap in 0..letters.size { result[gap] == is_in_a_name(letters, names, in_tag, gap) }
+  claim every gap in 0..letters.size {
+    result[gap] == is_in_a_name(letters, names, in_merge_tag, gap)
+  }
 
   var flags = List.filled(letters.size, false)
-  for name in names { flag_name(edit flags, letters, name.char_list(), in_tag) }
+  for name in names {
+    flag_name(edit flags, letters, name.char_list(), in_merge_tag)
+  }
 
   flags
 }
 
-pub spec fn is_in_a_name(letters: [Char], names: [Text], in_tag: [Bool], gap: Int) -> Bool {
-  any name in names { is_in_name(letters, name.char_list(), in_tag, gap) }
+pub spec fn is_in_a_name(letters: [Char], names: [Text], in_merge_tag: [Bool], gap: Int) -> Bool {
+  any name in names { is_in_name(letters, name.char_list(), in_merge_tag, gap) }
 }
 
-pub spec fn is_in_name(letters: [Char], name: [Char], in_tag: [Bool], gap: Int) -> Bool {
-  any start in 0..letters.size { covers(letters, name, in_tag, start, gap) }
+pub spec fn is_in_name(letters: [Char], name: [Char], in_merge_tag: [Bool], gap: Int) -> Bool {
+  any start in 0..letters.size { covers(letters, name, in_merge_tag, start, gap) }
 }
 
-spec fn covers(letters: [Char], name: [Char], in_tag: [Bool], start: Int, gap: Int) -> Bool {
+spec fn covers(letters: [Char], name: [Char], in_merge_tag: [Bool], start: Int, gap: Int) -> Bool {
   start < gap < start + name.size
     and occurs_at(letters, name, start)
-    and any outside in start + 1..start + name.size { in_tag.get(outside) == false }
+    and any outside in start + 1..start + name.size { in_merge_tag.get(outside) == false }
 }
 
 spec fn occurs_at(letters: [Char], name: [Char], start: Int) -> Bool {
@@ -41,20 +45,25 @@ spec fn are_alike(first: Char, second: Char) -> Bool {
   first == second or (u32(first) is 0x20 | 0xA0 and u32(second) is 0x20 | 0xA0)
 }
 
-// From any gap of a name, the name leads on to a gap that's in no tag.
-pub proof fn names_leave_tags(letters: [Char], names: [Text], in_tag: [Bool], gap: Int) {
-  require is_in_a_name(letters, names, in_tag, gap)
+// From any gap of a name, the name leads on to a gap that's in no merge tag.
+pub proof fn names_leave_merge_tags(
+  letters: [Char],
+  names: [Text],
+  in_merge_tag: [Bool],
+  gap: Int,
+) {
+  require is_in_a_name(letters, names, in_merge_tag, gap)
   claim any outside in 1..letters.size {
-    in_tag.get(outside) == false and every between in min(gap, outside)..=max(gap, outside) {
-      is_in_a_name(letters, names, in_tag, between)
+    in_merge_tag.get(outside) == false and every between in min(gap, outside)..=max(gap, outside) {
+      is_in_a_name(letters, names, in_merge_tag, between)
     }
   }
 }
 
-fn flag_name(edit flags: [Bool], letters: [Char], name: [Char], in_tag: [Bool]) {
-  require flags.size == letters.size == in_tag.size
+fn flag_name(edit flags: [Bool], letters: [Char], name: [Char], in_merge_tag: [Bool]) {
+  require flags.size == letters.size == in_merge_tag.size
   claim every gap in 0..letters.size {
-    flags[gap] == ((old flags)[gap] or is_in_name(letters, name, in_tag, gap))
+    flags[gap] == ((old flags)[gap] or is_in_name(letters, name, in_merge_tag, gap))
   }
 
   for start in 0..letters.size {
@@ -62,13 +71,13 @@ fn flag_name(edit flags: [Bool], letters: [Char], name: [Char], in_tag: [Bool]) 
     invariant every gap in 0..letters.size {
       flags[gap]
         == ((old flags)[gap]
-          or any earlier in 0..start { covers(letters, name, in_tag, earlier, gap) })
+          or any earlier in 0..start { covers(letters, name, in_merge_tag, earlier, gap) })
     }
 
     end = start + name.size
-    counts = has_name_at(letters, name, start) and not are_flagged(in_tag, start, end)
+    counts = has_name_at(letters, name, start) and not are_flagged(in_merge_tag, start, end)
     prove every gap in 0..letters.size {
-      covers(letters, name, in_tag, start, gap) == (counts and start < gap < end)
+      covers(letters, name, in_merge_tag, start, gap) == (counts and start < gap < end)
     }
 
     if counts { flag_within(edit flags, start, end) }
@@ -77,16 +86,17 @@ fn flag_name(edit flags: [Bool], letters: [Char], name: [Char], in_tag: [Bool]) 
 
 // Whether a name is inside a merge tag anywhere. One of a single letter has no gap to hold, and
 // doesn't count.
-pub fn occurs_in_tag(letters: [Char], name: [Char], in_tag: [Bool]) -> Bool {
-  require in_tag.size == letters.size
+pub fn occurs_in_merge_tag(letters: [Char], name: [Char], in_merge_tag: [Bool]) -> Bool {
+  require in_merge_tag.size == letters.size
   claim result
     == (name.size > 1 and any start in 0..letters.size {
-      occurs_at(letters, name, start) and every gap in start + 1..start + name.size { in_tag[gap] }
+      occurs_at(letters, name, start)
+        and every gap in start + 1..start + name.size { in_merge_tag[gap] }
     })
 
   if name.size < 2 { return false }
   for start in 0..=letters.size - name.size {
-    if are_flagged(in_tag, start, start + name.size) and has_name_at(letters, name, start) {
+    if are_flagged(in_merge_tag, start, start + name.size) and has_name_at(letters, name, start) {
       return true
     }
   }

@@ -118,7 +118,7 @@ pub proof fn names_are_held(
 }
 
 // From the draft to the marks, for Text or a template: a number and its unit have a joiner between
-// them, unless they're within a link or a tag, or were split by hand.
+// them, unless they're within a link or a merge tag, or were split by hand.
 pub proof fn pairs_are_joined(
   draft: Draft,
   survey: Survey,
@@ -126,7 +126,7 @@ pub proof fn pairs_are_joined(
   dictionary: Dictionary,
   locks_words: Bool,
 ) {
-  require survey.in_tag.size == draft.text.char_list().size
+  require survey.in_merge_tag.size == draft.text.char_list().size
 
   spec cells = division.divide_surveyed(draft, survey, names, dictionary)
   claim every at in 0..cells.size {
@@ -141,12 +141,17 @@ pub proof fn pairs_are_joined(
 // The names that go without a joiner that they need, because it would be within a link, or within a
 // tag that the name reaches into.
 pub fn names_in_links(cells: [Cell], names: [Text]) -> List<Text> {
-  spec tags = cells.map(cell => cell.is_in_tag)
+  spec in_merge_tag = cells.map(cell => cell.is_in_merge_tag)
   claim every name in names {
     result.has(name) == any at in 0..cells.size {
       cells[at].gap == :in_verbatim_name
         and needs_joiner(cells, at)
-        and name_search.is_in_name(cells.map(cell => cell.letter), name.char_list(), tags, at)
+        and name_search.is_in_name(
+          cells.map(cell => cell.letter),
+          name.char_list(),
+          in_merge_tag,
+          at,
+        )
     }
   }
 
@@ -155,27 +160,28 @@ pub fn names_in_links(cells: [Cell], names: [Text]) -> List<Text> {
   })
 
   if not exposed.has(true) { return [] }
-  (letters, in_tag) = (cells.map(cell => cell.letter), cells.map(cell => cell.is_in_tag))
-  names.filter(name => has_gap_among(letters, name, in_tag, exposed))
+  (letters, flags) = (cells.map(cell => cell.letter), cells.map(cell => cell.is_in_merge_tag))
+  names.filter(name => has_gap_among(letters, name, flags, exposed))
 }
 
 // The names that may break at a space, which no invisible letter can stop.
 pub fn names_with_spaces(cells: [Cell], names: [Text]) -> List<Text> {
-  (letters, in_tag) = (cells.map(cell => cell.letter), cells.map(cell => cell.is_in_tag))
+  (letters, in_merge_tag) =
+    (cells.map(cell => cell.letter), cells.map(cell => cell.is_in_merge_tag))
   spaces = letters.map(letter => letter == ' ')
   names.filter(
     name => name_search.with_plain_spaces(name).has(' ')
-      and has_gap_among(letters, name, in_tag, spaces)
+      and has_gap_among(letters, name, in_merge_tag, spaces)
   )
 }
 
-pub fn has_gap_among(letters: [Char], name: Text, in_tag: [Bool], gaps: [Bool]) -> Bool {
-  require gaps.size == letters.size == in_tag.size
+pub fn has_gap_among(letters: [Char], name: Text, in_merge_tag: [Bool], gaps: [Bool]) -> Bool {
+  require gaps.size == letters.size == in_merge_tag.size
   claim result == any gap in 0..gaps.size {
-    gaps[gap] and name_search.is_in_name(letters, name.char_list(), in_tag, gap)
+    gaps[gap] and name_search.is_in_name(letters, name.char_list(), in_merge_tag, gap)
   }
 
-  for gap, is_within in name_search.name_gaps(letters, [name], in_tag) {
+  for gap, is_within in name_search.name_gaps(letters, [name], in_merge_tag) {
     if is_within and gaps[gap] { return true }
   }
 

@@ -10,21 +10,25 @@ import ./plain
 import ./thai
 
 // A letter that the reader sees, which was typed as the parts from `first` to `last`. A run of
-// white space is one space, or one line break if it has a tag that ends the text.
+// white space is one space, or one line break if it has an HTML tag that ends the text.
 pub data Glyph { letter: Char, first: Size, last: Size }
 
 pub type Template {
   pub readonly letters: List<Char>,
-  pub readonly in_tag: List<Bool>,
+  pub readonly in_merge_tag: List<Bool>,
   pub readonly parts: List<Part>,
   pub readonly glyphs: List<Glyph>,
 }
   claim markup.are_end_to_end(@parts, @letters.size) and are_glyphs_of(@glyphs, @parts)
-  claim @in_tag.size == @letters.size + 1 and not @in_tag[0] and not @in_tag[@letters.size]
+  claim @in_merge_tag.size == @letters.size + 1
+    and not @in_merge_tag[0]
+    and not @in_merge_tag[@letters.size]
 
   // No markup begins or ends within a merge tag.
   claim every part in @parts {
-    if part.is_markup() { not @in_tag[part.start] and not @in_tag[part.end] }
+    if part.is_markup() {
+      not @in_merge_tag[part.start] and not @in_merge_tag[part.end]
+    }
   }
 
 // The glyphs are in order, and only markup lies between them.
@@ -49,13 +53,13 @@ pub spec fn part_after(glyphs: [Glyph], gap: Int) -> Int {
 
 pub fn Template.new(text: Str) -> Template {
   claim result.letters == text.char_list()
-    and result.in_tag == merge_tags.template_gaps(text.char_list())
+    and result.in_merge_tag == merge_tags.template_gaps(text.char_list())
 
   letters = text.char_list()
-  in_tag = merge_tags.template_gaps(letters)
-  parts = markup.parts(merge_tags.masked(letters, in_tag))
+  in_merge_tag = merge_tags.template_gaps(letters)
+  parts = markup.parts(merge_tags.masked(letters, in_merge_tag))
   glyphs = glyphs_of(parts, letters)
-  Template { letters, in_tag, parts, glyphs }
+  Template { letters, in_merge_tag, parts, glyphs }
 }
 
 // A merge tag is shown as it was typed, and not as its mask.
@@ -186,7 +190,7 @@ pub fn Template.divide(
   claim every at, cell in result {
     if cell.gap is :split(_) {
       thai.is_harmless(letters, at)
-        and not name_search.is_in_a_name(letters, names, result.map(it => it.is_in_tag), at)
+        and not name_search.is_in_a_name(letters, names, result.map(it => it.is_in_merge_tag), at)
     }
   }
 
@@ -196,8 +200,9 @@ pub fn Template.divide(
 // Whether these cells know where a template's merge tags and markup are.
 pub spec fn is_divided_as(template: Template, cells: [Cell]) -> Bool {
   cells.size == template.glyphs.size and every at, cell in cells {
-    (if template.in_tag[template.start_of(at)] { cell.gap is :in_verbatim | :in_verbatim_name })
-      and cell.has_markup == not is_bare(template, at)
+    (if template.in_merge_tag[template.start_of(at)] {
+      cell.gap is :in_verbatim | :in_verbatim_name
+    }) and cell.has_markup == not is_bare(template, at)
   }
 }
 
@@ -210,23 +215,23 @@ spec fn is_bare(template: Template, gap: Int) -> Bool {
 }
 
 fn Template.survey(self) -> Survey {
-  claim result.in_tag.size == @glyphs.size
+  claim result.in_merge_tag.size == @glyphs.size
   claim every at in 0..@glyphs.size { result.has_markup[at] == not is_bare(self, at) }
   claim every at in 0..@glyphs.size {
-    if @in_tag[@start_of(at)] { result.in_verbatim[at] }
+    if @in_merge_tag[@start_of(at)] { result.in_verbatim[at] }
   }
 
   count = @glyphs.size
   letters = List.filled_by(count, at => @searched_as(at))
 
-  // Braces around inline markup weren't taken for a tag before that had been read.
+  // Braces around inline markup weren't taken for a merge tag before that had been read.
   in_braces = merge_tags.text_gaps(letters)
-  in_tag = List.filled_by(count, at => in_braces[at] or @in_tag[@start_of(at)])
+  in_merge_tag = List.filled_by(count, at => in_braces[at] or @in_merge_tag[@start_of(at)])
   in_link = @link_gaps(letters)
   Survey {
-    in_verbatim: List.filled_by(count, at => in_tag[at] or in_link[at]),
-    in_tag,
-    in_exact_tag: List.filled(count, false),
+    in_verbatim: List.filled_by(count, at => in_merge_tag[at] or in_link[at]),
+    in_merge_tag,
+    in_exact_merge_tag: List.filled(count, false),
     has_markup: List.filled_by(count, at => @parts_around(at).any(part => part.is_markup())),
   }
 }
@@ -236,10 +241,10 @@ fn Template.survey(self) -> Survey {
 fn Template.searched_as(self, at: Int) -> Char {
   (start, end) = (@start_of(at), @end_of(at))
   letter = if @letters[start..end].has('\n') { '\n' } else { @glyphs[at].letter }
-  merge_tags.mask(letter, @in_tag[start], @in_tag[end])
+  merge_tags.mask(letter, @in_merge_tag[start], @in_merge_tag[end])
 }
 
-// A link ends at any tag, so each stretch between two tags is searched by itself.
+// A link ends at any HTML tag, so each stretch between two is searched by itself.
 fn Template.link_gaps(self, letters: [Char]) -> List<Bool> {
   var flags = List<Bool>()
   for end in 1..=letters.size {

@@ -134,7 +134,9 @@ fn kept_outside(before: Draft, change: Edit) -> Draft {
         == (if other < gap { inherited_boundary(before, change, other) } else { none })
     }
 
-    if inherited_boundary(before, change, gap) is some(bridge) { put(edit after, change.after, gap, bridge) }
+    if inherited_boundary(before, change, gap) is some(bridge) {
+      put(edit after, change.after, gap, bridge)
+    }
   }
 
   after

@@ -104,7 +104,7 @@ fn seams(template: Template, cells: [Cell], locks_words: Bool) -> List<Seam> {
 
   // No mark is put within a merge tag, and no span begins or ends there.
   claim every index in 1..template.parts.size {
-    if is_divided and template.in_tag[template.parts[index].start] {
+    if is_divided and template.in_merge_tag[template.parts[index].start] {
       result[index].mark is none
         and (result[index].is_held or not (result[index - 1].is_held or result[index + 1].is_held))
     }
@@ -151,8 +151,10 @@ fn pair_spans(template: Template, cells: [Cell]) -> List<PairSpan?> {
 
   // None encloses markup, or begins or ends within a merge tag.
   claim every index, part in template.parts {
-    (if result[index] is not none { not template.in_tag[part.start] })
-      and (if result[index] == :around { not part.is_markup() and not template.in_tag[part.end] })
+    (if result[index] is not none { not template.in_merge_tag[part.start] })
+      and (if result[index] == :around {
+        not part.is_markup() and not template.in_merge_tag[part.end]
+      })
   }
 
   in_box = boxes.inside(template)
@@ -176,15 +178,18 @@ fn pair_spans(template: Template, cells: [Cell]) -> List<PairSpan?> {
 
 fn can_have_span(template: Template, index: Int) -> Bool {
   part = template.parts[index]
-  not part.is_markup() and not template.in_tag[part.start] and not template.in_tag[part.end]
+  not part.is_markup()
+    and not template.in_merge_tag[part.start]
+    and not template.in_merge_tag[part.end]
 }
 
 // The names that go without a span somewhere, because it would enclose markup.
 pub fn names_across_markup(cells: [Cell], names: [Text]) -> List<Text> {
   if not cells.any(cell => cell.has_markup) { return [] }
-  (letters, in_tag) = (cells.map(cell => cell.letter), cells.map(cell => cell.is_in_tag))
+  (letters, in_merge_tag) =
+    (cells.map(cell => cell.letter), cells.map(cell => cell.is_in_merge_tag))
   bare = division.spanned_gaps(cells)[..cells.size].map(is_spanned => not is_spanned)
-  names.filter(name => plain.has_gap_among(letters, name, in_tag, bare))
+  names.filter(name => plain.has_gap_among(letters, name, in_merge_tag, bare))
 }
 
 // What the claims mean.
