@@ -4,7 +4,7 @@ import extra/undo { History }
 import ./dictionary { Dictionary }
 import ./division
 import ./draft { Choice, Draft }
-import ./name_search
+import ./name_search { Searched }
 import ./revision { Removals, Report }
 import ./settings
 import ./template { Template }
@@ -35,23 +35,19 @@ live known = Dictionary(@words)
 // This is none for Text.
 pub live template: Template? = if settings.is_template { Template(@draft.text) } else { none }
 
-pub live sought_names = @names.flat_map(name => as_sought(name))
+pub live visible_text = @template?.visible_text() else @draft.text
+
+live searched = Searched(@visible_text, settings.is_template)
+
+// The names, spaced as the visible text has them. Every search for a name is given these.
+pub live sought_names = @names.flat_map(name => @searched.forms_of(name))
+
+pub fn times_used(name: Str) -> Int { @searched.times_used(name) }
 
 // The visible text, in which the ticks count their gaps.
 pub live cells = match @template {
   some(parsed) => parsed.divide(template_boundaries.seen(@draft, parsed), @sought_names, @known)
-  none => division.divide(@draft, @names, @known)
-}
-
-pub live visible_text = @template?.visible_text() else @draft.text
-
-live searched_text = name_search.with_plain_spaces(@visible_text)
-
-// The forms of a name that are looked for in the visible text.
-fn as_sought(name: Str) -> List<Text> { @template?.spacings_of(name) else [name] }
-
-pub fn times_used(name: Str) -> Int {
-  as_sought(name).sum(form => @searched_text.count(name_search.with_plain_spaces(form)))
+  none => division.divide(@draft, @sought_names, @known)
 }
 
 // The visible text of a selection, whose ends count bytes. It may be left over from an earlier

@@ -1,7 +1,58 @@
-// Finds the protected names in the copy.
+// Finds the protected names in the copy. A name has to match exactly, apart from its spaces.
 import ./scan { flag_within }
 
 const no_break_space = '\u{A0}'
+
+// A no-break space counts as a space, in the name or in the copy.
+fn as_matched(letter: Char) -> Char {
+  if letter == no_break_space { ' ' } else { letter }
+}
+
+fn with_plain_spaces(text: Str) -> Text { text.replace("{no_break_space}", " ") }
+
+pub fn has_space(name: Str) -> Bool { with_plain_spaces(name).has(' ') }
+
+// The visible text, with its spaces as names are matched against them.
+pub type Searched { text: Text, is_template: Bool }
+
+pub fn Searched.new(visible_text: Str, is_template: Bool) -> Searched {
+  Searched { text: with_plain_spaces(visible_text), is_template }
+}
+
+// The forms of a name that have to be looked for. Text has just the one. In a template, a run of
+// spaces counts as one space, but its no-break spaces stay in the visible text, so there's a form
+// for each way that the name is spaced there.
+pub fn Searched.forms_of(self, name: Str) -> List<Text> {
+  if not @is_template { return [name] }
+  single = with_plain_spaces(name).words().list().join(" ")
+  if not single.has(' ') { return [single] }
+
+  (letters, sought) = (@text.char_list(), single.char_list())
+  var found = List<Text>()
+  for start in 0..letters.size {
+    length = spaced_length(letters[start..], sought) else continue
+    form = Text.from_chars(letters[start..start + length])
+    if not found.has(form) { found.push(form) }
+  }
+
+  found
+}
+
+// How many letters a name takes up at the start of these, with a run for each of its spaces.
+fn spaced_length(letters: [Char], name: [Char]) -> Int? {
+  var length = 0
+  for letter in name {
+    if letters.get(length) != letter { return none }
+    length += 1
+    while letter == ' ' and letters.get(length) == ' ' { length += 1 }
+  }
+
+  length
+}
+
+pub fn Searched.times_used(self, name: Str) -> Int {
+  @forms_of(name).sum(form => @text.count(with_plain_spaces(form)))
+}
 
 // The gaps within protected names, wherever those occur and however they overlap. But a name
 // inside a merge tag belongs to the tag, and doesn't count.
@@ -114,13 +165,6 @@ fn has_name_at(letters: [Char], name: [Char], start: Size) -> Bool {
 
   true
 }
-
-// When names are matched, a no-break space counts as a space.
-pub fn as_matched(letter: Char) -> Char {
-  if letter == no_break_space { ' ' } else { letter }
-}
-
-pub fn with_plain_spaces(text: Str) -> Text { text.replace("{no_break_space}", " ") }
 
 fn are_flagged(flags: [Bool], start: Int, end: Int) -> Bool {
   for gap in start + 1..end {

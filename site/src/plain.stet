@@ -170,7 +170,7 @@ pub fn names_with_spaces(cells: [Cell], names: [Text]) -> List<Text> {
     (cells.map(cell => cell.letter), cells.map(cell => cell.is_in_merge_tag))
   spaces = letters.map(letter => letter == ' ')
   names.filter(
-    name => name_search.with_plain_spaces(name).has(' ')
+    name => name_search.has_space(name)
       and has_gap_among(letters, name, in_merge_tag, spaces)
   )
 }

@@ -94,36 +94,6 @@ fn glyphs_of(parts: [Part], letters: [Char]) -> List<Glyph> {
 
 pub fn Template.visible_text(self) -> Text { Text.from_chars(@glyphs.map(glyph => glyph.letter)) }
 
-// Each way that a name is spaced in the visible text. A run of spaces counts as one, but no-break
-// spaces stay in it.
-pub fn Template.spacings_of(self, name: Str) -> List<Text> {
-  single = name_search.with_plain_spaces(name).words().list().join(" ")
-  if not single.has(' ') { return [single] }
-
-  (letters, sought) =
-    (@glyphs.map(glyph => name_search.as_matched(glyph.letter)), single.char_list())
-  var found = List<Text>()
-  for start in 0..letters.size {
-    length = spaced_length(letters[start..], sought) else continue
-    spacing = Text.from_chars(letters[start..start + length])
-    if not found.has(spacing) { found.push(spacing) }
-  }
-
-  found
-}
-
-// How many letters a name takes up at the start of these, with a run for each of its spaces.
-fn spaced_length(letters: [Char], name: [Char]) -> Int? {
-  var length = 0
-  for letter in name {
-    if letters.get(length) != letter { return none }
-    length += 1
-    while letter == ' ' and letters.get(length) == ' ' { length += 1 }
-  }
-
-  length
-}
-
 // Where a glyph begins and ends among the letters that were typed.
 pub fn Template.start_of(self, at: Int) -> Size { @parts[@glyphs[at].first].start }
 pub fn Template.end_of(self, at: Int) -> Size { @parts[@glyphs[at].last].end }
