@@ -371,13 +371,6 @@ pub spec fn is_pair_space(cells: [Cell], at: Int) -> Bool {
     and every gap in at..=at + 1 { cells[gap].gap is not :in_verbatim | :in_verbatim_name }
 }
 
-// The names that are inside a merge tag somewhere, where nothing can hold them together.
-pub fn names_in_merge_tags(cells: [Cell], names: [Text]) -> List<Text> {
-  (letters, in_merge_tag) =
-    (cells.map(cell => cell.letter), cells.map(cell => cell.is_in_merge_tag))
-  names.filter(name => name_search.occurs_in_merge_tag(letters, name.char_list(), in_merge_tag))
-}
-
 // Whether the letters on both sides of a gap are in one word, be it Thai or Latin.
 pub fn is_within_word(cells: [Cell], gap: Int) -> Bool {
   if gap <= 0 or gap >= cells.size { return false }

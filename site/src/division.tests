@@ -145,12 +145,6 @@ test "[[…]] is a merge tag, but […] and %…% are ordinary copy" {
     == "เรียน[[ชื่อลูกค้า]] [ส่ง|ฟรี] ลด|50%และ|รับ|คืน|10%"
 }
 
-test "a name is listed if it's inside a tag, but not if it's beside one or around one" {
-  names: List<Text> = ["มะลิ", "Mali", "ลม", `ที่{{a}}`, "a", ""]
-  cells = cells_of(`มะลิ[[มะลิ]] {Mali} {{a}}ลม{{a}} ที่{{a}}`, names)
-  expect names_in_merge_tags(cells, names) == ["มะลิ", "Mali"]
-}
-
 test "the copy after a link with no path is divided, and a name in it is protected" {
   expect shown("ดูที่www.shop.co.thได้เลยวันนี้ที่บ้านสวนกาแฟ", names: ["บ้านสวนกาแฟ"])
     == "ดู|ที่|www.shop.co.th|ได้|เลย|วันนี้|ที่|บ้านสวนกาแฟ"

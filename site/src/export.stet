@@ -3,11 +3,11 @@ import icons { Icon }
 import extra/code_view
 import widgets/toasts
 import ./copier { Copier }
-import ./division
 import ./editor
 import ./html
 import ./plain
 import ./settings { Format, Settings }
+import ./warnings { Warning }
 import ./weave
 
 // Gmail may clip an email of more bytes than this.
@@ -21,21 +21,12 @@ live prepared = match (editor.template, settings.format) {
 
 live marks = plain.inserted_marks(editor.cells, settings.now.locks_words)
 
-live names_in_merge_tags = division.names_in_merge_tags(editor.cells, editor.sought_names)
-
-live names_at_risk = match settings.format {
-  :html => List<Text>()
-  :plain => plain.names_with_spaces(editor.cells, editor.names)
+live plain_text_warnings = match settings.format {
+  :html => List<Warning>()
+  :plain => warnings.for_plain_text(editor.cells, editor.sought_names)
 }
 
-live has_pairs_at_risk = settings.format == :plain and division.pair_spaces(editor.cells).has(true)
-
-live names_in_links = match settings.format {
-  :html => List<Text>()
-  :plain => plain.names_in_links(editor.cells, editor.names)
-}
-
-live names_across_markup = weave.names_across_markup(editor.cells, editor.sought_names)
+live other_warnings = warnings.for_any_format(editor.cells, editor.sought_names)
 
 var shows_code = false
 
@@ -103,62 +94,12 @@ pub view Export() {
       </button>
     </header>
     <Figures/>
-    for name in @names_at_risk {
-      <p class="alert warning">
-        "Plain text can't stop a break at the space in “{name}”. Use HTML to keep it whole."
-      </p>
+    for index, warning in @plain_text_warnings + @other_warnings key index {
+      <p class="alert warning">{wording(warning)}</p>
     }
-    if @has_pairs_at_risk {
-      <p class="alert warning">
-        "Plain text can't stop a break at the space between a number and its unit, or before ๆ. "
-        "HTML would hold them together."
-      </p>
-    }
-    for name in @names_in_links {
-      <p class="alert warning">
-        "Plain text can't stop a break in “{name}”, since it's within a link or a merge tag. "
-        "Use HTML to keep it whole, or end the link with a space."
-      </p>
-    }
-    for name in @names_in_merge_tags {
-      <p class="alert warning">
-        "“{name}” is within a merge tag, and can't be held on one line there."
-      </p>
-    }
-    for name in @names_across_markup {
-      <p class="alert warning">
-        "“{name}” has only its joiners in one place or more, since its span would enclose markup."
-      </p>
-    }
-    if settings.is_template and @prepared.size > gmail_limit {
-      <p class="alert warning">
-        "The result is over {gmail_limit.with_commas()} bytes, so Gmail may clip it."
-        if settings.now.locks_words { " Turn off “Lock every word” to make it smaller." }
-      </p>
-    }
-    <label>
-      <input
-        type="checkbox"
-        role="switch"
-        checked={settings.now.locks_words}
-        on.change={settings.set(Settings { ..settings.now, locks_words: checked })}
-      />
-      "Lock every word"
-    </label>
-    <small class="muted">
-      "Joiners stop a mail program from breaking a word where its own dictionary would. "
-      "Without the lock, only names, doubts, numbers with their units and your own joins get them, "
-      "so the email is smaller."
-    </small>
-    if @shows_code {
-      <div id="code">
-        if settings.format == :html {
-          <code_view.Code text={@prepared} language="html" line_numbers={false} wrap={true}/>
-        } else {
-          <textarea aria-label="Prepared text" lang="th" readonly value={@prepared}></textarea>
-        }
-      </div>
-    }
+    <SizeWarning/>
+    <Lock/>
+    if @shows_code { <Code/> }
   </section>
 }
 
@@ -170,4 +111,57 @@ view Figures() {
     <div><dt>"Joiners"</dt><dd>{@marks.count(mark => mark == :joiner).with_commas()}</dd></div>
     <div><dt>"Bytes"</dt><dd>{@prepared.size.with_commas()}</dd></div>
   </dl>
+}
+
+fn wording(warning: Warning) -> Text {
+  match warning {
+    :space_in_name(name) =>
+      "Plain text can't stop a break at the space in “{name}”. Use HTML to keep it whole."
+    :space_in_pair =>
+      "Plain text can't stop a break at the space between a number and its unit, or before ๆ. "
+        + "HTML would hold them together."
+    :name_in_link(name) =>
+      "Plain text can't stop a break in “{name}”, since it's within a link or a merge tag. "
+        + "Use HTML to keep it whole, or end the link with a space."
+    :name_in_merge_tag(name) =>
+      "“{name}” is within a merge tag, and can't be held on one line there."
+    :name_across_markup(name) =>
+      "“{name}” has only its joiners in one place or more, since its span would enclose markup."
+  }
+}
+
+view SizeWarning() {
+  if settings.is_template and @prepared.size > gmail_limit {
+    <p class="alert warning">
+      "The result is over {gmail_limit.with_commas()} bytes, so Gmail may clip it."
+      if settings.now.locks_words { " Turn off “Lock every word” to make it smaller." }
+    </p>
+  }
+}
+
+view Lock() {
+  <label>
+    <input
+      type="checkbox"
+      role="switch"
+      checked={settings.now.locks_words}
+      on.change={settings.set(Settings { ..settings.now, locks_words: checked })}
+    />
+    "Lock every word"
+  </label>
+  <small class="muted">
+    "Joiners stop a mail program from breaking a word where its own dictionary would. "
+    "Without the lock, only names, doubts, numbers with their units and your own joins get them, "
+    "so the email is smaller."
+  </small>
+}
+
+view Code() {
+  <div id="code">
+    if settings.format == :html {
+      <code_view.Code text={@prepared} language="html" line_numbers={false} wrap={true}/>
+    } else {
+      <textarea aria-label="Prepared text" lang="th" readonly value={@prepared}></textarea>
+    }
+  </div>
 }

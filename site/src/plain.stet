@@ -3,8 +3,6 @@ import unicode
 import ./dictionary { Dictionary }
 import ./division { Cell, Gap, Survey }
 import ./draft { Draft }
-import ./merge_tags
-import ./name_search
 import ./pairs
 import ./thai
 
@@ -66,7 +64,7 @@ fn syllable_could_break(cells: [Cell], at: Size) -> Bool {
 
 // A name may be in any script, so it gets a joiner wherever a line might break. But one within an
 // emoji or before an accent would pull that apart.
-fn name_could_break(cells: [Cell], at: Size) -> Bool {
+pub fn name_could_break(cells: [Cell], at: Size) -> Bool {
   require at < cells.size
   claim result == needs_joiner(cells, at)
 
@@ -84,7 +82,7 @@ fn name_could_break(cells: [Cell], at: Size) -> Bool {
 fn are_drawn_apart(last: Char, next: Char) -> Bool { unicode.grapheme_count("{last}{next}") == 2 }
 
 // Each gap of a name needs a joiner, unless no line would break there or a joiner couldn't help.
-spec fn needs_joiner(cells: [Cell], at: Int) -> Bool {
+pub spec fn needs_joiner(cells: [Cell], at: Int) -> Bool {
   if not (0 < at < cells.size) { return false }
   (last, next) = (cells[at - 1].letter, cells[at].letter)
   if thai.needs_letter_after(last) or thai.needs_letter_before(next) or next is 'ๆ' | 'ฯ' {
@@ -96,25 +94,6 @@ spec fn needs_joiner(cells: [Cell], at: Int) -> Bool {
   }
 
   last is not '\n' | '\u{200D}' and next is not '\n' | ' ' and are_drawn_apart(last, next)
-}
-
-// From the draft to the marks: a name gets each joiner that it needs, or else the page warns of it.
-pub proof fn names_are_held(
-  draft: Draft,
-  names: [Text],
-  dictionary: Dictionary,
-  locks_words: Bool,
-) {
-  spec cells = division.divide(draft, names, dictionary)
-  spec letters = draft.text.char_list()
-  claim every name in names {
-    every at in 0..cells.size {
-      if name_search.is_in_name(letters, name.char_list(), merge_tags.text_gaps(letters), at)
-          and needs_joiner(cells, at) {
-        mark_at(cells, at, locks_words) == :joiner or names_in_links(cells, names).has(name)
-      }
-    }
-  }
 }
 
 // From the draft to the marks, for Text or a template: a number and its unit have a joiner between
@@ -136,56 +115,6 @@ pub proof fn pairs_are_joined(
       mark_at(cells, at, locks_words) == :joiner
     }
   }
-}
-
-// The names that go without a joiner that they need, because it would be within a link, or within a
-// tag that the name reaches into.
-pub fn names_in_links(cells: [Cell], names: [Text]) -> List<Text> {
-  spec in_merge_tag = cells.map(cell => cell.is_in_merge_tag)
-  claim every name in names {
-    result.has(name) == any at in 0..cells.size {
-      cells[at].gap == :in_verbatim_name
-        and needs_joiner(cells, at)
-        and name_search.is_in_name(
-          cells.map(cell => cell.letter),
-          name.char_list(),
-          in_merge_tag,
-          at,
-        )
-    }
-  }
-
-  exposed = List.filled_by(cells.size, at => {
-    cells[at].gap == :in_verbatim_name and name_could_break(cells, at)
-  })
-
-  if not exposed.has(true) { return [] }
-  (letters, flags) = (cells.map(cell => cell.letter), cells.map(cell => cell.is_in_merge_tag))
-  names.filter(name => has_gap_among(letters, name, flags, exposed))
-}
-
-// The names that may break at a space, which no invisible letter can stop.
-pub fn names_with_spaces(cells: [Cell], names: [Text]) -> List<Text> {
-  (letters, in_merge_tag) =
-    (cells.map(cell => cell.letter), cells.map(cell => cell.is_in_merge_tag))
-  spaces = letters.map(letter => letter == ' ')
-  names.filter(
-    name => name_search.has_space(name)
-      and has_gap_among(letters, name, in_merge_tag, spaces)
-  )
-}
-
-pub fn has_gap_among(letters: [Char], name: Text, in_merge_tag: [Bool], gaps: [Bool]) -> Bool {
-  require gaps.size == letters.size == in_merge_tag.size
-  claim result == any gap in 0..gaps.size {
-    gaps[gap] and name_search.is_in_name(letters, name.char_list(), in_merge_tag, gap)
-  }
-
-  for gap, is_within in name_search.name_gaps(letters, [name], in_merge_tag) {
-    if is_within and gaps[gap] { return true }
-  }
-
-  false
 }
 
 pub fn write(cells: [Cell], locks_words: Bool) -> Text {

@@ -34,13 +34,6 @@ test "so is a link with no www, and one whose host turns to Thai" {
   }
 }
 
-test "a name in a link is reported if a line could break in it" {
-  names: List<Text> = ["มะลิ", "7-Mali", "Cafe", "ลมเย็น"]
-  expect names_in_links(cells_of("ลมเย็น www.7-Mali.example/Cafe/มะลิ", names), names)
-    == ["มะลิ", "7-Mali"]
-  expect names_in_links(cells_of("www.a.exampleมะลิ", names), names) == []
-}
-
 test "a number and its unit get one joiner, even in a name, but none in a link or a tag" {
   expect written("ทุก20บาท", names: ["20บาท"], locks_words: false) == "ทุก|20~บา~ท"
   expect written("A24วัน", names: ["A24"], locks_words: false) == "A24~วัน"

@@ -183,15 +183,6 @@ fn can_have_span(template: Template, index: Int) -> Bool {
     and not template.in_merge_tag[part.end]
 }
 
-// The names that go without a span somewhere, because it would enclose markup.
-pub fn names_across_markup(cells: [Cell], names: [Text]) -> List<Text> {
-  if not cells.any(cell => cell.has_markup) { return [] }
-  (letters, in_merge_tag) =
-    (cells.map(cell => cell.letter), cells.map(cell => cell.is_in_merge_tag))
-  bare = division.spanned_gaps(cells)[..cells.size].map(is_spanned => not is_spanned)
-  names.filter(name => plain.has_gap_among(letters, name, in_merge_tag, bare))
-}
-
 // What the claims mean.
 
 // The first `count` parts as they were typed, with whatever `all` and `for_pairs` add at their

@@ -11,10 +11,6 @@ fn prepared(text: Str, locks_words: Bool = false) -> Text {
   noted_html(write(template, template.divide(Map(), names, built_in), locks_words))
 }
 
-fn warned(text: Str) -> List<Text> {
-  names_across_markup(Template(text).divide(Map(), names, built_in), names)
-}
-
 // The template is the expected result, less its marks and spans.
 fn expect_result(expected: Str, locks_words: Bool = false) {
   typed = expected.char_list().filter(letter => letter is not '|' | '~' | '«' | '‹' | '»' | '∅')
@@ -31,15 +27,12 @@ test "a name gets its span, across entities and white space too" {
   expect_result("ที่|<i>«บ้า~น~ส~ว~น~กา~แฟ»</i>")
   expect_result("«เอ~&amp;~บี»|«เอ~&~บี»")
   expect_result("«Mali\n    ~Cafe» «Mali &#32; ~Cafe»")
-  expect warned("ที่<i>บ้านสวนกาแฟ</i> <b> Mali Cafe </b> ") == []
 }
 
-test "a name whose span would enclose markup has only its joiners, and is warned of" {
+test "a name whose span would enclose markup has only its joiners" {
   expect_result("บ้า~น~<b>ส~ว~น</b>~กา~แฟ")
   expect_result("Mali <b> ~Cafe</b> Mali<!----> ~Cafe")
   expect_result("<b>มะ~ล</b>\u{E34}")
-  expect warned("บ้านสวนกาแฟ บ้าน<b>สวน</b>กาแฟ Mali Cafe") == ["บ้านสวนกาแฟ"]
-  expect warned("Mali <!----> Cafe <b>มะล</b>\u{E34}") == ["Mali Cafe", "มะล"]
 }
 
 test "a pair's white space gets a span, however it's typed and whatever inline markup is there" {
