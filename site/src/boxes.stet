@@ -1,6 +1,6 @@
 // Finds the flex and grid boxes of a template. Anything that's added between the items of one would
 // be an item too, with a gap or a cell of its own. Only a tag's own style is read.
-import ./markup
+import ./markup { Part }
 import ./template { Template }
 
 const void_names: List<Text> = [
@@ -12,13 +12,18 @@ const box_displays: List<Text> = ["flex", "inline-flex", "grid", "inline-grid"]
 
 data Element { name: Text, is_box: Bool }
 
-// A flag for each part, which says that the seam before it is directly inside such a box.
-pub fn inside(template: Template) -> List<Bool> {
+// Where a seam is. The last two are directly inside such a box, and at the last, an item begins.
+pub type Place = outside | inside | before_item
+
+// The place of the seam before each part.
+pub fn places(template: Template) -> List<Place> {
   claim result.size == template.parts.size
 
-  var flags = List<Bool>(), open = List<Element>()
-  for part in template.parts {
-    flags.push(open.last()?.is_box == true)
+  var found = List<Place>(), open = List<Element>()
+  for index, part in template.parts {
+    found.push(
+      if open.last()?.is_box == true { place_in_box(template.parts[index..]) } else { :outside }
+    )
     if not part.is_markup() { continue }
     tag = template.letters[part.start..part.end]
     if tag is ['<', '/', ..] {
@@ -31,7 +36,12 @@ pub fn inside(template: Template) -> List<Bool> {
     }
   }
 
-  flags
+  found
+}
+
+fn place_in_box(later: [Part]) -> Place {
+  next = later.first_where(part => part.kind != :comment)
+  if next?.kind == :inline_start { :before_item } else { :inside }
 }
 
 fn is_box(tag: [Char]) -> Bool {

@@ -1,9 +1,10 @@
 // The letters that are directly inside a flex or grid box.
 fn boxed(text: Str) -> Text {
   template = Template(text)
-  flags = inside(template)
-  Text.from_chars(template.glyphs.filter(glyph => flags[glyph.first]).map(glyph => glyph.letter))
-    .replace("\n", "")
+  found = places(template)
+  Text.from_chars(
+    template.glyphs.filter(glyph => found[glyph.first] != :outside).map(glyph => glyph.letter)
+  ).replace("\n", "")
 }
 
 test "a box lasts to its own end tag, and doesn't reach into its items" {

@@ -1,16 +1,16 @@
 // Writes divided copy as HTML for an email.
 import ./division { Cell }
 import ./plain { Mark }
+import ./span_tags
 
 pub type Token = letter(Char) | exact(Char) | mark(Mark) | span_start | span_end
 
-// Marks are written as entities, so that they can be seen in a template. A span makes no box of its
-// own, so flex and grid don't take it for an item, whatever display a template gives its spans.
+// Marks are written as entities, so that they can be seen in a template.
 pub table spelling(token: Token) -> Text {
   :mark(:break_point) => "&#8203;"
   :mark(:joiner)      => "&#8288;"
-  :span_start         => `<span style="white-space:nowrap;display:contents!important">`
-  :span_end           => "</span>"
+  :span_start         => span_tags.hold_start
+  :span_end           => span_tags.end
   :exact(letter)      => "{letter}"
   :letter('&')        => "&amp;"
   :letter('<')        => "&lt;"
@@ -106,8 +106,9 @@ spec fn read_back(html: [u8], exact: [Bool], shows_spans: Bool) -> [u8] {
   first = html.first() else return []
   later = exact[min(1, exact.size)..]
   if exact.first() == true { return [first] + read_back(html[1..], later, shows_spans) }
-  if html.starts_with(`<span style="white-space:nowrap;display:contents!important">`) {
-    return span_tag(span_start, shows_spans) + read_back(html[60..], exact, shows_spans)
+  opening = `<span style="white-space:nowrap;display:contents!important">`
+  if html.starts_with(opening) {
+    return span_tag(span_start, shows_spans) + read_back(html[opening.size..], exact, shows_spans)
   }
 
   if html.starts_with("</span>") {

@@ -1,75 +1,88 @@
 // Writes a template back as it was typed, with marks and spans at the seams between its parts.
-import ./boxes
+import ./boxes { Place }
 import ./division { Cell }
 import ./html
 import ./plain { Mark }
+import ./span_tags
 import ./template { Template, is_divided_as }
 
 // What's added between two parts. A span runs across each seam that's held.
 data Seam { mark: Mark? = none, is_held: Bool = false }
 
-// What a part gets to hold a pair. Its white space has a span. But Chromium still breaks there if
-// two end tags come just before that, unless an empty span lies between them.
+// What a part gets to hold a pair: a span around its white space, or an empty one before its end
+// tag.
 type PairSpan = around | empty_before
 
-// That one only works if it does make a box, which has to take no room.
-const empty_span =
-  `<span style="white-space:nowrap;display:inline!important;margin:0;padding:0;border:0"></span>`
-
-// This takes a mark out of the layout, where it would otherwise be an item of a flex or grid box.
-const aside_start = `<span style="white-space:nowrap;position:absolute">`
+// All that's added to one part, in the order that it's written. Only a span's end comes after it.
+data Additions {
+  mark: Mark?,
+  is_mark_aside: Bool,
+  has_empty_span: Bool,
+  opens_span: Bool,
+  closes_span: Bool,
+}
 
 pub fn write(template: Template, cells: [Cell], locks_words: Bool) -> Text {
   require cells.size == template.glyphs.size
   claim result.bytes == woven(
     template,
     seams(template, cells, locks_words),
-    pair_spans(template, cells),
-    before_items(template),
+    pair_spans(template, cells, boxes.places(template)),
+    boxes.places(template),
     template.parts.size,
   )
 
-  (all, for_pairs) = (seams(template, cells, locks_words), pair_spans(template, cells))
-  aside = before_items(template)
-  (span_start, span_end) = (html.spelling(:span_start), html.spelling(:span_end))
   var written = ""
-  for index, part in template.parts {
-    invariant written.bytes == woven(template, all, for_pairs, aside, index)
+  for index, added in additions(template, cells, locks_words) {
+    invariant written.bytes == woven(
+      template,
+      seams(template, cells, locks_words),
+      pair_spans(template, cells, boxes.places(template)),
+      boxes.places(template),
+      index,
+    )
 
-    (before, after) = (all[index], all[index + 1])
-    if before.mark is some(mark) { written.add(mark_text(mark, aside[index])) }
-    if for_pairs[index] == :empty_before { written.add(empty_span) }
-    is_spanned = before.is_held or after.is_held or for_pairs[index] == :around
-    if is_spanned and not before.is_held { written.add(span_start) }
+    part = template.parts[index]
+    if added.mark is some(mark) { written.add(mark_text(mark, added.is_mark_aside)) }
+    if added.has_empty_span { written.add(span_tags.empty) }
+    if added.opens_span { written.add(span_tags.hold_start) }
     written.add(as_typed(template.letters[part.start..part.end]))
-    if is_spanned and not after.is_held { written.add(span_end) }
+    if added.closes_span { written.add(span_tags.end) }
   }
 
   written
+}
+
+// Those of each part. A name's span may run across several, and then holds any pair among them.
+fn additions(template: Template, cells: [Cell], locks_words: Bool) -> List<Additions> {
+  require cells.size == template.glyphs.size
+
+  places = boxes.places(template)
+  (all, for_pairs) = (seams(template, cells, locks_words), pair_spans(template, cells, places))
+  List.filled_by(template.parts.size, index => {
+    (before, after) = (all[index], all[index + 1])
+    is_spanned = before.is_held or after.is_held or for_pairs[index] == :around
+    Additions {
+      mark: before.mark,
+      is_mark_aside: places[index] == :before_item,
+      has_empty_span: for_pairs[index] == :empty_before,
+      opens_span: is_spanned and not before.is_held,
+      closes_span: is_spanned and not after.is_held,
+    }
+  })
 }
 
 fn mark_text(mark: Mark, is_aside: Bool) -> Text {
   claim result.bytes == mark_bytes(mark, is_aside)
 
   entity = html.spelling(:mark(mark))
-  if is_aside { aside_start + entity + html.spelling(:span_end) } else { entity }
+  if is_aside { span_tags.aside_start + entity + span_tags.end } else { entity }
 }
 
 fn as_typed(letters: [Char]) -> Text {
   claim result.bytes == html.utf8(letters)
 
   Text.from_chars(letters)
-}
-
-// A flag for each part, which says that an item of a flex or grid box begins there, comments aside.
-fn before_items(template: Template) -> List<Bool> {
-  claim result.size == template.parts.size
-
-  in_box = boxes.inside(template)
-  List.filled_by(template.parts.size, index => {
-    in_box[index]
-      and template.parts[index..].first_where(part => part.kind != :comment)?.kind == :inline_start
-  })
 }
 
 // From the seam before the first part to the one after the last. A tag, a comment or an entity is
@@ -126,8 +139,8 @@ fn seams(template: Template, cells: [Cell], locks_words: Bool) -> List<Seam> {
 }
 
 // An answer for each part. A space may be typed as several, with markup among them.
-fn pair_spans(template: Template, cells: [Cell]) -> List<PairSpan?> {
-  require cells.size == template.glyphs.size
+fn pair_spans(template: Template, cells: [Cell], places: [Place]) -> List<PairSpan?> {
+  require cells.size == template.glyphs.size and places.size == template.parts.size
   claim result.size == template.parts.size
 
   // Each part of a pair's white space has a span, and there are no others.
@@ -157,13 +170,12 @@ fn pair_spans(template: Template, cells: [Cell]) -> List<PairSpan?> {
       })
   }
 
-  in_box = boxes.inside(template)
   var spans: List<PairSpan?> = List.filled(template.parts.size, none)
   for at, is_pair_space in division.pair_spaces(cells) {
     if not is_pair_space { continue }
     space = template.glyphs[at]
     for index in template.glyphs[at - 1].last + 2..space.first {
-      if template.parts[index].kind == :inline_end and not in_box[index] {
+      if template.parts[index].kind == :inline_end and places[index] == :outside {
         spans[index] = :empty_before
       }
     }
@@ -186,20 +198,23 @@ fn can_have_span(template: Template, index: Int) -> Bool {
 // What the claims mean.
 
 // The first `count` parts as they were typed, with whatever `all` and `for_pairs` add at their
-// seams. A mark has a span of its own where `aside` says so.
+// seams. A mark has a span of its own if it comes before an item of a box.
 spec fn woven(
   template: Template,
   all: [Seam],
   for_pairs: [PairSpan?],
-  aside: [Bool],
+  places: [Place],
   count: Int,
 ) -> [u8] {
   decreases count
 
   part = template.parts.get(count - 1) else return []
   (before, after) = (all.get(count - 1) else Seam {}, all.get(count) else Seam {})
-  var text = woven(template, all, for_pairs, aside, count - 1)
-  if before.mark is some(mark) { text = text + mark_bytes(mark, aside.get(count - 1) == true) }
+  var text = woven(template, all, for_pairs, places, count - 1)
+  if before.mark is some(mark) {
+    text = text + mark_bytes(mark, places.get(count - 1) == :before_item)
+  }
+
   for_pair = for_pairs.get(count - 1) else none
   if for_pair == :empty_before {
     text = text + `<span style="white-space:nowrap;display:inline!important;`.bytes
