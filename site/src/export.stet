@@ -4,6 +4,7 @@ import extra/code_view
 import widgets/toasts
 import ./copier { Copier }
 import ./editor
+import ./entry_field
 import ./html
 import ./plain
 import ./settings { Format, Settings }
@@ -34,7 +35,7 @@ var shows_code = false
 pub action copy_by_key() {
   skip if running
 
-  if not Window.find(".glossary-field input:focus", "id").is_empty() {
+  if entry_field.focused() is not none {
     Window.focus("copy-result")
     _ = await Window.next_frame()
   }

@@ -3,6 +3,7 @@
 import browser
 import extra/undo { History }
 import ./editor
+import ./entry_field
 
 var history = History<Text>.new()
 
@@ -12,7 +13,7 @@ var last_input = ""
 
 // Begins again if the field has entered its text since, or taken a chip's to be corrected.
 pub fn catch_up() {
-  if focused_field() is some(field) and field.value != @entry {
+  if entry_field.focused() is some(field) and field.value != @entry {
     forget()
     @entry = field.value
   }
@@ -20,7 +21,7 @@ pub fn catch_up() {
 
 // Edits of one kind that follow each other are undone together.
 pub fn note_edit(input: TextEvent) {
-  field = focused_field() else return
+  field = entry_field.focused() else return
   if field.value == @entry { return }
   if input.input_type != @last_input { @history.record(@entry) }
   @entry = field.value
@@ -35,7 +36,7 @@ pub fn forget() {
 // These two return false if there's no entry for them to act on.
 pub fn undo() -> Bool {
   catch_up()
-  field = focused_field() else return false
+  field = entry_field.focused() else return false
   if not is_unfinished() {
     forget()
     return false
@@ -48,16 +49,15 @@ pub fn undo() -> Bool {
 // An entry that Undo has just emptied can be brought back.
 pub fn redo() -> Bool {
   catch_up()
-  field = focused_field() else return false
+  field = entry_field.focused() else return false
   if not @history.redo(edit @entry) { return is_unfinished() }
   show_entry(field)
   true
 }
 
-// An entry that's being corrected has no chip, and is unfinished even while its field is empty.
+// An entry that's being corrected is unfinished even while its field is empty.
 fn is_unfinished() -> Bool {
-  chips = document.query_selector_all(".glossary-field .chip").size
-  not @entry.is_empty() or chips < editor.names.size + editor.words.size
+  not @entry.is_empty() or entry_field.is_correcting(editor.names.size + editor.words.size)
 }
 
 // MultiSelect keeps the text itself, and only hears of a change that's made as an edit.
@@ -65,8 +65,4 @@ fn show_entry(field: HTMLInputElement) {
   @last_input = ""
   field.select()
   _ = document.exec_command(:insert_text, @entry)
-}
-
-fn focused_field() -> HTMLInputElement? {
-  document.query_selector(".glossary-field input:focus")?.as<HTMLInputElement>()
 }
