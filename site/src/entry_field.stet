@@ -44,8 +44,8 @@ pub fn focused() -> HTMLInputElement? {
   document.query_selector(".glossary-field input:focus")?.as<HTMLInputElement>()
 }
 
-// Whether any of the fields' `entry_count` entries is being corrected. MultiSelect doesn't say so, but
-// it draws no chip for that one.
+// Whether any of the fields' `entry_count` entries is being corrected. MultiSelect doesn't say so,
+// but it draws no chip for that one.
 pub fn is_correcting(entry_count: Int) -> Bool {
   document.query_selector_all(".glossary-field .chip").size < entry_count
 }

@@ -71,6 +71,8 @@ fn layers(whole: Draft, is_template: Bool) -> Layers {
 
 // The new draft, with the boundaries that it keeps from the old one.
 fn carry_over(before: Draft, change: Edit, is_template: Bool) -> Draft {
+  claim result.text.char_list() == change.after
+
   Layers { by_text_rules, by_template_rules } = layers(before, is_template)
   var kept = template_boundaries.move_boundaries(by_template_rules, change)
   for gap, choice in text_boundaries.move_choices(by_text_rules.choices, change) {
@@ -88,6 +90,8 @@ fn paste_back(
   removed: Stretch,
   is_template: Bool,
 ) -> Draft {
+  claim result.text == kept.text
+
   Layers { by_text_rules, by_template_rules } = layers(removed.draft, is_template)
   with_choices = text_boundaries.recover_choices(paste.inserted_in(kept), Stretch {
     ..removed,

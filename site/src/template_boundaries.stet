@@ -71,6 +71,8 @@ fn put(edit draft: Draft, letters: [Char], gap: Int, bridge: Bridge) {
 // that's half typed may hide them for a while. Within it, they follow the visible text, whatever
 // became of its markup.
 pub fn move_boundaries(before: Draft, change: Edit) -> Draft {
+  claim result.text.char_list() == change.after
+
   text = Text.from_chars(change.after)
   if before.boundary_count() == 0 { return Draft { text } }
   differing = change.narrowed()
@@ -161,6 +163,8 @@ fn may_be_markup(between: [Char]) -> Bool { between is [] | ['<', ..] | [.., '>'
 // The draft that `pasted` is in, with the boundaries that its visible text would have had if it had
 // been pasted over that of `removed`.
 pub fn recover_boundaries(pasted: Stretch, removed: Stretch) -> Draft {
+  claim result.text == pasted.draft.text
+
   if removed.draft.boundary_count() == 0 { return pasted.draft }
   (now, was) = (Template(pasted.draft.text), Template(removed.draft.text))
   var shown = as_seen(pasted, now), gone = as_seen(removed, was)

@@ -74,39 +74,44 @@ fn has_same_neighbors(before: [Char], earlier: Int, after: [Char], gap: Int) -> 
     and before[earlier] == after[gap]
 }
 
-// From the field to the draft: the claims of `move_choices`, for whatever selection and caret it
-// reports.
+// From the field to the draft: the claims of `move_choices`, for whatever selection it reports.
 pub proof fn choices_survive_edits(original: Draft, text: Str, selection_start: Size, caret: Size) {
   spec before = original.text.char_list()
   spec after = text.char_list()
-  spec moved =
-    move_choices(original.choices, Edit.between(original.text, text, selection_start, caret))
+  spec change = Edit.between(original.text, text, selection_start, caret)
   spec unchanged = lines.match_unchanged(before, (0, before.size), after, (0, after.size))
 
   // Whatever was replaced, each gap before it and each gap after it has the choice that it had.
-  claim every start in 0..=caret {
-    if edits.is_edit(before, after, start, caret)
-        and (start <= selection_start or before == after) {
-      (every gap in 1..start { moved.get(gap) == original.choices.get(gap) })
-        and every gap in caret + 1..after.size {
-          moved.get(gap) == original.choices.get(gap - (after.size - before.size))
-        }
+  claim if move_choices(original.choices, change) returns moved {
+    every start in 0..=caret {
+      if edits.is_edit(before, after, start, caret)
+          and (start <= selection_start or before == after) {
+        (every gap in 1..start { moved.get(gap) == original.choices.get(gap) })
+          and every gap in caret + 1..after.size {
+            moved.get(gap) == original.choices.get(gap - (after.size - before.size))
+          }
+      }
     }
   }
 
   // When a new version is pasted over all of it, each gap of an unchanged line has the choice that
   // it had, and no other gap has one of theirs.
-  claim if selection_start == 0 and caret == after.size and before != after {
-    (every gap, earlier in unchanged {
-      if has_same_neighbors(before, earlier, after, gap) {
-        moved.get(gap) == original.choices.get(earlier)
-      }
-    })
-      and every gap, choice in moved {
-        unchanged.has(gap) or any earlier, made in original.choices {
-          made == choice and not unchanged.values().has(earlier)
+  claim if move_choices(original.choices, change) returns moved {
+    if selection_start == 0
+        and caret == after.size
+        and before != after
+        and change.unchanged_gaps() returns _ {
+      (every gap, earlier in unchanged {
+        if has_same_neighbors(before, earlier, after, gap) {
+          moved.get(gap) == original.choices.get(earlier)
         }
-      }
+      })
+        and every gap, choice in moved {
+          unchanged.has(gap) or any earlier, made in original.choices {
+            made == choice and not unchanged.values().has(earlier)
+          }
+        }
+    }
   }
 }
 

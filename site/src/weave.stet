@@ -24,23 +24,14 @@ data Additions {
 
 pub fn write(template: Template, cells: [Cell], locks_words: Bool) -> Text {
   require cells.size == template.glyphs.size
-  claim result.bytes == woven(
-    template,
-    seams(template, cells, locks_words),
-    pair_spans(template, cells, boxes.places(template)),
-    boxes.places(template),
-    template.parts.size,
-  )
+  spec places = boxes.places(template)
+  spec all = seams(template, cells, locks_words)
+  spec for_pairs = pair_spans(template, cells, places)
+  claim result.bytes == woven(template, all, for_pairs, places, template.parts.size)
 
   var written = ""
   for index, added in additions(template, cells, locks_words) {
-    invariant written.bytes == woven(
-      template,
-      seams(template, cells, locks_words),
-      pair_spans(template, cells, boxes.places(template)),
-      boxes.places(template),
-      index,
-    )
+    invariant written.bytes == woven(template, all, for_pairs, places, index)
 
     part = template.parts[index]
     if added.mark is some(mark) { written.add(mark_text(mark, added.is_mark_aside)) }
