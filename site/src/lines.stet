@@ -28,6 +28,8 @@ fn within(letters: [Char], start: Size, end: Size) -> List<Line> {
   var from = letters[..start].find_last_where(letter => letter == '\n').map(at => at + 1) else 0
   while from < end {
     invariant from == 0 or from == letters.size + 1 or letters.get(from - 1) == '\n'
+
+    // They're in order, since each ends before the next search begins.
     invariant are_in_order(found) and every line in found { line.end < from }
 
     // Those that begin before `from` have all been found.

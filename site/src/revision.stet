@@ -73,6 +73,13 @@ fn layers(whole: Draft, is_template: Bool) -> Layers {
 fn carry_over(before: Draft, change: Edit, is_template: Bool) -> Draft {
   claim result.text.char_list() == change.after
 
+  // So what's proved of Text's rules holds of the draft.
+  claim if not is_template and before.bridges.is_empty() {
+    every gap: Int {
+      result.choices.get(gap) == text_boundaries.move_choices(before.choices, change).get(gap)
+    }
+  }
+
   Layers { by_text_rules, by_template_rules } = layers(before, is_template)
   var kept = template_boundaries.move_boundaries(by_template_rules, change)
   for gap, choice in text_boundaries.move_choices(by_text_rules.choices, change) {
