@@ -1,5 +1,5 @@
 import test_tabs { css, open_tab }
-import ./page_helpers { divided, open_with, tick }
+import ./page_helpers { copy_result, divided, open_with, tick }
 import ./work
 
 with test_tabs
@@ -8,6 +8,16 @@ test "the page opens on an example, with its name whole" {
   tab = open_tab("/")
   expect divided(tab).contains("ริม|แม่น้ำ|ที่|บ้านสวนกาแฟ|สาขา|ใหม่")
   expect tab.count(css("#prepared .name")) == 2
+}
+
+test "the README's example runs as it's shown" {
+  tab = open_tab("/")
+  for label in ["Clear", "Lock every word"] { tab.click(label) }
+  tab.type("Email copy", "ส่งฟรีที่บ้านสวนกาแฟ ลด 200 บาท")
+  expect copy_result(tab)
+    == `ส่ง&#8203;ฟรี&#8203;ที่&#8203;<span style="white-space:nowrap;display:contents!important">`
+      + `บ้า&#8288;น&#8288;ส&#8288;ว&#8288;น&#8288;กา&#8288;แฟ</span>`
+      + ` ลด 200<span style="white-space:nowrap;display:contents!important"> </span>บาท`
 }
 
 test "typed copy is divided, with a tick of the right kind at each boundary" {
