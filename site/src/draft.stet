@@ -10,6 +10,7 @@ pub data Bridge { from: Size, letters: (Char, Char), choice: Choice }
 pub Bridge is Json
 
 // Both maps are keyed by the gap before the later letter, so an edit has to move the ones after it.
+// `revision` does that.
 pub data Draft {
   text: Text = "",
   choices: Map<Int, Choice> = Map(),

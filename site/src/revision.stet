@@ -100,15 +100,10 @@ fn paste_back(
   claim result.text == kept.text
 
   Layers { by_text_rules, by_template_rules } = layers(removed.draft, is_template)
-  with_choices = text_boundaries.recover_choices(paste.inserted_in(kept), Stretch {
-    ..removed,
-    draft: by_text_rules,
-  })
-
-  var after = template_boundaries.recover_boundaries(paste.inserted_in(with_choices), Stretch {
-    ..removed,
-    draft: by_template_rules,
-  })
+  choices_gone = Stretch { ..removed, draft: by_text_rules }
+  others_gone = Stretch { ..removed, draft: by_template_rules }
+  with_choices = text_boundaries.recover_choices(paste.inserted_in(kept), choices_gone)
+  var after = template_boundaries.recover_boundaries(paste.inserted_in(with_choices), others_gone)
 
   // Just what was removed gets them all, if it goes over only a part of the copy.
   is_over_all = paste.start == 0 and paste.removed_end == paste.before.size
